@@ -1,0 +1,11 @@
+test "a reader's name is the rest of the greeting" {
+  expect parse_greeting("reader  Zoë van Dam ") == :reader("Zoë van Dam")
+  expect parse_greeting("reader {"n".repeat(100)}") is not none
+  expect parse_greeting("reader {"n".repeat(101)}") is none
+  expect parse_greeting(each("", "reader", "reader  ", "hello Rita")) is none
+}
+
+test "a line has to be printable text" {
+  expect parse_greeting("reader Ri{each("\r", "\u{1b}", "\u{2028}", "\u{202e}")}ta") is none
+  expect parse_greeting(concat(["reader ", [0xff]])) is none
+}

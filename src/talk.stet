@@ -1,0 +1,97 @@
+// Handles one connection: it learns who is calling, and then runs their commands and sends them
+// their outbox.
+import net
+import tasks
+import server/listener
+import ./outboxes { ClientId }
+import ./protocol { Farewell, Notice, Refusal, max_line_size }
+import ./relay { Relay }
+
+pub const options: listener.Options = listener.Options {
+  read_timeout: 10m,  // Some terminals send a line a key at a time.
+  shutdown_timeout: 4s,
+  files_per_connection: 0,
+  limits: tasks.Limits { cpu: :per_slice(10s), memory: 64 << 20 },
+}
+
+type Role = | reader
+
+// However a connection ends, even in a panic, its Session is dropped and the cleanup runs.
+unique type Session { client: ClientId, role: Role } cleanup disconnect(client)
+
+fn disconnect(client: ClientId) { relay.change((state, _) => state.disconnect(client)) }
+
+pub fn handle_connection(edit connection: listener.Connection) {
+  connection.mark_idle()
+  greeting = connection.read_line(max_line_size)
+  session = open_session(greeting) catch farewell {
+    return connection.send(Notice.bye(farewell).line())
+  }
+
+  connection.idle_timeout = forever  // People wait in silence. TCP keepalive drops a dead peer.
+  converse(edit connection, session)
+}
+
+fn open_session(greeting: [u8]) -> Session fails Farewell {
+  match protocol.parse_greeting(greeting) else fail Farewell.bad_greeting {
+    :reader(name) => {
+      client = relay.change((state, _) => state.connect_reader(name))
+      Session { client, role: :reader }
+    }
+  }
+}
+
+fn converse(edit connection: listener.Connection, session: Session) {
+  client = session.client
+  loop {
+    if relay.has_output(client) {
+      output = relay.change((state, _) => state.take_output(client))
+      connection.send(output.text)
+      if output.is_last { return }
+    }
+
+    handle_next_line(edit connection, session) catch Refusal(refusal) {
+      relay.change((state, _) => state.refuse(client, refusal))
+    }
+  }
+}
+
+// Waits for a command and runs it, but returns sooner if there's output to send.
+fn handle_next_line(edit connection: listener.Connection, session: Session) {
+  client = session.client
+  connection.mark_idle()
+  input = connection.read_line_or(
+    max_line_size,
+    outboxes.wake_key(client),
+    () => relay.has_output(client),
+  ) catch :too_long {
+    connection.skip_line()
+    fail Refusal.too_long
+  }
+
+  line = input else return
+  relay.change((state, _) => run_command(edit state, session, line))
+}
+
+fn run_command(edit state: Relay, session: Session, line: [u8]) {
+  if not state.may_act(session.client) { return }
+  match session.role {
+    :reader => {
+      command = protocol.parse_reader_command(line) else fail Refusal.bad_command
+      state.obey_reader(session.client, command)
+    }
+  }
+}
+
+// The listener calls this whenever a connection ends, unless handle_connection returned normally.
+pub fn send_goodbye(socket: net.Conn, reason: listener.EndReason) {
+  farewell: Farewell = match reason {
+    :full => :full
+    :idle => :timeout
+    :draining => :shutdown
+    :too_long => :bad_greeting
+    :stopped(_) | :closed | :aborted => return
+  }
+
+  _ = Net.write(socket, Notice.bye(farewell).line())
+}
