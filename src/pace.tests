@@ -1,0 +1,36 @@
+fn pace_after(turns: [Duration]) -> Pace {
+  var pace = Pace(30s)
+  for turn in turns { pace.record(turn) }
+  pace
+}
+
+test "the guess stands until a turn is measured" {
+  expect Pace(30s).quick_turn() == 30s and Pace(30s).slow_turn() == 30s
+}
+
+test "a newcomer is believed quick at once, but slow only after three turns" {
+  expect pace_after([2s]).quick_turn() == 2s
+  expect pace_after([90s, 80s]).quick_turn() == 30s
+  expect pace_after([90s, 80s, 100s]).quick_turn() == 80s
+}
+
+test "one odd turn doesn't move a settled pace" {
+  pace = pace_after([30s, 10m, 30s, 1s])
+  expect pace.quick_turn() == 30s and pace.slow_turn() == 30s
+}
+
+test "only the latest seven turns count" {
+  expect pace_after([1s, 2s, 3s, 4s, 5s, 6s, 7s, 8s]).turns == [2s, 3s, 4s, 5s, 6s, 7s, 8s]
+}
+
+test "the latest turn can be extended" {
+  var pace = pace_after([5s])
+  pace.extend_last(40s)
+  expect pace.turns == [30s, 45s]
+}
+
+test "at most a quarter of the turns fall outside each estimate" (turns: List<Duration>) {
+  pace = pace_after(turns)
+  expect pace.turns.count(turn => turn < pace.quick_turn()) * 4 <= pace.turns.size
+  expect pace.turns.count(turn => turn > pace.slow_turn()) * 4 <= pace.turns.size
+}
