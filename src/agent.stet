@@ -1,0 +1,127 @@
+// One agent and her chats, and whether she has room for another.
+import ./chat { Chat }
+import ./outboxes { ClientId }
+import ./pace { Pace }
+import ./projection { Reply, Rhythm }
+
+// The limit on a projected reply time, and the turns that are assumed until some are measured.
+pub data Policy { limit: Duration = 60s, reader_turn: Duration = 30s, agent_turn: Duration = 20s }
+  where 1s <= agent_turn <= limit, reader_turn >= 0s
+
+pub type Shift = arriving | working | finishing
+
+pub type Agent {
+  pub readonly shift: Shift = :arriving,
+  pub readonly chats: List<Chat> = [],
+  pub readonly last_assigned: MonotonicTime,
+  last_wrote: MonotonicTime,
+  pace: Pace,  // This is over all of her chats, and is the guess for her next one.
+}
+  // Only `take_reader` gives her anyone.
+  claim every pub method except [take_reader] {
+    every id: ClientId {
+      if @serves(id) { (old self).serves(id) }
+    }
+  }
+
+  // Only she starts or finishes her shift.
+  claim every pub method except [start_shift, finish_shift] { @shift == old @shift }
+
+pub fn Agent.new(policy: Policy, now: MonotonicTime) -> Agent {
+  Agent { last_assigned: now, last_wrote: now, pace: Pace(policy.agent_turn) }
+}
+
+pub fn Agent.serves(self, reader: ClientId) -> Bool { @chats.any(chat => chat.reader == reader) }
+
+pub fn Agent.start_shift(edit self) { @shift = :working }
+
+pub fn Agent.finish_shift(edit self) { @shift = :finishing }
+
+pub fn Agent.coming_replies(self, now: MonotonicTime) -> List<Reply> {
+  projection.coming_replies(@rhythms(now), @last_wrote - now)
+}
+
+fn Agent.rhythms(self, now: MonotonicTime) -> List<Rhythm> { @chats.map(chat => chat.rhythm(now)) }
+
+// The longest that any of her readers is projected to wait if she takes one more.
+pub fn Agent.delay_with_another(self, policy: Policy, now: MonotonicTime) -> Duration {
+  replies = projection.coming_replies(@rhythms(now) + [@newcomer(policy)], @last_wrote - now)
+  projection.worst_delay(replies) else panic("the newcomer's reply is always projected")
+}
+
+fn Agent.newcomer(self, policy: Policy) -> Rhythm {
+  // If slow turns in past chats could keep her from having any, she'd never be measured again.
+  usual = @pace.slow_turn()
+  agent_turn = if @chats.is_empty() { min(usual, policy.limit) } else { usual }
+  Rhythm { asks_at: 0s, reader_turn: policy.reader_turn, agent_turn }
+}
+
+pub fn Agent.has_room(self, policy: Policy, now: MonotonicTime) -> Bool {
+  @shift is :working and @delay_with_another(policy, now) <= policy.limit
+}
+
+// Opens a chat with the reader if she has room, and returns whether she had.
+pub fn Agent.take_reader(edit self, reader: ClientId, policy: Policy, now: MonotonicTime) -> Bool {
+  claim result == (old self).has_room(policy, now)
+  claim if not result { identical(self, old self) }
+  claim every id: ClientId {
+    @serves(id) == ((old self).serves(id) or (result and id == reader))
+  }
+
+  // An agent who is finishing her shift, or hasn't started it, gets nobody new.
+  claim if result { old @shift is :working }
+  claim @shift == old @shift
+
+  // The projected reply times of all her chats, the new one included, stay within the limit.
+  claim if result {
+    every reply in @coming_replies(now) { reply.sent_at - reply.asked_at <= policy.limit }
+  }
+
+  // Whatever is projected, she gets nobody while a reader of hers has really waited too long.
+  claim if result {
+    every chat in @chats {
+      if chat.turn is :agent { now - chat.turn_began <= policy.limit }
+    }
+  }
+
+  if not @has_room(policy, now) { return false }
+  guess = @newcomer(policy)
+  @chats.push(Chat(reader, guess.reader_turn, guess.agent_turn, now))
+  @last_assigned = now
+  true
+}
+
+pub fn Agent.close_chat(edit self, reader: ClientId) {
+  claim every id: ClientId { @serves(id) == ((old self).serves(id) and id != reader) }
+
+  @chats.retain(chat => chat.reader != reader)
+}
+
+pub fn Agent.reader_wrote(edit self, reader: ClientId, now: MonotonicTime) {
+  claim every id: ClientId { @serves(id) == (old self).serves(id) }
+
+  at = @position_of(reader)
+  if @chats[at].turn is :agent { return }  // He has been waiting since his first line.
+  @chats[at].end_reader_turn(now)
+}
+
+pub fn Agent.wrote_to(edit self, reader: ClientId, now: MonotonicTime) {
+  claim every id: ClientId { @serves(id) == (old self).serves(id) }
+
+  at = @position_of(reader)
+  edit chat = @chats[at]
+
+  // Until her last line she was busy elsewhere, and the projection adds that wait for itself.
+  work = now - max(chat.turn_began, @last_wrote)
+  match chat.turn {
+    :agent => @pace.record(work)
+    :reader => @pace.extend_last(work)
+  }
+
+  chat.agent_wrote(work, now)
+  @last_wrote = now
+}
+
+fn Agent.position_of(self, reader: ClientId) -> Int {
+  @chats.find_where(chat => chat.reader == reader) else panic("only her own readers reach her")
+}

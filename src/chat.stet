@@ -1,0 +1,60 @@
+// One open chat: whose turn it is, and how long each side takes over a turn.
+import ./outboxes { ClientId }
+import ./pace { Pace }
+import ./projection { Rhythm }
+
+pub type Side = reader | agent
+
+pub type Chat {
+  pub readonly reader: ClientId,
+  pub readonly turn: Side,
+  pub readonly turn_began: MonotonicTime,
+  reader_pace: Pace,
+  agent_pace: Pace,
+}
+
+// A chat opens with the reader waiting to be greeted, and with a guess at each side's turn.
+pub fn Chat.new(
+  reader: ClientId,
+  reader_turn: Duration,
+  agent_turn: Duration,
+  now: MonotonicTime,
+) -> Chat {
+  Chat {
+    reader,
+    turn: :agent,
+    turn_began: now,
+    reader_pace: Pace(reader_turn),
+    agent_pace: Pace(agent_turn),
+  }
+}
+
+pub fn Chat.end_reader_turn(edit self, now: MonotonicTime) {
+  require @turn is :reader
+
+  @reader_pace.record(now - @turn_began)
+  @turn = :agent
+  @turn_began = now
+}
+
+// `work` is how long she spent on the line. A line that follows one of her own is part of the same
+// turn, so "One moment, please" doesn't make her look quick or the reader slow.
+pub fn Chat.agent_wrote(edit self, work: Duration, now: MonotonicTime) {
+  match @turn {
+    :agent => @agent_pace.record(work)
+    :reader => @agent_pace.extend_last(work)
+  }
+
+  @turn = :reader
+  @turn_began = now
+}
+
+pub fn Chat.rhythm(self, now: MonotonicTime) -> Rhythm {
+  reader_turn = @reader_pace.quick_turn()
+  asks_at = match @turn {
+    :agent => @turn_began - now
+    :reader => max(@turn_began - now + reader_turn, 0s)  // If he's overdue, it could be any moment.
+  }
+
+  Rhythm { asks_at, reader_turn, agent_turn: @agent_pace.slow_turn() }
+}
