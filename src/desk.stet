@@ -1,0 +1,152 @@
+// Who is where: the agents, the line of waiting readers, and which agent takes the next one.
+import shared_state { Table, Visitor }
+import ./agent { Agent, Policy }
+import ./outboxes { ClientId }
+
+pub type Desk {
+  pub readonly policy: Policy,
+  pub readonly agents: Table<Text, Agent> = Table(),
+  pub readonly agent_of: Table<ClientId, Text> = Table(),  // by reader, for each open chat
+  pub readonly line: List<ClientId> = [],
+}
+  // Every open chat has exactly one agent: the one that `agent_of` names has it, and no other does.
+  claim every reader: ClientId {
+    every name: Text {
+      (@agents.get(name) is some(one) and one.serves(reader)) == (@agent_of.get(reader) == name)
+    }
+  }
+
+  // Nobody is both waiting and chatting.
+  claim every reader in @line { @agent_of.get(reader) is none }
+
+  // The line is in the order that readers dialed in, since ids count up.
+  claim every j in 0..@line.size {
+    every i in 0..j { @line[i] < @line[j] }
+  }
+
+  // Nobody is forgotten.
+  claim every pub method except [remove_reader] {
+    every id: ClientId {
+      if (old self).has_reader(id) { @has_reader(id) }
+    }
+  }
+
+  // Only `assign_next` gives a reader to an agent.
+  claim every pub method except [assign_next] {
+    every id: ClientId {
+      @agent_of.get(id) is none or @agent_of.get(id) == (old @agent_of).get(id)
+    }
+  }
+
+pub fn Desk.new(policy: Policy) -> Desk { Desk { policy } }
+
+pub fn Desk.visit_tables(edit self, edit visitor: Visitor) {
+  @agents.visit(edit visitor)
+  @agent_of.visit(edit visitor)
+}
+
+pub fn Desk.has_reader(self, reader: ClientId) -> Bool {
+  @agent_of.has(reader) or @line.has(reader)
+}
+
+// Puts the reader in the line, unless he already has a place.
+pub fn Desk.add_reader(edit self, reader: ClientId) {
+  claim every id: ClientId {
+    @has_reader(id) == ((old self).has_reader(id) or id == reader)
+  }
+
+  if @has_reader(reader) { return }
+  @line.insert(@line.partition_point(other => other < reader), reader)
+}
+
+// Closes the reader's chat, or takes him out of the line.
+pub fn Desk.remove_reader(edit self, reader: ClientId) {
+  claim every id: ClientId {
+    @has_reader(id) == ((old self).has_reader(id) and id != reader)
+  }
+
+  if @agent_of.get(reader) is some(name) {
+    @agents.at_to_edit(name).close_chat(reader)
+    @agent_of.remove(reader)
+  } else {
+    @line.retain(other => other != reader)
+  }
+}
+
+pub fn Desk.add_agent(edit self, name: Str, now: MonotonicTime) {
+  require not @agents.has(name)
+
+  @agents.put(name, Agent(@policy, now))
+}
+
+// Closes her chats. Their readers go back into the line, ahead of all who dialed in after them.
+pub fn Desk.remove_agent(edit self, name: Str) {
+  claim not @agents.has(name)
+
+  while @agents.at(name).chats.first()?.reader is some(reader) {
+    invariant every id: ClientId { @has_reader(id) == (old self).has_reader(id) }
+
+    @remove_reader(reader)
+    @add_reader(reader)
+  }
+
+  @agents.remove(name)
+}
+
+pub fn Desk.start_shift(edit self, name: Str) { @agents.at_to_edit(name).start_shift() }
+
+pub fn Desk.finish_shift(edit self, name: Str) { @agents.at_to_edit(name).finish_shift() }
+
+pub fn Desk.reader_wrote(edit self, reader: ClientId, now: MonotonicTime) {
+  @agents.at_to_edit(@agent_of.at(reader)).reader_wrote(reader, now)
+}
+
+pub fn Desk.agent_wrote_to(edit self, reader: ClientId, now: MonotonicTime) {
+  @agents.at_to_edit(@agent_of.at(reader)).wrote_to(reader, now)
+}
+
+pub data Assignment { reader: ClientId, agent: Text }
+
+// Gives the first reader in the line to an agent, if one has room.
+pub fn Desk.assign_next(edit self, now: MonotonicTime) -> Assignment? {
+  // It moves the reader that it says, and nobody else.
+  claim every id: ClientId {
+    if result is some(made) and id == made.reader {
+      @agent_of.get(id) == made.agent
+    } else {
+      @agent_of.get(id) == (old @agent_of).get(id)
+    }
+  }
+
+  // He was waiting, and nobody who dialed in before him still is.
+  claim if result is some(made) {
+    (old @line).has(made.reader) and every other in @line { made.reader < other }
+  }
+
+  // An agent who is finishing her shift gets nobody new.
+  claim if result is some(made) { (old @agents).at(made.agent).shift is :working }
+
+  // The projected reply times for all of that agent's chats stay within the limit.
+  claim if result is some(made) {
+    every reply in @agents.at(made.agent).coming_replies(now) {
+      reply.sent_at - reply.asked_at <= @policy.limit
+    }
+  }
+
+  reader = try @line.first()
+  name = try @roomiest_agent(now)
+  if not @agents.at_to_edit(name).take_reader(reader, @policy, now) { return none }
+  @agent_of.put(reader, name)
+  _ = @line.remove(0)
+  Assignment { reader, agent: name }
+}
+
+// Of the agents who are taking readers, the one whose longest projected delay would be shortest. In
+// a tie, it's whoever has gone longest without a new reader.
+fn Desk.roomiest_agent(self, now: MonotonicTime) -> Text? {
+  names = @agents.keys_where((_, one) => one.shift is :working)
+  try names.min_by(name => {
+    one = @agents.at(name)
+    (one.delay_with_another(@policy, now), one.last_assigned, name[..])
+  })
+}
