@@ -1,30 +1,54 @@
-// relay --listen HOST:PORT
+// relay --listen HOST:PORT [--limit 60s] [--reader-turn 30s] [--agent-turn 20s]
 //
 // A support chat relay. README.md describes its protocol.
 import cli
 import net
 import tasks
 import server/listener
+import ./agent { Policy }
 import ./relay { Shared }
+import ./staff
 import ./talk
+
+const defaults = Policy {}
 
 // Carries chats between readers and agents.
 data Options is cli.Cli {
   listen: net.Address,  // where everyone dials in
+  limit: Duration = defaults.limit,  // the longest projected reply time that allows a new reader
+  reader_turn: Duration = defaults.reader_turn,  // a reader's turn, until some are measured
+  agent_turn: Duration = defaults.agent_turn,  // an agent's turn, until some are measured
 }
 
 // The exit code is 2 for a bad setting, and 1 for any other failure.
 fn main() {
-  Options { listen: address } = cli.read<Options>("relay")
-  with Shared = relay.new() {
+  Options { listen: address, limit, reader_turn, agent_turn } = cli.read<Options>("relay")
+  if not 1s <= agent_turn <= limit {
+    fail cli.invalid("relay", "--agent-turn has to be between 1s and --limit")
+  }
+
+  if reader_turn < 0s { fail cli.invalid("relay", "--reader-turn can't be negative") }
+
+  members = staff.from_env()
+  with Shared = relay.new(Policy { limit, reader_turn, agent_turn }) {
     has_listened = listener.serve(
       address.host,
       address.port,
       talk.options,
       port => Console.line("listening on {address.line_with_port(port)}"),
-      connection => talk.handle_connection(edit connection),
+      connection => talk.handle_connection(edit connection, members),
       talk.send_goodbye,
+      background: watch_for_gaps,
     )
     if not has_listened { tasks.quit(1) }
+  }
+}
+
+// Room also comes from a reply being sent, or just from time passing.
+fn watch_for_gaps() {
+  while tasks.sleep(1s) is :woke {
+    tasks.isolated(() => relay.change((state, now) => state.assign_waiting(now))) catch why {
+      Log.line("couldn't assign the waiting readers: {why}")
+    }
   }
 }

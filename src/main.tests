@@ -1,8 +1,11 @@
 // These tests run the real main on a simulated network and clock.
-import server/scenarios { checkpoint, send_sigterm, wait, write_bytes }
+import tasks
+import server/scenarios { checkpoint, close, run_command, send_sigterm, wait, write_bytes }
 
-fn with_relay(scene: fn()) {
-  scenarios.run(main, settings: ["--listen", "127.0.0.1:8090"], scene)
+const tokens = ["AGENT_TOKENS=ann:ann-0123456789abcdef,bea:bea-0123456789abcdef"]
+
+fn with_relay(flags: [Str] = [], scene: fn()) {
+  scenarios.run(main, settings: tokens[..] + ["--listen", "127.0.0.1:8090"] + flags, scene)
 }
 
 // Sends a line on the named connection, and returns all that has arrived there. It takes 100 ms.
@@ -12,9 +15,21 @@ fn send(connection: Str, line: Str) -> Text {
 
 fn receive(connection: Str) -> Text { write_bytes(connection, "", 100ms).bytes().utf8_lossy() }
 
+fn sign_in(name: Str) {
+  expect send(name, "agent {name}-0123456789abcdef") == "welcome {name}\n"
+}
+
+fn start_work(name: Str) {
+  sign_in(name)
+  expect send(name, "ready") == "shift working\n"
+}
+
+// Returns what the reader is told after the welcome.
+fn dial_in(name: Str) -> Text { send(name, "reader {name}").trim_prefix("welcome {name}\n") }
+
 test "a reader dials in, may stay silent, and hangs up" with scenarios {
   with_relay(() => {
-    expect send("rita", "reader Rita") == "welcome Rita\n"
+    expect send("rita", "reader Rita") == "welcome Rita\nwaiting 1\n"
     wait(20m)
     reply = write_bytes("rita", "quit\n", 1s)
     expect reply.bytes() == "bye quit\n" and reply.is_closed()
@@ -45,5 +60,94 @@ test "a shutdown says goodbye, and doesn't wait for a silent client" with scenar
     expect since.exit_codes() == [0]
     expect checkpoint().at - since.at < 1000
     expect receive("rita") == "bye shutdown\n"
+  })
+}
+
+test "an agent needs her token" with scenarios {
+  with_relay(() => {
+    reply = write_bytes("stranger", "agent {each("", "ann", "bob-0123456789abcdef")}\nready\n", 1s)
+    expect reply.bytes() == "bye bad_token\n" and reply.is_closed()
+  })
+}
+
+test "a reader waits until an agent is ready, and only she can close the chat" with scenarios {
+  with_relay(() => {
+    expect dial_in("rita") == "waiting 1\n"
+    sign_in("ann")
+    sign_in("bea")
+    wait(5s)
+    expect send("ann", "ready") == "shift working\nopen 1 rita\n"
+    expect send("bea", "close 1") == "error no_such_chat\n"
+    expect receive("rita") == "agent ann\n"
+    expect send("ann", "close 1\nclose 1") == "closed 1\nerror no_such_chat\n"
+    expect receive("rita") == "bye closed\n"
+  })
+}
+
+test "readers who dial in at once don't overfill an agent" with scenarios {
+  with_relay(() => {
+    start_work("ann")
+    replies = simulate(only: [], () => tasks.map_index(5, i => dial_in("r{i}")))
+    expect replies.count(reply => reply.ends_with("agent ann\n")) == 3
+    expect receive("ann").lines().size == 3
+  })
+}
+
+test "a reader who drops makes room for the next" with scenarios {
+  with_relay(["--limit", "15s", "--agent-turn", "10s"], () => {
+    start_work("ann")
+    expect dial_in("rita") == "waiting 1\nagent ann\n"
+    expect dial_in("sam") == "waiting 1\n"
+    expect dial_in("tom") == "waiting 2\n"
+    close("rita")
+    expect receive("ann") == "open 2 rita\nclosed 2\nopen 3 sam\n"
+  })
+}
+
+test "an agent who is finishing gets nobody new, and is told when she's done" with scenarios {
+  with_relay(() => {
+    start_work("ann")
+    _ = dial_in("rita")
+    expect send("ann", "finish") == "open 2 rita\nshift finishing\n"
+    expect dial_in("sam") == "waiting 1\n"
+    expect send("ann", "close 2") == "closed 2\nshift over\n"
+    wait(1m)
+    expect receive("sam") == ""
+    expect send("ann", "ready") == "shift working\nopen 3 sam\n"
+  })
+}
+
+test "a lost agent's reader goes back to the head of the line" with scenarios {
+  with_relay(["--limit", "30s"], () => {
+    start_work("ann")
+    start_work("bea")
+    for name in ["rita", "sam", "tom"] { _ = dial_in(name) }
+    close("ann")
+    expect receive("rita") == "waiting 1\n"
+    expect send("bea", "close 4") == "open 4 sam\nclosed 4\nopen 3 rita\n"
+    expect receive("rita") == "agent bea\n"
+  })
+}
+
+test "signing in again replaces the old connection" with scenarios {
+  with_relay(() => {
+    start_work("ann")
+    _ = dial_in("rita")
+    expect send("laptop", "agent ann-0123456789abcdef") == "welcome ann\n"
+    expect receive("ann") == "open 2 rita\nbye replaced\n"
+    close("ann")
+    expect send("laptop", "ready") == "shift working\nopen 2 rita\n"
+  })
+}
+
+test "bad settings are refused at the start" with scenarios {
+  scenarios.run(main, autostart: false, settings: tokens, () => {
+    setting = each(
+      "--limit 10s",
+      "--agent-turn 0s",
+      "--reader-turn=-1s",
+      "'AGENT_TOKENS=a b:0123456789abcdef'",
+    )
+    expect run_command("{setting} --listen 127.0.0.1:8090").exit_code == 2
   })
 }

@@ -1,23 +1,37 @@
-// The lines that clients send, and the lines that they're sent.
+// The lines that clients send, and the lines that they're sent. A chat's number is its reader's id.
+import ./agent { Shift }
+import ./outboxes { ClientId }
 
 pub const max_line_size = 2_048
 
 pub type ReaderName = Text where 1 <= it.size <= 100
 
 // A connection's first line.
-pub type Greeting = | reader(ReaderName)
+pub type Greeting = reader(ReaderName) | agent(token: Text)
 
 pub type ReaderCommand = | quit
+pub type AgentCommand = ready | finish | close(chat: ClientId) | quit
 
 pub fn parse_greeting(line: [u8]) -> Greeting? {
   match first_word(try printable(line)) {
     ("reader", name) => :reader(try ReaderName.of(name))
+    ("agent", token) => :agent(token)
     else => none
   }
 }
 
 pub fn parse_reader_command(line: [u8]) -> ReaderCommand? {
   match first_word(try printable(line)) {
+    ("quit", "") => :quit
+    else => none
+  }
+}
+
+pub fn parse_agent_command(line: [u8]) -> AgentCommand? {
+  match first_word(try printable(line)) {
+    ("ready", "") => :ready
+    ("finish", "") => :finish
+    ("close", chat) => :close(try chat.to_int())
     ("quit", "") => :quit
     else => none
   }
@@ -30,23 +44,53 @@ fn printable(line: [u8]) -> Str? {
   text
 }
 
+// Whether the text can stand in the middle of a line.
+pub fn is_word(text: Str) -> Bool { printable(text) is not none and text.words().first() == text }
+
 fn first_word(text: Str) -> (Str, Str) {
   (word, rest) = text.trim().cut(' ')
   (word, (rest else "").trim_start())
 }
 
 // Why a command had no effect. The connection stays open.
-pub type Refusal = bad_command | too_long
+pub type Refusal = bad_command | too_long | no_such_chat
 
 // Why a connection ends.
-pub type Farewell = quit | bad_greeting | too_slow | full | timeout | shutdown
+pub type Farewell =
+  | quit
+  | closed
+  | replaced
+  | bad_greeting
+  | bad_token
+  | try_later
+  | too_slow
+  | full
+  | timeout
+  | shutdown
 
-pub type Notice = welcome(name: Text) | error(Refusal) | bye(Farewell)
+pub type Notice =
+  | welcome(name: Text)
+  | error(Refusal)
+  | bye(Farewell)
+  // For a reader:
+  | waiting(place: Int)
+  | agent(name: Text)
+  // For an agent:
+  | shift(Shift)
+  | shift_over
+  | open(chat: ClientId, reader: Text)
+  | closed(chat: ClientId)
 
 pub fn Notice.line(self) -> Text {
   match self {
     :welcome(name) => "welcome {name}\n"
     :error(refusal) => "error {refusal.name}\n"
     :bye(farewell) => "bye {farewell.name}\n"
+    :waiting(place) => "waiting {place}\n"
+    :agent(name) => "agent {name}\n"
+    :shift(shift) => "shift {shift.name}\n"
+    :shift_over => "shift over\n"
+    :open(chat, reader) => "open {chat} {reader}\n"
+    :closed(chat) => "closed {chat}\n"
   }
 }

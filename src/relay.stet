@@ -1,15 +1,33 @@
 // The state that all connections share, and what each command does to it.
-import shared_state { SharedState, Visitor }
+import shared_state { SharedState, Table, Visitor }
+import ./agent { Policy }
+import ./desk { Desk }
 import ./outboxes { ClientId, Outboxes, Output }
-import ./protocol { ReaderCommand, ReaderName, Refusal }
+import ./protocol { AgentCommand, Farewell, Notice, ReaderCommand, ReaderName, Refusal }
 
 pub shared port Shared = SharedState<Relay>
 
-pub type Relay { outboxes: Outboxes = Outboxes() }
+pub type Role = reader | agent(name: Text)
 
-fn Relay.visit_tables(edit self, edit visitor: Visitor) { @outboxes.visit_tables(edit visitor) }
+type Reader { name: ReaderName }
 
-pub fn new() -> SharedState<Relay> { shared_state.new(Relay {}, Relay.visit_tables) }
+pub type Relay {
+  desk: Desk,
+  readers: Table<ClientId, Reader> = Table(),
+  agent_clients: Table<Text, ClientId> = Table(),
+  outboxes: Outboxes = Outboxes(),
+}
+
+fn Relay.visit_tables(edit self, edit visitor: Visitor) {
+  @desk.visit_tables(edit visitor)
+  @readers.visit(edit visitor)
+  @agent_clients.visit(edit visitor)
+  @outboxes.visit_tables(edit visitor)
+}
+
+pub fn new(policy: Policy) -> SharedState<Relay> {
+  shared_state.new(Relay { desk: Desk(policy) }, Relay.visit_tables)
+}
 
 // Makes one change, and wakes the clients that it wrote to. If it fails, nothing changes.
 pub fn change<R: Owned, E>(apply: pure fn(edit Relay, MonotonicTime) -> R fails E) -> R fails E {
@@ -35,16 +53,108 @@ pub fn Relay.refuse(edit self, client: ClientId, refusal: Refusal) {
 }
 
 // Runs when a connection ends, and is safe to repeat.
-pub fn Relay.disconnect(edit self, client: ClientId) { @outboxes.remove(client) }
+pub fn Relay.disconnect(edit self, client: ClientId, role: Role, now: MonotonicTime) {
+  match role {
+    :reader => if @readers.has(client) { @dismiss_reader(client, :quit, now) }
+    :agent(name) => if @agent_clients.get(name) == client { @dismiss_agent(name, :quit, now) }
+  }
 
-pub fn Relay.connect_reader(edit self, name: ReaderName) -> ClientId {
+  @outboxes.remove(client)
+}
+
+// Opens chats until the line is empty or no agent has room.
+pub fn Relay.assign_waiting(edit self, now: MonotonicTime) {
+  while @desk.assign_next(now) is some(made) {
+    @outboxes.tell(made.reader, :agent(made.agent))
+    @tell_agent(made.agent, :open(made.reader, @readers.at(made.reader).name))
+  }
+}
+
+// Readers
+
+pub fn Relay.connect_reader(edit self, name: ReaderName, now: MonotonicTime) -> ClientId {
   reader = @outboxes.open()
+  @readers.put(reader, Reader { name })
+  @desk.add_reader(reader)
   @outboxes.tell(reader, :welcome(name))
+  @tell_place(reader)
+  @assign_waiting(now)
   reader
 }
 
-pub fn Relay.obey_reader(edit self, reader: ClientId, command: ReaderCommand) {
+pub fn Relay.obey_reader(edit self, reader: ClientId, command: ReaderCommand, now: MonotonicTime) {
   match command {
-    :quit => @outboxes.tell(reader, :bye(:quit))
+    :quit => @dismiss_reader(reader, :quit, now)
   }
+}
+
+fn Relay.tell_place(edit self, reader: ClientId) {
+  ahead = @desk.line.find(reader) else panic("he has just joined the line")
+  @outboxes.tell(reader, :waiting(ahead + 1))
+}
+
+fn Relay.dismiss_reader(edit self, reader: ClientId, farewell: Farewell, now: MonotonicTime) {
+  his_agent: Text? = @desk.agent_of.get(reader)
+  @desk.remove_reader(reader)
+  @readers.remove(reader)
+  @outboxes.tell(reader, :bye(farewell))
+
+  name = his_agent else return
+  @tell_agent(name, :closed(reader))
+  @tell_if_shift_is_over(name)
+  @assign_waiting(now)
+}
+
+// Agents
+
+// A second connection replaces her first, which may have died without the relay noticing.
+pub fn Relay.connect_agent(edit self, name: Str, now: MonotonicTime) -> ClientId {
+  if @agent_clients.has(name) { @dismiss_agent(name, :replaced, now) }
+  client = @outboxes.open()
+  @agent_clients.put(name, client)
+  @desk.add_agent(name, now)
+  @outboxes.tell(client, :welcome(name))
+  client
+}
+
+pub fn Relay.obey_agent(edit self, name: Str, command: AgentCommand, now: MonotonicTime) {
+  match command {
+    :ready => {
+      @desk.start_shift(name)
+      @tell_agent(name, :shift(:working))
+      @assign_waiting(now)
+    }
+    :finish => {
+      @desk.finish_shift(name)
+      @tell_agent(name, :shift(:finishing))
+      @tell_if_shift_is_over(name)
+    }
+    :close(chat) => {
+      @check_is_hers(name, chat)
+      @dismiss_reader(chat, :closed, now)
+    }
+    :quit => @dismiss_agent(name, :quit, now)
+  }
+}
+
+fn Relay.check_is_hers(self, name: Str, chat: ClientId) {
+  if @desk.agent_of.get(chat) != name { fail Refusal.no_such_chat }
+}
+
+fn Relay.tell_agent(edit self, name: Str, notice: Notice) {
+  @outboxes.tell(@agent_clients.at(name), notice)
+}
+
+fn Relay.tell_if_shift_is_over(edit self, name: Str) {
+  agent = @desk.agents.at(name)
+  if agent.shift is :finishing and agent.chats.is_empty() { @tell_agent(name, :shift_over) }
+}
+
+fn Relay.dismiss_agent(edit self, name: Str, farewell: Farewell, now: MonotonicTime) {
+  stranded = @desk.agents.at(name).chats.map(chat => chat.reader)
+  @desk.remove_agent(name)
+  @tell_agent(name, :bye(farewell))
+  @agent_clients.remove(name)
+  for reader in stranded { @tell_place(reader) }
+  @assign_waiting(now)
 }

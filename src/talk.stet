@@ -5,7 +5,8 @@ import tasks
 import server/listener
 import ./outboxes { ClientId }
 import ./protocol { Farewell, Notice, Refusal, max_line_size }
-import ./relay { Relay }
+import ./relay { Relay, Role }
+import ./staff { Staff }
 
 pub const options: listener.Options = listener.Options {
   read_timeout: 10m,  // Some terminals send a line a key at a time.
@@ -14,17 +15,17 @@ pub const options: listener.Options = listener.Options {
   limits: tasks.Limits { cpu: :per_slice(10s), memory: 64 << 20 },
 }
 
-type Role = | reader
-
 // However a connection ends, even in a panic, its Session is dropped and the cleanup runs.
-unique type Session { client: ClientId, role: Role } cleanup disconnect(client)
+unique type Session { client: ClientId, role: Role } cleanup disconnect(client, role)
 
-fn disconnect(client: ClientId) { relay.change((state, _) => state.disconnect(client)) }
+fn disconnect(client: ClientId, role: Role) {
+  relay.change((state, now) => state.disconnect(client, role, now))
+}
 
-pub fn handle_connection(edit connection: listener.Connection) {
+pub fn handle_connection(edit connection: listener.Connection, staff: Staff) {
   connection.mark_idle()
   greeting = connection.read_line(max_line_size)
-  session = open_session(greeting) catch farewell {
+  session = open_session(connection.socket, greeting, staff) catch farewell {
     return connection.send(Notice.bye(farewell).line())
   }
 
@@ -32,11 +33,16 @@ pub fn handle_connection(edit connection: listener.Connection) {
   converse(edit connection, session)
 }
 
-fn open_session(greeting: [u8]) -> Session fails Farewell {
+fn open_session(socket: net.Conn, greeting: [u8], staff: Staff) -> Session fails Farewell {
   match protocol.parse_greeting(greeting) else fail Farewell.bad_greeting {
     :reader(name) => {
-      client = relay.change((state, _) => state.connect_reader(name))
+      client = relay.change((state, now) => state.connect_reader(name, now))
       Session { client, role: :reader }
+    }
+    :agent(token) => {
+      name = staff.agent_name(socket, token)
+      client = relay.change((state, now) => state.connect_agent(name, now))
+      Session { client, role: :agent(name) }
     }
   }
 }
@@ -70,15 +76,19 @@ fn handle_next_line(edit connection: listener.Connection, session: Session) {
   }
 
   line = input else return
-  relay.change((state, _) => run_command(edit state, session, line))
+  relay.change((state, now) => run_command(edit state, session, line, now))
 }
 
-fn run_command(edit state: Relay, session: Session, line: [u8]) {
+fn run_command(edit state: Relay, session: Session, line: [u8], now: MonotonicTime) {
   if not state.may_act(session.client) { return }
   match session.role {
     :reader => {
       command = protocol.parse_reader_command(line) else fail Refusal.bad_command
-      state.obey_reader(session.client, command)
+      state.obey_reader(session.client, command, now)
+    }
+    :agent(name) => {
+      command = protocol.parse_agent_command(line) else fail Refusal.bad_command
+      state.obey_agent(name, command, now)
     }
   }
 }

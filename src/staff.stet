@@ -1,0 +1,28 @@
+// Who may sign in as an agent. Readers need no token.
+import net
+import server/auth_throttle
+import server/config { Tokens }
+import ./protocol { Farewell }
+
+pub type Staff { agents: Tokens }
+
+pub fn from_env() -> Staff {
+  agents = config.tokens_from_env("AGENT_TOKENS")
+  if not agents.names().all(name => protocol.is_word(name)) {
+    fail config.exit_error(2, "each name in AGENT_TOKENS has to be one word")
+  }
+
+  Staff { agents }
+}
+
+pub fn Staff.agent_name(self, socket: net.Conn, token: Str) -> Text {
+  owner(socket, token, @agents)
+}
+
+fn owner(socket: net.Conn, token: Str, tokens: Tokens) -> Text {
+  match auth_throttle.verify_token_text(socket, token, tokens) {
+    :valid(name) => name
+    :invalid => fail Farewell.bad_token
+    :try_later => fail Farewell.try_later
+  }
+}
