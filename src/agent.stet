@@ -4,6 +4,9 @@ import ./outboxes { ClientId }
 import ./pace { Pace }
 import ./projection { Reply, Rhythm }
 
+// The transcripts of this many chats fit in an outbox, should she be given them all at once.
+const max_chats = 50
+
 // The limit on a projected reply time, and the turns that are assumed until some are measured.
 pub data Policy { limit: Duration = 60s, reader_turn: Duration = 30s, agent_turn: Duration = 20s }
   where 1s <= agent_turn <= limit, reader_turn >= 0s
@@ -56,8 +59,11 @@ fn Agent.newcomer(self, policy: Policy) -> Rhythm {
   Rhythm { asks_at: 0s, reader_turn: policy.reader_turn, agent_turn }
 }
 
+// Whether she's a candidate for the next reader, before any projection.
+pub fn Agent.is_available(self) -> Bool { @shift is :working and @chats.size < max_chats }
+
 pub fn Agent.has_room(self, policy: Policy, now: MonotonicTime) -> Bool {
-  @shift is :working and @delay_with_another(policy, now) <= policy.limit
+  @is_available() and @delay_with_another(policy, now) <= policy.limit
 }
 
 // Opens a chat with the reader if she has room, and returns whether she had.

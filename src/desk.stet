@@ -144,7 +144,7 @@ pub fn Desk.assign_next(edit self, now: MonotonicTime) -> Assignment? {
 // Of the agents who are taking readers, the one whose longest projected delay would be shortest. In
 // a tie, it's whoever has gone longest without a new reader.
 fn Desk.roomiest_agent(self, now: MonotonicTime) -> Text? {
-  names = @agents.keys_where((_, one) => one.shift is :working)
+  names = @agents.keys_where((_, one) => one.is_available())
   try names.min_by(name => {
     one = @agents.at(name)
     (one.delay_with_another(@policy, now), one.last_assigned, name[..])

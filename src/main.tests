@@ -151,3 +151,92 @@ test "bad settings are refused at the start" with scenarios {
     expect run_command("{setting} --listen 127.0.0.1:8090").exit_code == 2
   })
 }
+
+test "a chat is carried between its reader and its agent, and nobody else" with scenarios {
+  with_relay(() => {
+    start_work("ann")
+    sign_in("bea")
+    for name in ["rita", "sam"] { _ = dial_in(name) }
+    expect send("rita", "say No paper today") == ""
+    expect send("bea", "say 3 Go away") == "error no_such_chat\n"
+    expect send("ann", "say 3 Sorry!") == "open 3 rita\nopen 4 sam\nfrom 3 No paper today\n"
+    expect receive("rita") == "from ann Sorry!\n"
+    expect receive("sam") == "" and receive("bea") == ""
+  })
+}
+
+test "an agent is shown what was said before she came" with scenarios {
+  with_relay(() => {
+    _ = send("rita", "reader rita\nsay No paper today")
+    sign_in("ann")
+    expect send("ann", "ready") == "shift working\nopen 1 rita\nearlier 1 reader No paper today\n"
+    expect send("ann", "say 1 Where?\nquit\nsay 1 Gone") == "bye quit\n"
+    expect send("rita", "say Elm Street") == "agent ann\nfrom ann Where?\nwaiting 1\n"
+
+    sign_in("bea")
+    expect send("bea", "ready").lines() == [
+      "shift working",
+      "open 1 rita",
+      "earlier 1 reader No paper today",
+      "earlier 1 agent Where?",
+      "earlier 1 reader Elm Street",
+    ]
+  })
+}
+
+test "a reader can't flood an agent" with scenarios {
+  with_relay(() => {
+    start_work("ann")
+    _ = dial_in("rita")
+    expect send("rita", "say well?\n".repeat(50) + "say well?") == "error wait_for_reply\n"
+    expect receive("ann") == "open 2 rita\n" + "from 2 well?\n".repeat(50)
+  })
+}
+
+test "a waiting reader is assigned once replies have opened a gap" with scenarios {
+  with_relay(["--limit", "30s", "--reader-turn", "2m"], () => {
+    start_work("ann")
+    for name in ["rita", "sam"] { _ = dial_in(name) }
+    wait(5s)
+    expect receive("sam") == ""
+    _ = send("ann", "say 2 Hello")
+    wait(1s)
+    expect receive("sam") == "agent ann\n"
+  })
+}
+
+test "an agent who has left a reader waiting gets nobody new" with scenarios {
+  with_relay(() => {
+    start_work("ann")
+    _ = dial_in("rita")
+    wait(61s)
+    expect dial_in("sam") == "waiting 1\n"
+  })
+}
+
+test "a reader who dials in as she finishes is never opened after it" with scenarios {
+  with_relay(() => {
+    start_work("ann")
+    (to_ann, _) =
+      simulate(only: [], () => tasks.all(() => send("ann", "finish"), () => dial_in("rita")))
+    wait(5s)
+    heard = to_ann + receive("ann")
+    expect heard == "open 2 rita\nshift finishing\n" or heard == "shift finishing\nshift over\n"
+  })
+}
+
+test "a reader and an agent who hang up together leave no chat behind" with scenarios {
+  with_relay(() => {
+    start_work("ann")
+    _ = dial_in("rita")
+    _ = simulate(
+      only: [],
+      () => tasks.all(
+        () => send("ann", "say 2 Bye\nclose 2\nquit"),
+        () => send("rita", "say Bye\nquit"),
+      ),
+    )
+    start_work("bea")
+    expect dial_in("sam") == "waiting 1\nagent bea\n"
+  })
+}

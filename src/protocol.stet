@@ -1,6 +1,7 @@
 // The lines that clients send, and the lines that they're sent. A chat's number is its reader's id.
 import ./agent { Shift }
 import ./outboxes { ClientId }
+import ./transcript { Line }
 
 pub const max_line_size = 2_048
 
@@ -9,8 +10,14 @@ pub type ReaderName = Text where 1 <= it.size <= 100
 // A connection's first line.
 pub type Greeting = reader(ReaderName) | agent(token: Text)
 
-pub type ReaderCommand = | quit
-pub type AgentCommand = ready | finish | close(chat: ClientId) | quit
+pub type ReaderCommand = say(Text) | quit
+
+pub type AgentCommand =
+  | ready
+  | finish
+  | say(chat: ClientId, text: Text)
+  | close(chat: ClientId)
+  | quit
 
 pub fn parse_greeting(line: [u8]) -> Greeting? {
   match first_word(try printable(line)) {
@@ -22,6 +29,7 @@ pub fn parse_greeting(line: [u8]) -> Greeting? {
 
 pub fn parse_reader_command(line: [u8]) -> ReaderCommand? {
   match first_word(try printable(line)) {
+    ("say", text) if text != "" => :say(text)
     ("quit", "") => :quit
     else => none
   }
@@ -31,6 +39,11 @@ pub fn parse_agent_command(line: [u8]) -> AgentCommand? {
   match first_word(try printable(line)) {
     ("ready", "") => :ready
     ("finish", "") => :finish
+    ("say", rest) => {
+      (chat, text) = first_word(rest)
+      if text == "" { return none }
+      :say(try chat.to_int(), text)
+    }
     ("close", chat) => :close(try chat.to_int())
     ("quit", "") => :quit
     else => none
@@ -53,7 +66,7 @@ fn first_word(text: Str) -> (Str, Str) {
 }
 
 // Why a command had no effect. The connection stays open.
-pub type Refusal = bad_command | too_long | no_such_chat
+pub type Refusal = bad_command | too_long | no_such_chat | wait_for_reply
 
 // Why a connection ends.
 pub type Farewell =
@@ -75,10 +88,13 @@ pub type Notice =
   // For a reader:
   | waiting(place: Int)
   | agent(name: Text)
+  | from_agent(name: Text, text: Text)
   // For an agent:
   | shift(Shift)
   | shift_over
   | open(chat: ClientId, reader: Text)
+  | earlier(chat: ClientId, line: Line)
+  | from_reader(chat: ClientId, text: Text)
   | closed(chat: ClientId)
 
 pub fn Notice.line(self) -> Text {
@@ -88,9 +104,12 @@ pub fn Notice.line(self) -> Text {
     :bye(farewell) => "bye {farewell.name}\n"
     :waiting(place) => "waiting {place}\n"
     :agent(name) => "agent {name}\n"
+    :from_agent(name, text) => "from {name} {text}\n"
     :shift(shift) => "shift {shift.name}\n"
     :shift_over => "shift over\n"
     :open(chat, reader) => "open {chat} {reader}\n"
+    :earlier(chat, line) => "earlier {chat} {line.from.name} {line.text}\n"
+    :from_reader(chat, text) => "from {chat} {text}\n"
     :closed(chat) => "closed {chat}\n"
   }
 }

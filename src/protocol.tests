@@ -9,3 +9,11 @@ test "a line has to be printable text" {
   expect parse_greeting("reader Ri{each("\r", "\u{1b}", "\u{2028}", "\u{202e}")}ta") is none
   expect parse_greeting(concat(["reader ", [0xff]])) is none
 }
+
+test "a message keeps its inner spacing, and can't be empty" {
+  expect parse_reader_command("say no  paper\ttoday 👩‍💻") == :say("no  paper\ttoday 👩‍💻")
+  expect parse_agent_command("say 12 3 weeks") == :say(12, "3 weeks")
+  expect parse_reader_command(each("say", "say  ", "say a\rbye quit", "close 1", "quit it")) is none
+  expect parse_agent_command(each("say 12", "say hello", "close", "close 99999999999999999999"))
+    is none
+}

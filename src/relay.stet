@@ -4,12 +4,13 @@ import ./agent { Policy }
 import ./desk { Desk }
 import ./outboxes { ClientId, Outboxes, Output }
 import ./protocol { AgentCommand, Farewell, Notice, ReaderCommand, ReaderName, Refusal }
+import ./transcript { Transcript }
 
 pub shared port Shared = SharedState<Relay>
 
 pub type Role = reader | agent(name: Text)
 
-type Reader { name: ReaderName }
+type Reader { name: ReaderName, transcript: Transcript = Transcript() }
 
 pub type Relay {
   desk: Desk,
@@ -66,7 +67,10 @@ pub fn Relay.disconnect(edit self, client: ClientId, role: Role, now: MonotonicT
 pub fn Relay.assign_waiting(edit self, now: MonotonicTime) {
   while @desk.assign_next(now) is some(made) {
     @outboxes.tell(made.reader, :agent(made.agent))
-    @tell_agent(made.agent, :open(made.reader, @readers.at(made.reader).name))
+    reader = @readers.at(made.reader)
+    agent = @agent_clients.at(made.agent)
+    @outboxes.tell(agent, :open(made.reader, reader.name))
+    for line in reader.transcript.lines { @outboxes.tell(agent, :earlier(made.reader, line)) }
   }
 }
 
@@ -84,8 +88,20 @@ pub fn Relay.connect_reader(edit self, name: ReaderName, now: MonotonicTime) -> 
 
 pub fn Relay.obey_reader(edit self, reader: ClientId, command: ReaderCommand, now: MonotonicTime) {
   match command {
+    :say(text) => @carry_from_reader(reader, text, now)
     :quit => @dismiss_reader(reader, :quit, now)
   }
+}
+
+fn Relay.carry_from_reader(edit self, reader: ClientId, text: Str, now: MonotonicTime) {
+  if not @readers.at_to_edit(reader).transcript.add_from_reader(text) {
+    fail Refusal.wait_for_reply
+  }
+
+  // If he's still in the line, his agent will get this from the transcript.
+  name: Text = @desk.agent_of.get(reader) else return
+  @desk.reader_wrote(reader, now)
+  @tell_agent(name, :from_reader(reader, text))
 }
 
 fn Relay.tell_place(edit self, reader: ClientId) {
@@ -129,12 +145,20 @@ pub fn Relay.obey_agent(edit self, name: Str, command: AgentCommand, now: Monoto
       @tell_agent(name, :shift(:finishing))
       @tell_if_shift_is_over(name)
     }
+    :say(chat, text) => @carry_from_agent(name, chat, text, now)
     :close(chat) => {
       @check_is_hers(name, chat)
       @dismiss_reader(chat, :closed, now)
     }
     :quit => @dismiss_agent(name, :quit, now)
   }
+}
+
+fn Relay.carry_from_agent(edit self, name: Str, reader: ClientId, text: Str, now: MonotonicTime) {
+  @check_is_hers(name, reader)
+  @readers.at_to_edit(reader).transcript.add_from_agent(text)
+  @desk.agent_wrote_to(reader, now)
+  @outboxes.tell(reader, :from_agent(name, text))
 }
 
 fn Relay.check_is_hers(self, name: Str, chat: ClientId) {

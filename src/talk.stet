@@ -7,11 +7,14 @@ import ./outboxes { ClientId }
 import ./protocol { Farewell, Notice, Refusal, max_line_size }
 import ./relay { Relay, Role }
 import ./staff { Staff }
+import ./transcript
 
 pub const options: listener.Options = listener.Options {
   read_timeout: 10m,  // Some terminals send a line a key at a time.
   shutdown_timeout: 4s,
+  max_connections: 10_000,
   files_per_connection: 0,
+  memory_per_connection: (20 << 10) + transcript.max_lines * max_line_size,
   limits: tasks.Limits { cpu: :per_slice(10s), memory: 64 << 20 },
 }
 
