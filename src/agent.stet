@@ -1,5 +1,5 @@
 // One agent and her chats, and whether she has room for another.
-import ./chat { Chat }
+import ./chat { Chat, Delay }
 import ./outboxes { ClientId }
 import ./pace { Pace }
 import ./projection { Reply, Rhythm }
@@ -48,8 +48,11 @@ fn Agent.rhythms(self, now: MonotonicTime) -> List<Rhythm> { @chats.map(chat => 
 
 // The longest that any of her readers is projected to wait if she takes one more.
 pub fn Agent.delay_with_another(self, policy: Policy, now: MonotonicTime) -> Duration {
-  replies = projection.coming_replies(@rhythms(now) + [@newcomer(policy)], @last_wrote - now)
-  projection.worst_delay(replies) else panic("the newcomer's reply is always projected")
+  projection.worst_delay(@replies_with_another(policy, now)) else panic("every chat has a reply")
+}
+
+fn Agent.replies_with_another(self, policy: Policy, now: MonotonicTime) -> List<Reply> {
+  projection.coming_replies(@rhythms(now) + [@newcomer(policy)], @last_wrote - now)
 }
 
 fn Agent.newcomer(self, policy: Policy) -> Rhythm {
@@ -92,7 +95,8 @@ pub fn Agent.take_reader(edit self, reader: ClientId, policy: Policy, now: Monot
 
   if not @has_room(policy, now) { return false }
   guess = @newcomer(policy)
-  @chats.push(Chat(reader, guess.reader_turn, guess.agent_turn, now))
+  projected = projection.next_delay(@replies_with_another(policy, now), @chats.size)
+  @chats.push(Chat(reader, guess.reader_turn, guess.agent_turn, projected, now))
   @last_assigned = now
   true
 }
@@ -109,6 +113,8 @@ pub fn Agent.reader_wrote(edit self, reader: ClientId, now: MonotonicTime) {
   at = @position_of(reader)
   if @chats[at].turn is :agent { return }  // He has been waiting since his first line.
   @chats[at].end_reader_turn(now)
+  projected = projection.next_delay(@coming_replies(now), at)
+  @chats[at].note_projection(projected)
 }
 
 pub fn Agent.wrote_to(edit self, reader: ClientId, now: MonotonicTime) {
@@ -126,6 +132,11 @@ pub fn Agent.wrote_to(edit self, reader: ClientId, now: MonotonicTime) {
 
   chat.agent_wrote(work, now)
   @last_wrote = now
+}
+
+// Returns none unless the reader is waiting for her reply.
+pub fn Agent.delay_of(self, reader: ClientId, now: MonotonicTime) -> Delay? {
+  @chats[@position_of(reader)].delay(now)
 }
 
 fn Agent.position_of(self, reader: ClientId) -> Int {

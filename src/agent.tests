@@ -69,3 +69,16 @@ test "an agent with nothing to do has room, whatever the settings" (settings: Po
   agent.start_shift()
   expect agent.has_room(settings, at(1s))
 }
+
+test "a wait keeps the projection that was made as it began" {
+  var agent = working_with([1, 2])
+  expect agent.delay_of(2, at(3s)) == Delay { projected: 40s, real: 3s }
+
+  agent.wrote_to(1, at(5s))
+  expect agent.delay_of(1, at(6s)) is none
+  expect agent.delay_of(2, at(6s)) == Delay { projected: 40s, real: 6s }
+
+  agent.reader_wrote(1, at(10s))
+  agent.reader_wrote(1, at(50s))
+  expect agent.delay_of(1, at(70s)) == Delay { projected: 35s, real: 60s }
+}

@@ -5,12 +5,16 @@ import ./projection { Rhythm }
 
 pub type Side = reader | agent
 
+// How long a reader was projected to wait for a reply, and how long he really has.
+pub data Delay { projected: Duration, real: Duration }
+
 pub type Chat {
   pub readonly reader: ClientId,
   pub readonly turn: Side,
   pub readonly turn_began: MonotonicTime,
   reader_pace: Pace,
   agent_pace: Pace,
+  pub readonly projected: Duration,  // the delay projected as the reader's latest wait began
 }
 
 // A chat opens with the reader waiting to be greeted, and with a guess at each side's turn.
@@ -18,6 +22,7 @@ pub fn Chat.new(
   reader: ClientId,
   reader_turn: Duration,
   agent_turn: Duration,
+  projected: Duration,
   now: MonotonicTime,
 ) -> Chat {
   Chat {
@@ -26,6 +31,7 @@ pub fn Chat.new(
     turn_began: now,
     reader_pace: Pace(reader_turn),
     agent_pace: Pace(agent_turn),
+    projected,
   }
 }
 
@@ -35,6 +41,14 @@ pub fn Chat.end_reader_turn(edit self, now: MonotonicTime) {
   @reader_pace.record(now - @turn_began)
   @turn = :agent
   @turn_began = now
+}
+
+pub fn Chat.note_projection(edit self, delay: Duration) { @projected = delay }
+
+// Returns none unless the reader is waiting for a reply.
+pub fn Chat.delay(self, now: MonotonicTime) -> Delay? {
+  if @turn is :reader { return none }
+  Delay { projected: @projected, real: now - @turn_began }
 }
 
 // `work` is how long she spent on the line. A line that follows one of her own is part of the same

@@ -66,3 +66,8 @@ spec fn is_a_turn_after(reply: Reply, start: Duration, rhythms: [Rhythm]) -> Boo
 
 // Returns none if there are no replies.
 pub fn worst_delay(replies: [Reply]) -> Duration? { replies.map(reply => reply.delay()).max() }
+
+pub fn next_delay(replies: [Reply], chat: Int) -> Duration {
+  next = replies.first_where(reply => reply.chat == chat) else panic("every chat has a reply")
+  next.delay()
+}
