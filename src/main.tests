@@ -2,7 +2,10 @@
 import tasks
 import server/scenarios { checkpoint, close, run_command, send_sigterm, wait, write_bytes }
 
-const tokens = ["AGENT_TOKENS=ann:ann-0123456789abcdef,bea:bea-0123456789abcdef"]
+const tokens = [
+  "AGENT_TOKENS=ann:ann-0123456789abcdef,bea:bea-0123456789abcdef",
+  "SUPERVISOR_TOKENS=sue:sue-0123456789abcdef",
+]
 
 fn with_relay(flags: [Str] = [], scene: fn()) {
   scenarios.run(main, settings: tokens[..] + ["--listen", "127.0.0.1:8090"] + flags, scene)
@@ -22,6 +25,10 @@ fn sign_in(name: Str) {
 fn start_work(name: Str) {
   sign_in(name)
   expect send(name, "ready") == "shift working\n"
+}
+
+fn supervise() {
+  expect send("sue", "supervisor sue-0123456789abcdef") == "welcome sue\n"
 }
 
 // Returns what the reader is told after the welcome.
@@ -238,5 +245,63 @@ test "a reader and an agent who hang up together leave no chat behind" with scen
     )
     start_work("bea")
     expect dial_in("sam") == "waiting 1\nagent bea\n"
+  })
+}
+
+test "a token or a command is good only for its own role" with scenarios {
+  with_relay(() => {
+    expect send("a", "supervisor ann-0123456789abcdef") == "bye bad_token\n"
+    expect send("b", "agent sue-0123456789abcdef") == "bye bad_token\n"
+    supervise()
+    sign_in("ann")
+    _ = dial_in("rita")
+    for (name, command) in [("rita", "board"), ("ann", "board"), ("sue", "close 3")] {
+      expect send(name, command) == "error bad_command\n"
+    }
+  })
+}
+
+test "a supervisor is told how each wait ends" with scenarios {
+  with_relay(() => {
+    supervise()
+    start_work("ann")
+    for name in ["rita", "sam", "tom"] { _ = dial_in(name) }  // They arrive 0.1 s apart.
+    wait(12s)
+    _ = send("ann", "say 3 Hello\nsay 3 How can I help?")
+    expect receive("sue") == "replied ann 3 projected=20.0 real=12.3\n"
+
+    wait(70s)
+    _ = send("sam", "quit")
+    _ = send("ann", "quit")
+    expect send("sue", "board").lines() == [
+      "unanswered ann 4 projected=39.9 real=82.4",
+      "unanswered ann 5 projected=59.8 real=82.3",
+      "desk limit=60.0 waiting=2",
+      "record ann replies=1 unanswered=2 late=2 projected_mean=20.0 real_mean=12.3 real_worst=82.4",
+      "end",
+    ]
+  })
+}
+
+test "the board has each chat's projected delay beside its real one" with scenarios {
+  with_relay(() => {
+    start_work("ann")
+    for name in ["rita", "sam"] { _ = dial_in(name) }
+    wait(9800ms)
+    _ = send("ann", "say 2 Hello")
+    supervise()
+    expect send("sue", "board").lines() == [
+      "desk limit=60.0 waiting=0",
+      "agent ann shift=working chats=2 projected_worst=29.9 with_another=39.8",
+      "chat ann 2 turn=reader reader_turn=30.0 agent_turn=20.0 projected=20.0 real=-",
+      "chat ann 3 turn=agent reader_turn=30.0 agent_turn=20.0 projected=39.9 real=10.1",
+      "record ann replies=1 unanswered=0 late=0 projected_mean=20.0 real_mean=10.0 real_worst=10.0",
+      "end",
+    ]
+
+    // Chats go on once she has left.
+    expect send("sue", "quit") == "bye quit\n"
+    _ = send("ann", "say 3 Hello")
+    expect receive("sam") == "from ann Hello\n"
   })
 }

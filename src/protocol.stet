@@ -1,6 +1,8 @@
 // The lines that clients send, and the lines that they're sent. A chat's number is its reader's id.
 import ./agent { Shift }
+import ./chat { Delay }
 import ./outboxes { ClientId }
+import ./scorecard { Outcome }
 import ./transcript { Line }
 
 pub const max_line_size = 2_048
@@ -8,7 +10,7 @@ pub const max_line_size = 2_048
 pub type ReaderName = Text where 1 <= it.size <= 100
 
 // A connection's first line.
-pub type Greeting = reader(ReaderName) | agent(token: Text)
+pub type Greeting = reader(ReaderName) | agent(token: Text) | supervisor(token: Text)
 
 pub type ReaderCommand = say(Text) | quit
 
@@ -19,10 +21,13 @@ pub type AgentCommand =
   | close(chat: ClientId)
   | quit
 
+pub type SupervisorCommand = board | quit
+
 pub fn parse_greeting(line: [u8]) -> Greeting? {
   match first_word(try printable(line)) {
     ("reader", name) => :reader(try ReaderName.of(name))
     ("agent", token) => :agent(token)
+    ("supervisor", token) => :supervisor(token)
     else => none
   }
 }
@@ -48,6 +53,10 @@ pub fn parse_agent_command(line: [u8]) -> AgentCommand? {
     ("quit", "") => :quit
     else => none
   }
+}
+
+pub fn parse_supervisor_command(line: [u8]) -> SupervisorCommand? {
+  SupervisorCommand.from_name((try printable(line)).trim())
 }
 
 // With a control character, a message could pass for a line of the relay's, or drive a terminal.
@@ -96,6 +105,9 @@ pub type Notice =
   | earlier(chat: ClientId, line: Line)
   | from_reader(chat: ClientId, text: Text)
   | closed(chat: ClientId)
+  // For a supervisor:
+  | wait_ended(outcome: Outcome, agent: Text, chat: ClientId, delay: Delay)
+  | board(rows: List<Text>)
 
 pub fn Notice.line(self) -> Text {
   match self {
@@ -111,5 +123,10 @@ pub fn Notice.line(self) -> Text {
     :earlier(chat, line) => "earlier {chat} {line.from.name} {line.text}\n"
     :from_reader(chat, text) => "from {chat} {text}\n"
     :closed(chat) => "closed {chat}\n"
+    :wait_ended(outcome, name, chat, Delay { projected, real }) =>
+      "{outcome.name} {name} {chat} projected={seconds(projected)} real={seconds(real)}\n"
+    :board(rows) => "{rows.join("\n")}\nend\n"
   }
 }
+
+pub fn seconds(time: Duration?) -> Text { time?.float_seconds().to_fixed(1) else "-" }

@@ -1,14 +1,18 @@
 // The state that all connections share, and what each command does to it.
 import shared_state { SharedState, Table, Visitor }
 import ./agent { Policy }
+import ./board
 import ./desk { Desk }
 import ./outboxes { ClientId, Outboxes, Output }
-import ./protocol { AgentCommand, Farewell, Notice, ReaderCommand, ReaderName, Refusal }
+import ./protocol {
+  AgentCommand, Farewell, Notice, ReaderCommand, ReaderName, Refusal, SupervisorCommand,
+}
+import ./scorecard { Outcome, Scorecard }
 import ./transcript { Transcript }
 
 pub shared port Shared = SharedState<Relay>
 
-pub type Role = reader | agent(name: Text)
+pub type Role = reader | agent(name: Text) | supervisor
 
 type Reader { name: ReaderName, transcript: Transcript = Transcript() }
 
@@ -16,6 +20,8 @@ pub type Relay {
   desk: Desk,
   readers: Table<ClientId, Reader> = Table(),
   agent_clients: Table<Text, ClientId> = Table(),
+  scorecards: Table<Text, Scorecard> = Table(),  // for each agent who has ever signed in
+  supervisors: List<ClientId> = [],
   outboxes: Outboxes = Outboxes(),
 }
 
@@ -23,6 +29,7 @@ fn Relay.visit_tables(edit self, edit visitor: Visitor) {
   @desk.visit_tables(edit visitor)
   @readers.visit(edit visitor)
   @agent_clients.visit(edit visitor)
+  @scorecards.visit(edit visitor)
   @outboxes.visit_tables(edit visitor)
 }
 
@@ -58,6 +65,7 @@ pub fn Relay.disconnect(edit self, client: ClientId, role: Role, now: MonotonicT
   match role {
     :reader => if @readers.has(client) { @dismiss_reader(client, :quit, now) }
     :agent(name) => if @agent_clients.get(name) == client { @dismiss_agent(name, :quit, now) }
+    :supervisor => @supervisors.retain(other => other != client)
   }
 
   @outboxes.remove(client)
@@ -111,6 +119,7 @@ fn Relay.tell_place(edit self, reader: ClientId) {
 
 fn Relay.dismiss_reader(edit self, reader: ClientId, farewell: Farewell, now: MonotonicTime) {
   his_agent: Text? = @desk.agent_of.get(reader)
+  if his_agent is some(name) { @report_wait(:unanswered, name, reader, now) }
   @desk.remove_reader(reader)
   @readers.remove(reader)
   @outboxes.tell(reader, :bye(farewell))
@@ -129,6 +138,7 @@ pub fn Relay.connect_agent(edit self, name: Str, now: MonotonicTime) -> ClientId
   client = @outboxes.open()
   @agent_clients.put(name, client)
   @desk.add_agent(name, now)
+  if not @scorecards.has(name) { @scorecards.put(name, Scorecard()) }
   @outboxes.tell(client, :welcome(name))
   client
 }
@@ -157,6 +167,7 @@ pub fn Relay.obey_agent(edit self, name: Str, command: AgentCommand, now: Monoto
 fn Relay.carry_from_agent(edit self, name: Str, reader: ClientId, text: Str, now: MonotonicTime) {
   @check_is_hers(name, reader)
   @readers.at_to_edit(reader).transcript.add_from_agent(text)
+  @report_wait(:replied, name, reader, now)
   @desk.agent_wrote_to(reader, now)
   @outboxes.tell(reader, :from_agent(name, text))
 }
@@ -176,9 +187,40 @@ fn Relay.tell_if_shift_is_over(edit self, name: Str) {
 
 fn Relay.dismiss_agent(edit self, name: Str, farewell: Farewell, now: MonotonicTime) {
   stranded = @desk.agents.at(name).chats.map(chat => chat.reader)
+  for reader in stranded { @report_wait(:unanswered, name, reader, now) }
   @desk.remove_agent(name)
   @tell_agent(name, :bye(farewell))
   @agent_clients.remove(name)
   for reader in stranded { @tell_place(reader) }
   @assign_waiting(now)
+}
+
+// Supervisors
+
+pub fn Relay.connect_supervisor(edit self, name: Str) -> ClientId {
+  client = @outboxes.open()
+  @supervisors.push(client)
+  @outboxes.tell(client, :welcome(name))
+  client
+}
+
+pub fn Relay.obey_supervisor(
+  edit self,
+  client: ClientId,
+  command: SupervisorCommand,
+  now: MonotonicTime,
+) {
+  match command {
+    :board => @outboxes.tell(client, :board(board.rows(@desk, @scorecards, now)))
+    :quit => @outboxes.tell(client, :bye(:quit))
+  }
+}
+
+// Reports the reader's wait for a reply, if he has one. Call it just before that wait is ended.
+fn Relay.report_wait(edit self, outcome: Outcome, name: Str, reader: ClientId, now: MonotonicTime) {
+  delay = @desk.agents.at(name).delay_of(reader, now) else return
+  @scorecards.at_to_edit(name).record(outcome, delay, @desk.policy.limit)
+  for client in @supervisors {
+    @outboxes.tell(client, :wait_ended(outcome, name, reader, delay))
+  }
 }

@@ -1,22 +1,27 @@
-// Who may sign in as an agent. Readers need no token.
+// Who may sign in as an agent or a supervisor. Readers need no token.
 import net
 import server/auth_throttle
 import server/config { Tokens }
 import ./protocol { Farewell }
 
-pub type Staff { agents: Tokens }
+pub type Staff { agents: Tokens, supervisors: Tokens }
 
 pub fn from_env() -> Staff {
   agents = config.tokens_from_env("AGENT_TOKENS")
-  if not agents.names().all(name => protocol.is_word(name)) {
-    fail config.exit_error(2, "each name in AGENT_TOKENS has to be one word")
+  supervisors = config.tokens_from_env("SUPERVISOR_TOKENS")
+  if not (agents.names() + supervisors.names()).all(name => protocol.is_word(name)) {
+    fail config.exit_error(2, "each name in AGENT_TOKENS and SUPERVISOR_TOKENS has to be one word")
   }
 
-  Staff { agents }
+  Staff { agents, supervisors }
 }
 
 pub fn Staff.agent_name(self, socket: net.Conn, token: Str) -> Text {
   owner(socket, token, @agents)
+}
+
+pub fn Staff.supervisor_name(self, socket: net.Conn, token: Str) -> Text {
+  owner(socket, token, @supervisors)
 }
 
 fn owner(socket: net.Conn, token: Str, tokens: Tokens) -> Text {

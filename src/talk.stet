@@ -47,6 +47,11 @@ fn open_session(socket: net.Conn, greeting: [u8], staff: Staff) -> Session fails
       client = relay.change((state, now) => state.connect_agent(name, now))
       Session { client, role: :agent(name) }
     }
+    :supervisor(token) => {
+      name = staff.supervisor_name(socket, token)
+      client = relay.change((state, _) => state.connect_supervisor(name))
+      Session { client, role: :supervisor }
+    }
   }
 }
 
@@ -92,6 +97,10 @@ fn run_command(edit state: Relay, session: Session, line: [u8], now: MonotonicTi
     :agent(name) => {
       command = protocol.parse_agent_command(line) else fail Refusal.bad_command
       state.obey_agent(name, command, now)
+    }
+    :supervisor => {
+      command = protocol.parse_supervisor_command(line) else fail Refusal.bad_command
+      state.obey_supervisor(session.client, command, now)
     }
   }
 }

@@ -8,7 +8,10 @@ fn main() {
   program = Env.get("PROGRAM") else panic("PROGRAM isn't set")
   port = settings.port("PORT") else panic("PORT isn't set")
   command = exec.any_program(program, ["--listen", "127.0.0.1:{port}"])
-  tokens = [exec.EnvVar { name: "AGENT_TOKENS", value: "ann:ann-0123456789abcdef" }]
+  tokens = [
+    exec.EnvVar { name: "AGENT_TOKENS", value: "ann:ann-0123456789abcdef" },
+    exec.EnvVar { name: "SUPERVISOR_TOKENS", value: "sue:sue-0123456789abcdef" },
+  ]
   :started(server) = exec.start(command, exec.Start {
     output: :pipe,
     error: :inherit,

@@ -1,0 +1,52 @@
+// What a supervisor sees: each agent and each chat, with projected delays beside real ones.
+import shared_state { Table }
+import ./agent { Agent, Policy }
+import ./chat { Chat }
+import ./desk { Desk }
+import ./projection
+import ./protocol { seconds }
+import ./scorecard { Scorecard }
+
+pub fn rows(desk: Desk, scorecards: Table<Text, Scorecard>, now: MonotonicTime) -> List<Text> {
+  var board: List<Text> = ["desk limit={seconds(desk.policy.limit)} waiting={desk.line.size}"]
+  for name in scorecards.keys().sorted() {
+    if desk.agents.get(name) is some(agent) {
+      board.push(agent_row(name, agent, desk.policy, now))
+      replies = agent.coming_replies(now)
+      for at, chat in agent.chats {
+        board.push(chat_row(name, chat, projection.next_delay(replies, at), now))
+      }
+    }
+
+    board.push(record_row(name, scorecards.at(name)))
+  }
+
+  board
+}
+
+fn agent_row(name: Str, agent: Agent, policy: Policy, now: MonotonicTime) -> Text {
+  [
+    "agent {name} shift={agent.shift.name} chats={agent.chats.size}",
+    "projected_worst={seconds(projection.worst_delay(agent.coming_replies(now)))}",
+    "with_another={seconds(agent.delay_with_another(policy, now))}",
+  ].join(" ")
+}
+
+fn chat_row(name: Str, chat: Chat, next_delay: Duration, now: MonotonicTime) -> Text {
+  rhythm = chat.rhythm(now)
+  wait = chat.delay(now)
+  [
+    "chat {name} {chat.reader} turn={chat.turn.name}",
+    "reader_turn={seconds(rhythm.reader_turn)} agent_turn={seconds(rhythm.agent_turn)}",
+    "projected={seconds(wait?.projected else next_delay)} real={seconds(wait?.real)}",
+  ].join(" ")
+}
+
+fn record_row(name: Str, card: Scorecard) -> Text {
+  mean = card.mean()
+  [
+    "record {name} replies={card.replies} unanswered={card.unanswered} late={card.late}",
+    "projected_mean={seconds(mean?.projected)} real_mean={seconds(mean?.real)}",
+    "real_worst={seconds(card.worst)}",
+  ].join(" ")
+}
