@@ -1,3 +1,5 @@
+import random
+
 const policy = Policy {}
 
 fn at(elapsed: Duration) -> MonotonicTime { MonotonicTime.distant_past() + elapsed }
@@ -47,11 +49,12 @@ test "several lines in a row are one turn, on either side" {
   expect agent.newcomer(policy).agent_turn == 40s
 }
 
-test "a reader is expected after his usual turn, and from then on at any moment" {
+test "a reader is expected after his usual turn, or if he's overdue, after as long again" {
   var agent = working_with([1])
   agent.wrote_to(1, at(20s))
-  expect agent.rhythms(at(25s))[0].asks_at == 25s
-  expect agent.rhythms(at(1h))[0].asks_at == 0s
+  expect agent.rhythms(at(22s)) == [Rhythm { asks_at: 3s, reader_turn: 5s, agent_turn: 20s }]
+  expect agent.rhythms(at(25s)) == [Rhythm { asks_at: 0s, reader_turn: 5s, agent_turn: 20s }]
+  expect agent.rhythms(at(60s)) == [Rhythm { asks_at: 35s, reader_turn: 40s, agent_turn: 20s }]
 }
 
 test "a slow agent still gets one reader at a time" (minutes: u16) {
@@ -81,4 +84,58 @@ test "a wait keeps the projection that was made as it began" {
   agent.reader_wrote(1, at(10s))
   agent.reader_wrote(1, at(50s))
   expect agent.delay_of(1, at(70s)) == Delay { projected: 35s, real: 60s }
+}
+
+// Four hours of work with an endless line of readers, who each want eight replies. Every turn takes
+// between half and one and a half times what's usual for that side.
+type Caller { id: ClientId, writes_at: Int, replies_left: Int = 8 }
+data Workload { mean_chats: F64, replies: Int, late: Int }
+
+fn work_a_shift(reader_seconds: Int, agent_seconds: Int) -> Workload {
+  shift_seconds = 4 * 3_600
+  var rng = random.new(1), agent = working_with([]), callers = List<Caller>()
+  var work_left = agent_seconds, chat_seconds = 0, replies = 0, late = 0
+  for second in 0..shift_seconds {
+    now = at(second * 1s)
+    if callers.find_min_by(one => one.writes_at) is some(first)
+        and callers[first].writes_at < second {
+      work_left -= 1
+      if work_left == 0 {
+        edit caller = callers[first]
+        agent.wrote_to(caller.id, now)
+        replies += 1
+        if second - caller.writes_at > 60 { late += 1 }
+        caller.writes_at = second + roughly(reader_seconds, edit rng)
+        caller.replies_left -= 1
+        if caller.replies_left == 0 { agent.close_chat(callers.remove(first).id) }
+        work_left = roughly(agent_seconds, edit rng)
+      }
+    }
+
+    for caller in callers {
+      if caller.writes_at == second { agent.reader_wrote(caller.id, now) }
+    }
+
+    if agent.take_reader(second, policy, now) {
+      callers.push(Caller { id: second, writes_at: second })
+    }
+
+    chat_seconds += callers.size
+  }
+
+  Workload { mean_chats: F64(chat_seconds) / F64(shift_seconds), replies, late }
+}
+
+fn roughly(seconds: Int, edit rng: random.Rng) -> Int { seconds / 2 + rng.below(seconds + 1) }
+
+test "she's given twice as many slow typists as quick readers, and they're still less work" {
+  quick = work_a_shift(reader_seconds: 4, agent_seconds: 20)
+  slow = work_a_shift(reader_seconds: 240, agent_seconds: 20)
+  expect quick.mean_chats >= 2.0 and slow.mean_chats >= 2.0 * quick.mean_chats
+  expect slow.replies < quick.replies / 2
+}
+
+test "though turns vary, 19 in 20 real replies are within the limit" {
+  load = work_a_shift(reader_seconds: each(4, 30, 120, 240), agent_seconds: each(10, 20))
+  expect load.late * 20 <= load.replies
 }

@@ -64,11 +64,19 @@ pub fn Chat.agent_wrote(edit self, work: Duration, now: MonotonicTime) {
 }
 
 pub fn Chat.rhythm(self, now: MonotonicTime) -> Rhythm {
-  reader_turn = @reader_pace.quick_turn()
-  asks_at = match @turn {
-    :agent => @turn_began - now
-    :reader => max(@turn_began - now + reader_turn, 0s)  // If he's overdue, it could be any moment.
-  }
+  usual = @reader_pace.quick_turn()
+  agent_turn = @agent_pace.slow_turn()
+  elapsed = now - @turn_began
+  match @turn {
+    :agent => Rhythm { asks_at: -elapsed, reader_turn: usual, agent_turn }
+    :reader if elapsed <= usual => Rhythm {
+      asks_at: usual - elapsed,
+      reader_turn: usual,
+      agent_turn,
+    }
 
-  Rhythm { asks_at, reader_turn, agent_turn: @agent_pace.slow_turn() }
+    // He's slower than was thought, so he's given as long again as he's overdue. If every such
+    // reader were expected at once, slow typists would leave no more room than quick ones.
+    :reader => Rhythm { asks_at: elapsed - usual, reader_turn: elapsed, agent_turn }
+  }
 }

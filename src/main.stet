@@ -1,4 +1,4 @@
-// relay --listen HOST:PORT [--limit 60s] [--reader-turn 30s] [--agent-turn 20s]
+// relay --listen HOST:PORT [--limit 60s] [--reader-turn 5s] [--agent-turn 20s]
 //
 // A support chat relay. README.md describes its protocol.
 import cli

@@ -284,7 +284,7 @@ test "a supervisor is told how each wait ends" with scenarios {
 }
 
 test "the board has each chat's projected delay beside its real one" with scenarios {
-  with_relay(() => {
+  with_relay(["--reader-turn", "30s"], () => {
     start_work("ann")
     for name in ["rita", "sam"] { _ = dial_in(name) }
     wait(9800ms)

@@ -3,7 +3,7 @@
 // An estimate is a quartile and not a mean. That errs on the safe side, and one odd turn, such as a
 // reader leaving to find her card, soon doesn't move it.
 
-const turns_kept = 7
+const turns_kept = 15
 
 pub type Pace { pub readonly turns: List<Duration> } where 1 <= turns.size <= turns_kept
 

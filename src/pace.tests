@@ -19,8 +19,9 @@ test "one odd turn doesn't move a settled pace" {
   expect pace.quick_turn() == 30s and pace.slow_turn() == 30s
 }
 
-test "only the latest seven turns count" {
-  expect pace_after([1s, 2s, 3s, 4s, 5s, 6s, 7s, 8s]).turns == [2s, 3s, 4s, 5s, 6s, 7s, 8s]
+test "only the latest fifteen turns count" {
+  turns = List.filled_by(16, i => i * 1s)
+  expect pace_after(turns).turns == turns[1..]
 }
 
 test "the latest turn can be extended" {
