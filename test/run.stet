@@ -1,32 +1,119 @@
-// Runs the built relay, for what a simulation can't show: real sockets, speed and memory.
+// Runs the built relay on real sockets, with the largest handover and with a crowd.
 import exec
 import net
 import settings
-import unix
+import tasks
+import server/listener { Connection }
+
+const agent_count = 3
+const chats_per_agent = 50
+const transcript_lines = 50
 
 fn main() {
-  program = Env.get("PROGRAM") else panic("PROGRAM isn't set")
   port = settings.port("PORT") else panic("PORT isn't set")
-  command = exec.any_program(program, ["--listen", "127.0.0.1:{port}"])
+  program = Env.get("PROGRAM") else panic("PROGRAM isn't set")
   tokens = [
-    exec.EnvVar { name: "AGENT_TOKENS", value: "ann:ann-0123456789abcdef" },
+    exec.EnvVar {
+      name: "AGENT_TOKENS",
+      value: "a0:a0-0123456789abcdef,a1:a1-0123456789abcdef,a2:a2-0123456789abcdef",
+    },
     exec.EnvVar { name: "SUPERVISOR_TOKENS", value: "sue:sue-0123456789abcdef" },
   ]
+
+  // With such a limit, only the quota of chats holds an agent back.
+  command = exec.any_program(program, ["--listen", "127.0.0.1:{port}", "--limit", "1h"])
   :started(server) = exec.start(command, exec.Start {
     output: :pipe,
     error: :inherit,
     settings: tokens,
-  }) else panic("the server didn't start")
+  }) else panic("the relay didn't start")
 
-  if Exec.stream(server, :output)?.next() is none { panic("the server didn't start") }
+  if Exec.stream(server, :output)?.next() is none { panic("the relay didn't start") }
 
-  reader = net.connect("127.0.0.1", port)
-  reader.add("reader Rita\n".bytes)
-  if not (reader.next() else []).starts_with("welcome Rita\n") { panic("no welcome") }
+  hand_over_full_transcripts(port)
+  serve_a_crowd(port)
+  if exec.stop(server, :term, 10s) is not :exited(0) { panic("the relay didn't stop cleanly") }
+}
 
-  // On Windows, :term is a kill.
-  stopped = exec.stop(server, :term, 10s)
-  if stopped is not :exited(0) and Process.system() is not :windows {
-    panic("the server didn't stop cleanly")
+fn token(name: Str) -> Text { "{name}-0123456789abcdef" }
+
+// The socket closes when it's dropped, so it's kept beside its connection.
+type Client { socket: net.Conn, connection: Connection }
+
+fn dial(port: net.Port, greeting: Str) -> Client {
+  socket = net.connect("127.0.0.1", port)
+  connection = listener.wrap_outgoing(socket.id(), 30s)
+  var client = Client { socket, connection }
+  client.say(greeting)
+  _ = client.hear("welcome ")
+  client
+}
+
+fn Client.say(edit self, line: Str) {
+  @connection.send("{line}\n")
+  @connection.flush()
+}
+
+// Reads a line that has to begin with `start`, and returns the rest.
+fn Client.hear(edit self, start: Str) -> Text {
+  line = @connection.read_line(4_096).utf8_lossy()
+  line.strip_prefix(start) else panic("expected {start}, but heard {line}")
+}
+
+// One agent is given the most chats that she can have, each with the longest transcript.
+fn hand_over_full_transcripts(port: net.Port) {
+  longest = "x".repeat(2_048 - "say ".size)
+  var readers = List<Client>()
+  for _ in 0..=chats_per_agent {
+    var reader = dial(port, "reader Rita")
+    _ = reader.hear("waiting ")
+    for _ in 0..=transcript_lines { reader.say("say {longest}") }
+    _ = reader.hear("error wait_for_reply")
+    reader.say("say {longest}x")
+    _ = reader.hear("error too_long")
+    readers.push(reader)
+  }
+
+  var agent = dial(port, "agent {token("a0")}")
+  agent.say("ready\nquit")
+  _ = agent.hear("shift working")
+  for chat in 1..=chats_per_agent {
+    _ = agent.hear("open {chat} Rita")
+    for _ in 0..transcript_lines { _ = agent.hear("earlier {chat} reader {longest}") }
+  }
+
+  _ = agent.hear("bye quit")
+  for edit reader in readers {
+    reader.say("quit")
+    while reader.hear("") != "bye quit" {}
+  }
+}
+
+// More readers dial in together than the agents can hold, and each has to hear his own words back.
+fn serve_a_crowd(port: net.Port) {
+  tasks.cancel_when(
+    () => tasks.each_index(agent_count * chats_per_agent + 250, i => chat_as_reader(port, i)),
+    () => tasks.each_index(agent_count, i => echo_as_agent(port, "a{i}") catch e {
+      if not tasks.is_canceled() { panic("an agent was cut off: {e}") }
+    }),
+  )
+}
+
+fn chat_as_reader(port: net.Port, number: Int) {
+  var reader = dial(port, "reader Rita")
+  _ = reader.hear("waiting ")
+  agent = reader.hear("agent ")
+  for turn in 0..20 {
+    reader.say("say {number} {turn}.")
+    _ = reader.hear("from {agent} {number} {turn}.")
+  }
+}
+
+fn echo_as_agent(port: net.Port, name: Str) {
+  var agent = dial(port, "agent {token(name)}")
+  agent.say("ready")
+  loop {
+    line = agent.hear("")
+    if line.strip_prefix("from ") is some(message) { agent.say("say {message}") }
   }
 }
