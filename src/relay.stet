@@ -90,7 +90,9 @@ pub fn Relay.connect_reader(edit self, name: ReaderName, now: MonotonicTime) -> 
   @desk.add_reader(reader)
   @outboxes.tell(reader, :welcome(name))
   @tell_place(reader)
-  @assign_waiting(now)
+
+  // If others are ahead of him, there was no room a moment ago, and looking again is costly.
+  if @desk.line.size == 1 { @assign_waiting(now) }
   reader
 }
 

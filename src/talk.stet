@@ -14,7 +14,7 @@ pub const options: listener.Options = listener.Options {
   shutdown_timeout: 4s,
   max_connections: 10_000,
   files_per_connection: 0,
-  memory_per_connection: (20 << 10) + transcript.max_lines * max_line_size,
+  memory_per_connection: 2 * transcript.max_lines * max_line_size,  // with buffers, as measured
   limits: tasks.Limits { cpu: :per_slice(10s), memory: 64 << 20 },
 }
 
