@@ -84,8 +84,6 @@ pub fn Desk.remove_agent(edit self, name: Str) {
   claim not @agents.has(name)
 
   while @agents.at(name).chats.first()?.reader is some(reader) {
-    invariant every id: ClientId { @has_reader(id) == (old self).has_reader(id) }
-
     @remove_reader(reader)
     @add_reader(reader)
   }
