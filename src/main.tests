@@ -50,6 +50,14 @@ test "a bad greeting closes the connection" with scenarios {
   })
 }
 
+test "a caller who never says who he is gets a minute" with scenarios {
+  with_relay(() => {
+    expect receive("stranger") == ""
+    wait(61s)
+    expect receive("stranger") == "bye timeout\n"
+  })
+}
+
 test "a slip after the greeting doesn't cost the connection" with scenarios {
   with_relay(() => {
     _ = send("rita", "reader Rita")
