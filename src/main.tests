@@ -27,8 +27,8 @@ fn start_work(name: Str) {
   expect send(name, "ready") == "shift working\n"
 }
 
-fn supervise() {
-  expect send("sue", "supervisor sue-0123456789abcdef") == "welcome sue\n"
+fn supervise(connection: Str = "sue") {
+  expect send(connection, "supervisor sue-0123456789abcdef") == "welcome sue\n"
 }
 
 // Returns what the reader is told after the welcome.
@@ -311,5 +311,62 @@ test "the board has each chat's projected delay beside its real one" with scenar
     expect send("sue", "quit") == "bye quit\n"
     _ = send("ann", "say 3 Hello")
     expect receive("sam") == "from ann Hello\n"
+  })
+}
+
+test "every supervisor is told of a wait, for as long as she stays" with scenarios {
+  with_relay(() => {
+    supervise()
+    supervise("wall")
+    start_work("ann")
+    for name in ["rita", "sam"] { _ = dial_in(name) }
+    _ = send("ann", "say 4 Hello")
+    for name in ["sue", "wall"] {
+      expect receive(name) == "replied ann 4 projected=20.0 real=0.2\n"
+    }
+
+    (leaves, stays) = each(("sue", "wall"), ("wall", "sue"))
+    expect send(leaves, "quit") == "bye quit\n"
+    _ = send("ann", "say 5 Hello")
+    expect receive(stays) == "replied ann 5 projected=39.9 real=0.4\n"
+  })
+}
+
+test "a reply is late if it took longer than --limit" with scenarios {
+  (limit, real, late) = each(("30s", 45s, 1), ("2m", 90s, 0))
+  with_relay(["--limit", limit], () => {
+    start_work("ann")
+    _ = dial_in("rita")
+    wait(real)
+    _ = send("ann", "say 2 Hello")
+    supervise()
+    expect send("sue", "board").contains("record ann replies=1 unanswered=0 late={late} ")
+  })
+}
+
+test "an agent keeps her record when she signs in again" with scenarios {
+  with_relay(() => {
+    start_work("ann")
+    _ = dial_in("rita")
+    wait(70s)
+    _ = send("ann", each("say 2 Hello", "say 2 Hello\nquit"))
+    expect send("laptop", "agent ann-0123456789abcdef") == "welcome ann\n"
+    supervise()
+    expect send("sue", "board")
+      .lines()
+      .has(
+        "record ann replies=1 unanswered=0 late=1 projected_mean=20.0 real_mean=70.1 real_worst=70.1"
+      )
+  })
+}
+
+test "each of a lost agent's readers is told his own place" with scenarios {
+  with_relay(() => {
+    start_work("ann")
+    for name in ["rita", "sam", "tom"] { _ = dial_in(name) }
+    expect dial_in("uma") == "waiting 1\n"
+    close("ann")
+    for ahead, name in ["rita", "sam", "tom"] { expect receive(name) == "waiting {ahead + 1}\n" }
+    expect dial_in("vic") == "waiting 5\n"
   })
 }
