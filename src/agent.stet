@@ -49,6 +49,12 @@ fn Agent.rhythms(self, now: MonotonicTime) -> List<Rhythm> { @chats.map(chat => 
 
 // The longest that any of her readers is projected to wait if she takes one more.
 pub fn Agent.delay_with_another(self, policy: Policy, now: MonotonicTime) -> Duration {
+  claim every reply in @replies_with_another(policy, now) {
+    reply.sent_at - reply.asked_at <= result
+  }
+
+  claim any reply in @replies_with_another(policy, now) { reply.sent_at - reply.asked_at == result }
+
   projection.worst_delay(@replies_with_another(policy, now)) else panic("every chat has a reply")
 }
 
@@ -67,6 +73,14 @@ fn Agent.newcomer(self, policy: Policy) -> Rhythm {
 pub fn Agent.is_available(self) -> Bool { @shift is :working and @chats.size < max_chats }
 
 pub fn Agent.has_room(self, policy: Policy, now: MonotonicTime) -> Bool {
+  // Only her shift, the quota or a late reply can keep a reader from her.
+  claim result
+    or @shift is not :working
+    or @chats.size >= 50
+    or any reply in @replies_with_another(policy, now) {
+      reply.sent_at - reply.asked_at > policy.limit
+    }
+
   @is_available() and @delay_with_another(policy, now) <= policy.limit
 }
 

@@ -131,6 +131,16 @@ pub fn Desk.assign_next(edit self, now: MonotonicTime) -> Assignment? {
     }
   }
 
+  // Nobody is left waiting while an agent has room.
+  claim if result is none and not (old @line).is_empty() {
+    every name: Text {
+      if (old @agents).get(name) is some(one) { not one.has_room(@policy, now) }
+    }
+  }
+
+  // He goes to the agent who has most room.
+  claim if result is some(made) { (old self).is_roomiest(made.agent, now) }
+
   reader = try @line.first()
   name = try @roomiest_agent(now)
   if not @agents.at_to_edit(name).take_reader(reader, @policy, now) { return none }
@@ -142,9 +152,32 @@ pub fn Desk.assign_next(edit self, now: MonotonicTime) -> Assignment? {
 // Of the agents who are taking readers, the one whose longest projected delay would be shortest. In
 // a tie, it's whoever has gone longest without a new reader.
 fn Desk.roomiest_agent(self, now: MonotonicTime) -> Text? {
+  claim if result is some(name) {
+    @is_roomiest(name, now) and @agents.at(name).is_available()
+  } else {
+    every name: Text {
+      if @agents.get(name) is some(one) { not one.is_available() }
+    }
+  }
+
   names = @agents.keys_where((_, one) => one.is_available())
+  prove every name: Text {
+    names.has(name) == (@agents.get(name) is some(one) and one.is_available())
+  }
+
   try names.min_by(name => {
     one = @agents.at(name)
     (one.delay_with_another(@policy, now), one.last_assigned, name[..])
   })
+}
+
+spec fn Desk.is_roomiest(self, name: Text, now: MonotonicTime) -> Bool {
+  chosen = @agents.get(name) else return false
+  hers = chosen.delay_with_another(@policy, now)
+  every other_name: Text {
+    if @agents.get(other_name) is some(other) and other.is_available() {
+      theirs = other.delay_with_another(@policy, now)
+      hers < theirs or (hers == theirs and chosen.last_assigned <= other.last_assigned)
+    }
+  }
 }

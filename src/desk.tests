@@ -1,7 +1,7 @@
 fn at(elapsed: Duration) -> MonotonicTime { MonotonicTime.distant_past() + elapsed }
 
-fn desk_with(names: [Str], readers: Int) -> Desk {
-  var desk = Desk(Policy {})
+fn desk_with(names: [Str], readers: Int, policy: Policy = Policy {}) -> Desk {
+  var desk = Desk(policy)
   for name in names {
     desk.add_agent(name, at(0s))
     desk.start_shift(name)
@@ -50,4 +50,42 @@ test "a lost agent's readers wait for room, ahead of later ones" {
 
   desk.remove_agent("ann")
   expect desk.line == [1, 2, 3, 4, 5, 6, 7]
+}
+
+// The readers write a minute apart, five times each. Returns the time of the last reply.
+fn Desk.play_chats(
+  edit self,
+  readers: [ClientId],
+  start: Duration,
+  reader_turn: Duration,
+  agent_turn: Duration,
+) -> Duration {
+  var replied = start
+  for round in 0..5 {
+    for place, reader in readers {
+      asked = start + round * (reader_turn + agent_turn) + place * 1m
+      replied = asked + agent_turn
+      @reader_wrote(reader, at(asked))
+      @agent_wrote_to(reader, at(replied))
+    }
+  }
+
+  replied
+}
+
+test "an agent with four slow typists gets the reader, and not one with a single quick one" {
+  var desk = desk_with(["bea"], 4, Policy { limit: 40s, agent_turn: 10s })
+  expect desk.assign_all(at(0s)) == "1:bea 2:bea 3:bea 4:bea"
+  desk.add_agent("ann", at(0s))
+  desk.start_shift("ann")
+  desk.add_reader(5)
+  expect desk.assign_all(at(0s)) == "5:ann"
+
+  // Bea has more room whether or not Ann has any.
+  (agent_turn, ann_has_room) = each((30s, false), (18s, true))
+  end = desk.play_chats([1, 2, 3, 4], start: 0s, reader_turn: 4m, agent_turn: 10s)
+  _ = desk.play_chats([5], start: end + 2s - 5 * (agent_turn + 2s), reader_turn: 2s, agent_turn)
+  expect desk.agents.at("ann").has_room(desk.policy, at(end)) == ann_has_room
+  desk.add_reader(6)
+  expect desk.assign_all(at(end)) == "6:bea"
 }
