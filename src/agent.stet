@@ -81,6 +81,9 @@ pub fn Agent.has_room(self, policy: Policy, now: MonotonicTime) -> Bool {
       reply.sent_at - reply.asked_at > policy.limit
     }
 
+  // However slow she has been, she's never kept idle.
+  claim if @shift is :working and @chats.is_empty() and @last_wrote <= now { result }
+
   @is_available() and @delay_with_another(policy, now) <= policy.limit
 }
 

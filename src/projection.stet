@@ -23,6 +23,20 @@ pub fn coming_replies(rhythms: [Rhythm], free_at: Duration) -> List<Reply> {
   // No chat is left out, and a reader's wait is counted from when it began.
   claim every chat, rhythm in rhythms { has_reply(result, chat, min(rhythm.asks_at, horizon)) }
 
+  // No round is left out: a reader who would write again within five minutes is answered again.
+  claim every i, reply in result {
+    asks_at = reply.sent_at + rhythms[reply.chat].reader_turn
+    asks_at > 5m or has_reply(result[i + 1..], reply.chat, asks_at)
+  }
+
+  // Each reply answers a message that was expected, and no other reader has waited longer.
+  claim every i, reply in result { answers_oldest(reply, result[..i], rhythms) }
+
+  // No delay is made up: she starts each reply as soon as she can, and takes just her turn.
+  claim every i, reply in result {
+    is_prompt(reply, if i == 0 { free_at } else { result[i - 1].sent_at }, rhythms)
+  }
+
   // No reply is in the past, or quicker than her turn in that chat.
   claim every reply in result { is_possible(reply, rhythms) }
 
@@ -38,6 +52,12 @@ pub fn coming_replies(rhythms: [Rhythm], free_at: Duration) -> List<Reply> {
       asks[i] == first_ask or has_reply(replies, i, first_ask)
     }
 
+    invariant every i in 0..rhythms.size { asks[i] == next_ask(replies, i, rhythms[i]) }
+    invariant every i, reply in replies {
+      asks_at = reply.sent_at + rhythms[reply.chat].reader_turn
+      asks[reply.chat] == asks_at or has_reply(replies[i + 1..], reply.chat, asks_at)
+    }
+
     rhythm = rhythms[chat]
     starts_at = max(busy_until, asks[chat])
     busy_until = max(starts_at + max(rhythm.agent_turn, shortest_agent_turn), 0s)
@@ -50,6 +70,25 @@ pub fn coming_replies(rhythms: [Rhythm], free_at: Duration) -> List<Reply> {
 
 spec fn has_reply(replies: [Reply], chat: Int, asked_at: Duration) -> Bool {
   any reply in replies { reply.chat == chat and reply.asked_at == asked_at }
+}
+
+// When the chat's reader writes next, once these replies have been sent.
+spec fn next_ask(replies: [Reply], chat: Int, rhythm: Rhythm) -> Duration {
+  last = replies.last() else return min(rhythm.asks_at, horizon)
+  if last.chat == chat { return last.sent_at + rhythm.reader_turn }
+  next_ask(replies[..replies.size - 1], chat, rhythm)
+}
+
+spec fn answers_oldest(reply: Reply, earlier: [Reply], rhythms: [Rhythm]) -> Bool {
+  reply.asked_at <= horizon and every chat, rhythm in rhythms {
+    asks_at = next_ask(earlier, chat, rhythm)
+    if chat == reply.chat { reply.asked_at == asks_at } else { reply.asked_at <= asks_at }
+  }
+}
+
+spec fn is_prompt(reply: Reply, free_at: Duration, rhythms: [Rhythm]) -> Bool {
+  rhythm = rhythms.get(reply.chat) else return false
+  reply.sent_at == max(max(free_at, reply.asked_at) + max(rhythm.agent_turn, 1s), 0s)
 }
 
 spec fn is_possible(reply: Reply, rhythms: [Rhythm]) -> Bool {
