@@ -1,5 +1,5 @@
 // One agent and her chats, and whether she has room for another.
-import ./chat { Chat, Delay }
+import ./chat { Chat, Delay, Wait, is_report_of }
 import ./outboxes { ClientId }
 import ./pace { Pace }
 import ./projection { Reply, Rhythm }
@@ -21,6 +21,11 @@ pub type Agent {
   last_wrote: MonotonicTime,
   pace: Pace,  // This is over all of her chats, and is the guess for her next one.
 }
+  // A reader has at most one chat with her.
+  claim every j in 0..@chats.size {
+    every i in 0..j { @chats[i].reader != @chats[j].reader }
+  }
+
   // Only `take_reader` gives her anyone.
   claim every pub method except [take_reader] {
     every id: ClientId {
@@ -37,11 +42,36 @@ pub fn Agent.new(policy: Policy, now: MonotonicTime) -> Agent {
 
 pub fn Agent.serves(self, reader: ClientId) -> Bool { @chats.any(chat => chat.reader == reader) }
 
+// Returns none unless the reader is waiting for her reply.
+pub spec fn Agent.wait_of(self, reader: ClientId) -> Wait? {
+  claim every chat in @chats {
+    if chat.reader == reader { result == chat.wait() }
+  }
+
+  claim result is none or any chat in @chats { chat.reader == reader }
+
+  at = try @chats.find_where(chat => chat.reader == reader)
+  @chats[at].wait()
+}
+
+// Whether the reader's wait begins now, with the delay that's now projected for his next reply.
+pub spec fn Agent.has_fresh_wait(self, reader: ClientId, now: MonotonicTime) -> Bool {
+  any at, chat in @chats {
+    chat.reader == reader
+      and chat.wait() is some(wait)
+      and wait.began == now
+      and wait.projected == projection.next_delay(@coming_replies(now), at)
+  }
+}
+
 pub fn Agent.start_shift(edit self) { @shift = :working }
 
 pub fn Agent.finish_shift(edit self) { @shift = :finishing }
 
 pub fn Agent.coming_replies(self, now: MonotonicTime) -> List<Reply> {
+  // The limit is judged by the whole projection, of all her chats.
+  claim result == projection.coming_replies(@chats.map(chat => chat.rhythm(now)), @last_wrote - now)
+
   projection.coming_replies(@rhythms(now), @last_wrote - now)
 }
 
@@ -89,6 +119,7 @@ pub fn Agent.has_room(self, policy: Policy, now: MonotonicTime) -> Bool {
 
 // Opens a chat with the reader if she has room, and returns whether she had.
 pub fn Agent.take_reader(edit self, reader: ClientId, policy: Policy, now: MonotonicTime) -> Bool {
+  proved require not @serves(reader)
   claim result == (old self).has_room(policy, now)
   claim if not result { identical(self, old self) }
   claim every id: ClientId {
@@ -111,6 +142,10 @@ pub fn Agent.take_reader(edit self, reader: ClientId, policy: Policy, now: Monot
     }
   }
 
+  // His wait begins as the chat opens, and nobody else's changes.
+  claim if result { @has_fresh_wait(reader, now) and @last_assigned == now }
+  claim every id: ClientId { id == reader or @wait_of(id) == (old self).wait_of(id) }
+
   if not @has_room(policy, now) { return false }
   guess = @newcomer(policy)
   projected = projection.next_delay(@replies_with_another(policy, now), @chats.size)
@@ -121,12 +156,22 @@ pub fn Agent.take_reader(edit self, reader: ClientId, policy: Policy, now: Monot
 
 pub fn Agent.close_chat(edit self, reader: ClientId) {
   claim every id: ClientId { @serves(id) == ((old self).serves(id) and id != reader) }
+  claim every id: ClientId { id == reader or @wait_of(id) == (old self).wait_of(id) }
 
   @chats.retain(chat => chat.reader != reader)
 }
 
 pub fn Agent.reader_wrote(edit self, reader: ClientId, now: MonotonicTime) {
   claim every id: ClientId { @serves(id) == (old self).serves(id) }
+
+  // A wait runs from his first unanswered line.
+  claim if (old self).wait_of(reader) is some(wait) {
+    @wait_of(reader) == wait
+  } else {
+    @has_fresh_wait(reader, now)
+  }
+
+  claim every id: ClientId { id == reader or @wait_of(id) == (old self).wait_of(id) }
 
   at = @position_of(reader)
   if @chats[at].turn is :agent { return }  // He has been waiting since his first line.
@@ -137,6 +182,10 @@ pub fn Agent.reader_wrote(edit self, reader: ClientId, now: MonotonicTime) {
 
 pub fn Agent.wrote_to(edit self, reader: ClientId, now: MonotonicTime) {
   claim every id: ClientId { @serves(id) == (old self).serves(id) }
+
+  // Her line ends his wait, and nobody else's.
+  claim @wait_of(reader) is none
+  claim every id: ClientId { id == reader or @wait_of(id) == (old self).wait_of(id) }
 
   at = @position_of(reader)
   edit chat = @chats[at]
@@ -154,6 +203,8 @@ pub fn Agent.wrote_to(edit self, reader: ClientId, now: MonotonicTime) {
 
 // Returns none unless the reader is waiting for her reply.
 pub fn Agent.delay_of(self, reader: ClientId, now: MonotonicTime) -> Delay? {
+  claim is_report_of(result, @wait_of(reader), now)
+
   @chats[@position_of(reader)].delay(now)
 }
 

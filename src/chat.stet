@@ -8,6 +8,15 @@ pub type Side = reader | agent
 // How long a reader was projected to wait for a reply, and how long he really has.
 pub data Delay { projected: Duration, real: Duration }
 
+// When a reader began to wait for a reply, and the delay that was projected for it.
+pub spec data Wait { began: MonotonicTime, projected: Duration }
+
+// Whether `delay` is a true report of the wait, or else there's neither.
+pub spec fn is_report_of(delay: Delay?, wait: Wait?, now: MonotonicTime) -> Bool {
+  Wait { began, projected } = wait else return delay is none
+  delay is some(shown) and shown.real == now - began and shown.projected == projected
+}
+
 pub type Chat {
   pub readonly reader: ClientId,
   pub readonly turn: Side,
@@ -33,6 +42,10 @@ pub fn Chat.new(
     agent_pace: Pace(agent_turn),
     projected,
   }
+}
+
+pub spec fn Chat.wait(self) -> Wait? {
+  if @turn is :agent { Wait { began: @turn_began, projected: @projected } } else { none }
 }
 
 pub fn Chat.end_reader_turn(edit self, now: MonotonicTime) {

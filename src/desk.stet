@@ -1,6 +1,7 @@
 // Who is where: the agents, the line of waiting readers, and which agent takes the next one.
 import shared_state { Table, Visitor }
 import ./agent { Agent, Policy }
+import ./chat { Wait }
 import ./outboxes { ClientId }
 
 pub type Desk {
@@ -38,6 +39,26 @@ pub type Desk {
     }
   }
 
+  // Only these begin or end a wait. Nothing else can change its start or its projection.
+  claim every pub method except [
+    assign_next,
+    reader_wrote,
+    agent_wrote_to,
+    remove_reader,
+    remove_agent,
+  ] {
+    every id: ClientId { @wait_of(id) == (old self).wait_of(id) }
+  }
+
+  // An agent who has finished stays so until she starts again.
+  claim every pub method except [start_shift] {
+    every name: Text {
+      if @is_working(name) { (old self).is_working(name) }
+    }
+  }
+
+  claim every pub method { @policy == old @policy }
+
 pub fn Desk.new(policy: Policy) -> Desk { Desk { policy } }
 
 pub fn Desk.visit_tables(edit self, edit visitor: Visitor) {
@@ -47,6 +68,19 @@ pub fn Desk.visit_tables(edit self, edit visitor: Visitor) {
 
 pub fn Desk.has_reader(self, reader: ClientId) -> Bool {
   @agent_of.has(reader) or @line.has(reader)
+}
+
+pub spec fn Desk.is_working(self, name: Str) -> Bool { @agents.get(name)?.shift == :working }
+
+// Returns none unless the reader is in a chat, and waiting for a reply.
+pub spec fn Desk.wait_of(self, reader: ClientId) -> Wait? {
+  (try @agents.get(try @agent_of.get(reader))).wait_of(reader)
+}
+
+pub spec fn Desk.has_fresh_wait(self, reader: ClientId, now: MonotonicTime) -> Bool {
+  @agent_of.get(reader) is some(name)
+    and @agents.get(name) is some(one)
+    and one.has_fresh_wait(reader, now)
 }
 
 // Puts the reader in the line, unless he already has a place.
@@ -64,6 +98,8 @@ pub fn Desk.remove_reader(edit self, reader: ClientId) {
   claim every id: ClientId {
     @has_reader(id) == ((old self).has_reader(id) and id != reader)
   }
+
+  claim every id: ClientId { id == reader or @wait_of(id) == (old self).wait_of(id) }
 
   if @agent_of.get(reader) is some(name) {
     @agents.at_to_edit(name).close_chat(reader)
@@ -83,6 +119,13 @@ pub fn Desk.add_agent(edit self, name: Str, now: MonotonicTime) {
 pub fn Desk.remove_agent(edit self, name: Str) {
   claim not @agents.has(name)
 
+  // Other agents' chats go on as they were.
+  claim every id: ClientId {
+    if (old @agent_of).get(id) != name {
+      @agent_of.get(id) == (old @agent_of).get(id) and @wait_of(id) == (old self).wait_of(id)
+    }
+  }
+
   while @agents.at(name).chats.first()?.reader is some(reader) {
     @remove_reader(reader)
     @add_reader(reader)
@@ -91,15 +134,38 @@ pub fn Desk.remove_agent(edit self, name: Str) {
   @agents.remove(name)
 }
 
-pub fn Desk.start_shift(edit self, name: Str) { @agents.at_to_edit(name).start_shift() }
+pub fn Desk.start_shift(edit self, name: Str) {
+  claim every other: Text {
+    @is_working(other) == ((old self).is_working(other) or other == name)
+  }
 
-pub fn Desk.finish_shift(edit self, name: Str) { @agents.at_to_edit(name).finish_shift() }
+  @agents.at_to_edit(name).start_shift()
+}
+
+pub fn Desk.finish_shift(edit self, name: Str) {
+  claim every other: Text {
+    @is_working(other) == ((old self).is_working(other) and other != name)
+  }
+
+  @agents.at_to_edit(name).finish_shift()
+}
 
 pub fn Desk.reader_wrote(edit self, reader: ClientId, now: MonotonicTime) {
+  claim if (old self).wait_of(reader) is some(wait) {
+    @wait_of(reader) == wait
+  } else {
+    @has_fresh_wait(reader, now)
+  }
+
+  claim every id: ClientId { id == reader or @wait_of(id) == (old self).wait_of(id) }
+
   @agents.at_to_edit(@agent_of.at(reader)).reader_wrote(reader, now)
 }
 
 pub fn Desk.agent_wrote_to(edit self, reader: ClientId, now: MonotonicTime) {
+  claim @wait_of(reader) is none
+  claim every id: ClientId { id == reader or @wait_of(id) == (old self).wait_of(id) }
+
   @agents.at_to_edit(@agent_of.at(reader)).wrote_to(reader, now)
 }
 
@@ -140,6 +206,12 @@ pub fn Desk.assign_next(edit self, now: MonotonicTime) -> Assignment? {
 
   // He goes to the agent who has most room.
   claim if result is some(made) { (old self).is_roomiest(made.agent, now) }
+
+  // His first wait begins now, and nobody else's changes.
+  claim if result is some(made) { @has_fresh_wait(made.reader, now) }
+  claim every id: ClientId {
+    id == result?.reader or @wait_of(id) == (old self).wait_of(id)
+  }
 
   reader = try @line.first()
   name = try @roomiest_agent(now)

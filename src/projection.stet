@@ -107,6 +107,12 @@ spec fn is_a_turn_after(reply: Reply, start: Duration, rhythms: [Rhythm]) -> Boo
 pub fn worst_delay(replies: [Reply]) -> Duration? { replies.map(reply => reply.delay()).max() }
 
 pub fn next_delay(replies: [Reply], chat: Int) -> Duration {
+  claim any i, reply in replies {
+    reply.chat == chat
+      and result == reply.sent_at - reply.asked_at
+      and every earlier in replies[..i] { earlier.chat != chat }
+  }
+
   next = replies.first_where(reply => reply.chat == chat) else panic("every chat has a reply")
   next.delay()
 }
