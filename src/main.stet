@@ -6,9 +6,13 @@ import net
 import tasks
 import server/listener
 import ./agent { Policy }
-import ./relay { Shared }
+import ./outboxes { Outboxes }
+import ./relay { Relay, Shared }
 import ./staff
 import ./talk
+
+// Nothing gets into an outbox without a proof that its client may hear it.
+claim never uses Outboxes.tell except [Relay.tell]
 
 const defaults = Policy {}
 

@@ -20,9 +20,10 @@ fn Outbox.visit_tables(edit self, edit visitor: Visitor) { @lines.visit(edit vis
 
 pub type Outboxes {
   outboxes: Table<ClientId, Outbox> = Table(),
-  last_id: ClientId = 0,
+  pub readonly last_id: ClientId = 0,
   to_wake: List<ClientId> = [],
 }
+  claim every pub method except [open] { @last_id == old @last_id }
 
 pub fn Outboxes.new() -> Outboxes { Outboxes {} }
 
@@ -31,6 +32,8 @@ pub fn Outboxes.visit_tables(edit self, edit visitor: Visitor) {
 }
 
 pub fn Outboxes.open(edit self) -> ClientId {
+  claim result > old @last_id and result == @last_id
+
   @last_id += 1
   @outboxes.put(@last_id, Outbox {})
   @last_id
@@ -40,6 +43,10 @@ pub fn Outboxes.remove(edit self, client: ClientId) { @outboxes.remove(client) }
 
 // A `bye` is the last thing that a client is sent.
 pub fn Outboxes.tell(edit self, client: ClientId, notice: Notice) {
+  claim every other: ClientId {
+    other == client or identical(@outboxes.get(other), (old @outboxes).get(other))
+  }
+
   edit outbox = @outboxes.at_to_edit(client)
   if outbox.is_ending { return }
   if outbox.lines.is_empty() { @to_wake.push(client) }

@@ -8,7 +8,7 @@ import ./protocol {
   AgentCommand, Farewell, Notice, ReaderCommand, ReaderName, Refusal, SupervisorCommand,
 }
 import ./scorecard { Outcome, Scorecard }
-import ./transcript { Transcript }
+import ./transcript { Line, Transcript }
 
 pub shared port Shared = SharedState<Relay>
 
@@ -24,6 +24,19 @@ pub type Relay {
   supervisors: List<ClientId> = [],
   outboxes: Outboxes = Outboxes(),
 }
+  // A connection belongs to one person, so what's meant for one can't reach another.
+  claim every id: ClientId {
+    if @readers.has(id) { id <= @outboxes.last_id }
+  }
+  claim every id in @supervisors { id <= @outboxes.last_id and not @readers.has(id) }
+  claim every name: Text {
+    if @agent_clients.get(name) is some(id) {
+      id <= @outboxes.last_id
+        and not @readers.has(id)
+        and not @supervisors.has(id)
+        and every other: Text { other == name or @agent_clients.get(other) != id }
+    }
+  }
 
 fn Relay.visit_tables(edit self, edit visitor: Visitor) {
   @desk.visit_tables(edit visitor)
@@ -56,8 +69,39 @@ pub fn Relay.take_output(edit self, client: ClientId) -> Output { @outboxes.take
 // A client that has been told `bye` can't act, even by a line that was already on its way.
 pub fn Relay.may_act(self, client: ClientId) -> Bool { not @outboxes.is_ending(client) }
 
+// Every notice goes through here, as main.stet claims.
+fn Relay.tell(edit self, client: ClientId, notice: Notice) {
+  proved require @may_hear(client, notice)
+
+  @outboxes.tell(client, notice)
+}
+
+// Who may be told each thing, and what has to be true for it to be said.
+spec fn Relay.may_hear(self, client: ClientId, notice: Notice) -> Bool {
+  match notice {
+    :from_reader(chat, text) => @is_agent_of(client, chat)
+      and @lines_of(chat).last() == Line { from: :reader, text }
+    :earlier(chat, line) => @is_agent_of(client, chat) and @lines_of(chat).has(line)
+    :open(chat, name) => @is_agent_of(client, chat) and @readers.get(chat)?.name == name
+    :from_agent(name, text) => @desk.agent_of.get(client) == name
+      and @lines_of(client).last() == Line { from: :agent, text }
+    :agent(name) => @desk.agent_of.get(client) == name
+    :waiting(place) => place >= 1 and @desk.line.get(place - 1) == client
+    :wait_ended(_, name, chat, _) => @supervisors.has(client) and @desk.agent_of.get(chat) == name
+    :welcome(_) | :error(_) | :bye(_) | :shift(_) | :shift_over | :closed(_) | :board(_) => true
+  }
+}
+
+spec fn Relay.is_agent_of(self, client: ClientId, chat: ClientId) -> Bool {
+  @desk.agent_of.get(chat) is some(name) and @agent_clients.get(name) == client
+}
+
+spec fn Relay.lines_of(self, chat: ClientId) -> [Line] {
+  if @readers.get(chat) is some(reader) { reader.transcript.lines } else { [] }
+}
+
 pub fn Relay.refuse(edit self, client: ClientId, refusal: Refusal) {
-  @outboxes.tell(client, :error(refusal))
+  @tell(client, :error(refusal))
 }
 
 // Runs when a connection ends, and is safe to repeat.
@@ -74,11 +118,11 @@ pub fn Relay.disconnect(edit self, client: ClientId, role: Role, now: MonotonicT
 // Opens chats until the line is empty or no agent has room.
 pub fn Relay.assign_waiting(edit self, now: MonotonicTime) {
   while @desk.assign_next(now) is some(made) {
-    @outboxes.tell(made.reader, :agent(made.agent))
-    reader = @readers.at(made.reader)
+    @tell(made.reader, :agent(made.agent))
+    reader = copy @readers.at(made.reader)
     agent = @agent_clients.at(made.agent)
-    @outboxes.tell(agent, :open(made.reader, reader.name))
-    for line in reader.transcript.lines { @outboxes.tell(agent, :earlier(made.reader, line)) }
+    @tell(agent, :open(made.reader, reader.name))
+    for line in reader.transcript.lines { @tell(agent, :earlier(made.reader, line)) }
   }
 }
 
@@ -88,7 +132,7 @@ pub fn Relay.connect_reader(edit self, name: ReaderName, now: MonotonicTime) -> 
   reader = @outboxes.open()
   @readers.put(reader, Reader { name })
   @desk.add_reader(reader)
-  @outboxes.tell(reader, :welcome(name))
+  @tell(reader, :welcome(name))
   @tell_place(reader)
 
   // If others are ahead of him, there was no room a moment ago, and looking again is costly.
@@ -116,7 +160,7 @@ fn Relay.carry_from_reader(edit self, reader: ClientId, text: Str, now: Monotoni
 
 fn Relay.tell_place(edit self, reader: ClientId) {
   ahead = @desk.line.find(reader) else panic("he has just joined the line")
-  @outboxes.tell(reader, :waiting(ahead + 1))
+  @tell(reader, :waiting(ahead + 1))
 }
 
 fn Relay.dismiss_reader(edit self, reader: ClientId, farewell: Farewell, now: MonotonicTime) {
@@ -124,7 +168,7 @@ fn Relay.dismiss_reader(edit self, reader: ClientId, farewell: Farewell, now: Mo
   if his_agent is some(name) { @report_wait(:unanswered, name, reader, now) }
   @desk.remove_reader(reader)
   @readers.remove(reader)
-  @outboxes.tell(reader, :bye(farewell))
+  @tell(reader, :bye(farewell))
 
   name = his_agent else return
   @tell_agent(name, :closed(reader))
@@ -141,7 +185,7 @@ pub fn Relay.connect_agent(edit self, name: Str, now: MonotonicTime) -> ClientId
   @agent_clients.put(name, client)
   @desk.add_agent(name, now)
   if not @scorecards.has(name) { @scorecards.put(name, Scorecard()) }
-  @outboxes.tell(client, :welcome(name))
+  @tell(client, :welcome(name))
   client
 }
 
@@ -171,7 +215,7 @@ fn Relay.carry_from_agent(edit self, name: Str, reader: ClientId, text: Str, now
   @readers.at_to_edit(reader).transcript.add_from_agent(text)
   @report_wait(:replied, name, reader, now)
   @desk.agent_wrote_to(reader, now)
-  @outboxes.tell(reader, :from_agent(name, text))
+  @tell(reader, :from_agent(name, text))
 }
 
 fn Relay.check_is_hers(self, name: Str, chat: ClientId) {
@@ -179,7 +223,9 @@ fn Relay.check_is_hers(self, name: Str, chat: ClientId) {
 }
 
 fn Relay.tell_agent(edit self, name: Str, notice: Notice) {
-  @outboxes.tell(@agent_clients.at(name), notice)
+  proved require if @agent_clients.get(name) is some(client) { @may_hear(client, notice) }
+
+  @tell(@agent_clients.at(name), notice)
 }
 
 fn Relay.tell_if_shift_is_over(edit self, name: Str) {
@@ -202,7 +248,7 @@ fn Relay.dismiss_agent(edit self, name: Str, farewell: Farewell, now: MonotonicT
 pub fn Relay.connect_supervisor(edit self, name: Str) -> ClientId {
   client = @outboxes.open()
   @supervisors.push(client)
-  @outboxes.tell(client, :welcome(name))
+  @tell(client, :welcome(name))
   client
 }
 
@@ -213,8 +259,8 @@ pub fn Relay.obey_supervisor(
   now: MonotonicTime,
 ) {
   match command {
-    :board => @outboxes.tell(client, :board(board.rows(@desk, @scorecards, now)))
-    :quit => @outboxes.tell(client, :bye(:quit))
+    :board => @tell(client, :board(board.rows(@desk, @scorecards, now)))
+    :quit => @tell(client, :bye(:quit))
   }
 }
 
@@ -222,7 +268,5 @@ pub fn Relay.obey_supervisor(
 fn Relay.report_wait(edit self, outcome: Outcome, name: Str, reader: ClientId, now: MonotonicTime) {
   delay = @desk.agents.at(name).delay_of(reader, now) else return
   @scorecards.at_to_edit(name).record(outcome, delay, @desk.policy.limit)
-  for client in @supervisors {
-    @outboxes.tell(client, :wait_ended(outcome, name, reader, delay))
-  }
+  for client in copy @supervisors { @tell(client, :wait_ended(outcome, name, reader, delay)) }
 }
