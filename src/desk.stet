@@ -189,6 +189,7 @@ pub fn Desk.assign_next(edit self, now: MonotonicTime) -> Assignment? {
 
   // An agent who is finishing her shift gets nobody new.
   claim if result is some(made) { (old @agents).at(made.agent).shift is :working }
+  claim every name: Text { @is_working(name) == (old self).is_working(name) }
 
   // The projected reply times for all of that agent's chats stay within the limit.
   claim if result is some(made) {

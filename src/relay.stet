@@ -38,6 +38,23 @@ pub type Relay {
     }
   }
 
+  // A reader who is connected is in the line or in a chat.
+  claim every id: ClientId {
+    if @readers.has(id) { @desk.has_reader(id) }
+  }
+
+  // A chat's lines change only by a command, or as its reader's connection ends.
+  claim every pub method except [obey_reader, obey_agent, disconnect] {
+    every id: ClientId { @keeps_chat(old self, id) }
+  }
+
+  // Only a command of her own sets an agent working.
+  claim every pub method except [obey_agent] {
+    every name: Text {
+      if @desk.is_working(name) { (old @desk).is_working(name) }
+    }
+  }
+
 fn Relay.visit_tables(edit self, edit visitor: Visitor) {
   @desk.visit_tables(edit visitor)
   @readers.visit(edit visitor)
@@ -92,6 +109,10 @@ spec fn Relay.may_hear(self, client: ClientId, notice: Notice) -> Bool {
   }
 }
 
+spec fn was_told(client: ClientId, notice: Notice) -> Bool {
+  Outboxes.tell(client: client, notice: notice) called
+}
+
 spec fn Relay.is_agent_of(self, client: ClientId, chat: ClientId) -> Bool {
   @desk.agent_of.get(chat) is some(name) and @agent_clients.get(name) == client
 }
@@ -100,12 +121,24 @@ spec fn Relay.lines_of(self, chat: ClientId) -> [Line] {
   if @readers.get(chat) is some(reader) { reader.transcript.lines } else { [] }
 }
 
+// Whether the reader hasn't been dismissed, and nothing has been said in his chat.
+spec fn Relay.keeps_chat(self, earlier: Relay, chat: ClientId) -> Bool {
+  (@readers.has(chat) or not earlier.readers.has(chat))
+    and @lines_of(chat) == earlier.lines_of(chat)
+}
+
+spec fn Relay.adds_line(self, earlier: Relay, chat: ClientId, line: Line) -> Bool {
+  @lines_of(chat) == earlier.lines_of(chat).last_items(49) + [line]
+}
+
 pub fn Relay.refuse(edit self, client: ClientId, refusal: Refusal) {
   @tell(client, :error(refusal))
 }
 
 // Runs when a connection ends, and is safe to repeat.
 pub fn Relay.disconnect(edit self, client: ClientId, role: Role, now: MonotonicTime) {
+  claim every id: ClientId { id == client or @keeps_chat(old self, id) }
+
   match role {
     :reader => if @readers.has(client) { @dismiss_reader(client, :quit, now) }
     :agent(name) => if @agent_clients.get(name) == client { @dismiss_agent(name, :quit, now) }
@@ -117,6 +150,10 @@ pub fn Relay.disconnect(edit self, client: ClientId, role: Role, now: MonotonicT
 
 // Opens chats until the line is empty or no agent has room.
 pub fn Relay.assign_waiting(edit self, now: MonotonicTime) {
+  claim @desk.line.is_empty() or every name: Text {
+    if @desk.agents.get(name) is some(one) { not one.has_room(@desk.policy, now) }
+  }
+
   while @desk.assign_next(now) is some(made) {
     @tell(made.reader, :agent(made.agent))
     reader = copy @readers.at(made.reader)
@@ -141,6 +178,23 @@ pub fn Relay.connect_reader(edit self, name: ReaderName, now: MonotonicTime) -> 
 }
 
 pub fn Relay.obey_reader(edit self, reader: ClientId, command: ReaderCommand, now: MonotonicTime) {
+  claim every id: ClientId { id == reader or @keeps_chat(old self, id) }
+
+  // What he says is kept, and is passed to his agent if he has one.
+  claim if succeeds and command is :say(text) {
+    @adds_line(old self, reader, Line { from: :reader, text })
+  }
+
+  claim if succeeds and command is :say(text) and @desk.agent_of.get(reader) is some(name) {
+    @agent_clients.get(name) is some(client) and was_told(client, :from_reader(reader, text))
+  }
+
+  // He's refused only after 50 unanswered lines.
+  claim if fails {
+    lines = (old self).lines_of(reader)
+    lines.size == 50 and every line in lines { line.from is :reader }
+  }
+
   match command {
     :say(text) => @carry_from_reader(reader, text, now)
     :quit => @dismiss_reader(reader, :quit, now)
@@ -190,6 +244,26 @@ pub fn Relay.connect_agent(edit self, name: Str, now: MonotonicTime) -> ClientId
 }
 
 pub fn Relay.obey_agent(edit self, name: Str, command: AgentCommand, now: MonotonicTime) {
+  // She can answer or close any chat of her own, and no other.
+  claim fails == (chat_named(command) is some(chat) and (old @desk).agent_of.get(chat) != name)
+  claim if fails { identical(self, old self) }
+  claim every id: ClientId { id == chat_named(command) or @keeps_chat(old self, id) }
+
+  // What she says is kept, and is passed to its reader.
+  claim if succeeds and command is :say(chat, text) {
+    @adds_line(old self, chat, Line { from: :agent, text })
+      and was_told(chat, :from_agent(name, text))
+  }
+
+  // She's working from `ready` until `finish`.
+  claim if command is :ready { @desk.is_working(name) }
+  claim if command is :finish { not @desk.is_working(name) }
+  claim every other: Text {
+    if @desk.is_working(other) {
+      (old @desk).is_working(other) or (other == name and command is :ready)
+    }
+  }
+
   match command {
     :ready => {
       @desk.start_shift(name)
@@ -207,6 +281,13 @@ pub fn Relay.obey_agent(edit self, name: Str, command: AgentCommand, now: Monoto
       @dismiss_reader(chat, :closed, now)
     }
     :quit => @dismiss_agent(name, :quit, now)
+  }
+}
+
+spec fn chat_named(command: AgentCommand) -> ClientId? {
+  match command {
+    :say(chat, _) | :close(chat) => chat
+    :ready | :finish | :quit => none
   }
 }
 

@@ -3,7 +3,7 @@
 import net
 import tasks
 import server/listener
-import ./outboxes { ClientId }
+import ./outboxes { ClientId, Outboxes }
 import ./protocol { Farewell, Notice, Refusal, max_line_size }
 import ./relay { Relay, Role }
 import ./staff { Staff }
@@ -56,6 +56,8 @@ fn open_session(socket: net.Conn, greeting: [u8], staff: Staff) -> Session fails
 }
 
 fn converse(edit connection: listener.Connection, session: Session) {
+  claim before Outboxes.take_output(_, owner) { owner == session.client }
+
   client = session.client
   loop {
     if relay.has_output(client) {
@@ -88,6 +90,18 @@ fn handle_next_line(edit connection: listener.Connection, session: Session) {
 }
 
 fn run_command(edit state: Relay, session: Session, line: [u8], now: MonotonicTime) {
+  // A client acts only as who it signed in as, and never once it has been told `bye`.
+  claim before Relay.obey_reader(_, reader, _, _) {
+    session.role is :reader and reader == session.client
+  }
+
+  claim before Relay.obey_agent(_, name, _, _) { session.role is :agent(hers) and name == hers }
+  claim before Relay.obey_supervisor(_, client, _, _) {
+    session.role is :supervisor and client == session.client
+  }
+
+  claim (old state).may_act(session.client) or identical(state, old state)
+
   if not state.may_act(session.client) { return }
   match session.role {
     :reader => {
