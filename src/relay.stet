@@ -2,6 +2,7 @@
 import shared_state { SharedState, Table, Visitor }
 import ./agent { Policy }
 import ./board
+import ./chat { Delay, is_report_of }
 import ./desk { Desk }
 import ./outboxes { ClientId, Outboxes, Output }
 import ./protocol {
@@ -52,6 +53,25 @@ pub type Relay {
   claim every pub method except [obey_agent] {
     every name: Text {
       if @desk.is_working(name) { (old @desk).is_working(name) }
+    }
+  }
+
+  // These are the only ways for a wait to end, and each claims to report it.
+  claim every pub method except [obey_reader, obey_agent, connect_agent, disconnect] {
+    every id: ClientId { @keeps_wait(old self, id) }
+  }
+
+  // A supervisor is one until her connection ends.
+  claim every pub method except [disconnect] {
+    every id in old @supervisors { @supervisors.has(id) }
+  }
+
+  // An agent's record is never wiped.
+  claim every pub method {
+    every name: Text {
+      if (old @scorecards).get(name) is some(earlier) {
+        @scorecards.get(name) is some(card) and card.includes(earlier)
+      }
     }
   }
 
@@ -138,6 +158,10 @@ pub fn Relay.refuse(edit self, client: ClientId, refusal: Refusal) {
 // Runs when a connection ends, and is safe to repeat.
 pub fn Relay.disconnect(edit self, client: ClientId, role: Role, now: MonotonicTime) {
   claim every id: ClientId { id == client or @keeps_chat(old self, id) }
+  claim every id in old @supervisors { id == client or @supervisors.has(id) }
+  claim every id: ClientId {
+    @keeps_wait(old self, id) or (old self).is_reported(:unanswered, id, now)
+  }
 
   match role {
     :reader => if @readers.has(client) { @dismiss_reader(client, :quit, now) }
@@ -179,6 +203,9 @@ pub fn Relay.connect_reader(edit self, name: ReaderName, now: MonotonicTime) -> 
 
 pub fn Relay.obey_reader(edit self, reader: ClientId, command: ReaderCommand, now: MonotonicTime) {
   claim every id: ClientId { id == reader or @keeps_chat(old self, id) }
+  claim every id: ClientId {
+    @keeps_wait(old self, id) or (old self).is_reported(:unanswered, id, now)
+  }
 
   // What he says is kept, and is passed to his agent if he has one.
   claim if succeeds and command is :say(text) {
@@ -187,6 +214,15 @@ pub fn Relay.obey_reader(edit self, reader: ClientId, command: ReaderCommand, no
 
   claim if succeeds and command is :say(text) and @desk.agent_of.get(reader) is some(name) {
     @agent_clients.get(name) is some(client) and was_told(client, :from_reader(reader, text))
+  }
+
+  // In a chat, his wait runs from his first unanswered line.
+  claim if succeeds and command is :say(_) and @desk.agent_of.has(reader) {
+    if (old @desk).wait_of(reader) is some(wait) {
+      @desk.wait_of(reader) == wait
+    } else {
+      @desk.has_fresh_wait(reader, now)
+    }
   }
 
   // He's refused only after 50 unanswered lines.
@@ -218,6 +254,10 @@ fn Relay.tell_place(edit self, reader: ClientId) {
 }
 
 fn Relay.dismiss_reader(edit self, reader: ClientId, farewell: Farewell, now: MonotonicTime) {
+  claim every id: ClientId {
+    @keeps_wait(old self, id) or (old self).is_reported(:unanswered, id, now)
+  }
+
   his_agent: Text? = @desk.agent_of.get(reader)
   if his_agent is some(name) { @report_wait(:unanswered, name, reader, now) }
   @desk.remove_reader(reader)
@@ -234,6 +274,10 @@ fn Relay.dismiss_reader(edit self, reader: ClientId, farewell: Farewell, now: Mo
 
 // A second connection replaces her first, which may have died without the relay noticing.
 pub fn Relay.connect_agent(edit self, name: Str, now: MonotonicTime) -> ClientId {
+  claim every id: ClientId {
+    @keeps_wait(old self, id) or (old self).is_reported(:unanswered, id, now)
+  }
+
   if @agent_clients.has(name) { @dismiss_agent(name, :replaced, now) }
   client = @outboxes.open()
   @agent_clients.put(name, client)
@@ -253,6 +297,13 @@ pub fn Relay.obey_agent(edit self, name: Str, command: AgentCommand, now: Monoto
   claim if succeeds and command is :say(chat, text) {
     @adds_line(old self, chat, Line { from: :agent, text })
       and was_told(chat, :from_agent(name, text))
+  }
+
+  // Her line ends its reader's wait, and no wait ends unreported.
+  claim if succeeds and command is :say(chat, _) { @desk.wait_of(chat) is none }
+  claim every id: ClientId {
+    outcome: Outcome = if command is :say(_, _) { :replied } else { :unanswered }
+    @keeps_wait(old self, id) or (old self).is_reported(outcome, id, now)
   }
 
   // She's working from `ready` until `finish`.
@@ -315,8 +366,19 @@ fn Relay.tell_if_shift_is_over(edit self, name: Str) {
 }
 
 fn Relay.dismiss_agent(edit self, name: Str, farewell: Farewell, now: MonotonicTime) {
+  claim every id: ClientId {
+    @keeps_wait(old self, id) or (old self).is_reported(:unanswered, id, now)
+  }
+
   stranded = @desk.agents.at(name).chats.map(chat => chat.reader)
-  for reader in stranded { @report_wait(:unanswered, name, reader, now) }
+  prove every id: ClientId { stranded.has(id) == (@desk.agent_of.get(id) == name) }
+  for at, reader in stranded {
+    invariant identical(@desk, old @desk) and @supervisors == old @supervisors
+    invariant every id in stranded[..at] { (old self).is_reported(:unanswered, id, now) }
+
+    @report_wait(:unanswered, name, reader, now)
+  }
+
   @desk.remove_agent(name)
   @tell_agent(name, :bye(farewell))
   @agent_clients.remove(name)
@@ -327,6 +389,8 @@ fn Relay.dismiss_agent(edit self, name: Str, farewell: Farewell, now: MonotonicT
 // Supervisors
 
 pub fn Relay.connect_supervisor(edit self, name: Str) -> ClientId {
+  claim @supervisors == old @supervisors + [result]
+
   client = @outboxes.open()
   @supervisors.push(client)
   @tell(client, :welcome(name))
@@ -339,6 +403,13 @@ pub fn Relay.obey_supervisor(
   command: SupervisorCommand,
   now: MonotonicTime,
 ) {
+  // The board is made without the readers' table, which holds all that was said.
+  claim before Outboxes.tell(_, to, notice) {
+    to == client
+      and (notice is :bye(_)
+        or (notice is :board(rows) and rows == board.rows(old @desk, old @scorecards, now)))
+  }
+
   match command {
     :board => @tell(client, :board(board.rows(@desk, @scorecards, now)))
     :quit => @tell(client, :bye(:quit))
@@ -347,7 +418,35 @@ pub fn Relay.obey_supervisor(
 
 // Reports the reader's wait for a reply, if he has one. Call it just before that wait is ended.
 fn Relay.report_wait(edit self, outcome: Outcome, name: Str, reader: ClientId, now: MonotonicTime) {
+  proved require @desk.agent_of.get(reader) == name
+
+  claim before Outboxes.tell(_, _, notice) {
+    notice is :wait_ended(_, _, chat, delay) and is_report_of(delay, (old @desk).wait_of(chat), now)
+  }
+
+  // Her record gets the same figures, and they're judged by the desk's own limit.
+  claim before Scorecard.record(_, _, delay, limit) {
+    is_report_of(delay, (old @desk).wait_of(reader), now) and limit == (old @desk).policy.limit
+  }
+
+  claim (old self).is_reported(outcome, reader, now)
+
   delay = @desk.agents.at(name).delay_of(reader, now) else return
   @scorecards.at_to_edit(name).record(outcome, delay, @desk.policy.limit)
   for client in copy @supervisors { @tell(client, :wait_ended(outcome, name, reader, delay)) }
+}
+
+// Whether every supervisor has been told of the reader's wait, if he has one, as ending now.
+spec fn Relay.is_reported(self, outcome: Outcome, reader: ClientId, now: MonotonicTime) -> Bool {
+  if @desk.agent_of.get(reader) is some(name) and @desk.wait_of(reader) is some(wait) {
+    delay = Delay { projected: wait.projected, real: now - wait.began }
+    every client in @supervisors { was_told(client, :wait_ended(outcome, name, reader, delay)) }
+  } else {
+    true
+  }
+}
+
+// Whether the reader's wait, if he had one, goes on as it was.
+spec fn Relay.keeps_wait(self, earlier: Relay, reader: ClientId) -> Bool {
+  earlier.desk.wait_of(reader) is none or @desk.wait_of(reader) == earlier.desk.wait_of(reader)
 }

@@ -15,7 +15,15 @@ pub type Scorecard {
 
 pub fn Scorecard.new() -> Scorecard { Scorecard {} }
 
+pub spec fn Scorecard.includes(self, earlier: Scorecard) -> Bool {
+  @replies >= earlier.replies and @unanswered >= earlier.unanswered and @late >= earlier.late
+}
+
 pub fn Scorecard.record(edit self, outcome: Outcome, delay: Delay, limit: Duration) {
+  claim @late == old @late + Int(delay.real > limit)
+  claim @replies == old @replies + Int(outcome is :replied)
+  claim @unanswered == old @unanswered + Int(outcome is :unanswered)
+
   if delay.real > limit { @late += 1 }
   @worst = max(@worst else delay.real, delay.real)
   match outcome {
