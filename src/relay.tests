@@ -1,5 +1,6 @@
 // Plays generated days at the desk, and checks the rules from the clients' side: by what each of
 // them has sent and been told, and nothing in the relay's state.
+import random
 
 type Name = ann | bea
 type Pick = Int where 0 <= it < 6
@@ -16,12 +17,19 @@ type Step =
   | agent_closes(Name, Pick)
   | pass(Seconds)
 
-type ReaderView { id: ClientId, agent: Text? = none, owed_since: Int? = none }
+type ReaderView {
+  id: ClientId,
+  agent: Text? = none,
+  owed_since: Int? = none,
+  said: List<Text> = [],  // each line of his chat, after the side that wrote it
+}
+
 type AgentView { client: ClientId, is_working: Bool = false, chats: Set<ClientId> = Set() }
 
 type Day {
   relay: Relay = Relay { desk: Desk(Policy {}) },
   second: Int = 0,
+  steps_taken: Int = 0,
   supervisor: ClientId = 0,
   readers: List<ReaderView> = [],
   agents: Map<Text, AgentView> = Map(),
@@ -32,13 +40,16 @@ fn Day.now(self) -> MonotonicTime { MonotonicTime.distant_past() + @second * 1s 
 
 fn Day.take_step(edit self, step: Step) {
   now = @now()
+  @steps_taken += 1
+  words = "line {@steps_taken}"
   match step {
-    :dial_in => @readers.push(ReaderView { id: @relay.connect_reader("Rita", now) })
+    :dial_in => @readers.push(ReaderView { id: @relay.connect_reader("Rita{@steps_taken}", now) })
     :reader_says(at) => {
       reader: ReaderView = @readers.get(at) else return
-      @relay.obey_reader(reader.id, :say("hello"), now) catch :wait_for_reply { return }
+      @relay.obey_reader(reader.id, :say(words), now) catch :wait_for_reply { return }
+      @readers[at].said.push("reader {words}")
       name = reader.agent else return
-      @due.push((@agents[name].client, "from {reader.id} hello"))
+      @due.push((@agents[name].client, "from {reader.id} {words}"))
       @readers[at].owed_since = reader.owed_since else @second
     }
     :reader_drops(at) => if at < @readers.size {
@@ -60,8 +71,9 @@ fn Day.take_step(edit self, step: Step) {
     }
     :agent_says(who, at) => {
       id = @readers.get(at)?.id else return
-      if not @act_on_chat(who.name, at, :say(id, "sorry")) { return }
-      @due.push((id, "from {who.name} sorry"))
+      if not @act_on_chat(who.name, at, :say(id, words)) { return }
+      @readers[at].said.push("agent {words}")
+      @due.push((id, "from {who.name} {words}"))
       @end_wait("replied", at)
     }
     :agent_closes(who, at) => {
@@ -106,7 +118,11 @@ fn Day.listen(edit self) -> List<(ClientId, Text)> {
         ["waiting", _] => reader.agent = none
         ["agent", name] => {
           expect reader.agent is none
-          reader = ReaderView { id: reader.id, agent: name, owed_since: @second }
+          reader.agent = name
+          reader.owed_since = @second
+          for said in reader.said.last_items(50) {
+            @due.push((@agents[name].client, "earlier {reader.id} {said}"))
+          }
         }
         else => heard.push((reader.id, line))
       }
@@ -119,7 +135,10 @@ fn Day.listen(edit self) -> List<(ClientId, Text)> {
         ["welcome" | "shift", _] => {}
         ["open", chat, _] => expect view.is_working and view.chats.add(number(chat))
         ["closed", chat] => expect view.chats.swap_remove(number(chat))
-        ["earlier", chat, ..] => expect view.chats.has(number(chat))
+        ["earlier", chat, ..] => {
+          expect view.chats.has(number(chat))
+          heard.push((view.client, line))
+        }
         else => heard.push((view.client, line))
       }
     }
@@ -151,7 +170,7 @@ fn Day.play(edit self, step: Step) {
   }
 }
 
-test "whatever happens, each line reaches just whom it should" (steps: List<Step>) {
+fn play_day(steps: [Step]) {
   var day = Day {}
   day.supervisor = day.relay.connect_supervisor("sue")
   _ = day.relay.take_output(day.supervisor)
@@ -163,3 +182,32 @@ test "whatever happens, each line reaches just whom it should" (steps: List<Step
   for _ in 0..5 { day.play(:dial_in) }
   for step in steps { day.play(step) }
 }
+
+test "whatever happens, each line reaches just whom it should" (steps: List<Step>) {
+  play_day(steps)
+}
+
+// Generated lists are short, and end chats early. These days are mostly talk, so that paces settle
+// and transcripts fill up.
+fn long_day(seed: u64) -> List<Step> {
+  var rng = random.new(seed)
+  List.filled_by(600, _ => {
+    who = Name.all[rng.below(2)]
+    at = min(rng.below(6), rng.below(6))
+    step: Step = match rng.below(200) {
+      0 => :sign_in_again(who)
+      1 => :finish(who)
+      2 => :reader_drops(at)
+      3..=4 => :agent_closes(who, at)
+      5..=8 => :dial_in
+      9..=19 => :ready(who)
+      20..=59 => :pass(rng.below(16))
+      60..=119 => :reader_says(at)
+      else => :agent_says(who, at)
+    }
+
+    step
+  })
+}
+
+test "the same holds over a long day" (seed: u64) { play_day(long_day(seed)) }
