@@ -1,6 +1,9 @@
 // Plays generated days at the desk, and checks the rules from the clients' side: by what each of
-// them has sent and been told, and nothing in the relay's state.
+// them has sent and been told, and nothing in the relay's state. Each line that they're told also
+// has to be just what model.tests works out.
 import random
+import ./model { Model }
+import ./model_agent { Settings }
 
 type Name = ann | bea
 type Pick = Int where 0 <= it < 6
@@ -11,10 +14,13 @@ type Step =
   | reader_says(Pick)
   | reader_drops(Pick)
   | sign_in_again(Name)
+  | agent_drops(Name)
   | ready(Name)
   | finish(Name)
   | agent_says(Name, Pick)
   | agent_closes(Name, Pick)
+  | supervise
+  | supervisor_drops(Pick)
   | pass(Seconds)
 
 type ReaderView {
@@ -27,10 +33,11 @@ type ReaderView {
 type AgentView { client: ClientId, is_working: Bool = false, chats: Set<ClientId> = Set() }
 
 type Day {
-  relay: Relay = Relay { desk: Desk(Policy {}) },
+  relay: Relay,
+  model: Model,
   second: Int = 0,
   steps_taken: Int = 0,
-  supervisor: ClientId = 0,
+  supervisors: List<ClientId> = [],
   readers: List<ReaderView> = [],
   agents: Map<Text, AgentView> = Map(),
   due: List<(ClientId, Text)> = [],  // the messages and reports that this step has to deliver
@@ -43,10 +50,20 @@ fn Day.take_step(edit self, step: Step) {
   @steps_taken += 1
   words = "line {@steps_taken}"
   match step {
-    :dial_in => @readers.push(ReaderView { id: @relay.connect_reader("Rita{@steps_taken}", now) })
+    :dial_in => {
+      name: ReaderName = "Rita{@steps_taken}"
+      id = @relay.connect_reader(name, now)
+      @model.dial_in(id, name)
+      @readers.push(ReaderView { id })
+    }
     :reader_says(at) => {
       reader: ReaderView = @readers.get(at) else return
-      @relay.obey_reader(reader.id, :say(words), now) catch :wait_for_reply { return }
+      if not @model.reader_says(reader.id, words) {
+        expect @relay.obey_reader(reader.id, :say(words), now) fails :wait_for_reply
+        return
+      }
+
+      @relay.obey_reader(reader.id, :say(words), now)
       @readers[at].said.push("reader {words}")
       name = reader.agent else return
       @due.push((@agents[name].client, "from {reader.id} {words}"))
@@ -54,24 +71,31 @@ fn Day.take_step(edit self, step: Step) {
     }
     :reader_drops(at) => if at < @readers.size {
       @end_wait("unanswered", at)
+      @model.reader_leaves(@readers[at].id)
       @relay.disconnect(@readers.remove(at).id, :reader, now)
     }
     :sign_in_again(who) => {
-      for at in 0..@readers.size {
-        if @readers[at].agent == who.name { @end_wait("unanswered", at) }
-      }
-
+      @end_waits_for(who.name)
       previous = @agents.get(who.name)?.client
       @agents[who.name] = AgentView { client: @relay.connect_agent(who.name, now) }
+      @model.sign_in(who.name, @agents[who.name].client)
       if previous is some(client) { @relay.disconnect(client, :agent(who.name), now) }
     }
+    :agent_drops(who) => if @agents.swap_remove(who.name) is some(view) {
+      @end_waits_for(who.name)
+      @model.sign_out(who.name)
+      @relay.disconnect(view.client, :agent(who.name), now)
+    }
     :ready(who) | :finish(who) => {
+      if not @agents.has(who.name) { @take_step(:sign_in_again(who)) }
+      @model.set_shift(who.name, if step is :ready(_) { "working" } else { "finishing" })
       @agents[who.name].is_working = step is :ready(_)
       @relay.obey_agent(who.name, if step is :ready(_) { :ready } else { :finish }, now)
     }
     :agent_says(who, at) => {
       id = @readers.get(at)?.id else return
       if not @act_on_chat(who.name, at, :say(id, words)) { return }
+      @model.agent_says(id, words)
       @readers[at].said.push("agent {words}")
       @due.push((id, "from {who.name} {words}"))
       @end_wait("replied", at)
@@ -81,9 +105,21 @@ fn Day.take_step(edit self, step: Step) {
       if not @act_on_chat(who.name, at, :close(id)) { return }
       expect @relay.take_output(id).text == "bye closed\n"
       @end_wait("unanswered", at)
+      @model.reader_leaves(id)
       _ = @readers.remove(at)
     }
+    :supervise => {
+      client = @relay.connect_supervisor("sue")
+      @model.supervise(client, "sue")
+      @supervisors.push(client)
+    }
+
+    // The first one stays all day, so that no report goes unchecked.
+    :supervisor_drops(at) => if 0 < at < @supervisors.size {
+      @relay.disconnect(@supervisors.remove(at), :supervisor, now)
+    }
     :pass(seconds) => {
+      @model.pass(seconds)
       @second += seconds
       @relay.assign_waiting(@now())
     }
@@ -105,14 +141,28 @@ fn Day.act_on_chat(edit self, name: Str, at: Int, command: AgentCommand) -> Bool
 fn Day.end_wait(edit self, outcome: Str, at: Int) {
   since = @readers[at].owed_since.take() else return
   name = @readers[at].agent else panic("only an agent can owe a reply")
-  @due.push((@supervisor, "{outcome} {name} {@readers[at].id} real={@second - since}.0"))
+  for client in @supervisors {
+    @due.push((client, "{outcome} {name} {@readers[at].id} real={@second - since}.0"))
+  }
+}
+
+fn Day.end_waits_for(edit self, name: Str) {
+  for at in 0..@readers.size {
+    if @readers[at].agent == name { @end_wait("unanswered", at) }
+  }
+}
+
+fn checked_output(edit relay: Relay, edit expected: Model, client: ClientId) -> List<Text> {
+  lines = relay.take_output(client).text.lines().map(line => copy line)
+  expect lines == expected.take_lines(client)
+  lines
 }
 
 // Updates each client's view from its output, and returns the messages and reports in it.
 fn Day.listen(edit self) -> List<(ClientId, Text)> {
   var heard = List<(ClientId, Text)>()
   for edit reader in @readers {
-    for line in @relay.take_output(reader.id).text.lines() {
+    for line in checked_output(edit @relay, edit @model, reader.id) {
       match line.words().list() {
         ["welcome", _] => {}
         ["waiting", _] => reader.agent = none
@@ -130,7 +180,7 @@ fn Day.listen(edit self) -> List<(ClientId, Text)> {
   }
 
   for _, edit view in @agents {
-    for line in @relay.take_output(view.client).text.lines() {
+    for line in checked_output(edit @relay, edit @model, view.client) {
       match line.words().list() {
         ["welcome" | "shift", _] => {}
         ["open", chat, _] => expect view.is_working and view.chats.add(number(chat))
@@ -144,9 +194,12 @@ fn Day.listen(edit self) -> List<(ClientId, Text)> {
     }
   }
 
-  for line in @relay.take_output(@supervisor).text.lines() {
-    facts = line.words().filter(word => not word.starts_with("projected="))
-    heard.push((@supervisor, facts.join(" ")))
+  for client in @supervisors {
+    for line in checked_output(edit @relay, edit @model, client) {
+      // Only the model can tell what should have been projected.
+      facts = line.words().filter(word => not word.starts_with("projected="))
+      if line != "welcome sue" { heard.push((client, facts.join(" "))) }
+    }
   }
 
   heard
@@ -160,6 +213,11 @@ fn Day.play(edit self, step: Step) {
   expect heard.sorted() == @due.sorted()
   @due = []
 
+  asker = @supervisors[@steps_taken % @supervisors.size]
+  @relay.obey_supervisor(asker, :board, @now())
+  @model.show_board(asker)
+  _ = checked_output(edit @relay, edit @model, asker)
+
   // Both sides agree on who has each chat, and nobody waits while an agent sits idle.
   for name, view in @agents {
     hers = @readers.filter(reader => reader.agent == name).map(reader => reader.id)
@@ -170,10 +228,27 @@ fn Day.play(edit self, step: Step) {
   }
 }
 
-fn play_day(steps: [Step]) {
-  var day = Day {}
-  day.supervisor = day.relay.connect_supervisor("sue")
-  _ = day.relay.take_output(day.supervisor)
+table Setup | limit: Int | reader_turn: Int | agent_turn: Int {
+  usual     | 60         | 5                | 20
+  strict    | 25         | 0                | 10
+  relaxed   | 100        | 90               | 25
+}
+
+fn play_day(setup: Setup, steps: [Step]) {
+  settings = Settings {
+    limit: setup.limit,
+    reader_turn: setup.reader_turn,
+    agent_turn: setup.agent_turn,
+  }
+
+  policy = Policy {
+    limit: setup.limit * 1s,
+    reader_turn: setup.reader_turn * 1s,
+    agent_turn: setup.agent_turn * 1s,
+  }
+
+  var day = Day { relay: Relay { desk: Desk(policy) }, model: Model(settings) }
+  day.play(:supervise)
   for who in Name.all {
     day.play(:sign_in_again(who))
     day.play(:ready(who))
@@ -184,7 +259,7 @@ fn play_day(steps: [Step]) {
 }
 
 test "whatever happens, each line reaches just whom it should" (steps: List<Step>) {
-  play_day(steps)
+  for setup in Setup.all { play_day(setup, steps) }
 }
 
 // Generated lists are short, and end chats early. These days are mostly talk, so that paces settle
@@ -200,7 +275,10 @@ fn long_day(seed: u64) -> List<Step> {
       2 => :reader_drops(at)
       3..=4 => :agent_closes(who, at)
       5..=8 => :dial_in
-      9..=19 => :ready(who)
+      9 => :agent_drops(who)
+      10 => :supervise
+      11 => :supervisor_drops(at)
+      12..=19 => :ready(who)
       20..=59 => :pass(rng.below(16))
       60..=119 => :reader_says(at)
       else => :agent_says(who, at)
@@ -210,4 +288,12 @@ fn long_day(seed: u64) -> List<Step> {
   })
 }
 
-test "the same holds over a long day" (seed: u64) { play_day(long_day(seed)) }
+test "the same holds over a long day" (setup: Setup, seed: u64) { play_day(setup, long_day(seed)) }
+
+test "a full transcript is handed over, without the lines that were refused" {
+  flood = List.filled(52, Step.reader_says(0))
+  play_day(
+    :usual,
+    flood + [:agent_says(:ann, 0), :reader_says(0), :agent_drops(:ann), :ready(:ann)],
+  )
+}

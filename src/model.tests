@@ -1,0 +1,202 @@
+// A plain version of the relay, which works out every line that each client should be sent. Like
+// model_agent.tests, it shares no code with the real one.
+import ./model_agent { ModelAgent, ModelChat, Settings }
+
+data ModelReader { name: Text, said: List<Text> = [] }
+data EndedWait { outcome: Text, projected: Int, real: Int }
+
+pub type Model {
+  settings: Settings,
+  now: Int = 0,
+  readers: Map<Int, ModelReader> = Map(),
+  agents: Map<Text, ModelAgent> = Map(),
+  clients: Map<Text, Int> = Map(),  // by agent, her latest connection
+  supervisors: Set<Int> = Set(),
+  waits: Map<Text, List<EndedWait>> = Map(),
+  unread: Map<Int, List<Text>> = Map(),
+}
+
+pub fn Model.new(settings: Settings) -> Model { Model { settings } }
+
+pub fn Model.take_lines(edit self, client: Int) -> List<Text> {
+  @unread.swap_remove(client) else []
+}
+
+fn Model.tell(edit self, client: Int, line: Str) { @unread.get_or_insert(client, []).push(line) }
+
+// The reader's agent, and his position among her chats.
+fn Model.chat_of(self, id: Int) -> (Text, Int)? {
+  for name, agent in @agents {
+    if agent.chats.find_where(chat => chat.id == id) is some(at) { return (name, at) }
+  }
+
+  none
+}
+
+fn Model.line(self) -> List<Int> { @readers.keys().filter(id => @chat_of(id) is none).sorted() }
+
+fn Model.tell_place(edit self, id: Int) {
+  @tell(id, "waiting {@line().count(other => other <= id)}")
+}
+
+fn Model.assign(edit self) {
+  for id in @line() {
+    var offers = List<(Int, Int, Text)>()
+    for name, agent in @agents {
+      worst = agent.worst_with_another(@settings, @now)
+      if agent.shift == "working" and agent.chats.size < 50 and worst <= @settings.limit {
+        offers.push((worst, agent.last_reader, name))
+      }
+    }
+
+    offers.sort()
+    (_, _, name) = offers.first() else return
+    @agents[name].open(id, @settings, @now)
+    @tell(id, "agent {name}")
+    @tell(@clients[name], "open {id} {@readers[id].name}")
+    for said in copy @readers[id].said.last_items(50) {
+      @tell(@clients[name], "earlier {id} {said}")
+    }
+  }
+}
+
+fn Model.end_wait(edit self, outcome: Str, name: Str, chat: ModelChat) {
+  if not chat.is_waiting { return }
+  wait = EndedWait { outcome, projected: chat.projected, real: @now - chat.since }
+  @waits.get_or_insert(name, []).push(wait)
+  for client in @supervisors.keys() {
+    @tell(client, "{outcome} {name} {chat.id} projected={wait.projected}.0 real={wait.real}.0")
+  }
+}
+
+pub fn Model.pass(edit self, seconds: Int) {
+  @now += seconds
+  @assign()
+}
+
+// Readers
+
+pub fn Model.dial_in(edit self, id: Int, name: Str) {
+  @readers[id] = ModelReader { name }
+  @tell(id, "welcome {name}")
+  @tell_place(id)
+  if @line() == [id] { @assign() }
+}
+
+// Returns false if the line has to be refused.
+pub fn Model.reader_says(edit self, id: Int, words: Str) -> Bool {
+  if @readers[id].said.last_items(50).count(said => said.starts_with("reader ")) == 50 {
+    return false
+  }
+
+  @readers[id].said.push("reader {words}")
+  if @chat_of(id) is some((name, at)) {
+    @agents[name].hear(at, @now)
+    @tell(@clients[name], "from {id} {words}")
+  }
+
+  true
+}
+
+pub fn Model.reader_leaves(edit self, id: Int) {
+  @readers.swap_remove(id)
+  (name, at) = @chat_of(id) else return
+  chat = @agents[name].chats.remove(at)
+  @end_wait("unanswered", name, chat)
+  @tell(@clients[name], "closed {id}")
+  @tell_if_over(name)
+  @assign()
+}
+
+// Agents
+
+pub fn Model.sign_in(edit self, name: Str, client: Int) {
+  @sign_out(name)
+  @agents[name] = ModelAgent(@settings, @now)
+  @clients[name] = client
+  @tell(client, "welcome {name}")
+}
+
+pub fn Model.sign_out(edit self, name: Str) {
+  agent = @agents.swap_remove(name) else return
+  for chat in agent.chats {
+    @end_wait("unanswered", name, chat)
+    @tell_place(chat.id)
+  }
+
+  @assign()
+}
+
+pub fn Model.set_shift(edit self, name: Str, shift: Str) {
+  @agents[name].shift = shift
+  @tell(@clients[name], "shift {shift}")
+  @tell_if_over(name)
+  if shift == "working" { @assign() }
+}
+
+fn Model.tell_if_over(edit self, name: Str) {
+  if @agents[name].shift == "finishing" and @agents[name].chats.is_empty() {
+    @tell(@clients[name], "shift over")
+  }
+}
+
+pub fn Model.agent_says(edit self, id: Int, words: Str) {
+  (name, at) = @chat_of(id) else panic("the chat is open")
+  @readers[id].said.push("agent {words}")
+  @end_wait("replied", name, @agents[name].chats[at])
+  @agents[name].answer(at, @now)
+  @tell(id, "from {name} {words}")
+}
+
+// Supervisors
+
+pub fn Model.supervise(edit self, client: Int, name: Str) {
+  @supervisors.add(client)
+  @tell(client, "welcome {name}")
+}
+
+pub fn Model.show_board(edit self, client: Int) {
+  var rows: List<Text> = ["desk limit={@settings.limit}.0 waiting={@line().size}"]
+  for name in @clients.keys().sorted() { rows += @agent_rows(name) + [@record_row(name)] }
+  for row in rows { @tell(client, row) }
+  @tell(client, "end")
+}
+
+fn Model.agent_rows(self, name: Str) -> List<Text> {
+  agent = @agents.get(name) else return []
+  var rows: List<Text> = [
+    "agent {name} shift={agent.shift} chats={agent.chats.size}"
+      + " projected_worst={figure(agent.worst(@now))}"
+      + " with_another={agent.worst_with_another(@settings, @now)}.0",
+  ]
+
+  for at, chat in agent.chats {
+    turns = "reader_turn={chat.reader_turn(@now)}.0 agent_turn={chat.agent_turn()}.0"
+    rows.push(
+      if chat.is_waiting {
+        "chat {name} {chat.id} turn=agent {turns} projected={chat.projected}.0 real={@now - chat.since}.0"
+      } else {
+        "chat {name} {chat.id} turn=reader {turns} projected={agent.delays(@now)[at][0]}.0 real=-"
+      }
+    )
+  }
+
+  rows
+}
+
+fn Model.record_row(self, name: Str) -> Text {
+  waits: List<EndedWait> = @waits.get(name) else []
+  replies = waits.filter(wait => wait.outcome == "replied")
+  "record {name} replies={replies.size} unanswered={waits.size - replies.size}"
+    + " late={waits.count(wait => wait.real > @settings.limit)}"
+    + " projected_mean={mean(replies.map(wait => wait.projected))}"
+    + " real_mean={mean(replies.map(wait => wait.real))}"
+    + " real_worst={figure(waits.map(wait => wait.real).max())}"
+}
+
+fn figure(seconds: Int?) -> Text { seconds.map(whole => "{whole}.0") else "-" }
+
+fn mean(seconds: [Int]) -> Text {
+  if seconds.is_empty() { return "-" }
+  (F64(seconds.sum()) / F64(seconds.size)).to_fixed(1)
+}

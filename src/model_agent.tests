@@ -1,0 +1,111 @@
+// A plain version of one agent's paces and projections, written from README.md and NOTES.md. It
+// shares no code with the relay, so that one slip can't change both. Times are in whole seconds.
+
+pub data Settings { limit: Int, reader_turn: Int, agent_turn: Int }
+
+pub data ModelChat {
+  id: Int,
+  is_waiting: Bool = true,
+  since: Int,  // when the present turn began
+  projected: Int = 0,
+  reader_turns: List<Int>,
+  agent_turns: List<Int>,
+}
+
+pub data ModelAgent {
+  shift: Text = "arriving",
+  chats: List<ModelChat> = [],
+  turns: List<Int>,
+  last_line: Int,
+  last_reader: Int,
+}
+
+pub fn ModelAgent.new(settings: Settings, now: Int) -> ModelAgent {
+  ModelAgent { turns: [settings.agent_turn], last_line: now, last_reader: now }
+}
+
+fn quicker_quartile(turns: [Int]) -> Int {
+  latest = turns.last_items(15).sorted()
+  latest[latest.size / 4]
+}
+
+fn slower_quartile(turns: [Int]) -> Int { -quicker_quartile(turns.map(turn => -turn)) }
+
+pub fn ModelChat.agent_turn(self) -> Int { slower_quartile(@agent_turns) }
+
+pub fn ModelChat.reader_turn(self, now: Int) -> Int {
+  max(quicker_quartile(@reader_turns), if @is_waiting { 0 } else { now - @since })
+}
+
+fn ModelChat.writes_at(self, now: Int) -> Int {
+  if @is_waiting { return @since }
+  due = @since + quicker_quartile(@reader_turns)
+  now + min((due - now).abs(), 300)
+}
+
+// The coming delays of each chat, in order.
+pub fn ModelAgent.delays(self, now: Int) -> List<List<Int>> {
+  var delays = @chats.map(_ => List<Int>()), free_at = @last_line
+  var inbox = List.filled_by(@chats.size, at => (@chats[at].writes_at(now), Int(at)))
+  while not inbox.is_empty() {
+    inbox.sort()
+    (written, at) = inbox.remove(0)
+    free_at = max(now, max(free_at, written) + max(1, @chats[at].agent_turn()))
+    delays[at].push(free_at - written)
+    next = free_at + @chats[at].reader_turn(now)
+    if next <= now + 300 { inbox.push((next, at)) }
+  }
+
+  delays
+}
+
+pub fn ModelAgent.worst(self, now: Int) -> Int? { @delays(now).flat_map(delays => delays).max() }
+
+pub fn ModelAgent.worst_with_another(self, settings: Settings, now: Int) -> Int {
+  var busier = copy self
+  busier.open(0, settings, now)
+  busier.worst(now) else panic("she has a chat")
+}
+
+pub fn ModelAgent.open(edit self, id: Int, settings: Settings, now: Int) {
+  var guess = slower_quartile(@turns)
+  if @chats.is_empty() { guess = min(guess, settings.limit) }
+  @chats.push(ModelChat {
+    id,
+    since: now,
+    reader_turns: [settings.reader_turn],
+    agent_turns: [guess],
+  })
+
+  @project(@chats.size - 1, now)
+  @last_reader = now
+}
+
+fn ModelAgent.project(edit self, at: Int, now: Int) {
+  delays = @delays(now)
+  @chats[at].projected = delays[at][0]
+}
+
+pub fn ModelAgent.hear(edit self, at: Int, now: Int) {
+  edit chat = @chats[at]
+  if chat.is_waiting { return }
+  chat.reader_turns.push(now - chat.since)
+  chat.is_waiting = true
+  chat.since = now
+  @project(at, now)
+}
+
+pub fn ModelAgent.answer(edit self, at: Int, now: Int) {
+  edit chat = @chats[at]
+  if chat.is_waiting {
+    chat.agent_turns.push(0)
+    @turns.push(0)
+  }
+
+  work = min(now - chat.since, now - @last_line)
+  chat.agent_turns[chat.agent_turns.size - 1] += work
+  @turns[@turns.size - 1] += work
+  chat.is_waiting = false
+  chat.since = now
+  @last_line = now
+}
