@@ -370,3 +370,19 @@ test "each of a lost agent's readers is told his own place" with scenarios {
     expect dial_in("vic") == "waiting 5\n"
   })
 }
+
+test "an agent who is replaced as she writes is heard before it or not at all" with scenarios {
+  with_relay(() => {
+    start_work("ann")
+    _ = dial_in("rita")
+    (to_laptop, _) = simulate(
+      only: [],
+      () => tasks.all(
+        () => send("laptop", "agent ann-0123456789abcdef\nready"),
+        () => send("ann", "say 2 Hello"),
+      ),
+    )
+    reply = if to_laptop.ends_with("earlier 2 agent Hello\n") { "from ann Hello\n" } else { "" }
+    expect receive("rita") == reply + "waiting 1\nagent ann\n"
+  })
+}

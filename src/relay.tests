@@ -32,9 +32,15 @@ type ReaderView {
 
 type AgentView { client: ClientId, is_working: Bool = false, chats: Set<ClientId> = Set() }
 
+type Sent = Map<ClientId, List<Text>>
+
+const first_reader = 4  // A supervisor and two agents dial in before him.
+
 type Day {
   relay: Relay,
   model: Model,
+  secret: Text,  // This is in every line of the first reader's chat.
+  sent: Sent = Map(),
   second: Int = 0,
   steps_taken: Int = 0,
   supervisors: List<ClientId> = [],
@@ -45,10 +51,13 @@ type Day {
 
 fn Day.now(self) -> MonotonicTime { MonotonicTime.distant_past() + @second * 1s }
 
+fn Day.words_in(self, chat: ClientId) -> Text {
+  "{if chat == first_reader { @secret } else { "line" }} {@steps_taken}"
+}
+
 fn Day.take_step(edit self, step: Step) {
   now = @now()
   @steps_taken += 1
-  words = "line {@steps_taken}"
   match step {
     :dial_in => {
       name: ReaderName = "Rita{@steps_taken}"
@@ -58,6 +67,7 @@ fn Day.take_step(edit self, step: Step) {
     }
     :reader_says(at) => {
       reader: ReaderView = @readers.get(at) else return
+      words = @words_in(reader.id)
       if not @model.reader_says(reader.id, words) {
         expect @relay.obey_reader(reader.id, :say(words), now) fails :wait_for_reply
         return
@@ -94,6 +104,7 @@ fn Day.take_step(edit self, step: Step) {
     }
     :agent_says(who, at) => {
       id = @readers.get(at)?.id else return
+      words = @words_in(id)
       if not @act_on_chat(who.name, at, :say(id, words)) { return }
       @model.agent_says(id, words)
       @readers[at].said.push("agent {words}")
@@ -152,9 +163,15 @@ fn Day.end_waits_for(edit self, name: Str) {
   }
 }
 
-fn checked_output(edit relay: Relay, edit expected: Model, client: ClientId) -> List<Text> {
+fn checked_output(
+  edit relay: Relay,
+  edit expected: Model,
+  edit sent: Sent,
+  client: ClientId,
+) -> List<Text> {
   lines = relay.take_output(client).text.lines().map(line => copy line)
   expect lines == expected.take_lines(client)
+  sent.get_or_insert(client, []).extend(lines)
   lines
 }
 
@@ -162,7 +179,7 @@ fn checked_output(edit relay: Relay, edit expected: Model, client: ClientId) -> 
 fn Day.listen(edit self) -> List<(ClientId, Text)> {
   var heard = List<(ClientId, Text)>()
   for edit reader in @readers {
-    for line in checked_output(edit @relay, edit @model, reader.id) {
+    for line in checked_output(edit @relay, edit @model, edit @sent, reader.id) {
       match line.words().list() {
         ["welcome", _] => {}
         ["waiting", _] => reader.agent = none
@@ -180,7 +197,7 @@ fn Day.listen(edit self) -> List<(ClientId, Text)> {
   }
 
   for _, edit view in @agents {
-    for line in checked_output(edit @relay, edit @model, view.client) {
+    for line in checked_output(edit @relay, edit @model, edit @sent, view.client) {
       match line.words().list() {
         ["welcome" | "shift", _] => {}
         ["open", chat, _] => expect view.is_working and view.chats.add(number(chat))
@@ -195,7 +212,7 @@ fn Day.listen(edit self) -> List<(ClientId, Text)> {
   }
 
   for client in @supervisors {
-    for line in checked_output(edit @relay, edit @model, client) {
+    for line in checked_output(edit @relay, edit @model, edit @sent, client) {
       // Only the model can tell what should have been projected.
       facts = line.words().filter(word => not word.starts_with("projected="))
       if line != "welcome sue" { heard.push((client, facts.join(" "))) }
@@ -216,7 +233,7 @@ fn Day.play(edit self, step: Step) {
   asker = @supervisors[@steps_taken % @supervisors.size]
   @relay.obey_supervisor(asker, :board, @now())
   @model.show_board(asker)
-  _ = checked_output(edit @relay, edit @model, asker)
+  _ = checked_output(edit @relay, edit @model, edit @sent, asker)
 
   // Both sides agree on who has each chat, and nobody waits while an agent sits idle.
   for name, view in @agents {
@@ -234,7 +251,7 @@ table Setup | limit: Int | reader_turn: Int | agent_turn: Int {
   relaxed   | 100        | 90               | 25
 }
 
-fn play_day(setup: Setup, steps: [Step]) {
+fn play_day(setup: Setup, steps: [Step], secret: Str = "card 4242") -> ignorable Sent {
   settings = Settings {
     limit: setup.limit,
     reader_turn: setup.reader_turn,
@@ -247,7 +264,7 @@ fn play_day(setup: Setup, steps: [Step]) {
     agent_turn: setup.agent_turn * 1s,
   }
 
-  var day = Day { relay: Relay { desk: Desk(policy) }, model: Model(settings) }
+  var day = Day { relay: Relay { desk: Desk(policy) }, model: Model(settings), secret }
   day.play(:supervise)
   for who in Name.all {
     day.play(:sign_in_again(who))
@@ -256,6 +273,7 @@ fn play_day(setup: Setup, steps: [Step]) {
 
   for _ in 0..5 { day.play(:dial_in) }
   for step in steps { day.play(step) }
+  day.sent
 }
 
 test "whatever happens, each line reaches just whom it should" (steps: List<Step>) {
@@ -296,4 +314,15 @@ test "a full transcript is handed over, without the lines that were refused" {
     :usual,
     flood + [:agent_says(:ann, 0), :reader_says(0), :agent_drops(:ann), :ready(:ann)],
   )
+}
+
+// This isn't a scene, since two runs of one differ by some milliseconds, and the figures show that.
+test "what's said in a chat makes no difference to what anyone else is sent" (later: List<Step>) {
+  steps = [Step.reader_says(0), :agent_says(:ann, 0), :agent_says(:bea, 0)] + later
+  one = play_day(:usual, steps, secret: "card 4242")
+  other = play_day(:usual, steps, secret: "x".repeat(2_000))
+  for client, lines in one {
+    is_party = client == first_reader or lines.any(line => line.starts_with("open {first_reader} "))
+    expect (lines != other[client]) == is_party
+  }
 }
