@@ -109,6 +109,7 @@ pub fn Relay.may_act(self, client: ClientId) -> Bool { not @outboxes.is_ending(c
 // Every notice goes through here, as main.stet claims.
 fn Relay.tell(edit self, client: ClientId, notice: Notice) {
   proved require @may_hear(client, notice)
+  claim before Outboxes.tell(_, to, said) { to == client and said == notice }
 
   @outboxes.tell(client, notice)
 }
@@ -147,6 +148,11 @@ spec fn Relay.keeps_chat(self, earlier: Relay, chat: ClientId) -> Bool {
     and @lines_of(chat) == earlier.lines_of(chat)
 }
 
+// Whether the chat, if it was open, still has the same agent.
+spec fn Relay.keeps_agent(self, earlier: Relay, chat: ClientId) -> Bool {
+  not earlier.desk.agent_of.has(chat) or @desk.agent_of.get(chat) == earlier.desk.agent_of.get(chat)
+}
+
 spec fn Relay.adds_line(self, earlier: Relay, chat: ClientId, line: Line) -> Bool {
   @lines_of(chat) == earlier.lines_of(chat).last_items(49) + [line]
 }
@@ -174,6 +180,8 @@ pub fn Relay.disconnect(edit self, client: ClientId, role: Role, now: MonotonicT
 
 // Opens chats until the line is empty or no agent has room.
 pub fn Relay.assign_waiting(edit self, now: MonotonicTime) {
+  claim every id: ClientId { @keeps_agent(old self, id) }
+  claim every name: Text { @desk.is_working(name) == (old @desk).is_working(name) }
   claim @desk.line.is_empty() or every name: Text {
     if @desk.agents.get(name) is some(one) { not one.has_room(@desk.policy, now) }
   }
@@ -190,6 +198,12 @@ pub fn Relay.assign_waiting(edit self, now: MonotonicTime) {
 // Readers
 
 pub fn Relay.connect_reader(edit self, name: ReaderName, now: MonotonicTime) -> ClientId {
+  // The line goes by number, and his is later than everyone's who dialed in before him.
+  claim @readers.has(result)
+  claim every id: ClientId {
+    if (old @readers).has(id) { id < result }
+  }
+
   reader = @outboxes.open()
   @readers.put(reader, Reader { name })
   @desk.add_reader(reader)
@@ -254,6 +268,7 @@ fn Relay.tell_place(edit self, reader: ClientId) {
 }
 
 fn Relay.dismiss_reader(edit self, reader: ClientId, farewell: Farewell, now: MonotonicTime) {
+  claim every id: ClientId { id == reader or @keeps_agent(old self, id) }
   claim every id: ClientId {
     @keeps_wait(old self, id) or (old self).is_reported(:unanswered, id, now)
   }
@@ -292,6 +307,9 @@ pub fn Relay.obey_agent(edit self, name: Str, command: AgentCommand, now: Monoto
   claim fails == (chat_named(command) is some(chat) and (old @desk).agent_of.get(chat) != name)
   claim if fails { identical(self, old self) }
   claim every id: ClientId { id == chat_named(command) or @keeps_chat(old self, id) }
+  claim every id: ClientId {
+    (old @desk).agent_of.get(id) == name or @keeps_agent(old self, id)
+  }
 
   // What she says is kept, and is passed to its reader.
   claim if succeeds and command is :say(chat, text) {
@@ -366,6 +384,10 @@ fn Relay.tell_if_shift_is_over(edit self, name: Str) {
 }
 
 fn Relay.dismiss_agent(edit self, name: Str, farewell: Farewell, now: MonotonicTime) {
+  claim every id: ClientId {
+    (old @desk).agent_of.get(id) == name or @keeps_agent(old self, id)
+  }
+
   claim every id: ClientId {
     @keeps_wait(old self, id) or (old self).is_reported(:unanswered, id, now)
   }
