@@ -386,3 +386,25 @@ test "an agent who is replaced as she writes is heard before it or not at all" w
     expect receive("rita") == reply + "waiting 1\nagent ann\n"
   })
 }
+
+test "the settings are what a new chat is projected from" with scenarios {
+  with_relay(["--limit", "45s", "--reader-turn", "7s", "--agent-turn", "12s"], () => {
+    start_work("ann")
+    _ = dial_in("rita")
+    supervise()
+    rows = send("sue", "board")
+    expect rows.starts_with("desk limit=45.0 ")
+    expect rows.contains("chat ann 2 turn=agent reader_turn=7.0 agent_turn=12.0 projected=12.0 ")
+  })
+}
+
+test "a gap is noticed within a second, whenever it opens" with scenarios {
+  with_relay(["--limit", "30s", "--reader-turn", "2m"], () => {
+    start_work("ann")
+    for name in ["rita", "sam"] { _ = dial_in(name) }
+    wait(each(1..=4) * 500ms)
+    expect send("ann", "say 2 Hello").starts_with("open 2 rita\n")
+    wait(900ms)
+    expect receive("sam") == "agent ann\n"
+  })
+}
