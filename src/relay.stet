@@ -303,9 +303,9 @@ pub fn Relay.connect_agent(edit self, name: Str, now: MonotonicTime) -> ClientId
 }
 
 pub fn Relay.obey_agent(edit self, name: Str, command: AgentCommand, now: MonotonicTime) {
-  // She can answer or close any chat of her own, and no other.
+  // She can answer or close any chat of her own, and no other. The refusal gives nothing away.
   claim fails == (chat_named(command) is some(chat) and (old @desk).agent_of.get(chat) != name)
-  claim if fails { identical(self, old self) }
+  claim if fails { fails Refusal.no_such_chat and identical(self, old self) }
   claim every id: ClientId { id == chat_named(command) or @keeps_chat(old self, id) }
   claim every id: ClientId {
     (old @desk).agent_of.get(id) == name or @keeps_agent(old self, id)

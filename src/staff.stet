@@ -17,10 +17,14 @@ pub fn from_env() -> Staff {
 }
 
 pub fn Staff.agent_name(self, socket: net.Conn, token: Str) -> Text {
+  claim if succeeds { is_verified(token, @agents, result) }
+
   owner(socket, token, @agents)
 }
 
 pub fn Staff.supervisor_name(self, socket: net.Conn, token: Str) -> Text {
+  claim if succeeds { is_verified(token, @supervisors, result) }
+
   owner(socket, token, @supervisors)
 }
 
@@ -29,5 +33,11 @@ fn owner(socket: net.Conn, token: Str, tokens: Tokens) -> Text {
     :valid(name) => name
     :invalid => fail Farewell.bad_token
     :try_later => fail Farewell.try_later
+  }
+}
+
+spec fn is_verified(token: Str, tokens: Tokens, name: Text) -> Bool {
+  any auth_throttle.verify_token_text(_, given, among) returned :valid(holder) {
+    given == token and identical(among, tokens) and holder == name
   }
 }
