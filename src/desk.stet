@@ -182,6 +182,8 @@ pub fn Desk.assign_next(edit self, now: MonotonicTime) -> Assignment? {
     }
   }
 
+  claim if result is some(made) { not (old @agent_of).has(made.reader) }
+
   // He was waiting, and nobody who dialed in before him still is.
   claim if result is some(made) {
     (old @line).has(made.reader) and every other in @line { made.reader < other }

@@ -187,11 +187,17 @@ pub fn Relay.assign_waiting(edit self, now: MonotonicTime) {
   }
 
   while @desk.assign_next(now) is some(made) {
+    // Each reader comes from the line, so he had no agent to lose.
+    invariant every id: ClientId { @keeps_agent(old self, id) }
+
     @tell(made.reader, :agent(made.agent))
-    reader = copy @readers.at(made.reader)
     agent = @agent_clients.at(made.agent)
-    @tell(agent, :open(made.reader, reader.name))
-    for line in reader.transcript.lines { @tell(agent, :earlier(made.reader, line)) }
+    @tell(agent, :open(made.reader, @readers.at(made.reader).name))
+
+    // Going by index saves copying the transcript.
+    for at in 0..@readers.at(made.reader).transcript.lines.size {
+      @tell(agent, :earlier(made.reader, @readers.at(made.reader).transcript.lines[at]))
+    }
   }
 }
 
