@@ -20,9 +20,10 @@
 - An agent's lines in a row are one turn, even if the last is a late "Are you still there?". The reader's turn runs from the last of them.
 - A new chat's guess at the agent's turn comes from her latest turns in all chats. If she has no chats, it's at most the limit, so a working agent is never idle while a reader waits.
 - A reader who is overdue is expected after as long again as he's overdue, but always within five minutes. So abandoned chats take up room until the agent closes them. The relay never closes a chat for silence.
-- In a tie between agents, the reader goes to the one who has gone longest without a new one.
+- In a tie between agents, the reader goes to the one who has gone longest without a new one. Signing in counts as getting one, and a further tie goes by name.
 - An agent who signs in again starts afresh: her readers go back into the line, her pace is forgotten, and she gets nobody until she says `ready`.
 - A chat keeps its number when it passes to another agent, who is shown its last 50 lines.
+- A reader is told his place when he joins the line, and not again as it moves.
 - Supervisors see figures, and never what was said.
 - The quotas are 10,000 connections (fewer if memory or file descriptors are short), 50 chats for an agent, 100 bytes for a reader's name, and 8 MiB of unread output for a client.
 - A client has a minute to begin its greeting, and may pause for ten minutes in the middle of a line.

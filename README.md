@@ -37,7 +37,7 @@ The relay times both sides' turns in every chat. From the last fifteen it takes 
 
 For the first reader in the line, it plays each working agent's chats five minutes forward with that reader added. She answers one message at a time, oldest first, and each reader writes again one turn after his answer. The reader goes to the agent whose longest delay is shortest, if that's within the limit. Otherwise he waits, and the relay looks again every second.
 
-The limit binds the projection, so a real reply can still be late. In simulated shifts with the defaults, an agent whose turns take 10 to 30 seconds carries about two readers who answer in four seconds, or four who take four minutes, and at least 19 in 20 of her replies are within the limit. More are late as her turns get closer to the limit.
+The limit binds the projection, so a real reply can still be late. In simulated shifts with the defaults, an agent whose turns take about 20 seconds carries about two readers who answer in four seconds, or four who take four minutes, and at least 19 in 20 of her replies are within the limit. More are late as her turns get closer to the limit: up to 15 in 100 if they take about 30 seconds.
 
 ## The protocol
 
@@ -70,7 +70,7 @@ A client's line is at most 2,048 bytes of printable UTF-8, and ends in LF or CR 
 | `desk limit=S waiting=N` | How many readers are in the line |
 | `agent AGENT shift=… chats=N projected_worst=S with_another=S` | Her longest coming delay, as things are and with one more reader. Her shift is `arriving` until she's `ready` |
 | `chat AGENT CHAT turn=… reader_turn=S agent_turn=S projected=S real=S` | On the agent's turn, what was projected as the wait began, and the wait so far. On the reader's, the projection for his next wait |
-| `record AGENT replies=N unanswered=N late=N projected_mean=S real_mean=S real_worst=S` | Her figures since the relay started. The means are over replies only |
+| `record AGENT replies=N unanswered=N late=N projected_mean=S real_mean=S real_worst=S` | Her figures since the relay started. A wait is late if it was longer than `--limit`. The means are over replies only |
 
 Times are in seconds, or `-` if there's none.
 
@@ -78,15 +78,37 @@ Times are in seconds, or `-` if there's none.
 
 ## What's proved, and what's tested
 
-Proved, of the desk that makes every assignment:
+Proved, of assigning:
 - A reader is assigned only if every projected reply of that agent's, with the new chat included, is within the limit.
-- That projection has a reply for each of her chats. None is in the past or quicker than her estimated turn, and she never writes two at once.
+- That projection has a reply for each of her chats, and another each time that its reader would write again within five minutes. It answers the oldest message first, one at a time, as soon as her estimated turn allows and never in the past.
 - She gets nobody while a reader of hers has already been waiting for longer than the limit.
+- When the relay looks for room, it leaves nobody waiting while an agent has any. A working agent has room unless she has 50 chats or a projected reply would be late, and always has if she has no chats.
+- The reader goes to the agent whose longest projected delay would be shortest, or in a tie, whose last new reader came longest ago.
 - Every open chat has exactly one agent, and its reader isn't also in the line.
-- An agent who is finishing her shift, or hasn't started it, gets nobody new.
-- A reader stays in the line or in a chat until he's removed, even if his agent leaves. He's never taken from the line ahead of a reader with an earlier number.
+- An agent who has said `finish`, or hasn't started her shift, gets nobody new until she says `ready`.
+- A reader stays in the line or in a chat, even if his agent leaves. Only a command of his or hers, or the end of his connection, can dismiss him. He's never taken from the line ahead of one who dialed in earlier.
 
-Only tested: timing the turns and estimating from them, the rest of the projection (against a second-by-second model), which agent is chosen, that a reader does get assigned when there's room, that each command makes the right change at the desk, signing in, that messages reach only the other side of their chat, and the supervisors' figures.
+Proved, of what's said:
+- A `from` or `earlier` line holds words of that chat, and is addressed only to the chat's other side. No connection stands for two people.
+- An accepted `say` is added to the chat's last 50 lines, and addressed to the other side if the chat is open. A reader's is refused only after 50 unanswered lines.
+- An agent's `say` or `close` is accepted for any chat of hers. For any other it changes nothing, and the refusal is always `no_such_chat`. No command of hers takes a chat from another agent.
+- `waiting` gives the reader's true place, and `agent` and `open` name the right people.
+- A client's commands run only in its own name and role. A token yields a name only if the token check accepted it for that role.
+- The board is made without access to what was said.
+
+Proved, of what supervisors are told:
+- A wait begins as the chat opens or with the reader's first unanswered line, and the agent's next line ends it. It keeps the delay that was projected as it began.
+- However a wait ends, a report of that projection and of the real time is addressed to every supervisor.
+- A recorded wait is late just if it was longer than the desk's limit. The counts in an agent's record never go down.
+
+The proofs take the estimated turns and the clock as given. They begin at a parsed command, and end where a notice is handed to a client's outbox. They cover the calls that return: a change that panics is dropped whole.
+
+Only tested:
+- Against a plain model that works out every line of generated days: timing the turns and estimating from them, how notices are worded, that none is repeated or left out, the board, and the rest of the records. Those days are also played twice, with different words in one chat, and nobody outside it may be sent anything different.
+- On a simulated network: reading the settings and commands, signing in, that a client who was told `bye` can't act, delivery, races between clients, and that the relay looks for room every second.
+- On real sockets: the largest handover, and a crowd.
+
+Checked at run time: that the settings are in range, and the size of a reader's name.
 
 ## The code
 
@@ -98,3 +120,4 @@ Only tested: timing the turns and estimating from them, the rest of the projecti
 | relay, transcript, outboxes | What each command does, and who is told |
 | board, scorecard | What supervisors see |
 | main, talk, protocol, staff | Settings, connections, lines and tokens |
+| model.tests, model_agent.tests | The plain model that relay.tests compares with |
