@@ -89,7 +89,7 @@ Proved, of assigning:
 - A reader stays in the line or in a chat, even if his agent leaves. Only a command of his or hers, or the end of his connection, can dismiss him. He's never taken from the line ahead of one who dialed in earlier.
 
 Proved, of what's said:
-- A `from` or `earlier` line holds words of that chat, and is addressed only to the chat's other side. No connection stands for two people.
+- A `from` or `earlier` line holds words of that chat, and is addressed only to its reader or to the agent who has it now. No connection stands for two people.
 - An accepted `say` is added to the chat's last 50 lines, and addressed to the other side if the chat is open. A reader's is refused only after 50 unanswered lines.
 - An agent's `say` or `close` is accepted for any chat of hers. For any other it changes nothing, and the refusal is always `no_such_chat`. No command of hers takes a chat from another agent.
 - `waiting` gives the reader's true place, and `agent` and `open` name the right people.

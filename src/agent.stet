@@ -33,6 +33,9 @@ pub type Agent {
     }
   }
 
+  // Nothing else costs her her place in a tie.
+  claim every pub method except [take_reader] { @last_assigned == old @last_assigned }
+
   // Only she starts or finishes her shift.
   claim every pub method except [start_shift, finish_shift] { @shift == old @shift }
 
