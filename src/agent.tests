@@ -49,6 +49,18 @@ test "several lines in a row are one turn, on either side" {
   expect agent.newcomer(policy).agent_turn == 40s
 }
 
+test "an agent who first asks everyone to hold on isn't taken to be quick" {
+  var agent = working_with([1, 2, 3])
+  for reader in 1..=3 { agent.wrote_to(reader, at(reader * 2s)) }
+  for reader in 1..=3 { agent.wrote_to(reader, at(6s + reader * 38s)) }
+  for reader in 1..=3 { agent.close_chat(reader) }
+
+  // Each of her turns took 40 s, so the second of two new readers would wait for 80.
+  expect agent.take_reader(4, policy, at(2m))
+  expect not agent.has_room(policy, at(2m))
+  expect agent.delay_with_another(policy, at(2m)) == 80s
+}
+
 test "a reader is expected after his usual turn, or if he's overdue, after as long again" {
   var agent = working_with([1])
   agent.wrote_to(1, at(20s))
