@@ -61,6 +61,30 @@ test "an agent who first asks everyone to hold on isn't taken to be quick" {
   expect agent.delay_with_another(policy, at(2m)) == 80s
 }
 
+type Seat = Int where 1 <= it <= 3
+
+// She spends a while on a line to one reader, who may write back at once.
+data Job { reader: Seat, seconds: u8, is_answered: Bool }
+data TrueTurn { reader: ClientId, took: Duration }
+
+test "however she moves between chats, each turn is the time that she gave it" (jobs: List<Job>) {
+  var agent = working_with([1, 2, 3]), elapsed = 0s
+  var waiting = Set.of(agent.chats.map(chat => chat.reader)), turns = List<TrueTurn>()
+  for job in jobs {
+    elapsed += Int(job.seconds) * 1s
+    agent.wrote_to(job.reader, at(elapsed))
+    if waiting.swap_remove(job.reader) { turns.push(TrueTurn { reader: job.reader, took: 0s }) }
+    edit turn = turns.last_where(one => one.reader == job.reader) else panic("she has had a turn")
+    turn.took += Int(job.seconds) * 1s
+    if job.is_answered {
+      agent.reader_wrote(job.reader, at(elapsed))
+      waiting.add(job.reader)
+    }
+
+    expect agent.pace.turns == ([policy.agent_turn] + turns.map(one => one.took)).last_items(15)
+  }
+}
+
 test "a reader is expected after his usual turn, or if he's overdue, after as long again" {
   var agent = working_with([1])
   agent.wrote_to(1, at(20s))
