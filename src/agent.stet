@@ -196,8 +196,11 @@ pub fn Agent.wrote_to(edit self, reader: ClientId, now: MonotonicTime) {
   // Until her last line she was busy elsewhere, and the projection adds that wait for itself.
   work = now - max(chat.turn_began, @last_wrote)
   match chat.turn {
-    :agent => @pace.record(work)
-    :reader => @pace.extend_last(work)
+    :agent => {
+      @pace.record(work)
+      chat.note_turn_number(@pace.last_number)
+    }
+    :reader => @pace.extend(chat.turn_number, work)
   }
 
   chat.agent_wrote(work, now)

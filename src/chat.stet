@@ -23,7 +23,8 @@ pub type Chat {
   pub readonly turn_began: MonotonicTime,
   reader_pace: Pace,
   agent_pace: Pace,
-  pub readonly projected: Duration,  // the delay projected as the reader's latest wait began
+  pub readonly projected: Duration,   // the delay projected as the reader's latest wait began
+  pub readonly turn_number: Int = 0,  // of her latest turn here, in her pace over all chats
 }
 
 // A chat opens with the reader waiting to be greeted, and with a guess at each side's turn.
@@ -58,6 +59,8 @@ pub fn Chat.end_reader_turn(edit self, now: MonotonicTime) {
 
 pub fn Chat.note_projection(edit self, delay: Duration) { @projected = delay }
 
+pub fn Chat.note_turn_number(edit self, number: Int) { @turn_number = number }
+
 // Returns none unless the reader is waiting for a reply.
 pub fn Chat.delay(self, now: MonotonicTime) -> Delay? {
   if @turn is :reader { return none }
@@ -69,7 +72,7 @@ pub fn Chat.delay(self, now: MonotonicTime) -> Delay? {
 pub fn Chat.agent_wrote(edit self, work: Duration, now: MonotonicTime) {
   match @turn {
     :agent => @agent_pace.record(work)
-    :reader => @agent_pace.extend_last(work)
+    :reader => @agent_pace.extend(@agent_pace.last_number, work)
   }
 
   @turn = :reader

@@ -12,16 +12,19 @@ pub data ModelChat {
   agent_turns: List<Int>,
 }
 
+pub data ModelTurn { chat: Int?, seconds: Int }
+
 pub data ModelAgent {
   shift: Text = "arriving",
   chats: List<ModelChat> = [],
-  turns: List<Int>,
+  turns: List<ModelTurn>,
   last_line: Int,
   last_reader: Int,
 }
 
 pub fn ModelAgent.new(settings: Settings, now: Int) -> ModelAgent {
-  ModelAgent { turns: [settings.agent_turn], last_line: now, last_reader: now }
+  guess = ModelTurn { chat: none, seconds: settings.agent_turn }
+  ModelAgent { turns: [guess], last_line: now, last_reader: now }
 }
 
 fn quicker_quartile(turns: [Int]) -> Int {
@@ -68,7 +71,7 @@ pub fn ModelAgent.worst_with_another(self, settings: Settings, now: Int) -> Int 
 }
 
 pub fn ModelAgent.open(edit self, id: Int, settings: Settings, now: Int) {
-  var guess = slower_quartile(@turns)
+  var guess = slower_quartile(@turns.map(turn => turn.seconds))
   if @chats.is_empty() { guess = min(guess, settings.limit) }
   @chats.push(ModelChat {
     id,
@@ -99,12 +102,13 @@ pub fn ModelAgent.answer(edit self, at: Int, now: Int) {
   edit chat = @chats[at]
   if chat.is_waiting {
     chat.agent_turns.push(0)
-    @turns.push(0)
+    @turns.push(ModelTurn { chat: chat.id, seconds: 0 })
   }
 
   work = min(now - chat.since, now - @last_line)
   chat.agent_turns[chat.agent_turns.size - 1] += work
-  @turns[@turns.size - 1] += work
+  edit turn = @turns.last_where(one => one.chat == chat.id) else panic("she has had a turn")
+  turn.seconds += work
   chat.is_waiting = false
   chat.since = now
   @last_line = now

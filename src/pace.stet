@@ -5,17 +5,23 @@
 
 const turns_kept = 15
 
-pub type Pace { pub readonly turns: List<Duration> } where 1 <= turns.size <= turns_kept
+// Turns are numbered as they're recorded, and the guess is number 0.
+pub type Pace { pub readonly turns: List<Duration>, pub readonly last_number: Int = 0 }
+  where 1 <= turns.size <= turns_kept
 
 // The guess counts as a turn until real ones push it out.
 pub fn Pace.new(guess: Duration) -> Pace { Pace { turns: [guess] } }
 
 pub fn Pace.record(edit self, turn: Duration) {
   @turns = @turns.last_items(turns_kept - 1) + [turn]
+  @last_number += 1
 }
 
-// For a turn that turns out not to have been over.
-pub fn Pace.extend_last(edit self, more: Duration) { @turns[@turns.size - 1] += more }
+// For a turn that turns out not to have been over. Later ones may have pushed it out by now.
+pub fn Pace.extend(edit self, number: Int, more: Duration) {
+  later = @last_number - number
+  if later < @turns.size { @turns[@turns.size - 1 - later] += more }
+}
 
 // At most a quarter of the turns were quicker than this.
 pub fn Pace.quick_turn(self) -> Duration { @turns.sorted()[@turns.size / 4] }

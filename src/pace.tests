@@ -26,8 +26,15 @@ test "only the latest fifteen turns count" {
 
 test "the latest turn can be extended" {
   var pace = pace_after([5s])
-  pace.extend_last(40s)
+  pace.extend(1, 40s)
   expect pace.turns == [30s, 45s]
+}
+
+test "an earlier turn can be extended for as long as it counts" {
+  var pace = pace_after(List.filled(16, 5s))
+  pace.extend(1, 1h)
+  pace.extend(2, 40s)
+  expect pace.turns[0] == 45s and pace.turns[1..] == List.filled(14, 5s)
 }
 
 test "at most a quarter of the turns fall outside each estimate" (turns: List<Duration>) {
