@@ -408,3 +408,18 @@ test "a gap is noticed within a second, whenever it opens" with scenarios {
     expect receive("sam") == "agent ann\n"
   })
 }
+
+test "time spent on readers who gave up isn't taken for work on the next" with scenarios {
+  with_relay(["--reader-turn", "5m"], () => {
+    start_work("ann")
+    for name in ["rita", "sam", "tom", "uma", "vic", "wes"] { _ = dial_in(name) }
+    for name in ["rita", "sam"] {
+      wait(19s)
+      expect send(name, "quit") == "bye quit\n"
+    }
+
+    // She's only now turning to Tom, so Wes would wait for four turns of 20 s.
+    expect receive("vic") == "agent ann\n"
+    expect receive("wes") == ""
+  })
+}
