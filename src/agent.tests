@@ -122,6 +122,49 @@ test "a wait keeps the projection that was made as it began" {
   expect agent.delay_of(1, at(70s)) == Delay { projected: 35s, real: 60s }
 }
 
+// A reader leaves this many seconds after his chat opens, whether or not he's waiting.
+type Stay = Int where 1 <= it <= 120
+type ReaderSeconds = Int where 1 <= it <= 300
+data Visit { id: ClientId, writes_at: Int, leaves_at: Int }
+
+test "if everyone keeps their rhythm, no reply is later than projected, whoever leaves" (
+  reader_seconds: ReaderSeconds,
+  stays: List<Stay>,
+) {
+  settings = Policy { reader_turn: reader_seconds * 1s }
+  var agent = working_with([]), visits = List<Visit>(), arrived = 0, worked = 0, second = 0
+  while arrived < stays.size or not visits.is_empty() {
+    second += 1
+    now = at(second * 1s)
+    if edit visits.min_by(one => one.writes_at) is some(first) and first.writes_at < second {
+      worked += 1
+      if worked == 20 {
+        expect agent.delay_of(first.id, now) is some(delay) and delay.real <= delay.projected
+        agent.wrote_to(first.id, now)
+        first.writes_at = second + reader_seconds
+      }
+
+      if worked == 20 or first.leaves_at == second { worked = 0 }
+    }
+
+    for visit in visits {
+      if visit.leaves_at == second { agent.close_chat(visit.id) }
+    }
+
+    visits.retain(visit => visit.leaves_at > second)
+    for visit in visits {
+      if visit.writes_at == second { agent.reader_wrote(visit.id, now) }
+    }
+
+    if arrived < stays.size and agent.take_reader(arrived, settings, now) {
+      visits.push(Visit { id: arrived, writes_at: second, leaves_at: second + stays[arrived] })
+      arrived += 1
+    }
+
+    expect agent.pace.turns.all(turn => turn == 20s)
+  }
+}
+
 // Four hours of work with an endless line of readers, who each want eight replies. Every turn takes
 // between half and one and a half times what's usual for that side.
 type Caller { id: ClientId, writes_at: Int, replies_left: Int = 8 }
