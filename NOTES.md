@@ -18,6 +18,7 @@
 ## Other rules
 - A wait runs from the reader's first unanswered line to the agent's next line in that chat.
 - An agent's lines in a row in a chat are one turn, even if she wrote in other chats between them. The reader's turn runs from the last of them.
+- An agent is taken to be answering whoever has waited longest. If that chat ends, her next turn starts then.
 - A new chat's guess at the agent's turn comes from her latest turns in all chats. If she has no chats, it's at most the limit, so a working agent is never idle while a reader waits.
 - A reader who is overdue is expected after as long again as he's overdue, but always within five minutes. So abandoned chats take up room until the agent closes them. The relay never closes a chat for silence.
 - In a tie between agents, the reader goes to the one who has gone longest without a new one. Signing in counts as getting one, and a further tie goes by name.

@@ -18,8 +18,8 @@ pub type Agent {
   pub readonly shift: Shift = :arriving,
   pub readonly chats: List<Chat> = [],
   pub readonly last_assigned: MonotonicTime,
-  last_wrote: MonotonicTime,
-  pace: Pace,  // This is over all of her chats, and is the guess for her next one.
+  free_since: MonotonicTime,  // when she last sent a line, or lost the chat that she was answering
+  pace: Pace,                 // This is over all of her chats, and is the guess for her next one.
 }
   // A reader has at most one chat with her.
   claim every j in 0..@chats.size {
@@ -40,7 +40,7 @@ pub type Agent {
   claim every pub method except [start_shift, finish_shift] { @shift == old @shift }
 
 pub fn Agent.new(policy: Policy, now: MonotonicTime) -> Agent {
-  Agent { last_assigned: now, last_wrote: now, pace: Pace(policy.agent_turn) }
+  Agent { last_assigned: now, free_since: now, pace: Pace(policy.agent_turn) }
 }
 
 pub fn Agent.serves(self, reader: ClientId) -> Bool { @chats.any(chat => chat.reader == reader) }
@@ -73,9 +73,9 @@ pub fn Agent.finish_shift(edit self) { @shift = :finishing }
 
 pub fn Agent.coming_replies(self, now: MonotonicTime) -> List<Reply> {
   // The limit is judged by the whole projection, of all her chats.
-  claim result == projection.coming_replies(@chats.map(chat => chat.rhythm(now)), @last_wrote - now)
+  claim result == projection.coming_replies(@chats.map(chat => chat.rhythm(now)), @free_since - now)
 
-  projection.coming_replies(@rhythms(now), @last_wrote - now)
+  projection.coming_replies(@rhythms(now), @free_since - now)
 }
 
 fn Agent.rhythms(self, now: MonotonicTime) -> List<Rhythm> { @chats.map(chat => chat.rhythm(now)) }
@@ -92,7 +92,7 @@ pub fn Agent.delay_with_another(self, policy: Policy, now: MonotonicTime) -> Dur
 }
 
 fn Agent.replies_with_another(self, policy: Policy, now: MonotonicTime) -> List<Reply> {
-  projection.coming_replies(@rhythms(now) + [@newcomer(policy)], @last_wrote - now)
+  projection.coming_replies(@rhythms(now) + [@newcomer(policy)], @free_since - now)
 }
 
 fn Agent.newcomer(self, policy: Policy) -> Rhythm {
@@ -115,7 +115,7 @@ pub fn Agent.has_room(self, policy: Policy, now: MonotonicTime) -> Bool {
     }
 
   // However slow she has been, she's never kept idle.
-  claim if @shift is :working and @chats.is_empty() and @last_wrote <= now { result }
+  claim if @shift is :working and @chats.is_empty() and @free_since <= now { result }
 
   @is_available() and @delay_with_another(policy, now) <= policy.limit
 }
@@ -157,11 +157,17 @@ pub fn Agent.take_reader(edit self, reader: ClientId, policy: Policy, now: Monot
   true
 }
 
-pub fn Agent.close_chat(edit self, reader: ClientId) {
+pub fn Agent.close_chat(edit self, reader: ClientId, now: MonotonicTime) {
   claim every id: ClientId { @serves(id) == ((old self).serves(id) and id != reader) }
   claim every id: ClientId { id == reader or @wait_of(id) == (old self).wait_of(id) }
 
+  if @is_answering(reader) { @free_since = now }
   @chats.retain(chat => chat.reader != reader)
+}
+
+// As in the projection, she's taken to be writing to whoever has waited longest.
+fn Agent.is_answering(self, reader: ClientId) -> Bool {
+  @chats.filter(chat => chat.turn is :agent).min_by(chat => chat.turn_began)?.reader == reader
 }
 
 pub fn Agent.reader_wrote(edit self, reader: ClientId, now: MonotonicTime) {
@@ -193,8 +199,8 @@ pub fn Agent.wrote_to(edit self, reader: ClientId, now: MonotonicTime) {
   at = @position_of(reader)
   edit chat = @chats[at]
 
-  // Until her last line she was busy elsewhere, and the projection adds that wait for itself.
-  work = now - max(chat.turn_began, @last_wrote)
+  // Until she was free she was in another chat, and the projection adds that wait for itself.
+  work = now - max(chat.turn_began, @free_since)
   match chat.turn {
     :agent => {
       @pace.record(work)
@@ -204,7 +210,7 @@ pub fn Agent.wrote_to(edit self, reader: ClientId, now: MonotonicTime) {
   }
 
   chat.agent_wrote(work, now)
-  @last_wrote = now
+  @free_since = now
 }
 
 // Returns none unless the reader is waiting for her reply.

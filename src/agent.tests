@@ -18,7 +18,7 @@ test "she takes readers up to the limit exactly" {
   expect agent.take_reader(3, policy, at(0s))
   expect not agent.take_reader(4, policy, at(0s))
 
-  agent.close_chat(2)
+  agent.close_chat(2, at(0s))
   expect agent.take_reader(4, policy, at(0s))
   expect agent.chats.map(chat => chat.reader) == [1, 3, 4]
 }
@@ -53,7 +53,7 @@ test "an agent who first asks everyone to hold on isn't taken to be quick" {
   var agent = working_with([1, 2, 3])
   for reader in 1..=3 { agent.wrote_to(reader, at(reader * 2s)) }
   for reader in 1..=3 { agent.wrote_to(reader, at(6s + reader * 38s)) }
-  for reader in 1..=3 { agent.close_chat(reader) }
+  for reader in 1..=3 { agent.close_chat(reader, at(2m)) }
 
   // Each of her turns took 40 s, so the second of two new readers would wait for 80.
   expect agent.take_reader(4, policy, at(2m))
@@ -98,7 +98,7 @@ test "a slow agent still gets one reader at a time" (minutes: u16) {
   now = at(61s + Int(minutes) * 1m)
   agent.wrote_to(1, now)
   expect not agent.has_room(policy, now)
-  agent.close_chat(1)
+  agent.close_chat(1, now)
   expect agent.take_reader(2, policy, now)
   expect not agent.has_room(policy, now)
 }
@@ -148,7 +148,7 @@ test "if everyone keeps their rhythm, no reply is later than projected, whoever 
     }
 
     for visit in visits {
-      if visit.leaves_at == second { agent.close_chat(visit.id) }
+      if visit.leaves_at == second { agent.close_chat(visit.id, now) }
     }
 
     visits.retain(visit => visit.leaves_at > second)
@@ -186,7 +186,7 @@ fn work_a_shift(reader_seconds: Int, agent_seconds: Int) -> Workload {
         if second - caller.writes_at > 60 { late += 1 }
         caller.writes_at = second + roughly(reader_seconds, edit rng)
         caller.replies_left -= 1
-        if caller.replies_left == 0 { agent.close_chat(callers.remove(first).id) }
+        if caller.replies_left == 0 { agent.close_chat(callers.remove(first).id, now) }
         work_left = roughly(agent_seconds, edit rng)
       }
     }

@@ -94,7 +94,7 @@ pub fn Desk.add_reader(edit self, reader: ClientId) {
 }
 
 // Closes the reader's chat, or takes him out of the line.
-pub fn Desk.remove_reader(edit self, reader: ClientId) {
+pub fn Desk.remove_reader(edit self, reader: ClientId, now: MonotonicTime) {
   claim every id: ClientId {
     @has_reader(id) == ((old self).has_reader(id) and id != reader)
   }
@@ -102,7 +102,7 @@ pub fn Desk.remove_reader(edit self, reader: ClientId) {
   claim every id: ClientId { id == reader or @wait_of(id) == (old self).wait_of(id) }
 
   if @agent_of.get(reader) is some(name) {
-    @agents.at_to_edit(name).close_chat(reader)
+    @agents.at_to_edit(name).close_chat(reader, now)
     @agent_of.remove(reader)
   } else {
     @line.retain(other => other != reader)
@@ -116,7 +116,7 @@ pub fn Desk.add_agent(edit self, name: Str, now: MonotonicTime) {
 }
 
 // Closes her chats. Their readers go back into the line, ahead of all who dialed in after them.
-pub fn Desk.remove_agent(edit self, name: Str) {
+pub fn Desk.remove_agent(edit self, name: Str, now: MonotonicTime) {
   claim not @agents.has(name)
 
   // Other agents' chats go on as they were.
@@ -127,7 +127,7 @@ pub fn Desk.remove_agent(edit self, name: Str) {
   }
 
   while @agents.at(name).chats.first()?.reader is some(reader) {
-    @remove_reader(reader)
+    @remove_reader(reader, now)
     @add_reader(reader)
   }
 

@@ -22,15 +22,15 @@ test "readers are spread over the agents, and the rest wait" {
   expect desk.assign_all(at(0s)) == "1:ann 2:bea 3:ann 4:bea 5:ann 6:bea"
   expect desk.line == [7, 8]
 
-  desk.remove_reader(7)
-  desk.remove_reader(4)
+  desk.remove_reader(7, at(0s))
+  desk.remove_reader(4, at(0s))
   expect desk.assign_all(at(0s)) == "8:bea"
 }
 
 test "idle agents take turns" {
   var desk = desk_with(["ann", "bea"], 1)
   expect desk.assign_all(at(1s)) == "1:ann"
-  desk.remove_reader(1)
+  desk.remove_reader(1, at(1s))
   desk.add_reader(2)
   expect desk.assign_all(at(2s)) == "2:bea"
 }
@@ -44,11 +44,11 @@ test "an idle agent who is finishing neither gets a reader nor holds up the line
 test "a lost agent's readers wait for room, ahead of later ones" {
   var desk = desk_with(["ann", "bea"], 7)
   _ = desk.assign_all(at(0s))
-  desk.remove_agent("bea")
+  desk.remove_agent("bea", at(0s))
   expect desk.assign_all(at(0s)) == ""
   expect desk.line == [2, 4, 6, 7]
 
-  desk.remove_agent("ann")
+  desk.remove_agent("ann", at(0s))
   expect desk.line == [1, 2, 3, 4, 5, 6, 7]
 }
 

@@ -101,7 +101,7 @@ pub fn Model.reader_says(edit self, id: Int, words: Str) -> Bool {
 pub fn Model.reader_leaves(edit self, id: Int) {
   @readers.swap_remove(id)
   (name, at) = @chat_of(id) else return
-  chat = @agents[name].chats.remove(at)
+  chat = @agents[name].close(at, @now)
   @end_wait("unanswered", name, chat)
   @tell(@clients[name], "closed {id}")
   @tell_if_over(name)

@@ -18,13 +18,13 @@ pub data ModelAgent {
   shift: Text = "arriving",
   chats: List<ModelChat> = [],
   turns: List<ModelTurn>,
-  last_line: Int,
+  free_since: Int,
   last_reader: Int,
 }
 
 pub fn ModelAgent.new(settings: Settings, now: Int) -> ModelAgent {
   guess = ModelTurn { chat: none, seconds: settings.agent_turn }
-  ModelAgent { turns: [guess], last_line: now, last_reader: now }
+  ModelAgent { turns: [guess], free_since: now, last_reader: now }
 }
 
 fn quicker_quartile(turns: [Int]) -> Int {
@@ -48,7 +48,7 @@ fn ModelChat.writes_at(self, now: Int) -> Int {
 
 // The coming delays of each chat, in order.
 pub fn ModelAgent.delays(self, now: Int) -> List<List<Int>> {
-  var delays = @chats.map(_ => List<Int>()), free_at = @last_line
+  var delays = @chats.map(_ => List<Int>()), free_at = @free_since
   var inbox = List.filled_by(@chats.size, at => (@chats[at].writes_at(now), Int(at)))
   while not inbox.is_empty() {
     inbox.sort()
@@ -84,6 +84,12 @@ pub fn ModelAgent.open(edit self, id: Int, settings: Settings, now: Int) {
   @last_reader = now
 }
 
+pub fn ModelAgent.close(edit self, at: Int, now: Int) -> ModelChat {
+  inbox = @chats.filter(chat => chat.is_waiting).sorted_by(chat => chat.since)
+  if inbox.first()?.id == @chats[at].id { @free_since = now }
+  @chats.remove(at)
+}
+
 fn ModelAgent.project(edit self, at: Int, now: Int) {
   delays = @delays(now)
   @chats[at].projected = delays[at][0]
@@ -105,11 +111,11 @@ pub fn ModelAgent.answer(edit self, at: Int, now: Int) {
     @turns.push(ModelTurn { chat: chat.id, seconds: 0 })
   }
 
-  work = min(now - chat.since, now - @last_line)
+  work = min(now - chat.since, now - @free_since)
   chat.agent_turns[chat.agent_turns.size - 1] += work
   edit turn = @turns.last_where(one => one.chat == chat.id) else panic("she has had a turn")
   turn.seconds += work
   chat.is_waiting = false
   chat.since = now
-  @last_line = now
+  @free_since = now
 }

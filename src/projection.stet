@@ -18,7 +18,7 @@ pub data Reply { chat: Size, asked_at: Duration, sent_at: Duration }
 
 pub fn Reply.delay(self) -> Duration { @sent_at - @asked_at }
 
-// `free_at` is when she last sent a line, and so could turn to the next.
+// `free_at` is when she was last done with a message, and so could turn to the next.
 pub fn coming_replies(rhythms: [Rhythm], free_at: Duration) -> List<Reply> {
   // No chat is left out, and a reader's wait is counted from when it began.
   claim every chat, rhythm in rhythms { has_reply(result, chat, min(rhythm.asks_at, horizon)) }

@@ -281,7 +281,7 @@ fn Relay.dismiss_reader(edit self, reader: ClientId, farewell: Farewell, now: Mo
 
   his_agent: Text? = @desk.agent_of.get(reader)
   if his_agent is some(name) { @report_wait(:unanswered, name, reader, now) }
-  @desk.remove_reader(reader)
+  @desk.remove_reader(reader, now)
   @readers.remove(reader)
   @tell(reader, :bye(farewell))
 
@@ -407,7 +407,7 @@ fn Relay.dismiss_agent(edit self, name: Str, farewell: Farewell, now: MonotonicT
     @report_wait(:unanswered, name, reader, now)
   }
 
-  @desk.remove_agent(name)
+  @desk.remove_agent(name, now)
   @tell_agent(name, :bye(farewell))
   @agent_clients.remove(name)
   for reader in stranded { @tell_place(reader) }
