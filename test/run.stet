@@ -1,4 +1,4 @@
-// Runs the built relay on real sockets, with the largest handover and with a crowd.
+// Runs the built relay on real sockets, with the largest handover, a flood and a crowd.
 import exec
 import net
 import settings
@@ -31,6 +31,7 @@ fn main() {
   if Exec.stream(server, :output)?.next() is none { panic("the relay didn't start") }
 
   hand_over_full_transcripts(port)
+  outlast_a_flood(port)
   serve_a_crowd(port)
   if exec.stop(server, :term, 10s) is not :exited(0) { panic("the relay didn't stop cleanly") }
 }
@@ -87,6 +88,28 @@ fn hand_over_full_transcripts(port: net.Port) {
     reader.say("quit")
     while reader.hear("") != "bye quit" {}
   }
+}
+
+// A stranger dials in again and again, and writes 30 MB while the agent reads nothing.
+fn outlast_a_flood(port: net.Port) {
+  var agent = dial(port, "agent {token("a0")}"), reader = dial(port, "reader Rita")
+  agent.say("ready")
+  _ = agent.hear("shift working")
+  chat: Text = agent.hear("open ").trim_suffix(" Rita")
+  _ = reader.hear("waiting 1")
+  _ = reader.hear("agent a0")
+
+  visit = "say {"x".repeat(2_000)}\n".repeat(transcript_lines) + "quit"
+  for _ in 0..300 {
+    var stranger = dial(port, "reader Mal")
+    stranger.say(visit)
+    while stranger.hear("") != "bye quit" {}
+  }
+
+  agent.say("say {chat} Hello\nclose {chat}\nquit")
+  while not agent.hear("").starts_with("bye ") {}
+  _ = reader.hear("from a0 Hello")
+  _ = reader.hear("bye closed")
 }
 
 // More readers dial in together than the agents can hold, and each has to hear his own words back.
