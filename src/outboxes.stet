@@ -6,6 +6,10 @@ import ./protocol { Notice }
 
 // A client that falls further behind than this is disconnected.
 const max_outbox_size = 8 << 20
+
+// This leaves room in an agent's outbox for all that her open chats can add before she answers.
+const max_backlog = 1 << 20
+
 const output_added = tasks.Notify.new()
 
 // Stands for one connection, and is never used again.
@@ -60,6 +64,11 @@ pub fn Outboxes.tell(edit self, client: ClientId, notice: Notice) {
 
 // Whether the client has been told `bye`, though it may not have been sent yet.
 pub fn Outboxes.is_ending(self, client: ClientId) -> Bool { @outboxes.at(client).is_ending }
+
+// Whether the client is reading what it's sent fast enough to be given more to do.
+pub fn Outboxes.keeps_up(self, client: ClientId) -> Bool {
+  @outboxes.get(client) is some(outbox) and outbox.size <= max_backlog and not outbox.is_ending
+}
 
 pub fn Outboxes.has_output(self, client: ClientId) -> Bool {
   not @outboxes.at(client).lines.is_empty()

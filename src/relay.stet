@@ -120,7 +120,8 @@ spec fn Relay.may_hear(self, client: ClientId, notice: Notice) -> Bool {
     :from_reader(chat, text) => @is_agent_of(client, chat)
       and @lines_of(chat).last() == Line { from: :reader, text }
     :earlier(chat, line) => @is_agent_of(client, chat) and @lines_of(chat).has(line)
-    :open(chat, name) => @is_agent_of(client, chat) and @readers.get(chat)?.name == name
+    :open(chat, name) =>
+      @is_agent_of(client, chat) and @readers.get(chat)?.name == name and @outboxes.keeps_up(client)
     :from_agent(name, text) => @desk.agent_of.get(client) == name
       and @lines_of(client).last() == Line { from: :agent, text }
     :agent(name) => @desk.agent_of.get(client) == name

@@ -326,3 +326,25 @@ test "what's said in a chat makes no difference to what anyone else is sent" (la
     expect (lines != other[client]) == is_party
   }
 }
+
+test "nothing that readers write can fill an agent's outbox" {
+  now = MonotonicTime.distant_past()
+  longest = "x".repeat(2_048 - "say ".size)
+  var state = Relay { desk: Desk(Policy { limit: 1h }) }
+  ann = state.connect_agent("ann", now)
+  state.obey_agent("ann", :ready, now)
+
+  // Some readers keep their chats, and hold their lines back until the others have come and gone.
+  stayers = List.filled_by(each(0, 49), _ => state.connect_reader("Rita", now))
+  visitors = List.filled_by(90, _ => state.connect_reader("Mal", now))
+  for reader in visitors + stayers {
+    for _ in 0..50 { state.obey_reader(reader, :say(longest), now) }
+    state.disconnect(reader, :reader, now)
+  }
+
+  expect not state.take_output(ann).is_last
+
+  // Once she has caught up, she's given readers again.
+  sam = state.connect_reader("Sam", now)
+  expect state.take_output(ann).text == "open {sam} Sam\n"
+}
