@@ -21,6 +21,7 @@
 - An agent is taken to be answering whoever has waited longest. If that chat ends, her next turn starts then.
 - A new chat's guess at the agent's turn comes from her latest turns in all chats. If she has no chats, it's at most the limit, so a working agent is never idle while a reader waits.
 - A reader who is overdue is expected after as long again as he's overdue, but always within five minutes. So abandoned chats take up room until the agent closes them. The relay never closes a chat for silence.
+- An agent with more than 1 MiB of output waiting to be sent gets nobody new until she catches up.
 - In a tie between agents, the reader goes to the one who has gone longest without a new one. Signing in counts as getting one, and a further tie goes by name.
 - An agent who signs in again starts afresh: her readers go back into the line, her pace is forgotten, and she gets nobody until she says `ready`.
 - A chat keeps its number when it passes to another agent, who is shown its last 50 lines.

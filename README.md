@@ -82,8 +82,8 @@ Proved, of assigning:
 - A reader is assigned only if every projected reply of that agent's, with the new chat included, is within the limit.
 - That projection has a reply for each of her chats, and another each time that its reader would write again within five minutes. It answers the oldest message first, one at a time, as soon as her estimated turn allows and never in the past.
 - She gets nobody while a reader of hers has already been waiting for longer than the limit.
-- When the relay looks for room, it leaves nobody waiting while an agent has any. A working agent has room unless she has 50 chats or a projected reply would be late, and always has if she has no chats.
-- The reader goes to the agent whose longest projected delay would be shortest, or in a tie, whose last new reader came longest ago.
+- When the relay looks for room, it leaves nobody waiting while an agent has any, unless she's behind: over 1 MiB is waiting in her outbox, or she has been told `bye`. No chat opens for an agent who is behind. A working agent has room unless she has 50 chats or a projected reply would be late, and always has if she has no chats.
+- Of the agents who could take him, the reader goes to the one whose longest projected delay would be shortest, or in a tie, whose last new reader came longest ago.
 - Every open chat has exactly one agent, and its reader isn't also in the line.
 - An agent who has said `finish`, or hasn't started her shift, gets nobody new until she says `ready`.
 - A reader stays in the line or in a chat, even if his agent leaves. Only a command of his or hers, or the end of his connection, can dismiss him. He's never taken from the line ahead of one who dialed in earlier.
@@ -106,7 +106,7 @@ The proofs take the estimated turns and the clock as given. They begin at a pars
 Only tested:
 - Against a plain model that works out every line of generated days: timing the turns and estimating from them, how notices are worded, that none is repeated or left out, the board, and the rest of the records. Those days are also played twice, with different words in one chat, and nobody outside it may be sent anything different.
 - On a simulated network: reading the settings and commands, signing in, that a client who was told `bye` can't act, delivery, races between clients, and that the relay looks for room every second.
-- On real sockets: the largest handover, and a crowd.
+- On real sockets: the largest handover, a crowd, and that a flood from readers doesn't get an agent cut off.
 
 Checked at run time: that the settings are in range, and the size of a reader's name.
 

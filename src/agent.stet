@@ -4,7 +4,7 @@ import ./outboxes { ClientId }
 import ./pace { Pace }
 import ./projection { Reply, Rhythm }
 
-// The transcripts of this many chats fit in an outbox, should she be given them all at once.
+// All the unanswered lines of this many chats fit in her outbox.
 const max_chats = 50
 
 // The limit on a projected reply time, and the turns that are assumed until some are measured.

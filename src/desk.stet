@@ -171,8 +171,8 @@ pub fn Desk.agent_wrote_to(edit self, reader: ClientId, now: MonotonicTime) {
 
 pub data Assignment { reader: ClientId, agent: Text }
 
-// Gives the first reader in the line to an agent, if one has room.
-pub fn Desk.assign_next(edit self, now: MonotonicTime) -> Assignment? {
+// Gives the first reader in the line to an agent, if one has room and isn't `excused`.
+pub fn Desk.assign_next(edit self, excused: [Text], now: MonotonicTime) -> Assignment? {
   // It moves the reader that it says, and nobody else.
   claim every id: ClientId {
     if result is some(made) and id == made.reader {
@@ -203,12 +203,14 @@ pub fn Desk.assign_next(edit self, now: MonotonicTime) -> Assignment? {
   // Nobody is left waiting while an agent has room.
   claim if result is none and not (old @line).is_empty() {
     every name: Text {
-      if (old @agents).get(name) is some(one) { not one.has_room(@policy, now) }
+      if (old @agents).get(name) is some(one) {
+        excused.has(name) or not one.has_room(@policy, now)
+      }
     }
   }
 
   // He goes to the agent who has most room.
-  claim if result is some(made) { (old self).is_roomiest(made.agent, now) }
+  claim if result is some(made) { (old self).is_roomiest(made.agent, excused, now) }
 
   // His first wait begins now, and nobody else's changes.
   claim if result is some(made) { @has_fresh_wait(made.reader, now) }
@@ -217,7 +219,7 @@ pub fn Desk.assign_next(edit self, now: MonotonicTime) -> Assignment? {
   }
 
   reader = try @line.first()
-  name = try @roomiest_agent(now)
+  name = try @roomiest_agent(excused, now)
   if not @agents.at_to_edit(name).take_reader(reader, @policy, now) { return none }
   @agent_of.put(reader, name)
   _ = @line.remove(0)
@@ -226,18 +228,19 @@ pub fn Desk.assign_next(edit self, now: MonotonicTime) -> Assignment? {
 
 // Of the agents who are taking readers, the one whose longest projected delay would be shortest. In
 // a tie, it's whoever has gone longest without a new reader.
-fn Desk.roomiest_agent(self, now: MonotonicTime) -> Text? {
+fn Desk.roomiest_agent(self, excused: [Text], now: MonotonicTime) -> Text? {
   claim if result is some(name) {
-    @is_roomiest(name, now) and @agents.at(name).is_available()
+    @is_roomiest(name, excused, now) and @agents.at(name).is_available()
   } else {
     every name: Text {
-      if @agents.get(name) is some(one) { not one.is_available() }
+      if @agents.get(name) is some(one) { excused.has(name) or not one.is_available() }
     }
   }
 
-  names = @agents.keys_where((_, one) => one.is_available())
+  names = @agents.keys_where((name, one) => one.is_available() and not excused.has(name))
   prove every name: Text {
-    names.has(name) == (@agents.get(name) is some(one) and one.is_available())
+    names.has(name)
+      == (@agents.get(name) is some(one) and one.is_available() and not excused.has(name))
   }
 
   try names.min_by(name => {
@@ -246,11 +249,13 @@ fn Desk.roomiest_agent(self, now: MonotonicTime) -> Text? {
   })
 }
 
-spec fn Desk.is_roomiest(self, name: Text, now: MonotonicTime) -> Bool {
+spec fn Desk.is_roomiest(self, name: Text, excused: [Text], now: MonotonicTime) -> Bool {
   chosen = @agents.get(name) else return false
   hers = chosen.delay_with_another(@policy, now)
-  every other_name: Text {
-    if @agents.get(other_name) is some(other) and other.is_available() {
+  not excused.has(name) and every other_name: Text {
+    if @agents.get(other_name) is some(other)
+        and other.is_available()
+        and not excused.has(other_name) {
       theirs = other.delay_with_another(@policy, now)
       hers < theirs or (hers == theirs and chosen.last_assigned <= other.last_assigned)
     }

@@ -13,7 +13,7 @@ fn desk_with(names: [Str], readers: Int, policy: Policy = Policy {}) -> Desk {
 
 fn Desk.assign_all(edit self, now: MonotonicTime) -> Text {
   var made = List<Text>()
-  while @assign_next(now) is some(one) { made.push("{one.reader}:{one.agent}") }
+  while @assign_next([], now) is some(one) { made.push("{one.reader}:{one.agent}") }
   made.join(" ")
 }
 

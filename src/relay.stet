@@ -184,22 +184,35 @@ pub fn Relay.assign_waiting(edit self, now: MonotonicTime) {
   claim every id: ClientId { @keeps_agent(old self, id) }
   claim every name: Text { @desk.is_working(name) == (old @desk).is_working(name) }
   claim @desk.line.is_empty() or every name: Text {
-    if @desk.agents.get(name) is some(one) { not one.has_room(@desk.policy, now) }
+    if @desk.agents.get(name) is some(one) {
+      @is_behind(name) or not one.has_room(@desk.policy, now)
+    }
   }
 
-  while @desk.assign_next(now) is some(made) {
+  while @desk.assign_next(@agents_behind(), now) is some(made) {
     // Each reader comes from the line, so he had no agent to lose.
     invariant every id: ClientId { @keeps_agent(old self, id) }
 
-    @tell(made.reader, :agent(made.agent))
     agent = @agent_clients.at(made.agent)
     @tell(agent, :open(made.reader, @readers.at(made.reader).name))
+    @tell(made.reader, :agent(made.agent))
 
     // Going by index saves copying the transcript.
     for at in 0..@readers.at(made.reader).transcript.lines.size {
       @tell(agent, :earlier(made.reader, @readers.at(made.reader).transcript.lines[at]))
     }
   }
+}
+
+// They get nobody until they catch up, or readers who came and went could fill their outboxes.
+fn Relay.agents_behind(self) -> List<Text> {
+  claim every name: Text { result.has(name) == @is_behind(name) }
+
+  @agent_clients.keys_where((_, client) => not @outboxes.keeps_up(client))
+}
+
+spec fn Relay.is_behind(self, name: Text) -> Bool {
+  @agent_clients.get(name) is some(client) and not @outboxes.keeps_up(client)
 }
 
 // Readers

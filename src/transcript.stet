@@ -11,7 +11,7 @@ pub type Transcript { pub readonly lines: List<Line> = [] }
 pub fn Transcript.new() -> Transcript { Transcript {} }
 
 // Returns false, and adds nothing, if the reader would push out a line that nobody has answered.
-// That also keeps a stranger from flooding an agent.
+// That also bounds what one chat can put in its agent's outbox.
 pub fn Transcript.add_from_reader(edit self, text: Str) -> Bool {
   if @lines.size == max_lines and @lines.all(line => line.from is :reader) { return false }
   @add(Line { from: :reader, text })

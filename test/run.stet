@@ -76,13 +76,14 @@ fn hand_over_full_transcripts(port: net.Port) {
   }
 
   var agent = dial(port, "agent {token("a0")}")
-  agent.say("ready\nquit")
+  agent.say("ready")
   _ = agent.hear("shift working")
   for chat in 1..=chats_per_agent {
     _ = agent.hear("open {chat} Rita")
     for _ in 0..transcript_lines { _ = agent.hear("earlier {chat} reader {longest}") }
   }
 
+  agent.say("quit")
   _ = agent.hear("bye quit")
   for edit reader in readers {
     reader.say("quit")
