@@ -1,4 +1,5 @@
-// Runs the built relay on real sockets, with the largest handover, a flood and a crowd.
+// Runs the built relay on real sockets, with the largest handover, a flood, a crowd and a
+// full house.
 import exec
 import net
 import settings
@@ -11,7 +12,18 @@ const transcript_lines = 50
 
 fn main() {
   port = settings.port("PORT") else panic("PORT isn't set")
-  program = Env.get("PROGRAM") else panic("PROGRAM isn't set")
+  with_relay(port, descriptors: 1_024, () => {
+    hand_over_full_transcripts(port)
+    outlast_a_flood(port)
+    serve_a_crowd(port)
+  })
+
+  with_relay(port, descriptors: 256, () => sign_in_to_a_full_house(port, 256))
+}
+
+// The relay has fewer connections than it has file descriptors.
+fn with_relay<E>(port: net.Port, descriptors: Int, scene: fn() fails E) {
+  program: Text = copy Str(Env.get("PROGRAM") else panic("PROGRAM isn't set"))
   tokens = [
     exec.EnvVar {
       name: "AGENT_TOKENS",
@@ -21,7 +33,8 @@ fn main() {
   ]
 
   // With such a limit, only the quota of chats holds an agent back.
-  command = exec.any_program(program, ["--listen", "127.0.0.1:{port}", "--limit", "1h"])
+  script = "ulimit -n {descriptors} && exec \"$0\" --listen 127.0.0.1:{port} --limit 1h"
+  command = exec.any_program("sh", ["-c", script, program])
   :started(server) = exec.start(command, exec.Start {
     output: :pipe,
     error: :inherit,
@@ -30,9 +43,7 @@ fn main() {
 
   if Exec.stream(server, :output)?.next() is none { panic("the relay didn't start") }
 
-  hand_over_full_transcripts(port)
-  outlast_a_flood(port)
-  serve_a_crowd(port)
+  scene()
   if exec.stop(server, :term, 10s) is not :exited(0) { panic("the relay didn't stop cleanly") }
 }
 
@@ -41,10 +52,14 @@ fn token(name: Str) -> Text { "{name}-0123456789abcdef" }
 // The socket closes when it's dropped, so it's kept beside its connection.
 type Client { socket: net.Conn, connection: Connection }
 
-fn dial(port: net.Port, greeting: Str) -> Client {
+fn connect(port: net.Port) -> Client {
   socket = net.connect("127.0.0.1", port)
   connection = listener.wrap_outgoing(socket.id(), 30s)
-  var client = Client { socket, connection }
+  Client { socket, connection }
+}
+
+fn dial(port: net.Port, greeting: Str) -> Client {
+  var client = connect(port)
   client.say(greeting)
   _ = client.hear("welcome ")
   client
@@ -140,4 +155,21 @@ fn echo_as_agent(port: net.Port, name: Str) {
     line = agent.hear("")
     if line.strip_prefix("from ") is some(message) { agent.say("say {message}") }
   }
+}
+
+// Readers take all the connections that they can get, before any of the staff has come.
+fn sign_in_to_a_full_house(port: net.Port, descriptors: Int) {
+  var readers = List<Client>()
+  loop {
+    var reader = connect(port)
+    reader.say("reader Rita")
+    if reader.hear("") == "bye full" { break }
+    readers.push(reader)
+  }
+
+  if readers.size < descriptors / 4 { panic("only {readers.size} readers got in") }
+  var agent = dial(port, "agent {token("a0")}")
+  agent.say("ready")
+  _ = readers[0].hear("waiting 1")
+  _ = readers[0].hear("agent a0")
 }
