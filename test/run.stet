@@ -18,7 +18,23 @@ fn main() {
     serve_a_crowd(port)
   })
 
-  with_relay(port, descriptors: 256, () => sign_in_to_a_full_house(port, 256))
+  // These are the ways to hold a connection with no token.
+  openings: List<Text> = [
+    "",
+    "reader Ma",
+    "reader Mal\n",
+    "reader Mal\nquit\n",
+    "agent guess\n",
+  ]
+
+  tasks.each_index(openings.size, i => {
+    own_port = net.Port(Int(port) + i)
+    with_relay(
+      own_port,
+      descriptors: 256,
+      () => sign_in_to_a_full_house(own_port, 256, openings[i]),
+    )
+  })
 }
 
 // The relay has fewer connections than it has file descriptors.
@@ -157,8 +173,9 @@ fn echo_as_agent(port: net.Port, name: Str) {
   }
 }
 
-// Readers take all the connections that they can get, before any of the staff has come.
-fn sign_in_to_a_full_house(port: net.Port, descriptors: Int) {
+// Readers take all the connections that they can get, before any of the staff has come. Then
+// strangers try for the rest, and each sends `opening` and no more.
+fn sign_in_to_a_full_house(port: net.Port, descriptors: Int, opening: Str) {
   var readers = List<Client>()
   loop {
     var reader = connect(port)
@@ -168,6 +185,20 @@ fn sign_in_to_a_full_house(port: net.Port, descriptors: Int) {
   }
 
   if readers.size < descriptors / 4 { panic("only {readers.size} readers got in") }
+  var others = List<Client>()
+  for _ in readers.size..descriptors {
+    var stranger = connect(port)
+    stranger.connection.send(opening)
+    stranger.connection.flush()
+    others.push(stranger)
+  }
+
+  // A stranger keeps his place for five seconds, in case he's about to say who he is.
+  _ = tasks.sleep(7s)
+  others.push(dial(port, "supervisor {token("sue")}"))
+  for i in 0..agent_count { others.push(dial(port, "agent {token("a{i}")}")) }
+
+  // She signs in a second time, as she would if her first connection had died.
   var agent = dial(port, "agent {token("a0")}")
   agent.say("ready")
   _ = readers[0].hear("waiting 1")
