@@ -28,4 +28,5 @@
 - A reader is told his place when he joins the line, and not again as it moves.
 - Supervisors see figures, and never what was said.
 - The quotas are 10,000 connections (fewer if memory or file descriptors are short), 50 chats for an agent, 100 bytes for a reader's name, and 8 MiB of unread output for a client.
+- A reader is told `bye full` once nine tenths of the connections are in use. The rest are kept for agents and supervisors.
 - A client has a minute to begin its greeting, and may pause for ten minutes in the middle of a line.

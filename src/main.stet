@@ -34,13 +34,14 @@ fn main() {
   if reader_turn < 0s { fail cli.invalid("relay", "--reader-turn can't be negative") }
 
   members = staff.from_env()
+  quota = talk.reader_quota()
   with Shared = relay.new(Policy { limit, reader_turn, agent_turn }) {
     has_listened = listener.serve(
       address.host,
       address.port,
       talk.options,
       port => Console.line("listening on {address.line_with_port(port)}"),
-      connection => talk.handle_connection(edit connection, members),
+      connection => talk.handle_connection(edit connection, members, quota),
       talk.send_goodbye,
       background: watch_for_gaps,
     )

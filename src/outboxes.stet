@@ -45,6 +45,8 @@ pub fn Outboxes.open(edit self) -> ClientId {
 
 pub fn Outboxes.remove(edit self, client: ClientId) { @outboxes.remove(client) }
 
+pub fn Outboxes.count(self) -> Int { @outboxes.size() }
+
 // A `bye` is the last thing that a client is sent.
 pub fn Outboxes.tell(edit self, client: ClientId, notice: Notice) {
   claim every other: ClientId {

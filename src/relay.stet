@@ -103,6 +103,8 @@ pub fn has_output(client: ClientId) -> Bool {
 
 pub fn Relay.take_output(edit self, client: ClientId) -> Output { @outboxes.take_output(client) }
 
+pub fn Relay.client_count(self) -> Int { @outboxes.count() }
+
 // A client that has been told `bye` can't act, even by a line that was already on its way.
 pub fn Relay.may_act(self, client: ClientId) -> Bool { not @outboxes.is_ending(client) }
 

@@ -18,6 +18,10 @@ pub const options: listener.Options = listener.Options {
   limits: tasks.Limits { cpu: :per_slice(10s), memory: 64 << 20 },
 }
 
+// Readers are turned away once this many clients are connected. They need no token and may wait
+// forever, so the last tenth of the connections is kept for the staff.
+pub fn reader_quota() -> Int { options.effective_max_connections() * 9 / 10 }
+
 // However a connection ends, even in a panic, its Session is dropped and the cleanup runs.
 unique type Session { client: ClientId, role: Role } cleanup disconnect(client, role)
 
@@ -25,10 +29,10 @@ fn disconnect(client: ClientId, role: Role) {
   relay.change((state, now) => state.disconnect(client, role, now))
 }
 
-pub fn handle_connection(edit connection: listener.Connection, staff: Staff) {
+pub fn handle_connection(edit connection: listener.Connection, staff: Staff, quota: Int) {
   connection.mark_idle()
   greeting = connection.read_line(max_line_size)
-  session = open_session(connection.socket, greeting, staff) catch farewell {
+  session = open_session(connection.socket, greeting, staff, quota) catch farewell {
     return connection.send(Notice.bye(farewell).line())
   }
 
@@ -36,10 +40,15 @@ pub fn handle_connection(edit connection: listener.Connection, staff: Staff) {
   converse(edit connection, session)
 }
 
-fn open_session(socket: net.Conn, greeting: [u8], staff: Staff) -> Session fails Farewell {
+fn open_session(socket: net.Conn, greeting: [u8], staff: Staff, quota: Int) -> Session
+    fails Farewell {
   match protocol.parse_greeting(greeting) else fail Farewell.bad_greeting {
     :reader(name) => {
-      client = relay.change((state, now) => state.connect_reader(name, now))
+      client = relay.change((state, now) => {
+        if state.client_count() >= quota { fail Farewell.full }
+        state.connect_reader(name, now)
+      })
+
       Session { client, role: :reader }
     }
     :agent(token) => {
