@@ -67,6 +67,15 @@ test "a slip after the greeting doesn't cost the connection" with scenarios {
   })
 }
 
+test "an agent who has pasted too much still hears her readers" with scenarios {
+  with_relay(() => {
+    start_work("ann")
+    _ = write_bytes("ann", "x".repeat(3_000), 100ms)
+    _ = dial_in("rita")
+    expect receive("ann") == "open 2 rita\n"
+  })
+}
+
 test "a shutdown says goodbye, and doesn't wait for a silent client" with scenarios {
   with_relay(() => {
     _ = send("rita", "reader Rita")
