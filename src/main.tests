@@ -76,6 +76,22 @@ test "an agent who has pasted too much still hears her readers" with scenarios {
   })
 }
 
+test "wherever a line is paused, output goes on, and it counts as one line" with scenarios {
+  size = each(20, 2_048, 2_049, 2_052, 4_096, 4_100, 7_000)
+  line = "say 2 " + "x".repeat(size - 10) + "quit" + each("\n", "\r\n")
+  pause_at = each(size / 2, line.size - 1)
+  with_relay(() => {
+    start_work("ann")
+    _ = write_bytes("ann", line[..pause_at], 100ms)
+    _ = dial_in("rita")
+    expect receive("ann") == "open 2 rita\n"
+
+    refusal = if size > 2_048 { "error too_long\n" } else { "" }
+    expect send("ann", line[pause_at..] + "finish") == refusal + "shift finishing\n"
+    expect receive("rita") == if size > 2_048 { "" } else { "from ann {line[6..size]}\n" }
+  })
+}
+
 test "a shutdown says goodbye, and doesn't wait for a silent client" with scenarios {
   with_relay(() => {
     _ = send("rita", "reader Rita")
