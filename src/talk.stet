@@ -68,6 +68,7 @@ fn converse(edit connection: listener.Connection, session: Session) {
   claim before Outboxes.take_output(_, owner) { owner == session.client }
 
   client = session.client
+  var is_too_long = false
   loop {
     if relay.has_output(client) {
       output = relay.change((state, _) => state.take_output(client))
@@ -75,14 +76,20 @@ fn converse(edit connection: listener.Connection, session: Session) {
       if output.is_last { return }
     }
 
-    handle_next_line(edit connection, session) catch Refusal(refusal) {
+    handle_next_line(edit connection, session, edit is_too_long) catch Refusal(refusal) {
       relay.change((state, _) => state.refuse(client, refusal))
     }
   }
 }
 
-// Waits for a command and runs it, but returns sooner if there's output to send.
-fn handle_next_line(edit connection: listener.Connection, session: Session) {
+// Waits for a command and runs it, but returns sooner if there's output to send. A line that's too
+// long is dropped a piece in each call, with `is_too_long` set until it ends, so that it can't hold
+// the output up.
+fn handle_next_line(
+  edit connection: listener.Connection,
+  session: Session,
+  edit is_too_long: Bool,
+) {
   client = session.client
   connection.mark_idle()
   input = connection.read_line_or(
@@ -90,11 +97,13 @@ fn handle_next_line(edit connection: listener.Connection, session: Session) {
     outboxes.wake_key(client),
     () => relay.has_output(client),
   ) catch :too_long {
-    connection.skip_line()
-    fail Refusal.too_long
+    connection.skip(max_line_size)
+    is_too_long = true
+    return
   }
 
   line = input else return
+  if replace(edit is_too_long, false) { fail Refusal.too_long }
   relay.change((state, now) => run_command(edit state, session, line, now))
 }
 
