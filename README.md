@@ -84,7 +84,8 @@ Proved, of assigning:
 - She gets nobody while a reader of hers has already been waiting for longer than the limit.
 - When the relay looks for room, it leaves nobody waiting while an agent has any, unless she's behind: over 1 MiB is waiting in her outbox, or she has been told `bye`. No chat opens for an agent who is behind. A working agent has room unless she has 50 chats or a projected reply would be late, and always has if she has no chats.
 - Of the agents who could take him, the reader goes to the one whose longest projected delay would be shortest, or in a tie, whose last new reader came longest ago.
-- Every open chat has exactly one agent, and its reader isn't also in the line.
+- Every open chat has exactly one agent, who is signed in, and its reader isn't also in the line.
+- A reader or an agent who quits, or whose connection ends, keeps no chat or place in the line, and nor does a reader whose chat is closed. The end of an agent's old connection doesn't sign her new one out.
 - An agent who has said `finish`, or hasn't started her shift, gets nobody new until she says `ready`.
 - A reader stays in the line or in a chat, even if his agent leaves. Only a command of his or hers, or the end of his connection, can dismiss him. He's never taken from the line ahead of one who dialed in earlier.
 

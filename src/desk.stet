@@ -32,6 +32,13 @@ pub type Desk {
     }
   }
 
+  // Only `add_reader` lets anyone in.
+  claim every pub method except [add_reader] {
+    every id: ClientId {
+      if @has_reader(id) { (old self).has_reader(id) }
+    }
+  }
+
   // Only `assign_next` gives a reader to an agent.
   claim every pub method except [assign_next] {
     every id: ClientId {
@@ -117,7 +124,9 @@ pub fn Desk.add_agent(edit self, name: Str, now: MonotonicTime) {
 
 // Closes her chats. Their readers go back into the line, ahead of all who dialed in after them.
 pub fn Desk.remove_agent(edit self, name: Str, now: MonotonicTime) {
-  claim not @agents.has(name)
+  claim every other: Text {
+    @agents.has(other) == ((old @agents).has(other) and other != name)
+  }
 
   // Other agents' chats go on as they were.
   claim every id: ClientId {
@@ -127,6 +136,8 @@ pub fn Desk.remove_agent(edit self, name: Str, now: MonotonicTime) {
   }
 
   while @agents.at(name).chats.first()?.reader is some(reader) {
+    invariant every other: Text { @agents.has(other) == (old @agents).has(other) }
+
     @remove_reader(reader, now)
     @add_reader(reader)
   }

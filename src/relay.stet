@@ -39,9 +39,17 @@ pub type Relay {
     }
   }
 
-  // A reader who is connected is in the line or in a chat.
-  claim every id: ClientId {
-    if @readers.has(id) { @desk.has_reader(id) }
+  // A reader who is connected is in the line or in a chat, and one who has left isn't.
+  claim every id: ClientId { @readers.has(id) == @desk.has_reader(id) }
+
+  // Only an agent who is signed in can have a chat.
+  claim every name: Text {
+    if @desk.agents.has(name) { @agent_clients.has(name) }
+  }
+
+  // No step leaves an agent with a new reader unless it leaves her working.
+  claim every pub method {
+    every id: ClientId { @stays_or_goes_to_worker(old self, id) }
   }
 
   // A chat's lines change only by a command, or as its reader's connection ends.
@@ -67,7 +75,7 @@ pub type Relay {
   }
 
   // An agent's record is never wiped.
-  claim every pub method {
+  claim every method {
     every name: Text {
       if (old @scorecards).get(name) is some(earlier) {
         @scorecards.get(name) is some(card) and card.includes(earlier)
@@ -156,6 +164,12 @@ spec fn Relay.keeps_agent(self, earlier: Relay, chat: ClientId) -> Bool {
   not earlier.desk.agent_of.has(chat) or @desk.agent_of.get(chat) == earlier.desk.agent_of.get(chat)
 }
 
+// Whether the chat's agent, if it has a new one, is working.
+spec fn Relay.stays_or_goes_to_worker(self, earlier: Relay, chat: ClientId) -> Bool {
+  name = @desk.agent_of.get(chat) else return true
+  earlier.desk.agent_of.get(chat) == name or @desk.is_working(name)
+}
+
 spec fn Relay.adds_line(self, earlier: Relay, chat: ClientId, line: Line) -> Bool {
   @lines_of(chat) == earlier.lines_of(chat).last_items(49) + [line]
 }
@@ -170,6 +184,13 @@ pub fn Relay.disconnect(edit self, client: ClientId, role: Role, now: MonotonicT
   claim every id in old @supervisors { id == client or @supervisors.has(id) }
   claim every id: ClientId {
     @keeps_wait(old self, id) or (old self).is_reported(:unanswered, id, now)
+  }
+
+  // Whoever had this connection is gone, and no other agent is signed out.
+  claim if role is :reader { not @readers.has(client) }
+  claim every name: Text {
+    hers = (old @agent_clients).get(name)
+    @agent_clients.get(name) == if role == :agent(name) and hers == client { none } else { hers }
   }
 
   match role {
@@ -261,6 +282,8 @@ pub fn Relay.obey_reader(edit self, reader: ClientId, command: ReaderCommand, no
     }
   }
 
+  claim if command is :quit { not @readers.has(reader) }
+
   // He's refused only after 50 unanswered lines.
   claim if fails {
     lines = (old self).lines_of(reader)
@@ -290,7 +313,14 @@ fn Relay.tell_place(edit self, reader: ClientId) {
 }
 
 fn Relay.dismiss_reader(edit self, reader: ClientId, farewell: Farewell, now: MonotonicTime) {
+  claim not @readers.has(reader)
+  claim every name: Text {
+    if @desk.is_working(name) { (old @desk).is_working(name) }
+  }
+
+  claim every id: ClientId { id == reader or @keeps_chat(old self, id) }
   claim every id: ClientId { id == reader or @keeps_agent(old self, id) }
+  claim every id: ClientId { @stays_or_goes_to_worker(old self, id) }
   claim every id: ClientId {
     @keeps_wait(old self, id) or (old self).is_reported(:unanswered, id, now)
   }
@@ -345,6 +375,9 @@ pub fn Relay.obey_agent(edit self, name: Str, command: AgentCommand, now: Monoto
     outcome: Outcome = if command is :say(_, _) { :replied } else { :unanswered }
     @keeps_wait(old self, id) or (old self).is_reported(outcome, id, now)
   }
+
+  claim if succeeds and command is :close(chat) { not @readers.has(chat) }
+  claim if command is :quit { not @agent_clients.has(name) }
 
   // She's working from `ready` until `finish`.
   claim if command is :ready { @desk.is_working(name) }
@@ -406,6 +439,13 @@ fn Relay.tell_if_shift_is_over(edit self, name: Str) {
 }
 
 fn Relay.dismiss_agent(edit self, name: Str, farewell: Farewell, now: MonotonicTime) {
+  claim not @agent_clients.has(name)
+  claim every other: Text {
+    if @desk.is_working(other) { (old @desk).is_working(other) }
+  }
+
+  claim every id: ClientId { @keeps_chat(old self, id) }
+  claim every id: ClientId { @stays_or_goes_to_worker(old self, id) }
   claim every id: ClientId {
     (old @desk).agent_of.get(id) == name or @keeps_agent(old self, id)
   }
