@@ -1,10 +1,15 @@
 # Notes
 
 ## Open questions
+- Should an agent whose turns are longer than the limit get readers at all? Today she gets one at a time: when she has no chats, her turn is guessed to be at most the limit. So SPEC.md's first rule holds only by that guess, and supervisors see `projected=60.0` beside `real=120.0`. Going by her measured turn, one slow first reply would leave her idle until she signed in again.
+- Should an agent who has walked away stop getting readers? Today a wait that ends unanswered isn't measured. So once her readers give up, she looks the roomiest, and gets the next ones ahead of agents who are answering. She could be made to say `ready` again.
+- Is a late "Are you still there?" part of the agent's turn? Today it is, since it looks just like the answer after "One moment". So a nudge that comes later than the limit keeps new readers from her until that chat ends or has had more turns. Leaving such lines out would make slow answers look quick.
+- Should very slow or silent readers take up room? Today all who are expected in more than five minutes are projected to write together at five minutes. So with the defaults four of them fill an agent, even if they never clash. A longer projection would give her more readers, and cost more.
+- Should there be a limit for each address? Today there's none on a private network, since a gateway may carry every reader. So one stranger can fill the line, and keep agents busy closing his chats.
 - SPEC.md gives no number for the limit. It is 60 seconds unless `--limit` says otherwise.
 - SPEC.md doesn't say what happens when an agent's connection drops. Her chats can't stay open with no agent, and can't be forced on an agent who has no room. So they close, and their readers go back into the line.
 - SPEC.md doesn't ask for anything to be saved, so nothing is. A restart ends every chat and forgets every rhythm.
-- SPEC.md doesn't say whether waiting in the line is part of a reply time. It isn't: the first one runs from when the chat opens. Otherwise a reader who had waited past the limit could never be assigned.
+- SPEC.md doesn't say whether waiting in the line is part of a reply time. It isn't: the first one runs from when the chat opens. Otherwise a reader who had waited past the limit could never be assigned. The same goes for a reader who has lost his agent.
 
 ## Rules that always hold
 1. I'm given another reader only if the projected reply times of all my chats, the new one included, stay within the limit.
@@ -24,8 +29,10 @@
 - An agent with more than 1 MiB of output waiting to be sent gets nobody new until she catches up.
 - In a tie between agents, the reader goes to the one who has gone longest without a new one. Signing in counts as getting one, and a further tie goes by name.
 - An agent who signs in again starts afresh: her readers go back into the line, her pace is forgotten, and she gets nobody until she says `ready`.
-- A chat keeps its number when it passes to another agent, who is shown its last 50 lines.
+- A chat keeps its number when it passes to another agent, who is shown its last 50 lines. Its turns are measured afresh.
 - A reader is told his place when he joins the line, and not again as it moves.
+- `finish` takes effect when the relay reads it, so an `open` can still come before `shift finishing`. The relay doesn't read from a client while a write to it is blocked.
+- A line with a control character other than a tab, or with a mark that changes the direction of text, is refused.
 - Supervisors see figures, and never what was said.
 - The quotas are 10,000 connections (fewer if memory or file descriptors are short), 50 chats for an agent, 100 bytes for a reader's name, and 8 MiB of unread output for a client.
 - A reader is told `bye full` once nine tenths of the connections are in use. The rest are kept for agents and supervisors.

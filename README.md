@@ -37,7 +37,7 @@ The relay times both sides' turns in every chat. From the last fifteen it takes 
 
 For the first reader in the line, it plays each working agent's chats five minutes forward with that reader added. She answers one message at a time, oldest first, and each reader writes again one turn after his answer. The reader goes to the agent whose longest delay is shortest, if that's within the limit. Otherwise he waits, and the relay looks again every second.
 
-The limit binds the projection, so a real reply can still be late. In simulated shifts with the defaults, an agent whose turns take about 20 seconds carries about two readers who answer in four seconds, or four who take four minutes, and at least 19 in 20 of her replies are within the limit. More are late as her turns get closer to the limit: up to 15 in 100 if they take about 30 seconds.
+The limit binds the projection, so a real reply can still be late. In simulated shifts with the defaults, an agent whose turns take about 20 seconds carries about two readers who answer in four seconds, or four who take four minutes, and about 19 in 20 of her replies are within the limit. More are late as her turns get closer to the limit: up to 15 in 100 if they take about 30 seconds, and over a third at 50.
 
 ## The protocol
 
@@ -79,8 +79,8 @@ Times are in seconds, or `-` if there's none.
 ## What's proved, and what's tested
 
 Proved, of assigning:
-- A reader is assigned only if every projected reply of that agent's, with the new chat included, is within the limit.
-- That projection has a reply for each of her chats, and another each time that its reader would write again within five minutes. It answers the oldest message first, one at a time, as soon as her estimated turn allows and never in the past.
+- A reader is assigned only if every projected reply of that agent's, with the new chat included, is within the limit. This doesn't hold back an agent with no chats, whose turn is guessed to be at most the limit, however slow she has been (see NOTES.md).
+- That projection has a reply for each of her chats, and another each time that its reader would write again within five minutes. A reader who is expected later than that is taken to write at five minutes. It answers the oldest message first, one at a time, as soon as her estimated turn allows and never in the past.
 - She gets nobody while a reader of hers has already been waiting for longer than the limit.
 - When the relay looks for room, it leaves nobody waiting while an agent has any, unless she's behind: over 1 MiB is waiting in her outbox, or she has been told `bye`. No chat opens for an agent who is behind. A working agent has room unless she has 50 chats or a projected reply would be late, and always has if she has no chats.
 - Of the agents who could take him, the reader goes to the one whose longest projected delay would be shortest, or in a tie, whose last new reader came longest ago.
@@ -102,7 +102,7 @@ Proved, of what supervisors are told:
 - However a wait ends, a report of that projection and of the real time is addressed to every supervisor.
 - A recorded wait is late just if it was longer than the desk's limit. The counts in an agent's record never go down.
 
-The proofs take the estimated turns and the clock as given. They begin at a parsed command, and end where a notice is handed to a client's outbox. They cover the calls that return: a change that panics is dropped whole.
+The proofs take as given the clock, the estimated turns, when each reader is expected to write, and when an agent became free. They begin at a parsed command, and end where a notice is handed to a client's outbox. They cover the calls that return: a change that panics is dropped whole.
 
 Only tested:
 - Against a plain model that works out every line of generated days: timing the turns and estimating from them, how notices are worded, that none is repeated or left out, the board, and the rest of the records. Those days are also played twice, with different words in one chat, and nobody outside it may be sent anything different.
