@@ -107,7 +107,7 @@ The proofs take as given the clock, the estimated turns, when each reader is exp
 Only tested:
 - Against a plain model that works out every line of generated days: timing the turns and estimating from them, how notices are worded, that none is repeated or left out, the board, and the rest of the records. Those days are also played twice, with different words in one chat, and nobody outside it may be sent anything different.
 - On a simulated network: reading the settings and commands, signing in, that a client who was told `bye` can't act, delivery, races between clients, and that the relay looks for room every second.
-- On real sockets: the largest handover, a crowd, that a flood from readers doesn't get an agent cut off, and that the staff can sign in when strangers hold every connection that they can.
+- On real sockets: the largest handover, a crowd, that a flood from readers doesn't get an agent cut off, and that the staff can sign in when strangers have taken every connection that they can and gone quiet.
 
 Checked at run time: that the settings are in range, and the size of a reader's name.
 
