@@ -5,7 +5,7 @@
 - Should an agent who has walked away stop getting readers? Today a wait that ends unanswered isn't measured. So once her readers give up, she looks the roomiest, and gets the next ones ahead of agents who are answering. She could be made to say `ready` again.
 - Is a late "Are you still there?" part of the agent's turn? Today it is, since it looks just like the answer after "One moment". So a nudge that comes later than the limit keeps new readers from her until that chat ends or has had more turns. Leaving such lines out would make slow answers look quick.
 - Should very slow or silent readers take up room? Today all who are expected in more than five minutes are projected to write together at five minutes. So with the defaults four of them fill an agent, even if they never clash. A longer projection would give her more readers, and cost more.
-- Should there be a limit for each address? Today there's none on a private network, since a gateway may carry every reader. So one stranger can fill the line, and keep agents busy closing his chats.
+- Should there be a limit for each address? Today there's none on a private network, since a gateway may carry every reader. So one stranger can fill the line, and keep agents busy closing his chats. If he redials without a pause and goes on sending after `bye full`, he also ties up the staff's connections until he stops.
 - SPEC.md gives no number for the limit. It is 60 seconds unless `--limit` says otherwise.
 - SPEC.md doesn't say what happens when an agent's connection drops. Her chats can't stay open with no agent, and can't be forced on an agent who has no room. So they close, and their readers go back into the line.
 - SPEC.md doesn't ask for anything to be saved, so nothing is. A restart ends every chat and forgets every rhythm.
