@@ -448,3 +448,33 @@ test "time spent on readers who gave up isn't taken for work on the next" with s
     expect receive("wes") == ""
   })
 }
+
+// Sue signs in, and then the agents, who start work. Returns the time, which `wait_until` counts
+// from.
+fn open_desk(agents: [Str] = ["ann"]) -> Int {
+  supervise()
+  for name in agents { start_work(name) }
+  checkpoint().at
+}
+
+fn wait_until(start: Int, elapsed: Duration) { wait(elapsed - (checkpoint().at - start) * 1ms) }
+
+test "once a reader has given up on an empty chair, the next goes to an agent who's there"
+    with scenarios {
+  with_relay(() => {
+    start = open_desk(["ann", "bea"])
+    expect dial_in("Rita") == "waiting 1\nagent ann\n"
+    wait_until(start, 10s)
+    expect dial_in("Tom") == "waiting 1\nagent bea\n"
+    wait_until(start, 35s)
+    expect send("bea", "say 5 Hello\nclose 5") == "open 5 Tom\nclosed 5\n"
+    expect receive("sue") == "replied bea 5 projected=20.0 real=25.0\n"
+
+    wait_until(start, 90s)
+    _ = send("Rita", "quit")
+    wait_until(start, 91s)
+    expect dial_in("Uma") == "waiting 1\nagent bea\n"
+    expect receive("ann") == "open 4 Rita\nclosed 4\nshift away\n"
+    expect receive("sue") == "unanswered ann 4 projected=20.0 real=90.0\n"
+  })
+}
