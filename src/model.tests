@@ -98,12 +98,22 @@ pub fn Model.reader_says(edit self, id: Int, words: Str) -> Bool {
   true
 }
 
-pub fn Model.reader_leaves(edit self, id: Int) {
+pub fn Model.reader_leaves(edit self, id: Int) { @end_chat(id, by_reader: true) }
+
+fn Model.end_chat(edit self, id: Int, by_reader: Bool) {
   @readers.swap_remove(id)
   (name, at) = @chat_of(id) else return
   chat = @agents[name].close(at, @now)
   @end_wait("unanswered", name, chat)
   @tell(@clients[name], "closed {id}")
+  quiet_for = @now - max(chat.since, @agents[name].last_command)
+  if by_reader and chat.is_waiting and quiet_for > @settings.limit {
+    if @agents[name].shift == "working" {
+      @agents[name].shift = "away"
+      @tell(@clients[name], "shift away")
+    }
+  }
+
   @tell_if_over(name)
   @assign()
 }
@@ -128,6 +138,7 @@ pub fn Model.sign_out(edit self, name: Str) {
 }
 
 pub fn Model.set_shift(edit self, name: Str, shift: Str) {
+  @agents[name].last_command = @now
   @agents[name].shift = shift
   @tell(@clients[name], "shift {shift}")
   @tell_if_over(name)
@@ -142,10 +153,17 @@ fn Model.tell_if_over(edit self, name: Str) {
 
 pub fn Model.agent_says(edit self, id: Int, words: Str) {
   (name, at) = @chat_of(id) else panic("the chat is open")
+  @agents[name].last_command = @now
   @readers[id].said.push("agent {words}")
   @end_wait("replied", name, @agents[name].chats[at])
   @agents[name].answer(at, @now)
   @tell(id, "from {name} {words}")
+}
+
+pub fn Model.agent_closes(edit self, id: Int) {
+  (name, _) = @chat_of(id) else panic("the chat is open")
+  @agents[name].last_command = @now
+  @end_chat(id, by_reader: false)
 }
 
 // Supervisors

@@ -20,6 +20,7 @@ pub data ModelAgent {
   turns: List<ModelTurn>,
   free_since: Int,
   last_reader: Int,
+  last_command: Int = 0,
 }
 
 pub fn ModelAgent.new(settings: Settings, now: Int) -> ModelAgent {

@@ -12,6 +12,7 @@ type Seconds = Int where 0 <= it <= 40
 type Step =
   | dial_in
   | reader_says(Pick)
+  | reader_quits(Pick)
   | reader_drops(Pick)
   | sign_in_again(Name)
   | agent_drops(Name)
@@ -79,10 +80,12 @@ fn Day.take_step(edit self, step: Step) {
       @due.push((@agents[name].client, "from {reader.id} {words}"))
       @readers[at].owed_since = reader.owed_since else @second
     }
-    :reader_drops(at) => if at < @readers.size {
+    :reader_quits(at) | :reader_drops(at) => if at < @readers.size {
       @end_wait("unanswered", at)
-      @model.reader_leaves(@readers[at].id)
-      @relay.disconnect(@readers.remove(at).id, :reader, now)
+      id = @readers.remove(at).id
+      @model.reader_leaves(id)
+      if step is :reader_quits(_) { @relay.obey_reader(id, :quit, now) }
+      @relay.disconnect(id, :reader, now)
     }
     :sign_in_again(who) => {
       @end_waits_for(who.name)
@@ -116,7 +119,7 @@ fn Day.take_step(edit self, step: Step) {
       if not @act_on_chat(who.name, at, :close(id)) { return }
       expect @relay.take_output(id).text == "bye closed\n"
       @end_wait("unanswered", at)
-      @model.reader_leaves(id)
+      @model.agent_closes(id)
       _ = @readers.remove(at)
     }
     :supervise => {
@@ -199,6 +202,7 @@ fn Day.listen(edit self) -> List<(ClientId, Text)> {
   for _, edit view in @agents {
     for line in checked_output(edit @relay, edit @model, edit @sent, view.client) {
       match line.words().list() {
+        ["shift", "away"] => view.is_working = false
         ["welcome" | "shift", _] => {}
         ["open", chat, _] => expect view.is_working and view.chats.add(number(chat))
         ["closed", chat] => expect view.chats.swap_remove(number(chat))
@@ -251,7 +255,8 @@ table Setup | limit: Int | reader_turn: Int | agent_turn: Int {
   relaxed   | 100        | 90               | 25
 }
 
-fn play_day(setup: Setup, steps: [Step], secret: Str = "card 4242") -> ignorable Sent {
+// A supervisor is watching, and Ann and Bea are working.
+fn Day.new(setup: Setup, secret: Str = "card 4242") -> Day {
   settings = Settings {
     limit: setup.limit,
     reader_turn: setup.reader_turn,
@@ -271,6 +276,11 @@ fn play_day(setup: Setup, steps: [Step], secret: Str = "card 4242") -> ignorable
     day.play(:ready(who))
   }
 
+  day
+}
+
+fn play_day(setup: Setup, steps: [Step], secret: Str = "card 4242") -> ignorable Sent {
+  var day = Day(setup, secret)
   for _ in 0..5 { day.play(:dial_in) }
   for step in steps { day.play(step) }
   day.sent
@@ -307,6 +317,59 @@ fn long_day(seed: u64) -> List<Step> {
 }
 
 test "the same holds over a long day" (setup: Setup, seed: u64) { play_day(setup, long_day(seed)) }
+
+// In these days the agents are often silent for about the limit, and readers give up. Time passes
+// by fives, so that some silences and waits are exactly the limit.
+fn slack_day(seed: u64) -> List<Step> {
+  var rng = random.new(seed)
+  List.filled_by(200, _ => {
+    who = Name.all[rng.below(2)]
+    at = min(rng.below(6), rng.below(6))
+    step: Step = match rng.below(40) {
+      0 => :sign_in_again(who)
+      1 => :finish(who)
+      2..=3 => :agent_closes(who, at)
+      4..=6 => :ready(who)
+      7..=9 => :reader_quits(at)
+      10..=12 => :reader_drops(at)
+      13..=19 => :dial_in
+      20..=22 => :reader_says(at)
+      23..=27 => :agent_says(who, at)
+      else => :pass(5 * rng.below(9))
+    }
+
+    step
+  })
+}
+
+test "the same holds when agents wander off" (setup: Setup, seed: u64) {
+  play_day(setup, slack_day(seed))
+}
+
+// Bea answers and closes each chat at once. Ann does nothing, and her readers give up whenever they
+// like, once they've waited too long.
+test "readers are sent to an empty chair for no longer than the limit" (setup: Setup, seed: u64) {
+  var day = Day(setup), rng = random.new(seed), sent_to_ann = List<Int>()
+  for _ in 0..20 {
+    day.play(:dial_in)
+    day.play(:pass(rng.below(41)))
+    for at in reverse 0..day.readers.size {
+      since = day.readers[at].owed_since else continue
+      if day.readers[at].agent == "bea" {
+        day.play(:agent_says(:bea, at))
+        day.play(:agent_closes(:bea, at))
+        continue
+      }
+
+      sent_to_ann.push(since)
+      if day.second - since > setup.limit and rng.below(2) == 0 {
+        day.play(if rng.below(2) == 0 { :reader_quits(at) } else { :reader_drops(at) })
+      }
+    }
+  }
+
+  expect sent_to_ann.all(second => second <= setup.limit)
+}
 
 test "a full transcript is handed over, without the lines that were refused" {
   flood = List.filled(52, Step.reader_says(0))
