@@ -39,6 +39,8 @@ For the first reader in the line, it plays each working agent's chats five minut
 
 The limit binds the projection, so a real reply can still be late. In simulated shifts with the defaults, an agent whose turns take about 20 seconds carries about two readers who answer in four seconds, or four who take four minutes, and about 19 in 20 of her replies are within the limit. More are late as her turns get closer to the limit: up to 15 in 100 if they take about 30 seconds, and over a third at 50.
 
+A working agent becomes away when a reader of hers quits or hangs up while waiting for her reply, and both his wait and the time since her last accepted command are longer than the limit. She then gets nobody new until she says `ready`. Her other chats, her measured turns and her record stay hers, and she can still answer, close or `finish`. The rule can be wrong both ways: a slow agent may be taken for absent, and readers who leave within the limit reveal nothing.
+
 ## The protocol
 
 A client's line is at most 2,048 bytes of printable UTF-8, and ends in LF or CR LF. The first is `reader NAME`, `agent TOKEN` or `supervisor TOKEN`, and is answered by `welcome NAME`. Anyone can then `quit`.
@@ -57,6 +59,7 @@ A client's line is at most 2,048 bytes of printable UTF-8, and ends in LF or CR 
 | > `say CHAT TEXT` | Writes to a reader |
 | > `close CHAT` | Ends a chat, and its reader's connection |
 | `shift working`, `shift finishing`, `shift over` | It's over when she's finishing and has no chats |
+| `shift away` | She's taken to be absent. It comes straight after `closed CHAT` |
 | `open CHAT NAME` | She has a new reader, who is waiting for her first line |
 | `earlier CHAT reader TEXT`, `earlier CHAT agent TEXT` | What was said before she came |
 | `from CHAT TEXT` | A reader wrote |
@@ -68,7 +71,7 @@ A client's line is at most 2,048 bytes of printable UTF-8, and ends in LF or CR 
 | `unanswered AGENT CHAT projected=S real=S` | The chat ended while he was waiting |
 | > `board` | Asks for the rows below, which are followed by `end` |
 | `desk limit=S waiting=N` | How many readers are in the line |
-| `agent AGENT shift=… chats=N projected_worst=S with_another=S` | Her longest coming delay, as things are and with one more reader. Her shift is `arriving` until she's `ready` |
+| `agent AGENT shift=… chats=N projected_worst=S with_another=S` | Her longest coming delay, as things are and with one more reader. Her shift is `arriving` until she's `ready`, and then `working`, `away` or `finishing` |
 | `chat AGENT CHAT turn=… reader_turn=S agent_turn=S projected=S real=S` | On the agent's turn, what was projected as the wait began, and the wait so far. On the reader's, the projection for his next wait |
 | `record AGENT replies=N unanswered=N late=N projected_mean=S real_mean=S real_worst=S` | Her figures since the relay started. A wait is late if it was longer than `--limit`. The means are over replies only |
 

@@ -12,14 +12,15 @@ const max_chats = 50
 pub data Policy { limit: Duration = 60s, reader_turn: Duration = 5s, agent_turn: Duration = 20s }
   where 1s <= agent_turn <= limit, reader_turn >= 0s
 
-pub type Shift = arriving | working | finishing
+pub type Shift = arriving | working | away | finishing
 
 pub type Agent {
   pub readonly shift: Shift = :arriving,
   pub readonly chats: List<Chat> = [],
   pub readonly last_assigned: MonotonicTime,
+  pub readonly last_command: MonotonicTime,  // the latest that was accepted
   free_since: MonotonicTime,  // when she last sent a line, or lost the chat that she was answering
-  pace: Pace,                 // This is over all of her chats, and is the guess for her next one.
+  pace: Pace,  // This is over all of her chats, and is the guess for her next one.
 }
   // A reader has at most one chat with her.
   claim every j in 0..@chats.size {
@@ -36,11 +37,13 @@ pub type Agent {
   // Nothing else costs her her place in a tie.
   claim every pub method except [take_reader] { @last_assigned == old @last_assigned }
 
-  // Only she starts or finishes her shift.
-  claim every pub method except [start_shift, finish_shift] { @shift == old @shift }
+  // Only she starts or finishes her shift, and only absence interrupts it.
+  claim every pub method except [start_shift, finish_shift, mark_away_if_absent] {
+    @shift == old @shift
+  }
 
 pub fn Agent.new(policy: Policy, now: MonotonicTime) -> Agent {
-  Agent { last_assigned: now, free_since: now, pace: Pace(policy.agent_turn) }
+  Agent { last_assigned: now, last_command: now, free_since: now, pace: Pace(policy.agent_turn) }
 }
 
 pub fn Agent.serves(self, reader: ClientId) -> Bool { @chats.any(chat => chat.reader == reader) }
@@ -70,6 +73,21 @@ pub spec fn Agent.has_fresh_wait(self, reader: ClientId, now: MonotonicTime) -> 
 pub fn Agent.start_shift(edit self) { @shift = :working }
 
 pub fn Agent.finish_shift(edit self) { @shift = :finishing }
+
+pub fn Agent.note_command(edit self, now: MonotonicTime) { @last_command = now }
+
+// Call it as the reader gives up, before his chat is closed. Returns whether that made her away.
+pub fn Agent.mark_away_if_absent(
+  edit self,
+  reader: ClientId,
+  limit: Duration,
+  now: MonotonicTime,
+) -> Bool {
+  delay = @delay_of(reader, now) else return false
+  is_absent = @shift is :working and delay.real > limit and now - @last_command > limit
+  if is_absent { @shift = :away }
+  is_absent
+}
 
 pub fn Agent.coming_replies(self, now: MonotonicTime) -> List<Reply> {
   // The limit is judged by the whole projection, of all her chats.
@@ -129,7 +147,7 @@ pub fn Agent.take_reader(edit self, reader: ClientId, policy: Policy, now: Monot
     @serves(id) == ((old self).serves(id) or (result and id == reader))
   }
 
-  // An agent who is finishing her shift, or hasn't started it, gets nobody new.
+  // An agent who is away, is finishing her shift or hasn't started it gets nobody new.
   claim if result { old @shift is :working }
   claim @shift == old @shift
 

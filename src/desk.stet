@@ -57,7 +57,7 @@ pub type Desk {
     every id: ClientId { @wait_of(id) == (old self).wait_of(id) }
   }
 
-  // An agent who has finished stays so until she starts again.
+  // An agent who is away or has finished stays so until she starts again.
   claim every pub method except [start_shift] {
     every name: Text {
       if @is_working(name) { (old self).is_working(name) }
@@ -159,6 +159,16 @@ pub fn Desk.finish_shift(edit self, name: Str) {
   }
 
   @agents.at_to_edit(name).finish_shift()
+}
+
+pub fn Desk.note_command(edit self, name: Str, now: MonotonicTime) {
+  @agents.at_to_edit(name).note_command(now)
+}
+
+// Call it as the reader gives up, before he's removed. Returns whether that made his agent away.
+pub fn Desk.mark_away_if_absent(edit self, reader: ClientId, now: MonotonicTime) -> Bool {
+  name = @agent_of.get(reader) else return false
+  @agents.at_to_edit(name).mark_away_if_absent(reader, @policy.limit, now)
 }
 
 pub fn Desk.reader_wrote(edit self, reader: ClientId, now: MonotonicTime) {

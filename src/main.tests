@@ -478,3 +478,69 @@ test "once a reader has given up on an empty chair, the next goes to an agent wh
     expect receive("sue") == "unanswered ann 4 projected=20.0 real=90.0\n"
   })
 }
+
+test "an agent who is away gets nobody from the line until she's ready" with scenarios {
+  with_relay(() => {
+    start = open_desk()
+    _ = dial_in("Rita")
+    wait_until(start, 70s)
+    expect dial_in("Tom") == "waiting 1\n"
+    wait_until(start, 90s)
+    close("Rita")
+    wait(5s)
+    expect receive("ann") == "open 3 Rita\nclosed 3\nshift away\n"
+
+    rows = send("sue", "board")
+    expect rows.contains(" waiting=1\nagent ann shift=away chats=0 ")
+    expect send("ann", "ready") == "shift working\nopen 4 Tom\n"
+  })
+}
+
+test "she's away only if she has been silent everywhere, and keeps her other chats" with scenarios {
+  (quits_at, notice, shift) = each((90s, "", "working"), (111s, "shift away\n", "away"))
+  with_relay(() => {
+    start = open_desk()
+    for name in ["Rita", "Tom"] { _ = dial_in(name) }
+    wait_until(start, 50s)
+    expect send("ann", "say 4 Hello") == "open 3 Rita\nopen 4 Tom\n"
+    wait_until(start, quits_at)
+    _ = send("Rita", "quit")
+    expect receive("ann") == "closed 3\n" + notice
+
+    expect send("ann", "say 4 Sorry") == ""
+    expect receive("Tom") == "from ann Hello\nfrom ann Sorry\n"
+    expect send("sue", "board").contains("agent ann shift={shift} chats=1 ")
+  })
+}
+
+test "a line that's refused doesn't show that she's there" with scenarios {
+  line = each("hello", "say 9 Hello", "close 9", "x".repeat(3_000))
+  with_relay(() => {
+    _ = open_desk()
+    _ = dial_in("Rita")
+    wait(90s)
+    expect send("ann", line).starts_with("open 3 Rita\nerror ")
+    _ = send("Rita", "quit")
+    expect receive("ann") == "closed 3\nshift away\n"
+  })
+}
+
+test "readers who give up together as she comes back leave her working" with scenarios {
+  with_relay(() => {
+    _ = open_desk()
+    for name in ["Rita", "Tom"] { _ = dial_in(name) }
+    _ = receive("ann")
+    wait(90s)
+    (to_ann, _, _) = simulate(
+      only: [],
+      () => tasks.all(() => send("ann", "ready"), () => send("Rita", "quit"), () => close("Tom")),
+    )
+
+    // She's away only if a reader left before her `ready` was read.
+    heard = (to_ann + receive("ann")).replace("closed 4", "closed 3")
+    expect heard == "shift working\nclosed 3\nclosed 3\n"
+      or heard == "closed 3\nshift away\nshift working\nclosed 3\n"
+      or heard == "closed 3\nshift away\nclosed 3\nshift working\n"
+    expect dial_in("Uma") == "waiting 1\nagent ann\n"
+  })
+}

@@ -327,12 +327,14 @@ fn Relay.dismiss_reader(edit self, reader: ClientId, farewell: Farewell, now: Mo
 
   his_agent: Text? = @desk.agent_of.get(reader)
   if his_agent is some(name) { @report_wait(:unanswered, name, reader, now) }
+  went_away = farewell is :quit and @desk.mark_away_if_absent(reader, now)
   @desk.remove_reader(reader, now)
   @readers.remove(reader)
   @tell(reader, :bye(farewell))
 
   name = his_agent else return
   @tell_agent(name, :closed(reader))
+  if went_away { @tell_agent(name, :shift(:away)) }
   @tell_if_shift_is_over(name)
   @assign_waiting(now)
 }
@@ -379,7 +381,7 @@ pub fn Relay.obey_agent(edit self, name: Str, command: AgentCommand, now: Monoto
   claim if succeeds and command is :close(chat) { not @readers.has(chat) }
   claim if command is :quit { not @agent_clients.has(name) }
 
-  // She's working from `ready` until `finish`.
+  // Only `ready` sets her working, and `finish` stops her.
   claim if command is :ready { @desk.is_working(name) }
   claim if command is :finish { not @desk.is_working(name) }
   claim every other: Text {
@@ -404,8 +406,10 @@ pub fn Relay.obey_agent(edit self, name: Str, command: AgentCommand, now: Monoto
       @check_is_hers(name, chat)
       @dismiss_reader(chat, :closed, now)
     }
-    :quit => @dismiss_agent(name, :quit, now)
+    :quit => return @dismiss_agent(name, :quit, now)
   }
+
+  @desk.note_command(name, now)  // A refused command doesn't get this far.
 }
 
 spec fn chat_named(command: AgentCommand) -> ClientId? {

@@ -346,6 +346,32 @@ test "the same holds when agents wander off" (setup: Setup, seed: u64) {
   play_day(setup, slack_day(seed))
 }
 
+// Ann has one reader. Returns what Ann is sent in the last step.
+fn last_sent_to_ann(steps: [Step]) -> List<Text> {
+  var day = Day(:usual)
+  day.play(:dial_in)
+  for step in steps {
+    day.sent.clear()
+    day.play(step)
+  }
+
+  day.sent[day.agents["ann"].client]
+}
+
+test "only a reader who leaves after too long a wait makes a working agent away" {
+  leave = each(Step.reader_quits(0), Step.reader_drops(0))
+  minute = List.filled(2, Step.pass(30))
+  expect last_sent_to_ann(minute + [:pass(1), leave]) == ["closed 4", "shift away"]
+  expect last_sent_to_ann(minute + [leave]) == ["closed 4"]
+  expect last_sent_to_ann(minute + [:pass(30), :agent_closes(:ann, 0)]) == ["closed 4"]
+
+  answered = [Step.pass(20), :agent_says(:ann, 0)] + List.filled(29, Step.pass(20))
+  expect last_sent_to_ann(answered + [leave]) == ["closed 4"]
+
+  finishing = [Step.pass(1), :finish(:ann), :pass(29)] + minute
+  expect last_sent_to_ann(finishing + [leave]) == ["closed 4", "shift over"]
+}
+
 // Bea answers and closes each chat at once. Ann does nothing, and her readers give up whenever they
 // like, once they've waited too long.
 test "readers are sent to an empty chair for no longer than the limit" (setup: Setup, seed: u64) {
