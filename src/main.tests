@@ -544,3 +544,23 @@ test "readers who give up together as she comes back leave her working" with sce
     expect dial_in("Uma") == "waiting 1\nagent ann\n"
   })
 }
+
+test "asking whether a reader is still there doesn't stop her work" with scenarios {
+  with_relay(() => {
+    start = open_desk()
+    _ = dial_in("Rita")
+    wait_until(start, 20s)
+    expect send("ann", "say 3 Hello") == "open 3 Rita\n"
+    expect receive("Rita") == "from ann Hello\n"
+    expect receive("sue") == "replied ann 3 projected=20.0 real=20.0\n"
+
+    // Each call takes 100 ms, and the board is asked for at 140 s.
+    wait_until(start, 140s - 200ms)
+    expect send("ann", "nudge 3 Are you still there?") == ""
+    expect receive("sue") == ""
+    expect send("sue", "board")
+      .contains("chat ann 3 turn=reader reader_turn=120.0 agent_turn=20.0 ")
+    expect receive("Rita") == "from ann Are you still there?\n"
+    expect dial_in("Tom") == "waiting 1\nagent ann\n"
+  })
+}
