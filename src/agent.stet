@@ -70,6 +70,16 @@ pub spec fn Agent.has_fresh_wait(self, reader: ClientId, now: MonotonicTime) -> 
   }
 }
 
+// Whether her chats, her measured turns and all that's projected from them are as they were.
+pub spec fn Agent.keeps_projections(self, earlier: Agent, policy: Policy) -> Bool {
+  identical(@chats, earlier.chats)
+    and identical(@pace, earlier.pace)
+    and every time: MonotonicTime {
+      @coming_replies(time) == earlier.coming_replies(time)
+        and @replies_with_another(policy, time) == earlier.replies_with_another(policy, time)
+    }
+}
+
 pub fn Agent.start_shift(edit self) { @shift = :working }
 
 pub fn Agent.finish_shift(edit self) { @shift = :finishing }

@@ -160,6 +160,13 @@ pub fn Model.agent_says(edit self, id: Int, words: Str) {
   @tell(id, "from {name} {words}")
 }
 
+pub fn Model.agent_nudges(edit self, id: Int, words: Str) {
+  (name, _) = @chat_of(id) else panic("the chat is open")
+  @agents[name].last_command = @now
+  @readers[id].said.push("agent {words}")
+  @tell(id, "from {name} {words}")
+}
+
 pub fn Model.agent_closes(edit self, id: Int) {
   (name, _) = @chat_of(id) else panic("the chat is open")
   @agents[name].last_command = @now

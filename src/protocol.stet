@@ -18,6 +18,7 @@ pub type AgentCommand =
   | ready
   | finish
   | say(chat: ClientId, text: Text)
+  | nudge(chat: ClientId, text: Text)
   | close(chat: ClientId)
   | quit
 
@@ -45,14 +46,23 @@ pub fn parse_agent_command(line: [u8]) -> AgentCommand? {
     ("ready", "") => :ready
     ("finish", "") => :finish
     ("say", rest) => {
-      (chat, text) = first_word(rest)
-      if text == "" { return none }
-      :say(try chat.to_int(), text)
+      (chat, text) = try parse_message(rest)
+      :say(chat, text)
+    }
+    ("nudge", rest) => {
+      (chat, text) = try parse_message(rest)
+      :nudge(chat, text)
     }
     ("close", chat) => :close(try chat.to_int())
     ("quit", "") => :quit
     else => none
   }
+}
+
+fn parse_message(words: Str) -> (ClientId, Str)? {
+  (chat, text) = first_word(words)
+  if text == "" { return none }
+  (try chat.to_int(), text)
 }
 
 pub fn parse_supervisor_command(line: [u8]) -> SupervisorCommand? {
@@ -75,7 +85,7 @@ fn first_word(text: Str) -> (Str, Str) {
 }
 
 // Why a command had no effect. The connection stays open.
-pub type Refusal = bad_command | too_long | no_such_chat | wait_for_reply
+pub type Refusal = bad_command | too_long | no_such_chat | wait_for_reply | reply_first
 
 // Why a connection ends.
 pub type Farewell =

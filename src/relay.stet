@@ -378,6 +378,19 @@ pub fn Relay.obey_agent(edit self, name: Str, command: AgentCommand, now: Monoto
     @keeps_wait(old self, id) or (old self).is_reported(outcome, id, now)
   }
 
+  // A nudge never ends a wait, or changes a projection.
+  claim if command is :nudge(_, _) {
+    every id: ClientId { @desk.wait_of(id) == (old @desk).wait_of(id) }
+  }
+
+  claim if command is :nudge(_, _) {
+    every other: Text {
+      if (old @desk).agents.get(other) is some(earlier) {
+        @desk.agents.get(other) is some(one) and one.keeps_projections(earlier, @desk.policy)
+      }
+    }
+  }
+
   claim if succeeds and command is :close(chat) { not @readers.has(chat) }
   claim if command is :quit { not @agent_clients.has(name) }
 
@@ -401,7 +414,7 @@ pub fn Relay.obey_agent(edit self, name: Str, command: AgentCommand, now: Monoto
       @tell_agent(name, :shift(:finishing))
       @tell_if_shift_is_over(name)
     }
-    :say(chat, text) => @carry_from_agent(name, chat, text, now)
+    :say(chat, text) | :nudge(chat, text) => @carry_from_agent(name, chat, text, now)
     :close(chat) => {
       @check_is_hers(name, chat)
       @dismiss_reader(chat, :closed, now)
@@ -414,7 +427,7 @@ pub fn Relay.obey_agent(edit self, name: Str, command: AgentCommand, now: Monoto
 
 spec fn chat_named(command: AgentCommand) -> ClientId? {
   match command {
-    :say(chat, _) | :close(chat) => chat
+    :say(chat, _) | :nudge(chat, _) | :close(chat) => chat
     :ready | :finish | :quit => none
   }
 }

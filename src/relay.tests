@@ -19,6 +19,7 @@ type Step =
   | ready(Name)
   | finish(Name)
   | agent_says(Name, Pick)
+  | agent_nudges(Name, Pick)
   | agent_closes(Name, Pick)
   | supervise
   | supervisor_drops(Pick)
@@ -113,6 +114,21 @@ fn Day.take_step(edit self, step: Step) {
       @readers[at].said.push("agent {words}")
       @due.push((id, "from {who.name} {words}"))
       @end_wait("replied", at)
+    }
+    :agent_nudges(who, at) => {
+      reader: ReaderView = @readers.get(at) else return
+      words = @words_in(reader.id)
+      if reader.agent == who.name and reader.owed_since is not none {
+        expect @relay.obey_agent(who.name, :nudge(reader.id, words), now) fails :reply_first
+        return
+      }
+
+      rows = board.rows(@relay.desk, @relay.scorecards, now)
+      if not @act_on_chat(who.name, at, :nudge(reader.id, words)) { return }
+      expect board.rows(@relay.desk, @relay.scorecards, now) == rows
+      @model.agent_nudges(reader.id, words)
+      @readers[at].said.push("agent {words}")
+      @due.push((reader.id, "from {who.name} {words}"))
     }
     :agent_closes(who, at) => {
       id = @readers.get(at)?.id else return
@@ -297,7 +313,7 @@ fn long_day(seed: u64) -> List<Step> {
   List.filled_by(600, _ => {
     who = Name.all[rng.below(2)]
     at = min(rng.below(6), rng.below(6))
-    step: Step = match rng.below(200) {
+    step: Step = match rng.below(220) {
       0 => :sign_in_again(who)
       1 => :finish(who)
       2 => :reader_drops(at)
@@ -309,6 +325,7 @@ fn long_day(seed: u64) -> List<Step> {
       12..=19 => :ready(who)
       20..=59 => :pass(rng.below(16))
       60..=119 => :reader_says(at)
+      120..=139 => :agent_nudges(who, at)
       else => :agent_says(who, at)
     }
 
@@ -325,7 +342,7 @@ fn slack_day(seed: u64) -> List<Step> {
   List.filled_by(200, _ => {
     who = Name.all[rng.below(2)]
     at = min(rng.below(6), rng.below(6))
-    step: Step = match rng.below(40) {
+    step: Step = match rng.below(44) {
       0 => :sign_in_again(who)
       1 => :finish(who)
       2..=3 => :agent_closes(who, at)
@@ -335,6 +352,7 @@ fn slack_day(seed: u64) -> List<Step> {
       13..=19 => :dial_in
       20..=22 => :reader_says(at)
       23..=27 => :agent_says(who, at)
+      28..=31 => :agent_nudges(who, at)
       else => :pass(5 * rng.below(9))
     }
 
