@@ -2,7 +2,6 @@
 
 ## Open questions
 - Should an agent whose turns are longer than the limit get readers at all? Today she gets one at a time: when she has no chats, her turn is guessed to be at most the limit. So SPEC.md's first rule holds only by that guess, and supervisors see `projected=60.0` beside `real=120.0`. Going by her measured turn, one slow first reply would leave her idle until she signed in again.
-- Is a late "Are you still there?" part of the agent's turn? Today it is, since it looks just like the answer after "One moment". So a nudge that comes later than the limit keeps new readers from her until that chat ends or has had more turns. Leaving such lines out would make slow answers look quick.
 - Should very slow or silent readers take up room? Today all who are expected in more than five minutes are projected to write together at five minutes. So with the defaults four of them fill an agent, even if they never clash. A longer projection would give her more readers, and cost more.
 - Should there be a limit for each address? Today there's none on a private network, since a gateway may carry every reader. So one stranger can fill the line, and keep agents busy closing his chats. If he redials without a pause and goes on sending after `bye full`, he also ties up the staff's connections until he stops.
 - SPEC.md gives no number for the limit. It is 60 seconds unless `--limit` says otherwise.
@@ -20,10 +19,12 @@
 7. The real delay that a supervisor sees is what the reader waited, and the projection beside it was made when that wait began.
 8. Once I'm away, I get nobody new until I say `ready`, even as my reader leaves.
 9. I'm made away only when I'm working, a reader of mine quits or hangs up while waiting for my reply, and both his wait and the time since my last accepted command are longer than the limit.
+10. My nudge never ends a reader's wait, or changes a projection.
 
 ## Other rules
-- A wait runs from the reader's first unanswered line to the agent's next line in that chat.
-- An agent's lines in a row in a chat are one turn, even if she wrote in other chats between them. The reader's turn runs from the last of them.
+- A wait runs from the reader's first unanswered line to the agent's next `say` in that chat.
+- An agent's `say` lines in a row in a chat are one turn, even if she wrote in other chats between them. The reader's turn runs from the last of them.
+- An accepted nudge counts as a command, so it keeps her from being made away. A refused one doesn't.
 - An agent is taken to be answering whoever has waited longest. If that chat ends, her next turn starts then.
 - Any end of a reader's connection counts as hanging up, even a `bye timeout` or a `bye too_slow`.
 - A new chat's guess at the agent's turn comes from her latest turns in all chats. If she has no chats, it's at most the limit, so a working agent is never idle while a reader waits.

@@ -35,6 +35,8 @@ Run `nc 127.0.0.1 7000` in three terminals, and type the lines marked `>`:
 
 The relay times both sides' turns in every chat. From the last fifteen it takes a cautious figure: the reader's quicker quartile, and the agent's slower one. Time that she spent on another chat isn't part of her turn.
 
+**To ask "Are you still there?", use `nudge` and not `say`.** The relay can't tell a late `say` from the rest of a slow answer, so it adds all the silence to her turn, and that can keep new readers from her. A nudge changes no measured turn and no projection: the reader's turn runs on from her last `say` in that chat.
+
 For the first reader in the line, it plays each working agent's chats five minutes forward with that reader added. She answers one message at a time, oldest first, and each reader writes again one turn after his answer. The reader goes to the agent whose longest delay is shortest, if that's within the limit. Otherwise he waits, and the relay looks again every second.
 
 The limit binds the projection, so a real reply can still be late. In simulated shifts with the defaults, an agent whose turns take about 20 seconds carries about two readers who answer in four seconds, or four who take four minutes, and about 19 in 20 of her replies are within the limit. More are late as her turns get closer to the limit: up to 15 in 100 if they take about 30 seconds, and over a third at 50.
@@ -57,6 +59,7 @@ A client's line is at most 2,048 bytes of printable UTF-8, and ends in LF or CR 
 | > `ready` | Starts or resumes taking readers |
 | > `finish` | Stops taking readers. Her open chats go on |
 | > `say CHAT TEXT` | Writes to a reader |
+| > `nudge CHAT TEXT` | Writes to a reader who isn't waiting for her reply, without its counting as a turn. He gets it, and it's kept, just as with `say` |
 | > `close CHAT` | Ends a chat, and its reader's connection |
 | `shift working`, `shift finishing`, `shift over` | It's over when she's finishing and has no chats |
 | `shift away` | She's taken to be absent. It comes straight after `closed CHAT` |
@@ -77,7 +80,7 @@ A client's line is at most 2,048 bytes of printable UTF-8, and ends in LF or CR 
 
 Times are in seconds, or `-` if there's none.
 
-`error REASON` means that a command did nothing: `bad_command`, `too_long`, `no_such_chat`, or `wait_for_reply` after 50 unanswered lines. `bye REASON` ends the connection: `quit`, `closed`, `replaced` (the agent signed in elsewhere), `bad_greeting`, `bad_token`, `try_later`, `too_slow`, `full`, `timeout` or `shutdown`.
+`error REASON` means that a command did nothing: `bad_command`, `too_long`, `no_such_chat`, `reply_first` for a nudge to a reader who is waiting for her reply, or `wait_for_reply` after 50 unanswered lines. `bye REASON` ends the connection: `quit`, `closed`, `replaced` (the agent signed in elsewhere), `bad_greeting`, `bad_token`, `try_later`, `too_slow`, `full`, `timeout` or `shutdown`.
 
 ## What's proved, and what's tested
 

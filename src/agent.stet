@@ -19,7 +19,7 @@ pub type Agent {
   pub readonly chats: List<Chat> = [],
   pub readonly last_assigned: MonotonicTime,
   pub readonly last_command: MonotonicTime,  // the latest that was accepted
-  free_since: MonotonicTime,  // when she last sent a line, or lost the chat that she was answering
+  free_since: MonotonicTime,  // her last `say`, or losing the chat that she was answering
   pace: Pace,  // This is over all of her chats, and is the guess for her next one.
 }
   // A reader has at most one chat with her.

@@ -514,7 +514,7 @@ test "she's away only if she has been silent everywhere, and keeps her other cha
 }
 
 test "a line that's refused doesn't show that she's there" with scenarios {
-  line = each("hello", "say 9 Hello", "close 9", "x".repeat(3_000))
+  line = each("hello", "say 9 Hello", "nudge 3 Hello?", "close 9", "x".repeat(3_000))
   with_relay(() => {
     _ = open_desk()
     _ = dial_in("Rita")
@@ -562,5 +562,50 @@ test "asking whether a reader is still there doesn't stop her work" with scenari
       .contains("chat ann 3 turn=reader reader_turn=120.0 agent_turn=20.0 ")
     expect receive("Rita") == "from ann Are you still there?\n"
     expect dial_in("Tom") == "waiting 1\nagent ann\n"
+  })
+}
+
+test "a nudge can't stand in for a reply, or go to another's reader" with scenarios {
+  with_relay(() => {
+    _ = open_desk()
+    _ = dial_in("Rita")
+    expect send("ann", "nudge 3 Hello?") == "open 3 Rita\nerror reply_first\n"
+    expect send("ann", "nudge 9 Hello?") == "error no_such_chat\n"
+    expect send("ann", "nudge 3") == "error bad_command\n"
+    sign_in("bea")
+    expect send("bea", "nudge 3 Hello?") == "error no_such_chat\n"
+    expect receive("Rita") == "" and receive("sue") == ""
+  })
+}
+
+test "a nudge shows that she's there, and is handed over as her line" with scenarios {
+  with_relay(() => {
+    _ = open_desk()
+    for name in ["Rita", "Tom"] { _ = dial_in(name) }
+    _ = send("ann", "say 4 Hello")
+    wait(90s)
+    expect send("ann", "nudge 4 Hello?") == ""
+    _ = send("Rita", "quit")
+    expect send("ann", "quit") == "closed 3\nbye quit\n"
+
+    sign_in("bea")
+    expect send("bea", "ready").ends_with("earlier 4 agent Hello\nearlier 4 agent Hello?\n")
+  })
+}
+
+test "a nudge that crosses a reader's line leaves him waiting for his reply" with scenarios {
+  with_relay(() => {
+    _ = open_desk()
+    _ = dial_in("Rita")
+    _ = send("ann", "say 3 Hello")
+    _ = receive("Rita")
+    (to_ann, to_rita) = simulate(
+      only: [],
+      () => tasks.all(() => send("ann", "nudge 3 Hello?"), () => send("Rita", "say Yes")),
+    )
+    heard = (to_ann + receive("ann"), to_rita + receive("Rita"))
+    expect heard == ("from 3 Yes\n", "from ann Hello?\n")
+      or heard == ("from 3 Yes\nerror reply_first\n", "")
+    expect send("sue", "board").contains("chat ann 3 turn=agent ")
   })
 }

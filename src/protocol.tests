@@ -13,6 +13,8 @@ test "a line has to be printable text" {
 test "a message keeps its inner spacing, and can't be empty" {
   expect parse_reader_command("say no  paper\ttoday 👩‍💻") == :say("no  paper\ttoday 👩‍💻")
   expect parse_agent_command("say 12 3 weeks") == :say(12, "3 weeks")
+  expect parse_agent_command("nudge 12 3  weeks?") == :nudge(12, "3  weeks?")
+  expect parse_agent_command(each("nudge", "nudge 12", "nudge hello you", "nudge 1 a\rb")) is none
   expect parse_reader_command(each("say", "say  ", "say a\rbye quit", "close 1", "quit it")) is none
   expect parse_agent_command(each("say 12", "say hello", "close", "close 99999999999999999999"))
     is none

@@ -357,21 +357,29 @@ pub fn Relay.connect_agent(edit self, name: Str, now: MonotonicTime) -> ClientId
 }
 
 pub fn Relay.obey_agent(edit self, name: Str, command: AgentCommand, now: MonotonicTime) {
-  // She can answer or close any chat of her own, and no other. The refusal gives nothing away.
-  claim fails == (chat_named(command) is some(chat) and (old @desk).agent_of.get(chat) != name)
-  claim if fails { fails Refusal.no_such_chat and identical(self, old self) }
+  // She can write in or close any chat of her own, and no other. The refusal gives nothing away.
+  // Only a nudge is refused in a chat of hers, when its reader is waiting for her reply.
+  claim if chat_named(command) is some(chat) and (old @desk).agent_of.get(chat) != name {
+    fails Refusal.no_such_chat
+  } else if command is :nudge(chat, _) and (old @desk).wait_of(chat) is not none {
+    fails Refusal.reply_first
+  } else {
+    succeeds
+  }
+
+  claim if fails { identical(self, old self) }
   claim every id: ClientId { id == chat_named(command) or @keeps_chat(old self, id) }
   claim every id: ClientId {
     (old @desk).agent_of.get(id) == name or @keeps_agent(old self, id)
   }
 
   // What she says is kept, and is passed to its reader.
-  claim if succeeds and command is :say(chat, text) {
+  claim if succeeds and command is :say(chat, text) | :nudge(chat, text) {
     @adds_line(old self, chat, Line { from: :agent, text })
       and was_told(chat, :from_agent(name, text))
   }
 
-  // Her line ends its reader's wait, and no wait ends unreported.
+  // Her `say` ends its reader's wait, and no wait ends unreported.
   claim if succeeds and command is :say(chat, _) { @desk.wait_of(chat) is none }
   claim every id: ClientId {
     outcome: Outcome = if command is :say(_, _) { :replied } else { :unanswered }
@@ -414,7 +422,8 @@ pub fn Relay.obey_agent(edit self, name: Str, command: AgentCommand, now: Monoto
       @tell_agent(name, :shift(:finishing))
       @tell_if_shift_is_over(name)
     }
-    :say(chat, text) | :nudge(chat, text) => @carry_from_agent(name, chat, text, now)
+    :say(chat, text) => @carry_from_agent(name, chat, text, now)
+    :nudge(chat, text) => @carry_nudge(name, chat, text, now)
     :close(chat) => {
       @check_is_hers(name, chat)
       @dismiss_reader(chat, :closed, now)
@@ -437,6 +446,14 @@ fn Relay.carry_from_agent(edit self, name: Str, reader: ClientId, text: Str, now
   @readers.at_to_edit(reader).transcript.add_from_agent(text)
   @report_wait(:replied, name, reader, now)
   @desk.agent_wrote_to(reader, now)
+  @tell(reader, :from_agent(name, text))
+}
+
+// A nudge is no part of a turn, so the desk isn't told of it.
+fn Relay.carry_nudge(edit self, name: Str, reader: ClientId, text: Str, now: MonotonicTime) {
+  @check_is_hers(name, reader)
+  if @desk.agents.at(name).delay_of(reader, now) is not none { fail Refusal.reply_first }
+  @readers.at_to_edit(reader).transcript.add_from_agent(text)
   @tell(reader, :from_agent(name, text))
 }
 
