@@ -609,3 +609,19 @@ test "a nudge that crosses a reader's line leaves him waiting for his reply" wit
     expect send("sue", "board").contains("chat ann 3 turn=agent ")
   })
 }
+
+test "everyone who has signed in may be silent all day" with scenarios {
+  with_relay(() => {
+    _ = open_desk()
+    _ = dial_in("Rita")
+    expect send("ann", "say 3 Hello\nfinish") == "open 3 Rita\nshift finishing\n"
+    expect dial_in("Tom") == "waiting 1\n"
+    for name in ["sue", "Rita"] { _ = receive(name) }
+
+    wait(9h)
+    for name in ["sue", "ann", "Rita", "Tom"] { expect receive(name) == "" }
+    expect send("Rita", "say Back") == ""
+    expect receive("ann") == "from 3 Back\n"
+    expect send("sue", "board").starts_with("desk limit=60.0 waiting=1\n")
+  })
+}

@@ -65,6 +65,9 @@ fn open_session(socket: net.Conn, greeting: [u8], staff: Staff, quota: Int) -> S
 }
 
 fn converse(edit connection: listener.Connection, session: Session) {
+  // However long someone who has signed in is silent between lines, that never times them out.
+  proved require connection.idle_timeout == forever
+
   claim before Outboxes.take_output(_, owner) { owner == session.client }
 
   client = session.client
