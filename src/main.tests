@@ -625,3 +625,35 @@ test "everyone who has signed in may be silent all day" with scenarios {
     expect send("sue", "board").starts_with("desk limit=60.0 waiting=1\n")
   })
 }
+
+test "an agent may pause for nine minutes in a line" with scenarios {
+  with_relay(() => {
+    _ = open_desk()
+    _ = dial_in("Rita")
+    _ = write_bytes("ann", "say 3 Hel", 100ms)
+    wait(9m)
+    expect send("ann", "lo") == ""
+    expect receive("Rita") == "from ann Hello\n"
+  })
+}
+
+test "anyone may pause for ten minutes in any line, and no longer" with scenarios {
+  (greeting, name) = each(
+    ("reader Rita", "Rita"),
+    ("agent ann-0123456789abcdef", "ann"),
+    ("supervisor sue-0123456789abcdef", "sue"),
+  )
+  (pause, is_in_time) = each((10m - 1s, true), (10m + 1s, false))
+  is_signed_in = each(false, true)
+  (line, answer) = if is_signed_in { ("quit", "bye quit") } else { (greeting, "welcome {name}") }
+  with_relay(() => {
+    if is_signed_in { _ = send(name, greeting) }
+    _ = write_bytes(name, line[..2], 100ms)
+    wait(pause)
+    if is_in_time {
+      expect send(name, line[2..]).lines().first() == answer
+    } else {
+      expect receive(name) == "bye timeout\n"
+    }
+  })
+}
