@@ -20,7 +20,14 @@ pub const options: listener.Options = listener.Options {
 
 // Readers are turned away once this many clients are connected. They need no token and may wait
 // forever, so the last tenth of the connections is kept for the staff.
-pub fn reader_quota() -> Int { options.effective_max_connections() * 9 / 10 }
+pub fn reader_quota() -> Int {
+  // That's nine tenths of however many fit, to within one connection.
+  claim any listener.Options.effective_max_connections(_) returned total {
+    0 <= 9 * total - 10 * result < 10
+  }
+
+  options.effective_max_connections() * 9 / 10
+}
 
 // However a connection ends, even in a panic, its Session is dropped and the cleanup runs.
 unique type Session { client: ClientId, role: Role } cleanup disconnect(client, role)

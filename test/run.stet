@@ -18,6 +18,8 @@ fn main() {
     serve_a_crowd(port)
   })
 
+  with_relay(port, descriptors: 1_024, () => admit_nine_tenths(port))
+
   // These are the ways to hold a connection with no token.
   openings: List<Text> = [
     "",
@@ -173,17 +175,31 @@ fn echo_as_agent(port: net.Port, name: Str) {
   }
 }
 
-// Readers take all the connections that they can get, before any of the staff has come. Then
-// strangers try for the rest, and each sends `opening` and no more.
-fn sign_in_to_a_full_house(port: net.Port, descriptors: Int, opening: Str) {
+// Readers dial in one by one and stay, until one is turned away.
+fn fill_with_readers(port: net.Port) -> List<Client> {
   var readers = List<Client>()
   loop {
     var reader = connect(port)
     reader.say("reader Rita")
-    if reader.hear("") == "bye full" { break }
-    readers.push(reader)
+    match reader.hear("") {
+      "welcome Rita" => readers.push(reader)
+      "bye full" => return readers
+      other => panic("a reader heard {other}")
+    }
   }
+}
 
+// 1,024 file descriptors allow 704 connections.
+fn admit_nine_tenths(port: net.Port) {
+  readers = fill_with_readers(port)
+  _ = dial(port, "agent {token("a0")}")
+  if readers.size != 633 { panic("{readers.size} readers got in, and not 633") }
+}
+
+// Readers take all the connections that they can get, before any of the staff has come. Then
+// strangers try for the rest, and each sends `opening` and no more.
+fn sign_in_to_a_full_house(port: net.Port, descriptors: Int, opening: Str) {
+  var readers = fill_with_readers(port)
   if readers.size < descriptors / 4 { panic("only {readers.size} readers got in") }
   var others = List<Client>()
   for _ in readers.size..descriptors {
