@@ -10,6 +10,8 @@ A support relay that gives an agent another reader only when the rhythms of her 
 
 Each variable is a comma-separated list of `name:token`. Make real tokens from 16 random bytes. The relay doesn't encrypt, so keep it on a network that you trust. It saves nothing.
 
+The relay adds no limit for each address. So a stranger who keeps redialing can keep the staff from signing in, and has to be stopped in front of the relay.
+
 | Option | Default | Meaning |
 |-|-|-|
 | `--limit` | 60s | The longest projected reply time that still allows a new reader |
