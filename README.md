@@ -94,28 +94,34 @@ Proved, of assigning:
 - Of the agents who could take him, the reader goes to the one whose longest projected delay would be shortest, or in a tie, whose last new reader came longest ago.
 - Every open chat has exactly one agent, who is signed in, and its reader isn't also in the line.
 - A reader or an agent who quits, or whose connection ends, keeps no chat or place in the line, and nor does a reader whose chat is closed. The end of an agent's old connection doesn't sign her new one out.
-- An agent who has said `finish`, or hasn't started her shift, gets nobody new until she says `ready`.
+- An agent who has said `finish`, is away, or hasn't started her shift gets nobody new until she says `ready`. That includes the moment when a reader's leaving makes her away.
+- An agent becomes away just when she's working, a reader who is waiting for her reply quits or his connection ends, and both his wait and the time since her last command are longer than the limit. Each accepted command of hers restarts that time, and a refused one doesn't. That nothing else restarts it, and that she's sent `shift away`, are only tested.
 - A reader stays in the line or in a chat, even if his agent leaves. Only a command of his or hers, or the end of his connection, can dismiss him. He's never taken from the line ahead of one who dialed in earlier.
 
 Proved, of what's said:
 - A `from` or `earlier` line holds words of that chat, and is addressed only to its reader or to the agent who has it now. No connection stands for two people.
-- An accepted `say` is added to the chat's last 50 lines, and addressed to the other side if the chat is open. A reader's is refused only after 50 unanswered lines.
-- An agent's `say` or `close` is accepted for any chat of hers. For any other it changes nothing, and the refusal is always `no_such_chat`. No command of hers takes a chat from another agent.
+- An accepted `say` or `nudge` is added to the chat's last 50 lines, and addressed to the other side if the chat is open. A reader's is refused only after 50 unanswered lines.
+- An agent's `say` or `close` is accepted for any chat of hers. So is a `nudge`, unless its reader is waiting for her reply, when it changes nothing and is refused with `reply_first`. For any other chat they change nothing, and the refusal is always `no_such_chat`. No command of hers takes a chat from another agent.
+- A nudge begins or ends no wait, and changes no agent's measured turns or projected replies, with or without another reader.
 - `waiting` gives the reader's true place, and `agent` and `open` name the right people.
 - A client's commands run only in its own name and role. A token yields a name only if the token check accepted it for that role.
 - The board is made without access to what was said.
 
 Proved, of what supervisors are told:
-- A wait begins as the chat opens or with the reader's first unanswered line, and the agent's next line ends it. It keeps the delay that was projected as it began.
+- A wait begins as the chat opens or with the reader's first unanswered line, and the agent's next `say` ends it. It keeps the delay that was projected as it began.
 - However a wait ends, a report of that projection and of the real time is addressed to every supervisor.
 - A recorded wait is late just if it was longer than the desk's limit. The counts in an agent's record never go down.
 
-The proofs take as given the clock, the estimated turns, when each reader is expected to write, and when an agent became free. They begin at a parsed command, and end where a notice is handed to a client's outbox. They cover the calls that return: a change that panics is dropped whole.
+Proved, of connections:
+- The quota for readers is nine tenths of the connections that fit, rounded down. That readers are turned away at it is only tested.
+- A client's idle timeout is turned off as it signs in. That it then survives a long silence is only tested.
+
+The proofs take as given the clock, the estimated turns, when each reader is expected to write, and when an agent became free. Those about commands begin at a parsed one, and end where a notice is handed to a client's outbox. They cover the calls that return: a change that panics is dropped whole.
 
 Only tested:
 - Against a plain model that works out every line of generated days: timing the turns and estimating from them, how notices are worded, that none is repeated or left out, the board, and the rest of the records. Those days are also played twice, with different words in one chat, and nobody outside it may be sent anything different.
-- On a simulated network: reading the settings and commands, signing in, that a client who was told `bye` can't act, delivery, races between clients, and that the relay looks for room every second.
-- On real sockets: the largest handover, a crowd, that a flood from readers doesn't get an agent cut off, and that the staff can sign in when strangers have taken every connection that they can and gone quiet.
+- On a simulated network: reading the settings and commands, signing in, that a client who was told `bye` can't act, delivery, races between clients, nine hours of silence, pauses of up to ten minutes in a line, and that the relay looks for room every second.
+- On real sockets: the largest handover, a crowd, that a flood from readers doesn't get an agent cut off, that 633 readers get into a relay of 704 connections, and that the staff can sign in when strangers have taken every connection that they can and gone quiet.
 
 Checked at run time: that the settings are in range, and the size of a reader's name.
 

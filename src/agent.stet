@@ -70,6 +70,19 @@ pub spec fn Agent.has_fresh_wait(self, reader: ClientId, now: MonotonicTime) -> 
   }
 }
 
+// Whether she's to become away if the reader gives up now.
+pub spec fn Agent.seems_absent(
+  self,
+  reader: ClientId,
+  limit: Duration,
+  now: MonotonicTime,
+) -> Bool {
+  @shift is :working
+    and @wait_of(reader) is some(wait)
+    and now - wait.began > limit
+    and now - @last_command > limit
+}
+
 // Whether her chats, her measured turns and all that's projected from them are as they were.
 pub spec fn Agent.keeps_projections(self, earlier: Agent, policy: Policy) -> Bool {
   identical(@chats, earlier.chats)
@@ -93,6 +106,9 @@ pub fn Agent.mark_away_if_absent(
   limit: Duration,
   now: MonotonicTime,
 ) -> Bool {
+  claim result == (old self).seems_absent(reader, limit, now)
+  claim identical(self, Agent { ..old self, shift: if result { :away } else { old @shift } })
+
   delay = @delay_of(reader, now) else return false
   is_absent = @shift is :working and delay.real > limit and now - @last_command > limit
   if is_absent { @shift = :away }

@@ -64,6 +64,13 @@ pub type Desk {
     }
   }
 
+  // Nothing else makes her away.
+  claim every pub method except [mark_away_if_absent] {
+    every name: Text {
+      if @is_away(name) { (old self).is_away(name) }
+    }
+  }
+
   claim every pub method { @policy == old @policy }
 
 pub fn Desk.new(policy: Policy) -> Desk { Desk { policy } }
@@ -78,6 +85,21 @@ pub fn Desk.has_reader(self, reader: ClientId) -> Bool {
 }
 
 pub spec fn Desk.is_working(self, name: Str) -> Bool { @agents.get(name)?.shift == :working }
+
+pub spec fn Desk.is_away(self, name: Str) -> Bool { @agents.get(name)?.shift == :away }
+
+// Whether the agent is to become away if the reader gives up now.
+pub spec fn Desk.seems_absent(self, name: Str, reader: ClientId, now: MonotonicTime) -> Bool {
+  @agents.get(name) is some(one) and one.seems_absent(reader, @policy.limit, now)
+}
+
+pub spec fn Desk.keeps_projections(self, earlier: Desk) -> Bool {
+  every name: Text {
+    if earlier.agents.get(name) is some(was) {
+      @agents.get(name) is some(one) and one.keeps_projections(was, @policy)
+    }
+  }
+}
 
 // Returns none unless the reader is in a chat, and waiting for a reply.
 pub spec fn Desk.wait_of(self, reader: ClientId) -> Wait? {
@@ -162,11 +184,22 @@ pub fn Desk.finish_shift(edit self, name: Str) {
 }
 
 pub fn Desk.note_command(edit self, name: Str, now: MonotonicTime) {
+  claim @agents.get(name)?.last_command == now
+  claim @keeps_projections(old self)
+  claim every other: Text {
+    @agents.has(other) == (old @agents).has(other)
+      and @is_working(other) == (old self).is_working(other)
+  }
+
   @agents.at_to_edit(name).note_command(now)
 }
 
 // Call it as the reader gives up, before he's removed. Returns whether that made his agent away.
 pub fn Desk.mark_away_if_absent(edit self, reader: ClientId, now: MonotonicTime) -> Bool {
+  claim every name: Text {
+    @is_away(name) == ((old self).is_away(name) or (old self).seems_absent(name, reader, now))
+  }
+
   name = @agent_of.get(reader) else return false
   @agents.at_to_edit(name).mark_away_if_absent(reader, @policy.limit, now)
 }
@@ -213,6 +246,7 @@ pub fn Desk.assign_next(edit self, excused: [Text], now: MonotonicTime) -> Assig
   // An agent who is finishing her shift gets nobody new.
   claim if result is some(made) { (old @agents).at(made.agent).shift is :working }
   claim every name: Text { @is_working(name) == (old self).is_working(name) }
+  claim every name: Text { @is_away(name) == (old self).is_away(name) }
 
   // The projected reply times for all of that agent's chats stay within the limit.
   claim if result is some(made) {

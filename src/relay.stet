@@ -64,6 +64,9 @@ pub type Relay {
     }
   }
 
+  // Only a reader's leaving makes an agent away, and each of these claims just when.
+  claim every pub method except [obey_reader, disconnect] { @sends_nobody_away(old self) }
+
   // These are the only ways for a wait to end, and each claims to report it.
   claim every pub method except [obey_reader, obey_agent, connect_agent, disconnect] {
     every id: ClientId { @keeps_wait(old self, id) }
@@ -170,8 +173,27 @@ spec fn Relay.stays_or_goes_to_worker(self, earlier: Relay, chat: ClientId) -> B
   earlier.desk.agent_of.get(chat) == name or @desk.is_working(name)
 }
 
+spec fn Relay.sends_nobody_away(self, earlier: Relay) -> Bool {
+  every name: Text {
+    if @desk.is_away(name) { earlier.desk.is_away(name) }
+  }
+}
+
+// Whether the reader's leaving has made his agent away if she seemed absent, and nobody else.
+spec fn Relay.heeds_absence(self, earlier: Relay, reader: ClientId, now: MonotonicTime) -> Bool {
+  every name: Text {
+    @desk.is_away(name)
+      == (earlier.desk.is_away(name) or earlier.desk.seems_absent(name, reader, now))
+  }
+}
+
 spec fn Relay.adds_line(self, earlier: Relay, chat: ClientId, line: Line) -> Bool {
   @lines_of(chat) == earlier.lines_of(chat).last_items(49) + [line]
+}
+
+// Whether the agent's line has been kept, and passed to its reader.
+spec fn Relay.passes_on(self, earlier: Relay, name: Str, chat: ClientId, text: Str) -> Bool {
+  @adds_line(earlier, chat, Line { from: :agent, text }) and was_told(chat, :from_agent(name, text))
 }
 
 pub fn Relay.refuse(edit self, client: ClientId, refusal: Refusal) {
@@ -193,6 +215,12 @@ pub fn Relay.disconnect(edit self, client: ClientId, role: Role, now: MonotonicT
     @agent_clients.get(name) == if role == :agent(name) and hers == client { none } else { hers }
   }
 
+  claim if role is :reader {
+    @heeds_absence(old self, client, now)
+  } else {
+    @sends_nobody_away(old self)
+  }
+
   match role {
     :reader => if @readers.has(client) { @dismiss_reader(client, :quit, now) }
     :agent(name) => if @agent_clients.get(name) == client { @dismiss_agent(name, :quit, now) }
@@ -206,6 +234,7 @@ pub fn Relay.disconnect(edit self, client: ClientId, role: Role, now: MonotonicT
 pub fn Relay.assign_waiting(edit self, now: MonotonicTime) {
   claim every id: ClientId { @keeps_agent(old self, id) }
   claim every name: Text { @desk.is_working(name) == (old @desk).is_working(name) }
+  claim every name: Text { @desk.is_away(name) == (old @desk).is_away(name) }
   claim @desk.line.is_empty() or every name: Text {
     if @desk.agents.get(name) is some(one) {
       @is_behind(name) or not one.has_room(@desk.policy, now)
@@ -282,7 +311,11 @@ pub fn Relay.obey_reader(edit self, reader: ClientId, command: ReaderCommand, no
     }
   }
 
-  claim if command is :quit { not @readers.has(reader) }
+  claim if command is :quit {
+    not @readers.has(reader) and @heeds_absence(old self, reader, now)
+  } else {
+    @sends_nobody_away(old self)
+  }
 
   // He's refused only after 50 unanswered lines.
   claim if fails {
@@ -314,6 +347,12 @@ fn Relay.tell_place(edit self, reader: ClientId) {
 
 fn Relay.dismiss_reader(edit self, reader: ClientId, farewell: Farewell, now: MonotonicTime) {
   claim not @readers.has(reader)
+  claim if farewell is :quit {
+    @heeds_absence(old self, reader, now)
+  } else {
+    @sends_nobody_away(old self)
+  }
+
   claim every name: Text {
     if @desk.is_working(name) { (old @desk).is_working(name) }
   }
@@ -375,8 +414,7 @@ pub fn Relay.obey_agent(edit self, name: Str, command: AgentCommand, now: Monoto
 
   // What she says is kept, and is passed to its reader.
   claim if succeeds and command is :say(chat, text) | :nudge(chat, text) {
-    @adds_line(old self, chat, Line { from: :agent, text })
-      and was_told(chat, :from_agent(name, text))
+    @passes_on(old self, name, chat, text)
   }
 
   // Her `say` ends its reader's wait, and no wait ends unreported.
@@ -391,16 +429,13 @@ pub fn Relay.obey_agent(edit self, name: Str, command: AgentCommand, now: Monoto
     every id: ClientId { @desk.wait_of(id) == (old @desk).wait_of(id) }
   }
 
-  claim if command is :nudge(_, _) {
-    every other: Text {
-      if (old @desk).agents.get(other) is some(earlier) {
-        @desk.agents.get(other) is some(one) and one.keeps_projections(earlier, @desk.policy)
-      }
-    }
-  }
+  claim if command is :nudge(_, _) { @desk.keeps_projections(old @desk) }
 
   claim if succeeds and command is :close(chat) { not @readers.has(chat) }
   claim if command is :quit { not @agent_clients.has(name) }
+
+  // Any command that's accepted shows that she's there.
+  claim if succeeds and command is not :quit { @desk.agents.get(name)?.last_command == now }
 
   // Only `ready` sets her working, and `finish` stops her.
   claim if command is :ready { @desk.is_working(name) }
@@ -442,6 +477,22 @@ spec fn chat_named(command: AgentCommand) -> ClientId? {
 }
 
 fn Relay.carry_from_agent(edit self, name: Str, reader: ClientId, text: Str, now: MonotonicTime) {
+  claim fails == ((old @desk).agent_of.get(reader) != name)
+  claim if fails { fails Refusal.no_such_chat and identical(self, old self) }
+  claim if succeeds {
+    @passes_on(old self, name, reader, text) and @desk.wait_of(reader) is none
+  }
+
+  claim every id: ClientId { id == reader or @keeps_chat(old self, id) }
+  claim every id: ClientId {
+    @keeps_wait(old self, id) or (old self).is_reported(:replied, id, now)
+  }
+
+  claim @sends_nobody_away(old self)
+  claim every other: Text {
+    if @desk.is_working(other) { (old @desk).is_working(other) }
+  }
+
   @check_is_hers(name, reader)
   @readers.at_to_edit(reader).transcript.add_from_agent(text)
   @report_wait(:replied, name, reader, now)
@@ -451,6 +502,9 @@ fn Relay.carry_from_agent(edit self, name: Str, reader: ClientId, text: Str, now
 
 // A nudge is no part of a turn, so the desk isn't told of it.
 fn Relay.carry_nudge(edit self, name: Str, reader: ClientId, text: Str, now: MonotonicTime) {
+  claim if succeeds { @passes_on(old self, name, reader, text) }
+  claim every id: ClientId { id == reader or @keeps_chat(old self, id) }
+
   @check_is_hers(name, reader)
   if @desk.agents.at(name).delay_of(reader, now) is not none { fail Refusal.reply_first }
   @readers.at_to_edit(reader).transcript.add_from_agent(text)
@@ -474,6 +528,7 @@ fn Relay.tell_if_shift_is_over(edit self, name: Str) {
 
 fn Relay.dismiss_agent(edit self, name: Str, farewell: Farewell, now: MonotonicTime) {
   claim not @agent_clients.has(name)
+  claim @sends_nobody_away(old self)
   claim every other: Text {
     if @desk.is_working(other) { (old @desk).is_working(other) }
   }
