@@ -500,7 +500,7 @@ fn Relay.carry_from_agent(edit self, name: Str, reader: ClientId, text: Str, now
   @tell(reader, :from_agent(name, text))
 }
 
-// A nudge is no part of a turn, so the desk isn't told of it.
+// A nudge is no part of a turn, so it ends no wait and isn't measured.
 fn Relay.carry_nudge(edit self, name: Str, reader: ClientId, text: Str, now: MonotonicTime) {
   claim if succeeds { @passes_on(old self, name, reader, text) }
   claim every id: ClientId { id == reader or @keeps_chat(old self, id) }
