@@ -69,7 +69,7 @@ fn Model.end_wait(edit self, outcome: Str, name: Str, chat: ModelChat) {
   }
 }
 
-pub fn Model.pass(edit self, seconds: Int) {
+pub fn Model.elapse(edit self, seconds: Int) {
   @now += seconds
   @assign()
 }

@@ -23,7 +23,7 @@ type Step =
   | agent_closes(Name, Pick)
   | supervise
   | supervisor_drops(Pick)
-  | pass(Seconds)
+  | elapse(Seconds)
 
 type ReaderView {
   id: ClientId,
@@ -148,8 +148,8 @@ fn Day.take_step(edit self, step: Step) {
     :supervisor_drops(at) => if 0 < at < @supervisors.size {
       @relay.disconnect(@supervisors.remove(at), :supervisor, now)
     }
-    :pass(seconds) => {
-      @model.pass(seconds)
+    :elapse(seconds) => {
+      @model.elapse(seconds)
       @second += seconds
       @relay.assign_waiting(@now())
     }
@@ -323,7 +323,7 @@ fn long_day(seed: u64) -> List<Step> {
       10 => :supervise
       11 => :supervisor_drops(at)
       12..=19 => :ready(who)
-      20..=59 => :pass(rng.below(16))
+      20..=59 => :elapse(rng.below(16))
       60..=119 => :reader_says(at)
       120..=139 => :agent_nudges(who, at)
       else => :agent_says(who, at)
@@ -353,7 +353,7 @@ fn slack_day(seed: u64) -> List<Step> {
       20..=22 => :reader_says(at)
       23..=27 => :agent_says(who, at)
       28..=31 => :agent_nudges(who, at)
-      else => :pass(5 * rng.below(9))
+      else => :elapse(5 * rng.below(9))
     }
 
     step
@@ -378,15 +378,15 @@ fn last_sent_to_ann(steps: [Step]) -> List<Text> {
 
 test "only a reader who leaves after too long a wait makes a working agent away" {
   leave = each(Step.reader_quits(0), Step.reader_drops(0))
-  minute = List.filled(2, Step.pass(30))
-  expect last_sent_to_ann(minute + [:pass(1), leave]) == ["closed 4", "shift away"]
+  minute = List.filled(2, Step.elapse(30))
+  expect last_sent_to_ann(minute + [:elapse(1), leave]) == ["closed 4", "shift away"]
   expect last_sent_to_ann(minute + [leave]) == ["closed 4"]
-  expect last_sent_to_ann(minute + [:pass(30), :agent_closes(:ann, 0)]) == ["closed 4"]
+  expect last_sent_to_ann(minute + [:elapse(30), :agent_closes(:ann, 0)]) == ["closed 4"]
 
-  answered = [Step.pass(20), :agent_says(:ann, 0)] + List.filled(29, Step.pass(20))
+  answered = [Step.elapse(20), :agent_says(:ann, 0)] + List.filled(29, Step.elapse(20))
   expect last_sent_to_ann(answered + [leave]) == ["closed 4"]
 
-  finishing = [Step.pass(1), :finish(:ann), :pass(29)] + minute
+  finishing = [Step.elapse(1), :finish(:ann), :elapse(29)] + minute
   expect last_sent_to_ann(finishing + [leave]) == ["closed 4", "shift over"]
 }
 
@@ -396,7 +396,7 @@ test "readers are sent to an empty chair for no longer than the limit" (setup: S
   var day = Day(setup), rng = random.new(seed), sent_to_ann = List<Int>()
   for _ in 0..20 {
     day.play(:dial_in)
-    day.play(:pass(rng.below(41)))
+    day.play(:elapse(rng.below(41)))
     for at in reverse 0..day.readers.size {
       since = day.readers[at].owed_since else continue
       if day.readers[at].agent == "bea" {
