@@ -2,9 +2,9 @@
 import shared_state { Table }
 import ./agent { Agent, Policy }
 import ./chat { Chat }
-import ./desk { Desk }
+import ./desk { Desk, Target }
 import ./projection
-import ./protocol { seconds }
+import ./protocol { seconds, target_word }
 import ./scorecard { Scorecard }
 
 pub fn rows(desk: Desk, scorecards: Table<Text, Scorecard>, now: MonotonicTime) -> List<Text> {
@@ -14,7 +14,8 @@ pub fn rows(desk: Desk, scorecards: Table<Text, Scorecard>, now: MonotonicTime) 
       board.push(agent_row(name, agent, desk.policy, now))
       replies = agent.coming_replies(now)
       for at, chat in agent.chats {
-        board.push(chat_row(name, chat, projection.next_delay(replies, at), now))
+        pass = desk.passes.get(chat.reader)
+        board.push(chat_row(name, chat, pass, projection.next_delay(replies, at), now))
       }
     }
 
@@ -32,14 +33,22 @@ fn agent_row(name: Str, agent: Agent, policy: Policy, now: MonotonicTime) -> Tex
   ].join(" ")
 }
 
-fn chat_row(name: Str, chat: Chat, next_delay: Duration, now: MonotonicTime) -> Text {
+fn chat_row(
+  name: Str,
+  chat: Chat,
+  pass: Target?,
+  next_delay: Duration,
+  now: MonotonicTime,
+) -> Text {
   rhythm = chat.rhythm(now)
   wait = chat.delay(now)
-  [
+  row = [
     "chat {name} {chat.reader} turn={chat.turn.name}",
     "reader_turn={seconds(rhythm.reader_turn)} agent_turn={seconds(rhythm.agent_turn)}",
     "projected={seconds(wait?.projected else next_delay)} real={seconds(wait?.real)}",
   ].join(" ")
+
+  if pass is some(target) { "{row} passing={target_word(target)}" } else { row }
 }
 
 fn record_row(name: Str, card: Scorecard) -> Text {

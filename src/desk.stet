@@ -4,11 +4,15 @@ import ./agent { Agent, Policy }
 import ./chat { Wait }
 import ./outboxes { ClientId }
 
+// Whom a chat is passed to.
+pub type Target = anyone | agent(name: Text)
+
 pub type Desk {
   pub readonly policy: Policy,
   pub readonly agents: Table<Text, Agent> = Table(),
   pub readonly agent_of: Table<ClientId, Text> = Table(),  // by reader, for each open chat
   pub readonly line: List<ClientId> = [],
+  pub readonly passes: Table<ClientId, Target> = Table(),  // by reader, as `pass` asked
 }
   // Every open chat has exactly one agent: the one that `agent_of` names has it, and no other does.
   claim every reader: ClientId {
@@ -19,6 +23,11 @@ pub type Desk {
 
   // Nobody is both waiting and chatting.
   claim every reader in @line { @agent_of.get(reader) is none }
+
+  // A pass doesn't outlive its chat.
+  claim every reader: ClientId {
+    if @passes.has(reader) { @agent_of.has(reader) }
+  }
 
   // The line is in the order that readers dialed in, since ids count up.
   claim every j in 0..@line.size {
@@ -78,13 +87,14 @@ pub fn Desk.new(policy: Policy) -> Desk { Desk { policy } }
 pub fn Desk.visit_tables(edit self, edit visitor: Visitor) {
   @agents.visit(edit visitor)
   @agent_of.visit(edit visitor)
+  @passes.visit(edit visitor)
 }
 
 pub fn Desk.has_reader(self, reader: ClientId) -> Bool {
   @agent_of.has(reader) or @line.has(reader)
 }
 
-pub spec fn Desk.is_working(self, name: Str) -> Bool { @agents.get(name)?.shift == :working }
+pub fn Desk.is_working(self, name: Str) -> Bool { @agents.get(name)?.shift == :working }
 
 pub spec fn Desk.is_away(self, name: Str) -> Bool { @agents.get(name)?.shift == :away }
 
@@ -133,6 +143,7 @@ pub fn Desk.remove_reader(edit self, reader: ClientId, now: MonotonicTime) {
   if @agent_of.get(reader) is some(name) {
     @agents.at_to_edit(name).close_chat(reader, now)
     @agent_of.remove(reader)
+    @passes.remove(reader)
   } else {
     @line.retain(other => other != reader)
   }
@@ -222,6 +233,14 @@ pub fn Desk.agent_wrote_to(edit self, reader: ClientId, now: MonotonicTime) {
 
   @agents.at_to_edit(@agent_of.at(reader)).wrote_to(reader, now)
 }
+
+pub fn Desk.pass(edit self, reader: ClientId, target: Target) {
+  require @agent_of.has(reader)
+
+  @passes.put(reader, target)
+}
+
+pub fn Desk.keep(edit self, reader: ClientId) { @passes.remove(reader) }
 
 pub data Assignment { reader: ClientId, agent: Text }
 

@@ -657,3 +657,75 @@ test "anyone may pause for ten minutes in any line, and no longer" with scenario
     }
   })
 }
+
+// Sue, Ann and Bea sign in, and only Ann starts work. Rita opens with her as chat 4, at the time
+// that this returns.
+fn open_with_rita() -> Int {
+  supervise()
+  start_work("ann")
+  sign_in("bea")
+  start = checkpoint().at
+  expect dial_in("Rita") == "waiting 1\nagent ann\n"
+  expect receive("ann") == "open 4 Rita\n"
+  start
+}
+
+// After that Ann is finishing, Bea is full with chats 5 to 7, and Wes is in the line.
+fn open_full_desk() -> Int {
+  start = open_with_rita()
+  expect send("ann", "finish") == "shift finishing\n"
+  expect send("bea", "ready") == "shift working\n"
+  for name in ["Tom", "Uma", "Vic"] { expect dial_in(name) == "waiting 1\nagent bea\n" }
+  expect dial_in("Wes") == "waiting 1\n"
+  expect receive("bea") == "open 5 Tom\nopen 6 Uma\nopen 7 Vic\n"
+  start
+}
+
+fn board_row(start: Str) -> Text {
+  rows = send("sue", "board")
+  rows.lines().first_where(row => row.starts_with("{start} ")) else panic("no row for {start}")
+}
+
+test "a pass needs a chat that's the asker's to pass, and a colleague who is working"
+    with scenarios {
+  with_relay(() => {
+    _ = open_with_rita()
+    for name in ["bea", "ann", "zed"] {
+      for asker in ["ann", "sue"] {
+        expect send(asker, "pass 4 {name}") == "error not_available\n"
+      }
+    }
+
+    for (name, line) in [
+      ("ann", "pass 9 zed"),
+      ("bea", "pass 4 *"),
+      ("bea", "keep 4"),
+      ("sue", "pass 9 *"),
+      ("sue", "keep 9"),
+    ] {
+      expect send(name, line) == "error no_such_chat\n"
+    }
+
+    for (name, line) in [("ann", "pass 4"), ("ann", "pass 4 bea now"), ("Rita", "pass 4 *")] {
+      expect send(name, line) == "error bad_command\n"
+    }
+
+    expect not board_row("chat ann 4").contains("passing")
+    expect send("ann", "keep 4") == "kept 4\n"
+  })
+}
+
+test "the board shows a chat's latest pass, and its reader is told nothing" with scenarios {
+  with_relay(() => {
+    _ = open_full_desk()
+    expect send("ann", "pass 4 *") == "passing 4 *\n"
+    expect send("sue", "pass 4 bea") == "passing 4 bea\n"
+    expect send("ann", "pass 4 zed") == "passing 4 bea\nerror not_available\n"
+    expect board_row("chat ann 4").ends_with(" passing=bea")
+    expect not board_row("chat bea 5").contains("passing")
+
+    expect send("ann", "keep 4") == "kept 4\n"
+    expect not board_row("chat ann 4").contains("passing")
+    expect receive("Rita") == "" and receive("bea") == ""
+  })
+}

@@ -173,6 +173,22 @@ pub fn Model.agent_closes(edit self, id: Int) {
   @end_chat(id, by_reader: false)
 }
 
+// Passes
+
+// Plays `pass`, or `keep` if there's no target. Returns false if the target has to be refused.
+pub fn Model.ask(edit self, asker: Int, id: Int, target: Text?) -> Bool {
+  (name, at) = @chat_of(id) else panic("the chat is open")
+  if target is some(other) and other != "*" {
+    if other == name or @agents.get(other)?.shift != "working" { return false }
+  }
+
+  if asker == @clients[name] { @agents[name].last_command = @now }
+  @agents[name].chats[at].pass = target
+  answer = if target is some(other) { "passing {id} {other}" } else { "kept {id}" }
+  for client in Set.of([asker, @clients[name]]) { @tell(client, answer) }
+  true
+}
+
 // Supervisors
 
 pub fn Model.supervise(edit self, client: Int, name: Str) {
@@ -197,13 +213,14 @@ fn Model.agent_rows(self, name: Str) -> List<Text> {
 
   for at, chat in agent.chats {
     turns = "reader_turn={chat.reader_turn(@now)}.0 agent_turn={chat.agent_turn()}.0"
-    rows.push(
-      if chat.is_waiting {
-        "chat {name} {chat.id} turn=agent {turns} projected={chat.projected}.0 real={@now - chat.since}.0"
-      } else {
-        "chat {name} {chat.id} turn=reader {turns} projected={agent.delays(@now)[at][0]}.0 real=-"
-      }
-    )
+    var row = if chat.is_waiting {
+      "chat {name} {chat.id} turn=agent {turns} projected={chat.projected}.0 real={@now - chat.since}.0"
+    } else {
+      "chat {name} {chat.id} turn=reader {turns} projected={agent.delays(@now)[at][0]}.0 real=-"
+    }
+
+    if chat.pass is some(target) { row += " passing={target}" }
+    rows.push(row)
   }
 
   rows

@@ -10,6 +10,7 @@ pub data ModelChat {
   projected: Int = 0,
   reader_turns: List<Int>,
   agent_turns: List<Int>,
+  pass: Text? = none,  // an agent's name, or "*"
 }
 
 pub data ModelTurn { chat: Int?, seconds: Int }

@@ -1,6 +1,7 @@
 // The lines that clients send, and the lines that they're sent. A chat's number is its reader's id.
 import ./agent { Shift }
 import ./chat { Delay }
+import ./desk { Target }
 import ./outboxes { ClientId }
 import ./scorecard { Outcome }
 import ./transcript { Line }
@@ -20,9 +21,15 @@ pub type AgentCommand =
   | say(chat: ClientId, text: Text)
   | nudge(chat: ClientId, text: Text)
   | close(chat: ClientId)
+  | pass(chat: ClientId, target: Target)
+  | keep(chat: ClientId)
   | quit
 
-pub type SupervisorCommand = board | quit
+pub type SupervisorCommand =
+  | board
+  | pass(chat: ClientId, target: Target)
+  | keep(chat: ClientId)
+  | quit
 
 pub fn parse_greeting(line: [u8]) -> Greeting? {
   match first_word(try printable(line)) {
@@ -54,6 +61,11 @@ pub fn parse_agent_command(line: [u8]) -> AgentCommand? {
       :nudge(chat, text)
     }
     ("close", chat) => :close(try chat.to_int())
+    ("pass", rest) => {
+      (chat, target) = try parse_pass(rest)
+      :pass(chat, target)
+    }
+    ("keep", chat) => :keep(try chat.to_int())
     ("quit", "") => :quit
     else => none
   }
@@ -65,8 +77,23 @@ fn parse_message(words: Str) -> (ClientId, Str)? {
   (try chat.to_int(), text)
 }
 
+fn parse_pass(words: Str) -> (ClientId, Target)? {
+  (chat, name) = first_word(words)
+  if not is_word(name) { return none }
+  (try chat.to_int(), if name == "*" { :anyone } else { :agent(name) })
+}
+
 pub fn parse_supervisor_command(line: [u8]) -> SupervisorCommand? {
-  SupervisorCommand.from_name((try printable(line)).trim())
+  match first_word(try printable(line)) {
+    ("board", "") => :board
+    ("pass", rest) => {
+      (chat, target) = try parse_pass(rest)
+      :pass(chat, target)
+    }
+    ("keep", chat) => :keep(try chat.to_int())
+    ("quit", "") => :quit
+    else => none
+  }
 }
 
 // With a control character, a message could pass for a line of the relay's, or drive a terminal.
@@ -85,7 +112,13 @@ fn first_word(text: Str) -> (Str, Str) {
 }
 
 // Why a command had no effect. The connection stays open.
-pub type Refusal = bad_command | too_long | no_such_chat | wait_for_reply | reply_first
+pub type Refusal =
+  | bad_command
+  | too_long
+  | no_such_chat
+  | wait_for_reply
+  | reply_first
+  | not_available
 
 // Why a connection ends.
 pub type Farewell =
@@ -115,6 +148,9 @@ pub type Notice =
   | earlier(chat: ClientId, line: Line)
   | from_reader(chat: ClientId, text: Text)
   | closed(chat: ClientId)
+  // For an agent, and for the supervisor who asked:
+  | passing(chat: ClientId, target: Target)
+  | kept(chat: ClientId)
   // For a supervisor:
   | wait_ended(outcome: Outcome, agent: Text, chat: ClientId, delay: Delay)
   | board(rows: List<Text>)
@@ -133,6 +169,8 @@ pub fn Notice.line(self) -> Text {
     :earlier(chat, line) => "earlier {chat} {line.from.name} {line.text}\n"
     :from_reader(chat, text) => "from {chat} {text}\n"
     :closed(chat) => "closed {chat}\n"
+    :passing(chat, target) => "passing {chat} {target_word(target)}\n"
+    :kept(chat) => "kept {chat}\n"
     :wait_ended(outcome, name, chat, Delay { projected, real }) =>
       "{outcome.name} {name} {chat} projected={seconds(projected)} real={seconds(real)}\n"
     :board(rows) => "{rows.join("\n")}\nend\n"
@@ -140,3 +178,10 @@ pub fn Notice.line(self) -> Text {
 }
 
 pub fn seconds(time: Duration?) -> Text { time?.float_seconds().to_fixed(1) else "-" }
+
+pub fn target_word(target: Target) -> Str {
+  match target {
+    :anyone => "*"
+    :agent(name) => name
+  }
+}

@@ -19,3 +19,13 @@ test "a message keeps its inner spacing, and can't be empty" {
   expect parse_agent_command(each("say 12", "say hello", "close", "close 99999999999999999999"))
     is none
 }
+
+test "a pass names one chat, and one agent or anyone" {
+  expect parse_agent_command("pass 4  bea ") == :pass(4, :agent("bea"))
+  expect parse_supervisor_command("pass 4 *") == :pass(4, :anyone)
+  expect parse_agent_command("keep 4") == :keep(4)
+  expect parse_supervisor_command("keep 4") == :keep(4)
+
+  line = each("pass", "pass 4", "pass bea 4", "pass 4 bea now", "pass 4 a\tb", "keep", "keep 4 bea")
+  expect parse_agent_command(line) is none and parse_supervisor_command(line) is none
+}

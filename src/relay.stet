@@ -3,7 +3,7 @@ import shared_state { SharedState, Table, Visitor }
 import ./agent { Policy }
 import ./board
 import ./chat { Delay, is_report_of }
-import ./desk { Desk }
+import ./desk { Desk, Target }
 import ./outboxes { ClientId, Outboxes, Output }
 import ./protocol {
   AgentCommand, Farewell, Notice, ReaderCommand, ReaderName, Refusal, SupervisorCommand,
@@ -140,6 +140,8 @@ spec fn Relay.may_hear(self, client: ClientId, notice: Notice) -> Bool {
     :agent(name) => @desk.agent_of.get(client) == name
     :waiting(place) => place >= 1 and @desk.line.get(place - 1) == client
     :wait_ended(_, name, chat, _) => @supervisors.has(client) and @desk.agent_of.get(chat) == name
+    :passing(chat, target) => @desk.passes.get(chat) == target
+    :kept(chat) => not @desk.passes.has(chat)
     :welcome(_) | :error(_) | :bye(_) | :shift(_) | :shift_over | :closed(_) | :board(_) => true
   }
 }
@@ -396,12 +398,14 @@ pub fn Relay.connect_agent(edit self, name: Str, now: MonotonicTime) -> ClientId
 }
 
 pub fn Relay.obey_agent(edit self, name: Str, command: AgentCommand, now: MonotonicTime) {
-  // She can write in or close any chat of her own, and no other. The refusal gives nothing away.
-  // Only a nudge is refused in a chat of hers, when its reader is waiting for her reply.
+  // She can act on any chat of her own, and no other. The refusal gives nothing away. In a chat of
+  // hers, only a nudge to a waiting reader or a pass to an unavailable agent is refused.
   claim if chat_named(command) is some(chat) and (old @desk).agent_of.get(chat) != name {
     fails Refusal.no_such_chat
   } else if command is :nudge(chat, _) and (old @desk).wait_of(chat) is not none {
     fails Refusal.reply_first
+  } else if command is :pass(chat, target) and (old self).is_unavailable(target, chat) {
+    fails Refusal.not_available
   } else {
     succeeds
   }
@@ -463,6 +467,15 @@ pub fn Relay.obey_agent(edit self, name: Str, command: AgentCommand, now: Monoto
       @check_is_hers(name, chat)
       @dismiss_reader(chat, :closed, now)
     }
+    :pass(chat, target) => {
+      @check_is_hers(name, chat)
+      @check_target(chat, target)
+      @pass_chat(chat, target)
+    }
+    :keep(chat) => {
+      @check_is_hers(name, chat)
+      @keep_chat(chat)
+    }
     :quit => return @dismiss_agent(name, :quit, now)
   }
 
@@ -471,7 +484,7 @@ pub fn Relay.obey_agent(edit self, name: Str, command: AgentCommand, now: Monoto
 
 spec fn chat_named(command: AgentCommand) -> ClientId? {
   match command {
-    :say(chat, _) | :nudge(chat, _) | :close(chat) => chat
+    :say(chat, _) | :nudge(chat, _) | :close(chat) | :pass(chat, _) | :keep(chat) => chat
     :ready | :finish | :quit => none
   }
 }
@@ -578,15 +591,32 @@ pub fn Relay.obey_supervisor(
 ) {
   // The board is made without the readers' table, which holds all that was said.
   claim before Outboxes.tell(_, to, notice) {
-    to == client
-      and (notice is :bye(_)
-        or (notice is :board(rows) and rows == board.rows(old @desk, old @scorecards, now)))
+    if command is :board | :quit {
+      to == client
+        and (notice is :bye(_)
+          or (notice is :board(rows) and rows == board.rows(old @desk, old @scorecards, now)))
+    }
   }
 
   match command {
     :board => @tell(client, :board(board.rows(@desk, @scorecards, now)))
+    :pass(chat, target) => {
+      @check_is_open(chat)
+      @check_target(chat, target)
+      @pass_chat(chat, target)
+      @tell(client, :passing(chat, target))
+    }
+    :keep(chat) => {
+      @check_is_open(chat)
+      @keep_chat(chat)
+      @tell(client, :kept(chat))
+    }
     :quit => @tell(client, :bye(:quit))
   }
+}
+
+fn Relay.check_is_open(self, chat: ClientId) {
+  if not @desk.agent_of.has(chat) { fail Refusal.no_such_chat }
 }
 
 // Reports the reader's wait for a reply, if he has one. Call it just before that wait is ended.
@@ -622,4 +652,25 @@ spec fn Relay.is_reported(self, outcome: Outcome, reader: ClientId, now: Monoton
 // Whether the reader's wait, if he had one, goes on as it was.
 spec fn Relay.keeps_wait(self, earlier: Relay, reader: ClientId) -> Bool {
   earlier.desk.wait_of(reader) is none or @desk.wait_of(reader) == earlier.desk.wait_of(reader)
+}
+
+// Passes
+
+fn Relay.check_target(self, chat: ClientId, target: Target) {
+  :agent(name) = target else return
+  if not @desk.is_working(name) or @desk.agent_of.get(chat) == name { fail Refusal.not_available }
+}
+
+spec fn Relay.is_unavailable(self, target: Target, chat: ClientId) -> Bool {
+  target is :agent(name) and (not @desk.is_working(name) or @desk.agent_of.get(chat) == name)
+}
+
+fn Relay.pass_chat(edit self, chat: ClientId, target: Target) {
+  @desk.pass(chat, target)
+  @tell_agent(@desk.agent_of.at(chat), :passing(chat, target))
+}
+
+fn Relay.keep_chat(edit self, chat: ClientId) {
+  @desk.keep(chat)
+  @tell_agent(@desk.agent_of.at(chat), :kept(chat))
 }

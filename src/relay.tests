@@ -8,6 +8,7 @@ import ./model_agent { Settings }
 type Name = ann | bea
 type Pick = Int where 0 <= it < 6
 type Seconds = Int where 0 <= it <= 40
+type Request = pass_to(Name) | pass_to_anyone | keep
 
 type Step =
   | dial_in
@@ -21,7 +22,9 @@ type Step =
   | agent_says(Name, Pick)
   | agent_nudges(Name, Pick)
   | agent_closes(Name, Pick)
+  | agent_asks(Name, Pick, Request)
   | supervise
+  | supervisor_asks(Pick, Request)
   | supervisor_drops(Pick)
   | elapse(Seconds)
 
@@ -138,6 +141,11 @@ fn Day.take_step(edit self, step: Step) {
       @model.agent_closes(id)
       _ = @readers.remove(at)
     }
+    :agent_asks(who, at, request) => if @agents.get(who.name)?.client is some(client) {
+      @ask(client, who, at, request)
+    }
+    :supervisor_asks(at, request) =>
+      @ask(@supervisors[@steps_taken % @supervisors.size], none, at, request)
     :supervise => {
       client = @relay.connect_supervisor("sue")
       @model.supervise(client, "sue")
@@ -166,6 +174,35 @@ fn Day.act_on_chat(edit self, name: Str, at: Int, command: AgentCommand) -> Bool
 
   @relay.obey_agent(name, command, now)
   true
+}
+
+// Sends `pass` or `keep` for the agent, or for a supervisor if there's none.
+fn Day.ask(edit self, client: ClientId, agent: Name?, at: Int, request: Request) {
+  reader: ReaderView = @readers.get(at) else return
+  target: Text? = match request {
+    :pass_to(who) => who.name
+    :pass_to_anyone => "*"
+    :keep => none
+  }
+
+  line = if target is some(word) { "pass {reader.id} {word}" } else { "keep {reader.id}" }
+  if reader.agent is none or (agent is some(who) and reader.agent != who.name) {
+    expect @send(client, agent, line) fails :no_such_chat
+  } else if @model.ask(client, reader.id, target) {
+    @send(client, agent, line)
+  } else {
+    expect @send(client, agent, line) fails :not_available
+  }
+}
+
+fn Day.send(edit self, client: ClientId, agent: Name?, line: Str) {
+  now = @now()
+  if agent is some(who) {
+    @relay.obey_agent(who.name, protocol.parse_agent_command(line) else panic("bad line"), now)
+  } else {
+    command = protocol.parse_supervisor_command(line) else panic("bad line")
+    @relay.obey_supervisor(client, command, now)
+  }
 }
 
 fn Day.end_wait(edit self, outcome: Str, at: Int) {
@@ -219,7 +256,7 @@ fn Day.listen(edit self) -> List<(ClientId, Text)> {
     for line in checked_output(edit @relay, edit @model, edit @sent, view.client) {
       match line.words().list() {
         ["shift", "away"] => view.is_working = false
-        ["welcome" | "shift", _] => {}
+        ["welcome" | "shift" | "passing" | "kept", ..] => {}
         ["open", chat, _] => expect view.is_working and view.chats.add(number(chat))
         ["closed", chat] => expect view.chats.swap_remove(number(chat))
         ["earlier", chat, ..] => {
@@ -235,7 +272,7 @@ fn Day.listen(edit self) -> List<(ClientId, Text)> {
     for line in checked_output(edit @relay, edit @model, edit @sent, client) {
       // Only the model can tell what should have been projected.
       facts = line.words().filter(word => not word.starts_with("projected="))
-      if line != "welcome sue" { heard.push((client, facts.join(" "))) }
+      if facts[0] is not "welcome" | "passing" | "kept" { heard.push((client, facts.join(" "))) }
     }
   }
 
@@ -362,6 +399,39 @@ fn slack_day(seed: u64) -> List<Step> {
 
 test "the same holds when agents wander off" (setup: Setup, seed: u64) {
   play_day(setup, slack_day(seed))
+}
+
+// A long day or a slack one, in which chats are often passed and kept as well.
+fn with_passes(steps: [Step], seed: u64) -> List<Step> {
+  var rng = random.new(~seed), mixed = List<Step>()
+  for step in steps {
+    mixed.push(step)
+    who = Name.all[rng.below(Name.all.size)]
+    at = rng.below(6)
+    request: Request = match rng.below(6) {
+      0 => :keep
+      1..=2 => :pass_to_anyone
+      else => :pass_to(Name.all[rng.below(Name.all.size)])
+    }
+
+    match rng.below(30) {
+      0 => mixed.push(:ready(who))
+      1 => mixed.push(:dial_in)
+      2..=5 => mixed.push(:supervisor_asks(at, request))
+      6..=9 => mixed.push(:agent_asks(who, at, request))
+      else => {}
+    }
+  }
+
+  mixed
+}
+
+test "the same holds when chats are passed" (setup: Setup, seed: u64) {
+  play_day(setup, with_passes(long_day(seed)[..300], seed))
+}
+
+test "the same holds when chats are passed and agents wander off" (setup: Setup, seed: u64) {
+  play_day(setup, with_passes(slack_day(seed), seed))
 }
 
 // Ann has one reader. Returns what Ann is sent in the last step.
