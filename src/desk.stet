@@ -242,6 +242,11 @@ pub fn Desk.pass(edit self, reader: ClientId, target: Target) {
 
 pub fn Desk.keep(edit self, reader: ClientId) { @passes.remove(reader) }
 
+// The chats whose passes name the agent, in order.
+pub fn Desk.passes_to(self, name: Str) -> List<ClientId> {
+  @passes.keys_where((_, target) => target is :agent(named) and named == name).sorted()
+}
+
 pub data Assignment { reader: ClientId, agent: Text }
 
 // Gives the first reader in the line to an agent, if one has room and isn't `excused`.

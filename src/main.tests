@@ -3,7 +3,7 @@ import tasks
 import server/scenarios { checkpoint, close, run_command, send_sigterm, wait, write_bytes }
 
 const tokens = [
-  "AGENT_TOKENS=ann:ann-0123456789abcdef,bea:bea-0123456789abcdef",
+  "AGENT_TOKENS=ann:ann-0123456789abcdef,bea:bea-0123456789abcdef,cy:cy-0123456789abcdef",
   "SUPERVISOR_TOKENS=sue:sue-0123456789abcdef",
 ]
 
@@ -727,5 +727,43 @@ test "the board shows a chat's latest pass, and its reader is told nothing" with
     expect send("ann", "keep 4") == "kept 4\n"
     expect not board_row("chat ann 4").contains("passing")
     expect receive("Rita") == "" and receive("bea") == ""
+  })
+}
+
+test "a pass lapses when its agent finishes, and doesn't come back with her" with scenarios {
+  with_relay(() => {
+    start = open_full_desk()
+    expect send("ann", "pass 4 bea") == "passing 4 bea\n"
+    expect send("bea", "finish") == "shift finishing\n"
+    expect receive("ann") == "kept 4\n"
+    expect send("bea", "ready") == "shift working\n"
+    wait_until(start, 10s)
+    expect send("bea", "close 5") == "closed 5\nopen 8 Wes\n"
+    expect receive("Rita") == "" and receive("ann") == ""
+  })
+}
+
+test "a pass lapses when its agent leaves, signs in again or becomes away" with scenarios {
+  (connection, line) =
+    each(("bea", "quit"), ("laptop", "agent bea-0123456789abcdef"), ("Tom", "quit"))
+  with_relay(() => {
+    _ = open_full_desk()
+    expect send("sue", "pass 4 bea") == "passing 4 bea\n"
+    wait(90s)
+    _ = send(connection, line)
+    expect receive("ann") == "passing 4 bea\nkept 4\n"
+    expect not receive("sue").contains("kept")
+    expect not board_row("chat ann 4").contains("passing")
+  })
+}
+
+test "a pass is forgotten when its reader goes back into the line" with scenarios {
+  with_relay(() => {
+    _ = open_with_rita()
+    expect send("ann", "pass 4 *") == "passing 4 *\n"
+    expect send("laptop", "agent ann-0123456789abcdef\nready")
+      == "welcome ann\nshift working\nopen 4 Rita\n"
+    expect receive("ann") == "bye replaced\n"
+    expect not board_row("chat ann 4").contains("passing")
   })
 }

@@ -40,6 +40,7 @@ fn Model.tell_place(edit self, id: Int) {
 }
 
 fn Model.assign(edit self) {
+  @lapse()
   for id in @line() {
     var offers = List<(Int, Int, Text)>()
     for name, agent in @agents {
@@ -142,7 +143,7 @@ pub fn Model.set_shift(edit self, name: Str, shift: Str) {
   @agents[name].shift = shift
   @tell(@clients[name], "shift {shift}")
   @tell_if_over(name)
-  if shift == "working" { @assign() }
+  if shift == "working" { @assign() } else { @lapse() }
 }
 
 fn Model.tell_if_over(edit self, name: Str) {
@@ -187,6 +188,16 @@ pub fn Model.ask(edit self, asker: Int, id: Int, target: Text?) -> Bool {
   answer = if target is some(other) { "passing {id} {other}" } else { "kept {id}" }
   for client in Set.of([asker, @clients[name]]) { @tell(client, answer) }
   true
+}
+
+fn Model.lapse(edit self) {
+  for id in @readers.keys().sorted() {
+    (name, at) = @chat_of(id) else continue
+    target = @agents[name].chats[at].pass else continue
+    if target == "*" or @agents.get(target)?.shift == "working" { continue }
+    @agents[name].chats[at].pass = none
+    @tell(@clients[name], "kept {id}")
+  }
 }
 
 // Supervisors

@@ -375,7 +375,11 @@ fn Relay.dismiss_reader(edit self, reader: ClientId, farewell: Farewell, now: Mo
 
   name = his_agent else return
   @tell_agent(name, :closed(reader))
-  if went_away { @tell_agent(name, :shift(:away)) }
+  if went_away {
+    @tell_agent(name, :shift(:away))
+    @lapse_passes_to(name)
+  }
+
   @tell_if_shift_is_over(name)
   @assign_waiting(now)
 }
@@ -460,6 +464,7 @@ pub fn Relay.obey_agent(edit self, name: Str, command: AgentCommand, now: Monoto
       @desk.finish_shift(name)
       @tell_agent(name, :shift(:finishing))
       @tell_if_shift_is_over(name)
+      @lapse_passes_to(name)
     }
     :say(chat, text) => @carry_from_agent(name, chat, text, now)
     :nudge(chat, text) => @carry_nudge(name, chat, text, now)
@@ -569,6 +574,7 @@ fn Relay.dismiss_agent(edit self, name: Str, farewell: Farewell, now: MonotonicT
   @tell_agent(name, :bye(farewell))
   @agent_clients.remove(name)
   for reader in stranded { @tell_place(reader) }
+  @lapse_passes_to(name)
   @assign_waiting(now)
 }
 
@@ -673,4 +679,9 @@ fn Relay.pass_chat(edit self, chat: ClientId, target: Target) {
 fn Relay.keep_chat(edit self, chat: ClientId) {
   @desk.keep(chat)
   @tell_agent(@desk.agent_of.at(chat), :kept(chat))
+}
+
+// Call it whenever the agent has stopped working.
+fn Relay.lapse_passes_to(edit self, name: Str) {
+  for chat in @desk.passes_to(name) { @keep_chat(chat) }
 }

@@ -5,7 +5,7 @@ import random
 import ./model { Model }
 import ./model_agent { Settings }
 
-type Name = ann | bea
+type Name = ann | bea | cy
 type Pick = Int where 0 <= it < 6
 type Seconds = Int where 0 <= it <= 40
 type Request = pass_to(Name) | pass_to_anyone | keep
@@ -308,7 +308,7 @@ table Setup | limit: Int | reader_turn: Int | agent_turn: Int {
   relaxed   | 100        | 90               | 25
 }
 
-// A supervisor is watching, and Ann and Bea are working.
+// A supervisor is watching, and Ann and Bea are working. Cy may come later.
 fn Day.new(setup: Setup, secret: Str = "card 4242") -> Day {
   settings = Settings {
     limit: setup.limit,
@@ -324,7 +324,7 @@ fn Day.new(setup: Setup, secret: Str = "card 4242") -> Day {
 
   var day = Day { relay: Relay { desk: Desk(policy) }, model: Model(settings), secret }
   day.play(:supervise)
-  for who in Name.all {
+  for who in [Name.ann, :bea] {
     day.play(:sign_in_again(who))
     day.play(:ready(who))
   }
@@ -401,7 +401,7 @@ test "the same holds when agents wander off" (setup: Setup, seed: u64) {
   play_day(setup, slack_day(seed))
 }
 
-// A long day or a slack one, in which chats are often passed and kept as well.
+// A long day or a slack one, in which Cy works too, and chats are often passed and kept.
 fn with_passes(steps: [Step], seed: u64) -> List<Step> {
   var rng = random.new(~seed), mixed = List<Step>()
   for step in steps {
@@ -419,6 +419,7 @@ fn with_passes(steps: [Step], seed: u64) -> List<Step> {
       1 => mixed.push(:dial_in)
       2..=5 => mixed.push(:supervisor_asks(at, request))
       6..=9 => mixed.push(:agent_asks(who, at, request))
+      10..=14 => mixed.push(:agent_says(:cy, at))
       else => {}
     }
   }
