@@ -88,8 +88,10 @@ pub spec fn Agent.keeps_projections(self, earlier: Agent, policy: Policy) -> Boo
   identical(@chats, earlier.chats)
     and identical(@pace, earlier.pace)
     and every time: MonotonicTime {
-      @coming_replies(time) == earlier.coming_replies(time)
-        and @replies_with_another(policy, time) == earlier.replies_with_another(policy, time)
+      @coming_replies(time) == earlier.coming_replies(time) and every turn: Duration {
+        @replies_with_another(turn, policy, time)
+          == earlier.replies_with_another(turn, policy, time)
+      }
     }
 }
 
@@ -124,50 +126,72 @@ pub fn Agent.coming_replies(self, now: MonotonicTime) -> List<Reply> {
 
 fn Agent.rhythms(self, now: MonotonicTime) -> List<Rhythm> { @chats.map(chat => chat.rhythm(now)) }
 
-// The longest that any of her readers is projected to wait if she takes one more.
-pub fn Agent.delay_with_another(self, policy: Policy, now: MonotonicTime) -> Duration {
-  claim every reply in @replies_with_another(policy, now) {
+// The longest that any of her readers is projected to wait if she takes one more, whose turn is
+// `reader_turn`.
+pub fn Agent.delay_with_another(
+  self,
+  reader_turn: Duration,
+  policy: Policy,
+  now: MonotonicTime,
+) -> Duration {
+  claim every reply in @replies_with_another(reader_turn, policy, now) {
     reply.sent_at - reply.asked_at <= result
   }
 
-  claim any reply in @replies_with_another(policy, now) { reply.sent_at - reply.asked_at == result }
+  claim any reply in @replies_with_another(reader_turn, policy, now) {
+    reply.sent_at - reply.asked_at == result
+  }
 
-  projection.worst_delay(@replies_with_another(policy, now)) else panic("every chat has a reply")
+  projection.worst_delay(@replies_with_another(reader_turn, policy, now))
+    else panic("every chat has a reply")
 }
 
-fn Agent.replies_with_another(self, policy: Policy, now: MonotonicTime) -> List<Reply> {
-  projection.coming_replies(@rhythms(now) + [@newcomer(policy)], @free_since - now)
+fn Agent.replies_with_another(
+  self,
+  reader_turn: Duration,
+  policy: Policy,
+  now: MonotonicTime,
+) -> List<Reply> {
+  projection.coming_replies(@rhythms(now) + [@newcomer(reader_turn, policy)], @free_since - now)
 }
 
-fn Agent.newcomer(self, policy: Policy) -> Rhythm {
+fn Agent.newcomer(self, reader_turn: Duration, policy: Policy) -> Rhythm {
   // If slow turns in past chats could keep her from having any, she'd never be measured again.
   usual = @pace.slow_turn()
   agent_turn = if @chats.is_empty() { min(usual, policy.limit) } else { usual }
-  Rhythm { asks_at: 0s, reader_turn: policy.reader_turn, agent_turn }
+  Rhythm { asks_at: 0s, reader_turn, agent_turn }
 }
 
 // Whether she's a candidate for the next reader, before any projection.
 pub fn Agent.is_available(self) -> Bool { @shift is :working and @chats.size < max_chats }
 
-pub fn Agent.has_room(self, policy: Policy, now: MonotonicTime) -> Bool {
+pub fn Agent.has_room(self, reader_turn: Duration, policy: Policy, now: MonotonicTime) -> Bool {
   // Only her shift, the quota or a late reply can keep a reader from her.
   claim result
     or @shift is not :working
     or @chats.size >= 50
-    or any reply in @replies_with_another(policy, now) {
+    or any reply in @replies_with_another(reader_turn, policy, now) {
       reply.sent_at - reply.asked_at > policy.limit
     }
 
   // However slow she has been, she's never kept idle.
-  claim if @shift is :working and @chats.is_empty() and @free_since <= now { result }
+  claim if @shift is :working and @chats.is_empty() and @free_since <= now and reader_turn >= 0s {
+    result
+  }
 
-  @is_available() and @delay_with_another(policy, now) <= policy.limit
+  @is_available() and @delay_with_another(reader_turn, policy, now) <= policy.limit
 }
 
 // Opens a chat with the reader if she has room, and returns whether she had.
-pub fn Agent.take_reader(edit self, reader: ClientId, policy: Policy, now: MonotonicTime) -> Bool {
+pub fn Agent.take_reader(
+  edit self,
+  reader: ClientId,
+  reader_pace: Pace,
+  policy: Policy,
+  now: MonotonicTime,
+) -> Bool {
   proved require not @serves(reader)
-  claim result == (old self).has_room(policy, now)
+  claim result == (old self).has_room(reader_pace.quick_turn(), policy, now)
   claim if not result { identical(self, old self) }
   claim every id: ClientId {
     @serves(id) == ((old self).serves(id) or (result and id == reader))
@@ -193,10 +217,11 @@ pub fn Agent.take_reader(edit self, reader: ClientId, policy: Policy, now: Monot
   claim if result { @has_fresh_wait(reader, now) and @last_assigned == now }
   claim every id: ClientId { id == reader or @wait_of(id) == (old self).wait_of(id) }
 
-  if not @has_room(policy, now) { return false }
-  guess = @newcomer(policy)
-  projected = projection.next_delay(@replies_with_another(policy, now), @chats.size)
-  @chats.push(Chat(reader, guess.reader_turn, guess.agent_turn, projected, now))
+  reader_turn = reader_pace.quick_turn()
+  if not @has_room(reader_turn, policy, now) { return false }
+  guess = @newcomer(reader_turn, policy)
+  projected = projection.next_delay(@replies_with_another(reader_turn, policy, now), @chats.size)
+  @chats.push(Chat(reader, reader_pace, guess.agent_turn, projected, now))
   @last_assigned = now
   true
 }

@@ -4,32 +4,53 @@ const policy = Policy {}
 
 fn at(elapsed: Duration) -> MonotonicTime { MonotonicTime.distant_past() + elapsed }
 
+fn Agent.take_new_reader(
+  edit self,
+  reader: ClientId,
+  settings: Policy,
+  now: MonotonicTime,
+) -> Bool {
+  @take_reader(reader, Pace(settings.reader_turn), settings, now)
+}
+
 fn working_with(readers: [ClientId]) -> Agent {
   var agent = Agent(policy, at(0s))
   agent.start_shift()
-  for reader in readers { expect agent.take_reader(reader, policy, at(0s)) }
+  for reader in readers { expect agent.take_new_reader(reader, policy, at(0s)) }
   agent
 }
 
 test "she takes readers up to the limit exactly" {
   var agent = working_with([1, 2])
-  expect agent.delay_with_another(policy, at(0s)) == 60s
-  expect not agent.take_reader(3, Policy { limit: 60s - 1us }, at(0s))
-  expect agent.take_reader(3, policy, at(0s))
-  expect not agent.take_reader(4, policy, at(0s))
+  expect agent.delay_with_another(policy.reader_turn, policy, at(0s)) == 60s
+  expect not agent.take_new_reader(3, Policy { limit: 60s - 1us }, at(0s))
+  expect agent.take_new_reader(3, policy, at(0s))
+  expect not agent.take_new_reader(4, policy, at(0s))
 
   agent.close_chat(2, at(0s))
-  expect agent.take_reader(4, policy, at(0s))
+  expect agent.take_new_reader(4, policy, at(0s))
   expect agent.chats.map(chat => chat.reader) == [1, 3, 4]
+}
+
+test "her room is judged by the turns that a reader brings with him" {
+  var agent = working_with([])
+  expect agent.take_reader(1, Pace(100s), policy, at(0s))
+  agent.wrote_to(1, at(20s))
+
+  // The first would write again just as her other reader does, and the second always misses him.
+  strict = Policy { limit: 30s }
+  expect not agent.take_reader(2, Pace(80s), strict, at(20s))
+  expect agent.take_reader(2, Pace(100s), strict, at(20s))
+  expect agent.rhythms(at(20s))[1] == Rhythm { asks_at: 0s, reader_turn: 100s, agent_turn: 20s }
 }
 
 test "she has room only while she's working" {
   var agent = Agent(policy, at(0s))
-  expect not agent.has_room(policy, at(0s))
+  expect not agent.has_room(policy.reader_turn, policy, at(0s))
   agent.start_shift()
-  expect agent.has_room(policy, at(0s))
+  expect agent.has_room(policy.reader_turn, policy, at(0s))
   agent.finish_shift()
-  expect not agent.has_room(policy, at(0s))
+  expect not agent.has_room(policy.reader_turn, policy, at(0s))
 }
 
 test "time that she spent on one reader isn't part of her turn with another" {
@@ -46,7 +67,7 @@ test "several lines in a row are one turn, on either side" {
   agent.reader_wrote(1, at(45s))
   agent.reader_wrote(1, at(46s))
   expect agent.rhythms(at(50s)) == [Rhythm { asks_at: -5s, reader_turn: 5s, agent_turn: 40s }]
-  expect agent.newcomer(policy).agent_turn == 40s
+  expect agent.newcomer(policy.reader_turn, policy).agent_turn == 40s
 }
 
 test "an agent who first asks everyone to hold on isn't taken to be quick" {
@@ -56,9 +77,9 @@ test "an agent who first asks everyone to hold on isn't taken to be quick" {
   for reader in 1..=3 { agent.close_chat(reader, at(2m)) }
 
   // Each of her turns took 40 s, so the second of two new readers would wait for 80.
-  expect agent.take_reader(4, policy, at(2m))
-  expect not agent.has_room(policy, at(2m))
-  expect agent.delay_with_another(policy, at(2m)) == 80s
+  expect agent.take_new_reader(4, policy, at(2m))
+  expect not agent.has_room(policy.reader_turn, policy, at(2m))
+  expect agent.delay_with_another(policy.reader_turn, policy, at(2m)) == 80s
 }
 
 type Seat = Int where 1 <= it <= 3
@@ -97,16 +118,16 @@ test "a slow agent still gets one reader at a time" (minutes: u16) {
   var agent = working_with([1])
   now = at(61s + Int(minutes) * 1m)
   agent.wrote_to(1, now)
-  expect not agent.has_room(policy, now)
+  expect not agent.has_room(policy.reader_turn, policy, now)
   agent.close_chat(1, now)
-  expect agent.take_reader(2, policy, now)
-  expect not agent.has_room(policy, now)
+  expect agent.take_new_reader(2, policy, now)
+  expect not agent.has_room(policy.reader_turn, policy, now)
 }
 
 test "an agent with nothing to do has room, whatever the settings" (settings: Policy) {
   var agent = Agent(settings, at(0s))
   agent.start_shift()
-  expect agent.has_room(settings, at(1s))
+  expect agent.has_room(settings.reader_turn, settings, at(1s))
 }
 
 test "a wait keeps the projection that was made as it began" {
@@ -156,7 +177,7 @@ test "if everyone keeps their rhythm, no reply is later than projected, whoever 
       if visit.writes_at == second { agent.reader_wrote(visit.id, now) }
     }
 
-    if arrived < stays.size and agent.take_reader(arrived, settings, now) {
+    if arrived < stays.size and agent.take_new_reader(arrived, settings, now) {
       visits.push(Visit { id: arrived, writes_at: second, leaves_at: second + stays[arrived] })
       arrived += 1
     }
@@ -195,7 +216,7 @@ fn work_a_shift(reader_seconds: Int, agent_seconds: Int) -> Workload {
       if caller.writes_at == second { agent.reader_wrote(caller.id, now) }
     }
 
-    if agent.take_reader(second, policy, now) {
+    if agent.take_new_reader(second, policy, now) {
       callers.push(Caller { id: second, writes_at: second })
     }
 

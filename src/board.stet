@@ -29,7 +29,7 @@ fn agent_row(name: Str, agent: Agent, policy: Policy, now: MonotonicTime) -> Tex
   [
     "agent {name} shift={agent.shift.name} chats={agent.chats.size}",
     "projected_worst={seconds(projection.worst_delay(agent.coming_replies(now)))}",
-    "with_another={seconds(agent.delay_with_another(policy, now))}",
+    "with_another={seconds(agent.delay_with_another(policy.reader_turn, policy, now))}",
   ].join(" ")
 }
 

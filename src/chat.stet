@@ -27,10 +27,10 @@ pub type Chat {
   pub readonly turn_number: Int = 0,  // of her latest turn here, in her pace over all chats
 }
 
-// A chat opens with the reader waiting to be greeted, and with a guess at each side's turn.
+// A chat opens with the reader waiting to be greeted, and with a guess at the agent's turn.
 pub fn Chat.new(
   reader: ClientId,
-  reader_turn: Duration,
+  take reader_pace: Pace,
   agent_turn: Duration,
   projected: Duration,
   now: MonotonicTime,
@@ -39,7 +39,7 @@ pub fn Chat.new(
     reader,
     turn: :agent,
     turn_began: now,
-    reader_pace: Pace(reader_turn),
+    reader_pace,
     agent_pace: Pace(agent_turn),
     projected,
   }

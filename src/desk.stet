@@ -3,6 +3,7 @@ import shared_state { Table, Visitor }
 import ./agent { Agent, Policy }
 import ./chat { Wait }
 import ./outboxes { ClientId }
+import ./pace { Pace }
 
 // Whom a chat is passed to.
 pub type Target = anyone | agent(name: Text)
@@ -283,13 +284,15 @@ pub fn Desk.assign_next(edit self, excused: [Text], now: MonotonicTime) -> Assig
   claim if result is none and not (old @line).is_empty() {
     every name: Text {
       if (old @agents).get(name) is some(one) {
-        excused.has(name) or not one.has_room(@policy, now)
+        excused.has(name) or not one.has_room(@policy.reader_turn, @policy, now)
       }
     }
   }
 
   // He goes to the agent who has most room.
-  claim if result is some(made) { (old self).is_roomiest(made.agent, excused, now) }
+  claim if result is some(made) {
+    (old self).is_roomiest(made.agent, @policy.reader_turn, excused, now)
+  }
 
   // His first wait begins now, and nobody else's changes.
   claim if result is some(made) { @has_fresh_wait(made.reader, now) }
@@ -298,8 +301,11 @@ pub fn Desk.assign_next(edit self, excused: [Text], now: MonotonicTime) -> Assig
   }
 
   reader = try @line.first()
-  name = try @roomiest_agent(excused, now)
-  if not @agents.at_to_edit(name).take_reader(reader, @policy, now) { return none }
+  name = try @roomiest_agent(@policy.reader_turn, excused, now)
+  if not @agents.at_to_edit(name).take_reader(reader, Pace(@policy.reader_turn), @policy, now) {
+    return none
+  }
+
   @agent_of.put(reader, name)
   _ = @line.remove(0)
   Assignment { reader, agent: name }
@@ -307,9 +313,9 @@ pub fn Desk.assign_next(edit self, excused: [Text], now: MonotonicTime) -> Assig
 
 // Of the agents who are taking readers, the one whose longest projected delay would be shortest. In
 // a tie, it's whoever has gone longest without a new reader.
-fn Desk.roomiest_agent(self, excused: [Text], now: MonotonicTime) -> Text? {
+fn Desk.roomiest_agent(self, reader_turn: Duration, excused: [Text], now: MonotonicTime) -> Text? {
   claim if result is some(name) {
-    @is_roomiest(name, excused, now) and @agents.at(name).is_available()
+    @is_roomiest(name, reader_turn, excused, now) and @agents.at(name).is_available()
   } else {
     every name: Text {
       if @agents.get(name) is some(one) { excused.has(name) or not one.is_available() }
@@ -324,18 +330,24 @@ fn Desk.roomiest_agent(self, excused: [Text], now: MonotonicTime) -> Text? {
 
   try names.min_by(name => {
     one = @agents.at(name)
-    (one.delay_with_another(@policy, now), one.last_assigned, name[..])
+    (one.delay_with_another(reader_turn, @policy, now), one.last_assigned, name[..])
   })
 }
 
-spec fn Desk.is_roomiest(self, name: Text, excused: [Text], now: MonotonicTime) -> Bool {
+spec fn Desk.is_roomiest(
+  self,
+  name: Text,
+  reader_turn: Duration,
+  excused: [Text],
+  now: MonotonicTime,
+) -> Bool {
   chosen = @agents.get(name) else return false
-  hers = chosen.delay_with_another(@policy, now)
+  hers = chosen.delay_with_another(reader_turn, @policy, now)
   not excused.has(name) and every other_name: Text {
     if @agents.get(other_name) is some(other)
         and other.is_available()
         and not excused.has(other_name) {
-      theirs = other.delay_with_another(@policy, now)
+      theirs = other.delay_with_another(reader_turn, @policy, now)
       hers < theirs or (hers == theirs and chosen.last_assigned <= other.last_assigned)
     }
   }

@@ -85,7 +85,8 @@ test "an agent with four slow typists gets the reader, and not one with a single
   (agent_turn, ann_has_room) = each((30s, false), (18s, true))
   end = desk.play_chats([1, 2, 3, 4], start: 0s, reader_turn: 4m, agent_turn: 10s)
   _ = desk.play_chats([5], start: end + 2s - 5 * (agent_turn + 2s), reader_turn: 2s, agent_turn)
-  expect desk.agents.at("ann").has_room(desk.policy, at(end)) == ann_has_room
+  expect desk.agents.at("ann").has_room(desk.policy.reader_turn, desk.policy, at(end))
+    == ann_has_room
   desk.add_reader(6)
   expect desk.assign_all(at(end)) == "6:bea"
 }

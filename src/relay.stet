@@ -239,7 +239,7 @@ pub fn Relay.assign_waiting(edit self, now: MonotonicTime) {
   claim every name: Text { @desk.is_away(name) == (old @desk).is_away(name) }
   claim @desk.line.is_empty() or every name: Text {
     if @desk.agents.get(name) is some(one) {
-      @is_behind(name) or not one.has_room(@desk.policy, now)
+      @is_behind(name) or not one.has_room(@desk.policy.reader_turn, @desk.policy, now)
     }
   }
 
