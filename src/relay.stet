@@ -194,7 +194,7 @@ spec fn Relay.adds_line(self, earlier: Relay, chat: ClientId, line: Line) -> Boo
 }
 
 // Whether the agent's line has been kept, and passed to its reader.
-spec fn Relay.passes_on(self, earlier: Relay, name: Str, chat: ClientId, text: Str) -> Bool {
+spec fn Relay.carries(self, earlier: Relay, name: Str, chat: ClientId, text: Str) -> Bool {
   @adds_line(earlier, chat, Line { from: :agent, text }) and was_told(chat, :from_agent(name, text))
 }
 
@@ -422,7 +422,7 @@ pub fn Relay.obey_agent(edit self, name: Str, command: AgentCommand, now: Monoto
 
   // What she says is kept, and is passed to its reader.
   claim if succeeds and command is :say(chat, text) | :nudge(chat, text) {
-    @passes_on(old self, name, chat, text)
+    @carries(old self, name, chat, text)
   }
 
   // Her `say` ends its reader's wait, and no wait ends unreported.
@@ -454,6 +454,8 @@ pub fn Relay.obey_agent(edit self, name: Str, command: AgentCommand, now: Monoto
     }
   }
 
+  @check_command(name, command, now)
+  @desk.note_command(name, now)  // This comes first, or a move that she causes could make her away.
   match command {
     :ready => {
       @desk.start_shift(name)
@@ -467,24 +469,27 @@ pub fn Relay.obey_agent(edit self, name: Str, command: AgentCommand, now: Monoto
       @lapse_passes_to(name)
     }
     :say(chat, text) => @carry_from_agent(name, chat, text, now)
-    :nudge(chat, text) => @carry_nudge(name, chat, text, now)
-    :close(chat) => {
+    :nudge(chat, text) => @carry_nudge(name, chat, text)
+    :close(chat) => @dismiss_reader(chat, :closed, now)
+    :pass(chat, target) => @pass_chat(chat, target)
+    :keep(chat) => @keep_chat(chat)
+    :quit => @dismiss_agent(name, :quit, now)
+  }
+}
+
+fn Relay.check_command(self, name: Str, command: AgentCommand, now: MonotonicTime) {
+  match command {
+    :ready | :finish | :quit => {}
+    :say(chat, _) | :close(chat) | :keep(chat) => @check_is_hers(name, chat)
+    :nudge(chat, _) => {
       @check_is_hers(name, chat)
-      @dismiss_reader(chat, :closed, now)
+      if @desk.agents.at(name).delay_of(chat, now) is not none { fail Refusal.reply_first }
     }
     :pass(chat, target) => {
       @check_is_hers(name, chat)
       @check_target(chat, target)
-      @pass_chat(chat, target)
     }
-    :keep(chat) => {
-      @check_is_hers(name, chat)
-      @keep_chat(chat)
-    }
-    :quit => return @dismiss_agent(name, :quit, now)
   }
-
-  @desk.note_command(name, now)  // A refused command doesn't get this far.
 }
 
 spec fn chat_named(command: AgentCommand) -> ClientId? {
@@ -495,12 +500,9 @@ spec fn chat_named(command: AgentCommand) -> ClientId? {
 }
 
 fn Relay.carry_from_agent(edit self, name: Str, reader: ClientId, text: Str, now: MonotonicTime) {
-  claim fails == ((old @desk).agent_of.get(reader) != name)
-  claim if fails { fails Refusal.no_such_chat and identical(self, old self) }
-  claim if succeeds {
-    @passes_on(old self, name, reader, text) and @desk.wait_of(reader) is none
-  }
+  proved require @desk.agent_of.get(reader) == name
 
+  claim @carries(old self, name, reader, text) and @desk.wait_of(reader) is none
   claim every id: ClientId { id == reader or @keeps_chat(old self, id) }
   claim every id: ClientId {
     @keeps_wait(old self, id) or (old self).is_reported(:replied, id, now)
@@ -511,7 +513,6 @@ fn Relay.carry_from_agent(edit self, name: Str, reader: ClientId, text: Str, now
     if @desk.is_working(other) { (old @desk).is_working(other) }
   }
 
-  @check_is_hers(name, reader)
   @readers.at_to_edit(reader).transcript.add_from_agent(text)
   @report_wait(:replied, name, reader, now)
   @desk.agent_wrote_to(reader, now)
@@ -519,12 +520,12 @@ fn Relay.carry_from_agent(edit self, name: Str, reader: ClientId, text: Str, now
 }
 
 // A nudge is no part of a turn, so it ends no wait and isn't measured.
-fn Relay.carry_nudge(edit self, name: Str, reader: ClientId, text: Str, now: MonotonicTime) {
-  claim if succeeds { @passes_on(old self, name, reader, text) }
+fn Relay.carry_nudge(edit self, name: Str, reader: ClientId, text: Str) {
+  proved require @desk.agent_of.get(reader) == name
+
+  claim @carries(old self, name, reader, text)
   claim every id: ClientId { id == reader or @keeps_chat(old self, id) }
 
-  @check_is_hers(name, reader)
-  if @desk.agents.at(name).delay_of(reader, now) is not none { fail Refusal.reply_first }
   @readers.at_to_edit(reader).transcript.add_from_agent(text)
   @tell(reader, :from_agent(name, text))
 }
