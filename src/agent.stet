@@ -289,6 +289,10 @@ pub fn Agent.delay_of(self, reader: ClientId, now: MonotonicTime) -> Delay? {
   @chats[@position_of(reader)].delay(now)
 }
 
+pub fn Agent.reader_pace(self, reader: ClientId) -> Pace {
+  @chats[@position_of(reader)].reader_pace
+}
+
 fn Agent.position_of(self, reader: ClientId) -> Int {
   @chats.find_where(chat => chat.reader == reader) else panic("only her own readers reach her")
 }

@@ -21,7 +21,7 @@ pub type Chat {
   pub readonly reader: ClientId,
   pub readonly turn: Side,
   pub readonly turn_began: MonotonicTime,
-  reader_pace: Pace,
+  pub readonly reader_pace: Pace,
   agent_pace: Pace,
   pub readonly projected: Duration,   // the delay projected as the reader's latest wait began
   pub readonly turn_number: Int = 0,  // of her latest turn here, in her pace over all chats

@@ -250,6 +250,41 @@ pub fn Desk.passes_to(self, name: Str) -> List<ClientId> {
 
 pub data Assignment { reader: ClientId, agent: Text }
 
+// The lowest-numbered passed chat that can move to an agent who isn't `excused`, and to whom.
+pub fn Desk.next_move(self, excused: [Text], now: MonotonicTime) -> Assignment? {
+  for reader in @passes.keys().sorted() {
+    if @taker_of(reader, excused, now) is some(agent) { return Assignment { reader, agent } }
+  }
+
+  none
+}
+
+fn Desk.taker_of(self, reader: ClientId, excused: [Text], now: MonotonicTime) -> Text? {
+  target = try @passes.get(reader)
+  reader_turn = @reader_pace(reader).quick_turn()
+  ruled_out = excused + [@agent_of.at(reader)]
+  name: Text = match target {
+    :anyone => try @roomiest_agent(reader_turn, ruled_out, now)
+    :agent(named) => named
+  }
+
+  if ruled_out.has(name) or not @agents.at(name).has_room(reader_turn, @policy, now) { return none }
+  name
+}
+
+fn Desk.reader_pace(self, reader: ClientId) -> Pace {
+  @agents.at(@agent_of.at(reader)).reader_pace(reader)
+}
+
+// Closes the reader's chat and opens it with an agent who has room, keeping his measured turns.
+pub fn Desk.move_chat(edit self, reader: ClientId, to: Str, now: MonotonicTime) {
+  pace = @reader_pace(reader)
+  @agents.at_to_edit(@agent_of.at(reader)).close_chat(reader, now)
+  _ = @agents.at_to_edit(to).take_reader(reader, pace, @policy, now)
+  @agent_of.put(reader, to)
+  @passes.remove(reader)
+}
+
 // Gives the first reader in the line to an agent, if one has room and isn't `excused`.
 pub fn Desk.assign_next(edit self, excused: [Text], now: MonotonicTime) -> Assignment? {
   // It moves the reader that it says, and nobody else.

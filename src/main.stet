@@ -52,8 +52,8 @@ fn main() {
 // Room also comes from a reply being sent, or just from time passing.
 fn watch_for_gaps() {
   while tasks.sleep(1s) is :woke {
-    tasks.isolated(() => relay.change((state, now) => state.assign_waiting(now))) catch why {
-      Log.line("couldn't assign the waiting readers: {why}")
+    tasks.isolated(() => relay.change((state, now) => state.look_for_room(now))) catch why {
+      Log.line("couldn't look for room: {why}")
     }
   }
 }

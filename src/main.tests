@@ -767,3 +767,115 @@ test "a pass is forgotten when its reader goes back into the line" with scenario
     expect not board_row("chat ann 4").contains("passing")
   })
 }
+
+test "a passed chat moves at once if there's room, and a new wait begins" with scenarios {
+  with_relay(() => {
+    start = open_with_rita()
+    _ = send("Rita", "say No paper")
+    wait_until(start, 20s - 200ms)  // Each call takes 100 ms, and the pass is at 20 s.
+    expect send("ann", "say 4 Bea can help") == "from 4 No paper\n"
+    expect send("bea", "ready") == "shift working\n"
+    expect send("ann", "pass 4 bea") == "passing 4 bea\npassed 4 bea\n"
+    expect receive("Rita") == "from ann Bea can help\nagent bea\n"
+    expect receive("bea")
+      == "open 4 Rita\nearlier 4 reader No paper\nearlier 4 agent Bea can help\n"
+    expect receive("sue") == "replied ann 4 projected=20.0 real=19.8\npassed ann 4 bea\n"
+
+    _ = send("Rita", "say Card 4242")
+    expect send("ann", "say 4 Bye") == "error no_such_chat\n"
+    wait_until(start, 30s)
+    expect send("bea", "say 4 Hello") == "from 4 Card 4242\n"
+    expect receive("sue") == "replied bea 4 projected=20.0 real=10.0\n"
+  })
+}
+
+test "on a full desk a pass waits, and then goes ahead of the line" with scenarios {
+  with_relay(() => {
+    start = open_full_desk()
+    expect send("ann", "pass 4 *") == "passing 4 *\n"
+    expect board_row("chat ann 4").ends_with(" passing=*")
+    wait_until(start, 5s)
+    expect send("ann", "say 4 One moment") == ""
+    expect receive("Rita") == "from ann One moment\n"
+
+    wait_until(start, 10s)
+    expect send("bea", "close 5") == "closed 5\nopen 4 Rita\nearlier 4 agent One moment\n"
+    expect receive("Rita") == "agent bea\n"
+    expect receive("ann") == "passed 4 bea\nshift over\n"
+    expect receive("Wes") == ""
+  })
+}
+
+test "a chat that's waiting for one agent holds up nobody" with scenarios {
+  with_relay(() => {
+    _ = open_full_desk()
+    expect send("ann", "pass 4 bea") == "passing 4 bea\n"
+    sign_in("cy")
+    expect send("cy", "ready") == "shift working\nopen 8 Wes\n"
+    expect receive("Rita") == ""
+    expect send("ann", "pass 4 *") == "passing 4 *\npassed 4 cy\nshift over\n"
+  })
+}
+
+test "a supervisor's pass takes the reader's turns along, and leaves his wait on the record"
+    with scenarios {
+  with_relay(() => {
+    start = open_with_rita()
+    for round in 0..3 {
+      wait_until(start, round * 120s + 20s)
+      _ = send("ann", "say 4 Yes?")
+      wait_until(start, round * 120s + 120s)
+      _ = send("Rita", "say Well")
+    }
+
+    for name in ["ann", "sue"] { _ = receive(name) }
+    wait_until(start, 370s - 100ms)
+    expect send("bea", "ready") == "shift working\n"
+    heard = send("sue", "pass 4 *\nboard")
+    expect heard.lines()[..3]
+      == ["passing 4 *", "unanswered ann 4 projected=20.0 real=10.0", "passed ann 4 bea"]
+    expect heard.contains(
+      "chat bea 4 turn=agent reader_turn=100.0 agent_turn=20.0 projected=20.0 real=0.0\n"
+    )
+    expect heard.contains("agent ann shift=working ")
+    expect heard.contains("record ann replies=3 unanswered=1 late=0 ")
+    expect receive("ann") == "passing 4 *\npassed 4 bea\n"
+  })
+}
+
+test "passed chats move in order of number, and a kept one stays" with scenarios {
+  with_relay(() => {
+    start = open_with_rita()
+    for name in ["Tom", "Uma"] { _ = dial_in(name) }
+    expect receive("ann") == "open 5 Tom\nopen 6 Uma\n"
+    for chat in [6, 5, 4] { expect send("ann", "pass {chat} *") == "passing {chat} *\n" }
+    expect send("sue", "keep 5") == "kept 5\n"
+    expect receive("ann") == "kept 5\n"
+    wait_until(start, 10s)
+    expect send("bea", "ready") == "shift working\nopen 4 Rita\nopen 6 Uma\n"
+    expect receive("Tom") == ""
+  })
+}
+
+test "a chat that's passed two ways as its reader writes has one agent, who hears him once"
+    with scenarios {
+  with_relay(() => {
+    _ = open_with_rita()
+    _ = send("bea", "ready")
+    start_work("cy")
+    (to_ann, _, to_rita) = simulate(
+      only: [],
+      () => tasks.all(
+        () => send("ann", "pass 4 bea"),
+        () => send("sue", "pass 4 cy"),
+        () => send("Rita", "say Hi"),
+      ),
+    )
+
+    // Sue's pass stands whichever comes first, since Ann can't pass a chat that she has lost.
+    heard = ((to_ann + receive("ann")).trim_prefix("from 4 Hi\n"), to_rita + receive("Rita"))
+    expect heard == ("passing 4 bea\npassed 4 bea\n", "agent bea\nagent cy\n")
+      or heard == ("passing 4 cy\npassed 4 cy\nerror no_such_chat\n", "agent cy\n")
+    expect receive("cy").replace("earlier 4 reader", "from 4") == "open 4 Rita\nfrom 4 Hi\n"
+  })
+}

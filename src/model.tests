@@ -41,24 +41,35 @@ fn Model.tell_place(edit self, id: Int) {
 
 fn Model.assign(edit self) {
   @lapse()
-  for id in @line() {
-    var offers = List<(Int, Int, Text)>()
-    for name, agent in @agents {
-      worst = agent.worst_with_another(@settings, @now)
-      if agent.shift == "working" and agent.chats.size < 50 and worst <= @settings.limit {
-        offers.push((worst, agent.last_reader, name))
-      }
-    }
+  while @move_one() or @take_from_line() {}
+}
 
-    offers.sort()
-    (_, _, name) = offers.first() else return
-    @agents[name].open(id, @settings, @now)
-    @tell(id, "agent {name}")
-    @tell(@clients[name], "open {id} {@readers[id].name}")
-    for said in copy @readers[id].said.last_items(50) {
-      @tell(@clients[name], "earlier {id} {said}")
+fn Model.take_from_line(edit self) -> Bool {
+  id = @line().first() else return false
+  name = @choose(@agents.keys(), [@settings.reader_turn]) else return false
+  @open(id, name, [@settings.reader_turn])
+  true
+}
+
+fn Model.choose(self, names: [Text], reader_turns: [Int]) -> Text? {
+  var offers = List<(Int, Int, Text)>()
+  for name in names {
+    agent = @agents[name]
+    worst = agent.worst_with_another(reader_turns, @settings, @now)
+    if agent.shift == "working" and agent.chats.size < 50 and worst <= @settings.limit {
+      offers.push((worst, agent.last_reader, name))
     }
   }
+
+  offers.sort()
+  offers.first()?.2
+}
+
+fn Model.open(edit self, id: Int, name: Str, reader_turns: [Int]) {
+  @agents[name].open(id, reader_turns, @settings, @now)
+  @tell(id, "agent {name}")
+  @tell(@clients[name], "open {id} {@readers[id].name}")
+  for said in copy @readers[id].said.last_items(50) { @tell(@clients[name], "earlier {id} {said}") }
 }
 
 fn Model.end_wait(edit self, outcome: Str, name: Str, chat: ModelChat) {
@@ -187,7 +198,27 @@ pub fn Model.ask(edit self, asker: Int, id: Int, target: Text?) -> Bool {
   @agents[name].chats[at].pass = target
   answer = if target is some(other) { "passing {id} {other}" } else { "kept {id}" }
   for client in Set.of([asker, @clients[name]]) { @tell(client, answer) }
+  if target is not none { @assign() }
   true
+}
+
+fn Model.move_one(edit self) -> Bool {
+  for id in @readers.keys().sorted() {
+    (from, at) = @chat_of(id) else continue
+    chat = @agents[from].chats[at]
+    target = chat.pass else continue
+    colleagues = @agents.keys().filter(name => name != from and (target == "*" or target == name))
+    to = @choose(colleagues, chat.reader_turns) else continue
+    _ = @agents[from].close(at, @now)
+    @tell(@clients[from], "passed {id} {to}")
+    @tell_if_over(from)
+    @open(id, to, chat.reader_turns)
+    @end_wait("unanswered", from, chat)
+    for client in @supervisors.keys() { @tell(client, "passed {from} {id} {to}") }
+    return true
+  }
+
+  false
 }
 
 fn Model.lapse(edit self) {
@@ -219,7 +250,7 @@ fn Model.agent_rows(self, name: Str) -> List<Text> {
   var rows: List<Text> = [
     "agent {name} shift={agent.shift} chats={agent.chats.size}"
       + " projected_worst={figure(agent.worst(@now))}"
-      + " with_another={agent.worst_with_another(@settings, @now)}.0",
+      + " with_another={agent.worst_with_another([@settings.reader_turn], @settings, @now)}.0",
   ]
 
   for at, chat in agent.chats {

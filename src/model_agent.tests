@@ -66,21 +66,21 @@ pub fn ModelAgent.delays(self, now: Int) -> List<List<Int>> {
 
 pub fn ModelAgent.worst(self, now: Int) -> Int? { @delays(now).flat_map(delays => delays).max() }
 
-pub fn ModelAgent.worst_with_another(self, settings: Settings, now: Int) -> Int {
+pub fn ModelAgent.worst_with_another(
+  self,
+  reader_turns: [Int],
+  settings: Settings,
+  now: Int,
+) -> Int {
   var busier = copy self
-  busier.open(0, settings, now)
+  busier.open(0, reader_turns, settings, now)
   busier.worst(now) else panic("she has a chat")
 }
 
-pub fn ModelAgent.open(edit self, id: Int, settings: Settings, now: Int) {
+pub fn ModelAgent.open(edit self, id: Int, reader_turns: [Int], settings: Settings, now: Int) {
   var guess = slower_quartile(@turns.map(turn => turn.seconds))
   if @chats.is_empty() { guess = min(guess, settings.limit) }
-  @chats.push(ModelChat {
-    id,
-    since: now,
-    reader_turns: [settings.reader_turn],
-    agent_turns: [guess],
-  })
+  @chats.push(ModelChat { id, since: now, reader_turns, agent_turns: [guess] })
 
   @project(@chats.size - 1, now)
   @last_reader = now

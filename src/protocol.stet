@@ -148,11 +148,13 @@ pub type Notice =
   | earlier(chat: ClientId, line: Line)
   | from_reader(chat: ClientId, text: Text)
   | closed(chat: ClientId)
+  | passed(chat: ClientId, to: Text)
   // For an agent, and for the supervisor who asked:
   | passing(chat: ClientId, target: Target)
   | kept(chat: ClientId)
   // For a supervisor:
   | wait_ended(outcome: Outcome, agent: Text, chat: ClientId, delay: Delay)
+  | moved(from: Text, chat: ClientId, to: Text)
   | board(rows: List<Text>)
 
 pub fn Notice.line(self) -> Text {
@@ -169,10 +171,12 @@ pub fn Notice.line(self) -> Text {
     :earlier(chat, line) => "earlier {chat} {line.from.name} {line.text}\n"
     :from_reader(chat, text) => "from {chat} {text}\n"
     :closed(chat) => "closed {chat}\n"
+    :passed(chat, to) => "passed {chat} {to}\n"
     :passing(chat, target) => "passing {chat} {target_word(target)}\n"
     :kept(chat) => "kept {chat}\n"
     :wait_ended(outcome, name, chat, Delay { projected, real }) =>
       "{outcome.name} {name} {chat} projected={seconds(projected)} real={seconds(real)}\n"
+    :moved(from, chat, to) => "passed {from} {chat} {to}\n"
     :board(rows) => "{rows.join("\n")}\nend\n"
   }
 }

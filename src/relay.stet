@@ -140,6 +140,8 @@ spec fn Relay.may_hear(self, client: ClientId, notice: Notice) -> Bool {
     :agent(name) => @desk.agent_of.get(client) == name
     :waiting(place) => place >= 1 and @desk.line.get(place - 1) == client
     :wait_ended(_, name, chat, _) => @supervisors.has(client) and @desk.agent_of.get(chat) == name
+    :passed(chat, to) => @desk.agent_of.get(chat) == to
+    :moved(_, chat, to) => @supervisors.has(client) and @desk.agent_of.get(chat) == to
     :passing(chat, target) => @desk.passes.get(chat) == target
     :kept(chat) => not @desk.passes.has(chat)
     :welcome(_) | :error(_) | :bye(_) | :shift(_) | :shift_over | :closed(_) | :board(_) => true
@@ -232,8 +234,8 @@ pub fn Relay.disconnect(edit self, client: ClientId, role: Role, now: MonotonicT
   @outboxes.remove(client)
 }
 
-// Opens chats until the line is empty or no agent has room.
-pub fn Relay.assign_waiting(edit self, now: MonotonicTime) {
+// Moves passed chats, and takes from the line whenever none can move, until neither is possible.
+pub fn Relay.look_for_room(edit self, now: MonotonicTime) {
   claim every id: ClientId { @keeps_agent(old self, id) }
   claim every name: Text { @desk.is_working(name) == (old @desk).is_working(name) }
   claim every name: Text { @desk.is_away(name) == (old @desk).is_away(name) }
@@ -243,18 +245,25 @@ pub fn Relay.assign_waiting(edit self, now: MonotonicTime) {
     }
   }
 
-  while @desk.assign_next(@agents_behind(), now) is some(made) {
-    // Each reader comes from the line, so he had no agent to lose.
-    invariant every id: ClientId { @keeps_agent(old self, id) }
-
-    agent = @agent_clients.at(made.agent)
-    @tell(agent, :open(made.reader, @readers.at(made.reader).name))
-    @tell(made.reader, :agent(made.agent))
-
-    // Going by index saves copying the transcript.
-    for at in 0..@readers.at(made.reader).transcript.lines.size {
-      @tell(agent, :earlier(made.reader, @readers.at(made.reader).transcript.lines[at]))
+  loop {
+    behind = @agents_behind()
+    if @desk.next_move(behind, now) is some(move) {
+      @move_chat(move.reader, move.agent, now)
+    } else {
+      made = @desk.assign_next(behind, now) else return
+      @introduce(made.reader, made.agent)
     }
+  }
+}
+
+fn Relay.introduce(edit self, reader: ClientId, name: Str) {
+  agent = @agent_clients.at(name)
+  @tell(agent, :open(reader, @readers.at(reader).name))
+  @tell(reader, :agent(name))
+
+  // Going by index saves copying the transcript.
+  for at in 0..@readers.at(reader).transcript.lines.size {
+    @tell(agent, :earlier(reader, @readers.at(reader).transcript.lines[at]))
   }
 }
 
@@ -285,7 +294,7 @@ pub fn Relay.connect_reader(edit self, name: ReaderName, now: MonotonicTime) -> 
   @tell_place(reader)
 
   // If others are ahead of him, there was no room a moment ago, and looking again is costly.
-  if @desk.line.size == 1 { @assign_waiting(now) }
+  if @desk.line.size == 1 { @look_for_room(now) }
   reader
 }
 
@@ -381,7 +390,7 @@ fn Relay.dismiss_reader(edit self, reader: ClientId, farewell: Farewell, now: Mo
   }
 
   @tell_if_shift_is_over(name)
-  @assign_waiting(now)
+  @look_for_room(now)
 }
 
 // Agents
@@ -460,7 +469,7 @@ pub fn Relay.obey_agent(edit self, name: Str, command: AgentCommand, now: Monoto
     :ready => {
       @desk.start_shift(name)
       @tell_agent(name, :shift(:working))
-      @assign_waiting(now)
+      @look_for_room(now)
     }
     :finish => {
       @desk.finish_shift(name)
@@ -471,7 +480,10 @@ pub fn Relay.obey_agent(edit self, name: Str, command: AgentCommand, now: Monoto
     :say(chat, text) => @carry_from_agent(name, chat, text, now)
     :nudge(chat, text) => @carry_nudge(name, chat, text)
     :close(chat) => @dismiss_reader(chat, :closed, now)
-    :pass(chat, target) => @pass_chat(chat, target)
+    :pass(chat, target) => {
+      @pass_chat(chat, target)
+      @look_for_room(now)
+    }
     :keep(chat) => @keep_chat(chat)
     :quit => @dismiss_agent(name, :quit, now)
   }
@@ -576,7 +588,7 @@ fn Relay.dismiss_agent(edit self, name: Str, farewell: Farewell, now: MonotonicT
   @agent_clients.remove(name)
   for reader in stranded { @tell_place(reader) }
   @lapse_passes_to(name)
-  @assign_waiting(now)
+  @look_for_room(now)
 }
 
 // Supervisors
@@ -612,6 +624,7 @@ pub fn Relay.obey_supervisor(
       @check_target(chat, target)
       @pass_chat(chat, target)
       @tell(client, :passing(chat, target))
+      @look_for_room(now)
     }
     :keep(chat) => {
       @check_is_open(chat)
@@ -685,4 +698,14 @@ fn Relay.keep_chat(edit self, chat: ClientId) {
 // Call it whenever the agent has stopped working.
 fn Relay.lapse_passes_to(edit self, name: Str) {
   for chat in @desk.passes_to(name) { @keep_chat(chat) }
+}
+
+fn Relay.move_chat(edit self, reader: ClientId, to: Str, now: MonotonicTime) {
+  from: Text = @desk.agent_of.at(reader)
+  @report_wait(:unanswered, from, reader, now)
+  @desk.move_chat(reader, to, now)
+  @introduce(reader, to)
+  for client in copy @supervisors { @tell(client, :moved(from, reader, to)) }
+  @tell_agent(from, :passed(reader, to))
+  @tell_if_shift_is_over(from)
 }

@@ -32,7 +32,8 @@ type ReaderView {
   id: ClientId,
   agent: Text? = none,
   owed_since: Int? = none,
-  said: List<Text> = [],  // each line of his chat, after the side that wrote it
+  passed_to: Text? = none,  // as the staff last asked, since he got this agent
+  said: List<Text> = [],    // each line of his chat, after the side that wrote it
 }
 
 type AgentView { client: ClientId, is_working: Bool = false, chats: Set<ClientId> = Set() }
@@ -159,7 +160,7 @@ fn Day.take_step(edit self, step: Step) {
     :elapse(seconds) => {
       @model.elapse(seconds)
       @second += seconds
-      @relay.assign_waiting(@now())
+      @relay.look_for_room(@now())
     }
   }
 }
@@ -190,6 +191,7 @@ fn Day.ask(edit self, client: ClientId, agent: Name?, at: Int, request: Request)
     expect @send(client, agent, line) fails :no_such_chat
   } else if @model.ask(client, reader.id, target) {
     @send(client, agent, line)
+    @readers[at].passed_to = target
   } else {
     expect @send(client, agent, line) fails :not_available
   }
@@ -234,20 +236,14 @@ fn checked_output(
 // Updates each client's view from its output, and returns the messages and reports in it.
 fn Day.listen(edit self) -> List<(ClientId, Text)> {
   var heard = List<(ClientId, Text)>()
-  for edit reader in @readers {
-    for line in checked_output(edit @relay, edit @model, edit @sent, reader.id) {
+  for at in 0..@readers.size {
+    id = @readers[at].id
+    for line in checked_output(edit @relay, edit @model, edit @sent, id) {
       match line.words().list() {
         ["welcome", _] => {}
-        ["waiting", _] => reader.agent = none
-        ["agent", name] => {
-          expect reader.agent is none
-          reader.agent = name
-          reader.owed_since = @second
-          for said in reader.said.last_items(50) {
-            @due.push((@agents[name].client, "earlier {reader.id} {said}"))
-          }
-        }
-        else => heard.push((reader.id, line))
+        ["waiting", _] => @readers[at].agent = none
+        ["agent", name] => @meet_agent(at, name)
+        else => heard.push((id, line))
       }
     }
   }
@@ -258,7 +254,7 @@ fn Day.listen(edit self) -> List<(ClientId, Text)> {
         ["shift", "away"] => view.is_working = false
         ["welcome" | "shift" | "passing" | "kept", ..] => {}
         ["open", chat, _] => expect view.is_working and view.chats.add(number(chat))
-        ["closed", chat] => expect view.chats.swap_remove(number(chat))
+        ["closed", chat] | ["passed", chat, _] => expect view.chats.swap_remove(number(chat))
         ["earlier", chat, ..] => {
           expect view.chats.has(number(chat))
           heard.push((view.client, line))
@@ -277,6 +273,21 @@ fn Day.listen(edit self) -> List<(ClientId, Text)> {
   }
 
   heard
+}
+
+fn Day.meet_agent(edit self, at: Int, name: Str) {
+  reader: ReaderView = @readers[at]
+  if reader.agent is some(from) {
+    expect from != name and (reader.passed_to == name or reader.passed_to == "*")
+    @end_wait("unanswered", at)
+    for client in @supervisors { @due.push((client, "passed {from} {reader.id} {name}")) }
+  }
+
+  for said in reader.said.last_items(50) {
+    @due.push((@agents[name].client, "earlier {reader.id} {said}"))
+  }
+
+  @readers[at] = ReaderView { ..reader, agent: name, owed_since: @second, passed_to: none }
 }
 
 fn number(chat: Str) -> Int { chat.to_int() else panic("not a chat's number") }
@@ -503,6 +514,27 @@ test "what's said in a chat makes no difference to what anyone else is sent" (la
     is_party = client == first_reader or lines.any(line => line.starts_with("open {first_reader} "))
     expect (lines != other[client]) == is_party
   }
+}
+
+test "a chat isn't moved to an agent who is behind, until she catches up" {
+  now = MonotonicTime.distant_past()
+  var state = Relay { desk: Desk(Policy { limit: 1h }) }
+  (ann, bea) = (state.connect_agent("ann", now), state.connect_agent("bea", now))
+  state.obey_agent("ann", :ready, now)
+  readers = List.filled_by(12, _ => state.connect_reader("Rita", now))
+  state.obey_agent("bea", :ready, now)
+
+  // Eleven full transcripts are just over 1 MiB.
+  target = each(Target.anyone, Target.agent("bea"))
+  for reader in readers {
+    for _ in 0..50 { state.obey_reader(reader, :say("x".repeat(2_000)), now) }
+    state.obey_agent("ann", :pass(reader, target), now)
+  }
+
+  expect state.take_output(ann).text.count("passed ") == 11
+  expect state.take_output(bea).text.count("open ") == 11
+  state.look_for_room(now)
+  expect state.take_output(ann).text == "passed {readers[11]} bea\n"
 }
 
 test "nothing that readers write can fill an agent's outbox" {
