@@ -48,6 +48,12 @@ pub fn Agent.new(policy: Policy, now: MonotonicTime) -> Agent {
 
 pub fn Agent.serves(self, reader: ClientId) -> Bool { @chats.any(chat => chat.reader == reader) }
 
+pub fn Agent.owes_reply(self, reader: ClientId) -> Bool {
+  claim result == (@wait_of(reader) is not none)
+
+  @chats.any(chat => chat.reader == reader and chat.turn is :agent)
+}
+
 // Returns none unless the reader is waiting for her reply.
 pub spec fn Agent.wait_of(self, reader: ClientId) -> Wait? {
   claim every chat in @chats {
@@ -70,7 +76,7 @@ pub spec fn Agent.has_fresh_wait(self, reader: ClientId, now: MonotonicTime) -> 
   }
 }
 
-// Whether she's to become away if the reader gives up now.
+// Whether she's to become away if the reader gives up or is moved now.
 pub spec fn Agent.seems_absent(
   self,
   reader: ClientId,
@@ -101,7 +107,7 @@ pub fn Agent.finish_shift(edit self) { @shift = :finishing }
 
 pub fn Agent.note_command(edit self, now: MonotonicTime) { @last_command = now }
 
-// Call it as the reader gives up, before his chat is closed. Returns whether that made her away.
+// Call it as the reader gives up or moves, before his chat closes. Returns whether she became away.
 pub fn Agent.mark_away_if_absent(
   edit self,
   reader: ClientId,

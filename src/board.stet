@@ -14,7 +14,7 @@ pub fn rows(desk: Desk, scorecards: Table<Text, Scorecard>, now: MonotonicTime) 
       board.push(agent_row(name, agent, desk.policy, now))
       replies = agent.coming_replies(now)
       for at, chat in agent.chats {
-        pass = desk.passes.get(chat.reader)
+        pass = desk.pass_of(chat.reader)
         board.push(chat_row(name, chat, pass, projection.next_delay(replies, at), now))
       }
     }

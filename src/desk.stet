@@ -99,7 +99,7 @@ pub fn Desk.is_working(self, name: Str) -> Bool { @agents.get(name)?.shift == :w
 
 pub spec fn Desk.is_away(self, name: Str) -> Bool { @agents.get(name)?.shift == :away }
 
-// Whether the agent is to become away if the reader gives up now.
+// Whether the agent is to become away if the reader gives up or is moved now.
 pub spec fn Desk.seems_absent(self, name: Str, reader: ClientId, now: MonotonicTime) -> Bool {
   @agents.get(name) is some(one) and one.seems_absent(reader, @policy.limit, now)
 }
@@ -206,7 +206,8 @@ pub fn Desk.note_command(edit self, name: Str, now: MonotonicTime) {
   @agents.at_to_edit(name).note_command(now)
 }
 
-// Call it as the reader gives up, before he's removed. Returns whether that made his agent away.
+// Call it just before a reader who gives up is removed, or one who was passed is moved. Returns
+// whether that made his agent away.
 pub fn Desk.mark_away_if_absent(edit self, reader: ClientId, now: MonotonicTime) -> Bool {
   claim every name: Text {
     @is_away(name) == ((old self).is_away(name) or (old self).seems_absent(name, reader, now))
@@ -243,6 +244,20 @@ pub fn Desk.pass(edit self, reader: ClientId, target: Target) {
 
 pub fn Desk.keep(edit self, reader: ClientId) { @passes.remove(reader) }
 
+// Whom the chat counts as passed to. A reader who is waiting for an absent agent may go to anyone.
+pub fn Desk.pass_of(self, reader: ClientId) -> Target? {
+  agent = @agents.at(try @agent_of.get(reader))
+  if agent.shift is :away and agent.owes_reply(reader) { return :anyone }
+  @passes.get(reader)
+}
+
+// The chats that may count as passed, in order. One may be listed twice.
+fn Desk.move_candidates(self) -> List<ClientId> {
+  away = @agents.keys_where((_, one) => one.shift is :away)
+  unattended = away.flat_map(name => @agents.at(name).chats.map(chat => chat.reader))
+  (@passes.keys() + unattended).sorted()
+}
+
 // The chats whose passes name the agent, in order.
 pub fn Desk.passes_to(self, name: Str) -> List<ClientId> {
   @passes.keys_where((_, target) => target is :agent(named) and named == name).sorted()
@@ -252,7 +267,7 @@ pub data Assignment { reader: ClientId, agent: Text }
 
 // The lowest-numbered passed chat that can move to an agent who isn't `excused`, and to whom.
 pub fn Desk.next_move(self, excused: [Text], now: MonotonicTime) -> Assignment? {
-  for reader in @passes.keys().sorted() {
+  for reader in @move_candidates() {
     if @taker_of(reader, excused, now) is some(agent) { return Assignment { reader, agent } }
   }
 
@@ -260,7 +275,7 @@ pub fn Desk.next_move(self, excused: [Text], now: MonotonicTime) -> Assignment? 
 }
 
 fn Desk.taker_of(self, reader: ClientId, excused: [Text], now: MonotonicTime) -> Text? {
-  target = try @passes.get(reader)
+  target = try @pass_of(reader)
   reader_turn = @reader_pace(reader).quick_turn()
   ruled_out = excused + [@agent_of.at(reader)]
   name: Text = match target {

@@ -879,3 +879,74 @@ test "a chat that's passed two ways as its reader writes has one agent, who hear
     expect receive("cy").replace("earlier 4 reader", "from 4") == "open 4 Rita\nfrom 4 Hi\n"
   })
 }
+
+// Rita waits from the start. Ann answers Tom, in chat 5, at 20 s and walks off. Bea starts work,
+// and this returns at 90 s.
+fn leave_rita_waiting() -> Int {
+  start = open_with_rita()
+  _ = dial_in("Tom")
+  wait_until(start, 20s)
+  expect send("ann", "say 5 Hello") == "open 5 Tom\n"
+  for name in ["Tom", "sue"] { _ = receive(name) }
+  wait_until(start, 90s - 100ms)
+  expect send("bea", "ready") == "shift working\n"
+  start
+}
+
+test "a supervisor's pass shows that an agent is absent, and her readers follow as they write"
+    with scenarios {
+  with_relay(() => {
+    start = leave_rita_waiting()
+    expect send("sue", "pass 4 *")
+      == "passing 4 *\nunanswered ann 4 projected=20.0 real=90.0\npassed ann 4 bea\n"
+    expect receive("ann") == "passing 4 *\npassed 4 bea\nshift away\n"
+    wait_until(start, 100s)
+    expect send("bea", "say 4 Hello") == "open 4 Rita\n"
+    wait_until(start, 110s - 100ms)
+    expect receive("Tom") == ""
+
+    _ = send("Tom", "say Hello?")
+    wait(800ms)
+    expect receive("ann") == "from 5 Hello?\npassed 5 bea\n"
+    expect receive("bea") == "open 5 Tom\nearlier 5 agent Hello\nearlier 5 reader Hello?\n"
+  })
+}
+
+test "her own pass shows that she's there" with scenarios {
+  with_relay(() => {
+    _ = leave_rita_waiting()
+    expect send("ann", "pass 4 *") == "passing 4 *\npassed 4 bea\n"
+    _ = send("Tom", "say Hello?")
+    wait(5s)
+    expect receive("ann") == "from 5 Hello?\n"
+  })
+}
+
+test "an away agent can't keep a waiting reader, and her own pass applies again later"
+    with scenarios {
+  with_relay(() => {
+    _ = leave_rita_waiting()
+    for name in ["Uma", "Vic", "Wes"] { expect dial_in(name) == "waiting 1\nagent bea\n" }
+    _ = send("Rita", "quit")
+    expect receive("ann") == "closed 4\nshift away\n"
+    expect not board_row("chat ann 5").contains("passing")
+
+    _ = send("Tom", "say Hello?")
+    expect send("ann", "keep 5") == "from 5 Hello?\nkept 5\n"
+    expect board_row("chat ann 5").ends_with(" passing=*")
+    expect send("ann", "pass 5 bea") == "passing 5 bea\n"
+    expect board_row("chat ann 5").ends_with(" passing=*")
+    _ = send("ann", each("ready", "say 5 Sorry"))
+    expect board_row("chat ann 5").ends_with(" passing=bea")
+  })
+}
+
+test "a reader whom the relay cuts off has hung up" with scenarios {
+  with_relay(() => {
+    _ = open_with_rita()
+    _ = write_bytes("Rita", "say Hel", 100ms)
+    wait(10m + 1s)
+    expect receive("Rita") == "bye timeout\n"
+    expect receive("ann") == "closed 4\nshift away\n"
+  })
+}

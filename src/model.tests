@@ -118,16 +118,17 @@ fn Model.end_chat(edit self, id: Int, by_reader: Bool) {
   chat = @agents[name].close(at, @now)
   @end_wait("unanswered", name, chat)
   @tell(@clients[name], "closed {id}")
-  quiet_for = @now - max(chat.since, @agents[name].last_command)
-  if by_reader and chat.is_waiting and quiet_for > @settings.limit {
-    if @agents[name].shift == "working" {
-      @agents[name].shift = "away"
-      @tell(@clients[name], "shift away")
-    }
-  }
-
+  if by_reader { @judge_absence(name, chat) }
   @tell_if_over(name)
   @assign()
+}
+
+fn Model.judge_absence(edit self, name: Str, lost: ModelChat) {
+  quiet_for = @now - max(lost.since, @agents[name].last_command)
+  if lost.is_waiting and quiet_for > @settings.limit and @agents[name].shift == "working" {
+    @agents[name].shift = "away"
+    @tell(@clients[name], "shift away")
+  }
 }
 
 // Agents
@@ -206,15 +207,17 @@ fn Model.move_one(edit self) -> Bool {
   for id in @readers.keys().sorted() {
     (from, at) = @chat_of(id) else continue
     chat = @agents[from].chats[at]
-    target = chat.pass else continue
+    target = @agents[from].target(at) else continue
     colleagues = @agents.keys().filter(name => name != from and (target == "*" or target == name))
     to = @choose(colleagues, chat.reader_turns) else continue
     _ = @agents[from].close(at, @now)
     @tell(@clients[from], "passed {id} {to}")
+    @judge_absence(from, chat)
     @tell_if_over(from)
     @open(id, to, chat.reader_turns)
     @end_wait("unanswered", from, chat)
     for client in @supervisors.keys() { @tell(client, "passed {from} {id} {to}") }
+    @lapse()
     return true
   }
 
@@ -261,7 +264,7 @@ fn Model.agent_rows(self, name: Str) -> List<Text> {
       "chat {name} {chat.id} turn=reader {turns} projected={agent.delays(@now)[at][0]}.0 real=-"
     }
 
-    if chat.pass is some(target) { row += " passing={target}" }
+    if agent.target(at) is some(target) { row += " passing={target}" }
     rows.push(row)
   }
 

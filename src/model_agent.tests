@@ -86,6 +86,10 @@ pub fn ModelAgent.open(edit self, id: Int, reader_turns: [Int], settings: Settin
   @last_reader = now
 }
 
+pub fn ModelAgent.target(self, at: Int) -> Text? {
+  if @shift == "away" and @chats[at].is_waiting { "*" } else { @chats[at].pass }
+}
+
 pub fn ModelAgent.close(edit self, at: Int, now: Int) -> ModelChat {
   inbox = @chats.filter(chat => chat.is_waiting).sorted_by(chat => chat.since)
   if inbox.first()?.id == @chats[at].id { @free_since = now }

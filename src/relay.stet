@@ -384,12 +384,7 @@ fn Relay.dismiss_reader(edit self, reader: ClientId, farewell: Farewell, now: Mo
 
   name = his_agent else return
   @tell_agent(name, :closed(reader))
-  if went_away {
-    @tell_agent(name, :shift(:away))
-    @lapse_passes_to(name)
-  }
-
-  @tell_if_shift_is_over(name)
+  @follow_up_lost_chat(name, went_away)
   @look_for_room(now)
 }
 
@@ -552,6 +547,13 @@ fn Relay.tell_agent(edit self, name: Str, notice: Notice) {
   @tell(@agent_clients.at(name), notice)
 }
 
+// Call it straight after she's told that a chat has closed or moved.
+fn Relay.follow_up_lost_chat(edit self, name: Str, went_away: Bool) {
+  if not went_away { return @tell_if_shift_is_over(name) }
+  @tell_agent(name, :shift(:away))
+  @lapse_passes_to(name)
+}
+
 fn Relay.tell_if_shift_is_over(edit self, name: Str) {
   agent = @desk.agents.at(name)
   if agent.shift is :finishing and agent.chats.is_empty() { @tell_agent(name, :shift_over) }
@@ -703,9 +705,10 @@ fn Relay.lapse_passes_to(edit self, name: Str) {
 fn Relay.move_chat(edit self, reader: ClientId, to: Str, now: MonotonicTime) {
   from: Text = @desk.agent_of.at(reader)
   @report_wait(:unanswered, from, reader, now)
+  went_away = @desk.mark_away_if_absent(reader, now)
   @desk.move_chat(reader, to, now)
   @introduce(reader, to)
   for client in copy @supervisors { @tell(client, :moved(from, reader, to)) }
   @tell_agent(from, :passed(reader, to))
-  @tell_if_shift_is_over(from)
+  @follow_up_lost_chat(from, went_away)
 }

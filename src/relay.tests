@@ -36,7 +36,12 @@ type ReaderView {
   said: List<Text> = [],    // each line of his chat, after the side that wrote it
 }
 
-type AgentView { client: ClientId, is_working: Bool = false, chats: Set<ClientId> = Set() }
+type AgentView {
+  client: ClientId,
+  is_working: Bool = false,
+  is_away: Bool = false,
+  chats: Set<ClientId> = Set(),
+}
 
 type Sent = Map<ClientId, List<Text>>
 
@@ -236,6 +241,25 @@ fn checked_output(
 // Updates each client's view from its output, and returns the messages and reports in it.
 fn Day.listen(edit self) -> List<(ClientId, Text)> {
   var heard = List<(ClientId, Text)>()
+  for _, edit view in @agents {
+    for line in checked_output(edit @relay, edit @model, edit @sent, view.client) {
+      match line.words().list() {
+        ["shift", shift] => {
+          view.is_away = shift == "away"
+          if view.is_away { view.is_working = false }
+        }
+        ["welcome" | "passing" | "kept", ..] => {}
+        ["open", chat, _] => expect view.is_working and view.chats.add(number(chat))
+        ["closed", chat] | ["passed", chat, _] => expect view.chats.swap_remove(number(chat))
+        ["earlier", chat, ..] => {
+          expect view.chats.has(number(chat))
+          heard.push((view.client, line))
+        }
+        else => heard.push((view.client, line))
+      }
+    }
+  }
+
   for at in 0..@readers.size {
     id = @readers[at].id
     for line in checked_output(edit @relay, edit @model, edit @sent, id) {
@@ -244,22 +268,6 @@ fn Day.listen(edit self) -> List<(ClientId, Text)> {
         ["waiting", _] => @readers[at].agent = none
         ["agent", name] => @meet_agent(at, name)
         else => heard.push((id, line))
-      }
-    }
-  }
-
-  for _, edit view in @agents {
-    for line in checked_output(edit @relay, edit @model, edit @sent, view.client) {
-      match line.words().list() {
-        ["shift", "away"] => view.is_working = false
-        ["welcome" | "shift" | "passing" | "kept", ..] => {}
-        ["open", chat, _] => expect view.is_working and view.chats.add(number(chat))
-        ["closed", chat] | ["passed", chat, _] => expect view.chats.swap_remove(number(chat))
-        ["earlier", chat, ..] => {
-          expect view.chats.has(number(chat))
-          heard.push((view.client, line))
-        }
-        else => heard.push((view.client, line))
       }
     }
   }
@@ -278,7 +286,8 @@ fn Day.listen(edit self) -> List<(ClientId, Text)> {
 fn Day.meet_agent(edit self, at: Int, name: Str) {
   reader: ReaderView = @readers[at]
   if reader.agent is some(from) {
-    expect from != name and (reader.passed_to == name or reader.passed_to == "*")
+    is_left_waiting = @agents[from].is_away and reader.owed_since is not none
+    expect from != name and (reader.passed_to == name or reader.passed_to == "*" or is_left_waiting)
     @end_wait("unanswered", at)
     for client in @supervisors { @due.push((client, "passed {from} {reader.id} {name}")) }
   }
@@ -470,6 +479,39 @@ test "only a reader who leaves after too long a wait makes a working agent away"
 
   finishing = [Step.elapse(1), :finish(:ann), :elapse(29)] + minute
   expect last_sent_to_ann(finishing + [leave]) == ["closed 4", "shift over"]
+}
+
+// Ann's pass waits for 90 s, in which she says nothing.
+const stale_pass: List<Step> = [
+  :finish(:bea),
+  :agent_asks(:ann, 0, :pass_to_anyone),
+  :elapse(30),
+  :elapse(30),
+  :elapse(30),
+]
+
+test "a move makes her away as a hanging up would, even if she once asked for it" {
+  expect last_sent_to_ann(stale_pass + [:ready(:bea)]) == ["passed 4 bea", "shift away"]
+  expect last_sent_to_ann(stale_pass[..4] + [:ready(:bea)]) == ["passed 4 bea"]
+}
+
+test "her own command counts before the move that it leads to" {
+  command = each(AgentCommand.ready, :close(4), :pass(4, :anyone))
+  start = MonotonicTime.distant_past()
+  var state = Relay { desk: Desk(Policy {}) }
+  (ann, _) = (state.connect_agent("ann", start), state.connect_agent("bea", start))
+  state.obey_agent("ann", :ready, start)
+  for _ in 0..6 { _ = state.connect_reader("Rita", start) }
+  state.obey_agent("bea", :ready, start)
+
+  // Bea has no room until she answers her own readers, and the relay doesn't look just then.
+  state.obey_agent("ann", :pass(3, :anyone), start)
+  for chat in 6..=8 { state.obey_agent("bea", :say(chat, "Hello"), start) }
+  expect not state.take_output(ann).text.contains("passed")
+
+  state.obey_agent("ann", command, start + 61s)
+  heard = state.take_output(ann).text
+  expect heard.contains("passed 3 bea\n") and not heard.contains("away")
 }
 
 // Bea answers and closes each chat at once. Ann does nothing, and her readers give up whenever they
