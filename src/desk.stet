@@ -267,8 +267,17 @@ pub data Assignment { reader: ClientId, agent: Text }
 
 // The lowest-numbered passed chat that can move to an agent who isn't `excused`, and to whom.
 pub fn Desk.next_move(self, excused: [Text], now: MonotonicTime) -> Assignment? {
+  // Many readers have the same turn, and it's costly to ask every agent about each of them.
+  var unwanted_turns = Set<Duration>()
   for reader in @move_candidates() {
+    target = @pass_of(reader) else continue
+    turn = @reader_pace(reader).quick_turn()
+    if unwanted_turns.has(turn) { continue }
     if @taker_of(reader, excused, now) is some(agent) { return Assignment { reader, agent } }
+
+    // His own agent wasn't asked, and she might take a colleague's reader.
+    own = @agents.at(@agent_of.at(reader))
+    if target is :anyone and not own.has_room(turn, @policy, now) { unwanted_turns.add(turn) }
   }
 
   none

@@ -90,3 +90,29 @@ test "an agent with four slow typists gets the reader, and not one with a single
   desk.add_reader(6)
   expect desk.assign_all(at(end)) == "6:bea"
 }
+
+test "a passed chat that only its own agent has room for doesn't hold up one just like it" {
+  var desk = desk_with(["ann", "bea"], 2)
+  expect desk.assign_all(at(0s)) == "1:ann 2:bea"
+  desk.finish_shift("bea")
+  for reader in 1..=2 { desk.pass(reader, :anyone) }
+  expect desk.next_move([], at(0s)) == Assignment { reader: 2, agent: "ann" }
+}
+
+test "a quick reader whom nobody has room for doesn't hold up a slow one" {
+  var desk = desk_with(["ann"], 2)
+  _ = desk.assign_all(at(0s))
+  end = desk.play_chats([2], start: 0s, reader_turn: 10m, agent_turn: 20s)
+  desk.finish_shift("ann")
+
+  // Bea takes 20 s over a turn. Her three readers are all expected in five minutes, and a quick
+  // reader would be writing then too.
+  desk.add_agent("bea", at(end))
+  desk.start_shift("bea")
+  for reader in 3..=5 { desk.add_reader(reader) }
+  expect desk.assign_all(at(end)) == "3:bea 4:bea 5:bea"
+  for reader in 3..=5 { desk.agent_wrote_to(reader, at(end + (reader - 2) * 20s)) }
+
+  for reader in 1..=2 { desk.pass(reader, :anyone) }
+  expect desk.next_move([], at(end + 20m)) == Assignment { reader: 2, agent: "bea" }
+}

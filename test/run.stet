@@ -94,7 +94,8 @@ fn Client.hear(edit self, start: Str) -> Text {
   line.strip_prefix(start) else panic("expected {start}, but heard {line}")
 }
 
-// One agent is given the most chats that she can have, each with the longest transcript.
+// One agent is given the most chats that she can have, each with the longest transcript, and passes
+// them all to a colleague.
 fn hand_over_full_transcripts(port: net.Port) {
   longest = "x".repeat(2_048 - "say ".size)
   var readers = List<Client>()
@@ -111,16 +112,43 @@ fn hand_over_full_transcripts(port: net.Port) {
   var agent = dial(port, "agent {token("a0")}")
   agent.say("ready")
   _ = agent.hear("shift working")
+  agent.hear_full_chats(longest)
   for chat in 1..=chats_per_agent {
-    _ = agent.hear("open {chat} Rita")
-    for _ in 0..transcript_lines { _ = agent.hear("earlier {chat} reader {longest}") }
+    agent.say("pass {chat} *")
+    _ = agent.hear("passing {chat} *")
   }
+
+  agent.say("finish")
+  _ = agent.hear("shift finishing")
+  var colleague = dial(port, "agent {token("a1")}")
+  colleague.say("ready")
+  _ = colleague.hear("shift working")
+  colleague.hear_full_chats(longest)
+  for chat in 1..=chats_per_agent { _ = agent.hear("passed {chat} a1") }
+
+  // The colleague is at her quota, so one more chat stays where it is.
+  last = chats_per_agent + 1
+  agent.say("ready\npass {last} a1\nkeep {last}")
+  for line in ["shift over", "shift working"] { _ = agent.hear(line) }
+  _ = agent.hear("open {last} Rita")
+  for _ in 0..transcript_lines { _ = agent.hear("earlier {last} ") }
+  _ = agent.hear("passing {last} a1")
+  _ = agent.hear("kept {last}")
 
   agent.say("quit")
   _ = agent.hear("bye quit")
+  colleague.say("quit")
+  _ = colleague.hear("bye quit")
   for edit reader in readers {
     reader.say("quit")
     while reader.hear("") != "bye quit" {}
+  }
+}
+
+fn Client.hear_full_chats(edit self, line: Str) {
+  for chat in 1..=chats_per_agent {
+    _ = @hear("open {chat} Rita")
+    for _ in 0..transcript_lines { _ = @hear("earlier {chat} reader {line}") }
   }
 }
 
