@@ -219,6 +219,9 @@ pub fn Agent.take_reader(
     }
   }
 
+  // His measured turns come with him.
+  claim if result { identical(@reader_pace(reader), reader_pace) }
+
   // His wait begins as the chat opens, and nobody else's changes.
   claim if result { @has_fresh_wait(reader, now) and @last_assigned == now }
   claim every id: ClientId { id == reader or @wait_of(id) == (old self).wait_of(id) }
@@ -229,6 +232,13 @@ pub fn Agent.take_reader(
   projected = projection.next_delay(@replies_with_another(reader_turn, policy, now), @chats.size)
   @chats.push(Chat(reader, reader_pace, guess.agent_turn, projected, now))
   @last_assigned = now
+  prove @rhythms(now) == (old self).rhythms(now) + [guess]
+  prove @coming_replies(now) == (old self).replies_with_another(reader_turn, policy, now)
+  prove every at, chat in @chats {
+    if chat.turn is :agent { @rhythms(now)[at].asks_at == chat.turn_began - now }
+  }
+
+  prove every rhythm in @rhythms(now) { -rhythm.asks_at <= policy.limit }
   true
 }
 

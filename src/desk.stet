@@ -8,6 +8,8 @@ import ./pace { Pace }
 // Whom a chat is passed to.
 pub type Target = anyone | agent(name: Text)
 
+pub spec fn Target.includes(self, name: Text) -> Bool { self is :anyone or self == :agent(name) }
+
 pub type Desk {
   pub readonly policy: Policy,
   pub readonly agents: Table<Text, Agent> = Table(),
@@ -49,8 +51,8 @@ pub type Desk {
     }
   }
 
-  // Only `assign_next` gives a reader to an agent.
-  claim every pub method except [assign_next] {
+  // Only these give a reader to an agent.
+  claim every pub method except [assign_next, move_chat] {
     every id: ClientId {
       @agent_of.get(id) is none or @agent_of.get(id) == (old @agent_of).get(id)
     }
@@ -59,6 +61,7 @@ pub type Desk {
   // Only these begin or end a wait. Nothing else can change its start or its projection.
   claim every pub method except [
     assign_next,
+    move_chat,
     reader_wrote,
     agent_wrote_to,
     remove_reader,
@@ -78,6 +81,13 @@ pub type Desk {
   claim every pub method except [mark_away_if_absent] {
     every name: Text {
       if @is_away(name) { (old self).is_away(name) }
+    }
+  }
+
+  // Only `pass` adds or changes a pass.
+  claim every pub method except [pass] {
+    every id: ClientId {
+      not @passes.has(id) or @passes.get(id) == (old @passes).get(id)
     }
   }
 
@@ -101,7 +111,39 @@ pub spec fn Desk.is_away(self, name: Str) -> Bool { @agents.get(name)?.shift == 
 
 // Whether the agent is to become away if the reader gives up or is moved now.
 pub spec fn Desk.seems_absent(self, name: Str, reader: ClientId, now: MonotonicTime) -> Bool {
+  opaque
+
+  claim result
+    == (@agent_of.get(reader) == name
+      and @is_working(name)
+      and @wait_of(reader) is some(wait)
+      and now - wait.began > @policy.limit
+      and @agents.get(name)?.last_command is some(last)
+      and now - last > @policy.limit)
+
   @agents.get(name) is some(one) and one.seems_absent(reader, @policy.limit, now)
+}
+
+// Whether she's working, and would still be whichever of her readers left her now.
+pub spec fn Desk.is_present(self, name: Str, now: MonotonicTime) -> Bool {
+  opaque
+
+  claim if result { @is_working(name) }
+
+  @is_working(name) and every id: ClientId { not @seems_absent(name, id, now) }
+}
+
+// Whether the reader has the same agent, if any, and the same wait.
+pub spec fn Desk.keeps_place(self, earlier: Desk, reader: ClientId) -> Bool {
+  @agent_of.get(reader) == earlier.agent_of.get(reader)
+    and @wait_of(reader) == earlier.wait_of(reader)
+}
+
+pub spec fn Desk.keeps_shifts(self, earlier: Desk) -> Bool {
+  every name: Text {
+    @agents.get(name)?.shift == earlier.agents.get(name)?.shift
+      and @agents.get(name)?.last_command == earlier.agents.get(name)?.last_command
+  }
 }
 
 pub spec fn Desk.keeps_projections(self, earlier: Desk) -> Bool {
@@ -139,7 +181,8 @@ pub fn Desk.remove_reader(edit self, reader: ClientId, now: MonotonicTime) {
     @has_reader(id) == ((old self).has_reader(id) and id != reader)
   }
 
-  claim every id: ClientId { id == reader or @wait_of(id) == (old self).wait_of(id) }
+  claim every id: ClientId { id == reader or @keeps_place(old self, id) }
+  claim @keeps_shifts(old self)
 
   if @agent_of.get(reader) is some(name) {
     @agents.at_to_edit(name).close_chat(reader, now)
@@ -162,7 +205,11 @@ pub fn Desk.remove_agent(edit self, name: Str, now: MonotonicTime) {
     @agents.has(other) == ((old @agents).has(other) and other != name)
   }
 
-  // Other agents' chats go on as they were.
+  // Other agents and their chats go on as they were.
+  claim every other: Text {
+    other == name or identical(@agents.get(other), (old @agents).get(other))
+  }
+
   claim every id: ClientId {
     if (old @agent_of).get(id) != name {
       @agent_of.get(id) == (old @agent_of).get(id) and @wait_of(id) == (old self).wait_of(id)
@@ -171,6 +218,9 @@ pub fn Desk.remove_agent(edit self, name: Str, now: MonotonicTime) {
 
   while @agents.at(name).chats.first()?.reader is some(reader) {
     invariant every other: Text { @agents.has(other) == (old @agents).has(other) }
+    invariant every other: Text {
+      other == name or identical(@agents.get(other), (old @agents).get(other))
+    }
 
     @remove_reader(reader, now)
     @add_reader(reader)
@@ -199,6 +249,10 @@ pub fn Desk.note_command(edit self, name: Str, now: MonotonicTime) {
   claim @agents.get(name)?.last_command == now
   claim @keeps_projections(old self)
   claim every other: Text {
+    other == name or identical(@agents.get(other), (old @agents).get(other))
+  }
+
+  claim every other: Text {
     @agents.has(other) == (old @agents).has(other)
       and @is_working(other) == (old self).is_working(other)
   }
@@ -211,6 +265,10 @@ pub fn Desk.note_command(edit self, name: Str, now: MonotonicTime) {
 pub fn Desk.mark_away_if_absent(edit self, reader: ClientId, now: MonotonicTime) -> Bool {
   claim every name: Text {
     @is_away(name) == ((old self).is_away(name) or (old self).seems_absent(name, reader, now))
+  }
+
+  claim every name: Text {
+    if (old self).could_take(name, reader, now) { @could_take(name, reader, now) }
   }
 
   name = @agent_of.get(reader) else return false
@@ -246,6 +304,12 @@ pub fn Desk.keep(edit self, reader: ClientId) { @passes.remove(reader) }
 
 // Whom the chat counts as passed to. A reader who is waiting for an absent agent may go to anyone.
 pub fn Desk.pass_of(self, reader: ClientId) -> Target? {
+  claim if @agent_of.get(reader) is some(name) and @is_away(name) and @wait_of(reader) is not none {
+    result == :anyone
+  } else {
+    result == @passes.get(reader)
+  }
+
   agent = @agents.at(try @agent_of.get(reader))
   if agent.shift is :away and agent.owes_reply(reader) { return :anyone }
   @passes.get(reader)
@@ -253,23 +317,90 @@ pub fn Desk.pass_of(self, reader: ClientId) -> Target? {
 
 // The chats that may count as passed, in order. One may be listed twice.
 fn Desk.move_candidates(self) -> List<ClientId> {
+  claim result.is_sorted()
+  claim every id: ClientId { @pass_of(id) is none or result.has(id) }
+
+  (@chats_with_passes() + @unattended_chats()).sorted()
+}
+
+fn Desk.chats_with_passes(self) -> List<ClientId> {
+  claim every id: ClientId { result.has(id) or not @passes.has(id) }
+
+  @passes.keys()
+}
+
+fn Desk.unattended_chats(self) -> List<ClientId> {
+  claim every id: ClientId {
+    if @agent_of.get(id) is some(name) and @is_away(name) { result.has(id) }
+  }
+
   away = @agents.keys_where((_, one) => one.shift is :away)
-  unattended = away.flat_map(name => @agents.at(name).chats.map(chat => chat.reader))
-  (@passes.keys() + unattended).sorted()
+  prove every name: Text {
+    if @agents.get(name) is some(one) and one.shift is :away { away.has(name) }
+  }
+
+  chats = away.flat_map(name => @agents.at(name).chats.map(chat => chat.reader))
+  prove every name in away {
+    every chat in @agents.at(name).chats { chats.has(chat.reader) }
+  }
+
+  chats
 }
 
 // The chats whose passes name the agent, in order.
 pub fn Desk.passes_to(self, name: Str) -> List<ClientId> {
-  @passes.keys_where((_, target) => target is :agent(named) and named == name).sorted()
+  claim every id: ClientId { result.has(id) == (@passes.get(id) == :agent(name)) }
+
+  chats = @passes.keys_where((_, target) => target == :agent(name))
+  prove every id: ClientId { chats.has(id) == (@passes.get(id) == :agent(name)) }
+  chats.sorted()
 }
 
 pub data Assignment { reader: ClientId, agent: Text }
 
+// Whether the chat counts as passed to the agent, and she has room for its reader's own turns.
+pub spec fn Desk.could_take(self, name: Text, reader: ClientId, now: MonotonicTime) -> Bool {
+  opaque
+  target = @pass_of(reader) else return false
+  target.includes(name)
+    and @agent_of.get(reader) != name
+    and @agents.get(name) is some(one)
+    and one.has_room(@reader_pace(reader).quick_turn(), @policy, now)
+}
+
 // The lowest-numbered passed chat that can move to an agent who isn't `excused`, and to whom.
 pub fn Desk.next_move(self, excused: [Text], now: MonotonicTime) -> Assignment? {
+  claim if result is some(move) {
+    @could_take(move.agent, move.reader, now) and not excused.has(move.agent)
+  }
+
+  claim every id: ClientId {
+    every name: Text {
+      if @could_take(name, id, now) and not excused.has(name) {
+        result is some(move) and move.reader <= id
+      }
+    }
+  }
+
+  // With `*`, he goes to the colleague who has most room for him.
+  claim if result is some(move) { @is_usual_choice(move.agent, move.reader, excused, now) }
+
   // Many readers have the same turn, and it's costly to ask every agent about each of them.
   var unwanted_turns = Set<Duration>()
-  for reader in @move_candidates() {
+  candidates = @move_candidates()
+  for at, reader in candidates {
+    invariant every id in candidates[..at] {
+      every name: Text { excused.has(name) or not @could_take(name, id, now) }
+    }
+
+    invariant every turn: Duration {
+      every name: Text {
+        if unwanted_turns.has(turn) and @agents.get(name) is some(one) {
+          excused.has(name) or not one.has_room(turn, @policy, now)
+        }
+      }
+    }
+
     target = @pass_of(reader) else continue
     turn = @reader_pace(reader).quick_turn()
     if unwanted_turns.has(turn) { continue }
@@ -284,6 +415,14 @@ pub fn Desk.next_move(self, excused: [Text], now: MonotonicTime) -> Assignment? 
 }
 
 fn Desk.taker_of(self, reader: ClientId, excused: [Text], now: MonotonicTime) -> Text? {
+  claim if result is some(name) {
+    @could_take(name, reader, now) and not excused.has(name)
+  } else {
+    every name: Text { excused.has(name) or not @could_take(name, reader, now) }
+  }
+
+  claim if result is some(name) { @is_usual_choice(name, reader, excused, now) }
+
   target = try @pass_of(reader)
   reader_turn = @reader_pace(reader).quick_turn()
   ruled_out = excused + [@agent_of.at(reader)]
@@ -296,21 +435,57 @@ fn Desk.taker_of(self, reader: ClientId, excused: [Text], now: MonotonicTime) ->
   name
 }
 
+spec fn Desk.is_usual_choice(
+  self,
+  name: Text,
+  reader: ClientId,
+  excused: [Text],
+  now: MonotonicTime,
+) -> Bool {
+  own = @agent_of.get(reader) else return false
+  @pass_of(reader) != :anyone
+    or @is_roomiest(name, @reader_pace(reader).quick_turn(), excused + [own], now)
+}
+
 fn Desk.reader_pace(self, reader: ClientId) -> Pace {
   @agents.at(@agent_of.at(reader)).reader_pace(reader)
 }
 
 // Closes the reader's chat and opens it with an agent who has room, keeping his measured turns.
 pub fn Desk.move_chat(edit self, reader: ClientId, to: Str, now: MonotonicTime) {
-  pace = @reader_pace(reader)
+  proved require @could_take(to, reader, now)
+
+  // It moves that reader and nobody else, and his pass is used up.
+  claim @agent_of.get(reader) == to and not @passes.has(reader)
+  claim every id: ClientId { id == reader or @agent_of.get(id) == (old @agent_of).get(id) }
+  claim every id: ClientId { id == reader or @passes.get(id) == (old @passes).get(id) }
+  claim @keeps_shifts(old self)
+
+  // She's working, and the projected reply times for all of her chats stay within the limit.
+  claim @is_present(to, now)
+  claim every reply in @agents.at(to).coming_replies(now) {
+    reply.sent_at - reply.asked_at <= @policy.limit
+  }
+
+  // He keeps his measured turns. A new wait begins for him, and nobody else's changes.
+  claim identical(@reader_pace(reader), (old self).reader_pace(reader))
+  claim @has_fresh_wait(reader, now)
+  claim every id: ClientId { id == reader or @wait_of(id) == (old self).wait_of(id) }
+
+  measured = @reader_pace(reader)
   @agents.at_to_edit(@agent_of.at(reader)).close_chat(reader, now)
-  _ = @agents.at_to_edit(to).take_reader(reader, pace, @policy, now)
+  _ = @agents.at_to_edit(to).take_reader(reader, measured, @policy, now)
   @agent_of.put(reader, to)
   @passes.remove(reader)
 }
 
 // Gives the first reader in the line to an agent, if one has room and isn't `excused`.
 pub fn Desk.assign_next(edit self, excused: [Text], now: MonotonicTime) -> Assignment? {
+  // An agent who could take a passed chat isn't given someone from the line instead.
+  proved require every id: ClientId {
+    every name: Text { excused.has(name) or not @could_take(name, id, now) }
+  }
+
   // It moves the reader that it says, and nobody else.
   claim every id: ClientId {
     if result is some(made) and id == made.reader {
@@ -320,6 +495,7 @@ pub fn Desk.assign_next(edit self, excused: [Text], now: MonotonicTime) -> Assig
     }
   }
 
+  claim if result is none { identical(self, old self) }
   claim if result is some(made) { not (old @agent_of).has(made.reader) }
 
   // He was waiting, and nobody who dialed in before him still is.
@@ -329,8 +505,8 @@ pub fn Desk.assign_next(edit self, excused: [Text], now: MonotonicTime) -> Assig
 
   // An agent who is finishing her shift gets nobody new.
   claim if result is some(made) { (old @agents).at(made.agent).shift is :working }
-  claim every name: Text { @is_working(name) == (old self).is_working(name) }
-  claim every name: Text { @is_away(name) == (old self).is_away(name) }
+  claim if result is some(made) { @is_present(made.agent, now) }
+  claim @keeps_shifts(old self)
 
   // The projected reply times for all of that agent's chats stay within the limit.
   claim if result is some(made) {
@@ -361,10 +537,8 @@ pub fn Desk.assign_next(edit self, excused: [Text], now: MonotonicTime) -> Assig
 
   reader = try @line.first()
   name = try @roomiest_agent(@policy.reader_turn, excused, now)
-  if not @agents.at_to_edit(name).take_reader(reader, Pace(@policy.reader_turn), @policy, now) {
-    return none
-  }
-
+  if not @agents.at(name).has_room(@policy.reader_turn, @policy, now) { return none }
+  _ = @agents.at_to_edit(name).take_reader(reader, Pace(@policy.reader_turn), @policy, now)
   @agent_of.put(reader, name)
   _ = @line.remove(0)
   Assignment { reader, agent: name }

@@ -10,7 +10,11 @@ pub type Pace { pub readonly turns: List<Duration>, pub readonly last_number: In
   where 1 <= turns.size <= turns_kept
 
 // The guess counts as a turn until real ones push it out.
-pub fn Pace.new(guess: Duration) -> Pace { Pace { turns: [guess] } }
+pub fn Pace.new(guess: Duration) -> Pace {
+  claim result.quick_turn() == guess
+
+  Pace { turns: [guess] }
+}
 
 pub fn Pace.record(edit self, turn: Duration) {
   @turns = @turns.last_items(turns_kept - 1) + [turn]

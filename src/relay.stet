@@ -64,12 +64,33 @@ pub type Relay {
     }
   }
 
-  // Only a reader's leaving makes an agent away, and each of these claims just when.
-  claim every pub method except [obey_reader, disconnect] { @sends_nobody_away(old self) }
+  // Only a reader's leaving or moving makes an agent away, and each of these claims just when.
+  claim every pub method except [
+    connect_reader,
+    connect_agent,
+    obey_reader,
+    obey_agent,
+    obey_supervisor,
+    disconnect,
+    look_for_room,
+  ] { @sends_nobody_away(old self) }
 
   // These are the only ways for a wait to end, and each claims to report it.
-  claim every pub method except [obey_reader, obey_agent, connect_agent, disconnect] {
+  claim every pub method except [
+    connect_reader,
+    connect_agent,
+    obey_reader,
+    obey_agent,
+    obey_supervisor,
+    disconnect,
+    look_for_room,
+  ] {
     every id: ClientId { @keeps_wait(old self, id) }
+  }
+
+  // Only the staff's commands add a pass, and each of these claims which.
+  claim every pub method except [obey_agent, obey_supervisor] {
+    every id: ClientId { @adds_no_pass(old self, id) }
   }
 
   // A supervisor is one until her connection ends.
@@ -144,7 +165,8 @@ spec fn Relay.may_hear(self, client: ClientId, notice: Notice) -> Bool {
     :moved(_, chat, to) => @supervisors.has(client) and @desk.agent_of.get(chat) == to
     :passing(chat, target) => @desk.passes.get(chat) == target
     :kept(chat) => not @desk.passes.has(chat)
-    :welcome(_) | :error(_) | :bye(_) | :shift(_) | :shift_over | :closed(_) | :board(_) => true
+    :board(rows) => any now: MonotonicTime { rows == board.rows(@desk, @scorecards, now) }
+    :welcome(_) | :error(_) | :bye(_) | :shift(_) | :shift_over | :closed(_) => true
   }
 }
 
@@ -166,9 +188,18 @@ spec fn Relay.keeps_chat(self, earlier: Relay, chat: ClientId) -> Bool {
     and @lines_of(chat) == earlier.lines_of(chat)
 }
 
-// Whether the chat, if it was open, still has the same agent.
-spec fn Relay.keeps_agent(self, earlier: Relay, chat: ClientId) -> Bool {
-  not earlier.desk.agent_of.has(chat) or @desk.agent_of.get(chat) == earlier.desk.agent_of.get(chat)
+// Whether the chat, if it was open, still has the same agent, or one to whom it counted as passed.
+spec fn Relay.keeps_agent_unless_passed(self, earlier: Relay, chat: ClientId) -> Bool {
+  was = earlier.desk.agent_of.get(chat) else return true
+  name = @desk.agent_of.get(chat) else return false
+  name == was
+    or (earlier.desk.passes.get(chat) is some(target) and target.includes(name))
+    or (@desk.is_away(was) and earlier.desk.wait_of(chat) is not none)
+}
+
+// Whether the chat has no pass that it didn't have before.
+spec fn Relay.adds_no_pass(self, earlier: Relay, chat: ClientId) -> Bool {
+  not @desk.passes.has(chat) or @desk.passes.get(chat) == earlier.desk.passes.get(chat)
 }
 
 // Whether the chat's agent, if it has a new one, is working.
@@ -177,18 +208,25 @@ spec fn Relay.stays_or_goes_to_worker(self, earlier: Relay, chat: ClientId) -> B
   earlier.desk.agent_of.get(chat) == name or @desk.is_working(name)
 }
 
+// Whether her last command is as it was, and so is her shift unless she's now away.
+spec fn Relay.keeps_shift_unless_away(self, earlier: Relay, name: Text) -> Bool {
+  @desk.agents.get(name)?.last_command == earlier.desk.agents.get(name)?.last_command
+    and (@desk.is_away(name)
+      or @desk.agents.get(name)?.shift == earlier.desk.agents.get(name)?.shift)
+}
+
 spec fn Relay.sends_nobody_away(self, earlier: Relay) -> Bool {
   every name: Text {
     if @desk.is_away(name) { earlier.desk.is_away(name) }
   }
 }
 
-// Whether the reader's leaving has made his agent away if she seemed absent, and nobody else.
-spec fn Relay.heeds_absence(self, earlier: Relay, reader: ClientId, now: MonotonicTime) -> Bool {
-  every name: Text {
-    @desk.is_away(name)
-      == (earlier.desk.is_away(name) or earlier.desk.seems_absent(name, reader, now))
-  }
+// Whether she has become away if a reader left her while she seemed absent, and not otherwise.
+spec fn Relay.heeds_absence(self, earlier: Relay, name: Text, now: MonotonicTime) -> Bool {
+  @desk.is_away(name)
+    == (earlier.desk.is_away(name) or any id: ClientId {
+      earlier.desk.seems_absent(name, id, now) and @desk.agent_of.get(id) != name
+    })
 }
 
 spec fn Relay.adds_line(self, earlier: Relay, chat: ClientId, line: Line) -> Bool {
@@ -208,9 +246,7 @@ pub fn Relay.refuse(edit self, client: ClientId, refusal: Refusal) {
 pub fn Relay.disconnect(edit self, client: ClientId, role: Role, now: MonotonicTime) {
   claim every id: ClientId { id == client or @keeps_chat(old self, id) }
   claim every id in old @supervisors { id == client or @supervisors.has(id) }
-  claim every id: ClientId {
-    @keeps_wait(old self, id) or (old self).is_reported(:unanswered, id, now)
-  }
+  claim every id: ClientId { @keeps_or_reports_wait(old self, id, now) }
 
   // Whoever had this connection is gone, and no other agent is signed out.
   claim if role is :reader { not @readers.has(client) }
@@ -219,10 +255,8 @@ pub fn Relay.disconnect(edit self, client: ClientId, role: Role, now: MonotonicT
     @agent_clients.get(name) == if role == :agent(name) and hers == client { none } else { hers }
   }
 
-  claim if role is :reader {
-    @heeds_absence(old self, client, now)
-  } else {
-    @sends_nobody_away(old self)
+  claim every name: Text {
+    not @agent_clients.has(name) or @heeds_absence(old self, name, now)
   }
 
   match role {
@@ -236,27 +270,86 @@ pub fn Relay.disconnect(edit self, client: ClientId, role: Role, now: MonotonicT
 
 // Moves passed chats, and takes from the line whenever none can move, until neither is possible.
 pub fn Relay.look_for_room(edit self, now: MonotonicTime) {
-  claim every id: ClientId { @keeps_agent(old self, id) }
-  claim every name: Text { @desk.is_working(name) == (old @desk).is_working(name) }
-  claim every name: Text { @desk.is_away(name) == (old @desk).is_away(name) }
-  claim @desk.line.is_empty() or every name: Text {
-    if @desk.agents.get(name) is some(one) {
-      @is_behind(name) or not one.has_room(@desk.policy.reader_turn, @desk.policy, now)
+  claim every id: ClientId { @stays_or_goes_to_worker(old self, id) }
+  claim every id: ClientId { @keeps_agent_unless_passed(old self, id) }
+  claim every id: ClientId { @keeps_or_reports_wait(old self, id, now) }
+  claim every id: ClientId { @adds_no_pass(old self, id) }
+  claim every name: Text { @heeds_absence(old self, name, now) }
+  claim every name: Text { @keeps_shift_unless_away(old self, name) }
+
+  claim @is_settled(now)
+
+  while @place_one(now) is not none {
+    // A chat is as it was, or has gone to an agent who won't lose it before this ends.
+    invariant every id: ClientId {
+      @desk.keeps_place(old @desk, id) or @is_placed(old self, id, now)
     }
+
+    invariant every id: ClientId {
+      @desk.keeps_place(old @desk, id) or (old self).is_reported(:unanswered, id, now)
+    }
+
+    invariant every id: ClientId { @adds_no_pass(old self, id) }
+    invariant every name: Text { @keeps_shift_unless_away(old self, name) }
+    invariant every name: Text { @heeds_absence(old self, name, now) }
+    invariant every id: ClientId { @keeps_agent_unless_passed(old self, id) }
+  }
+}
+
+// Returns the reader who was given a new agent, if anyone could be.
+fn Relay.place_one(edit self, now: MonotonicTime) -> ClientId? {
+  claim if result is none { @is_settled(now) }
+  claim if result is some(reader) {
+    @is_placed(old self, reader, now) and (old self).is_reported(:unanswered, reader, now)
   }
 
-  loop {
-    behind = @agents_behind()
-    if @desk.next_move(behind, now) is some(move) {
-      @move_chat(move.reader, move.agent, now)
-    } else {
-      made = @desk.assign_next(behind, now) else return
-      @introduce(made.reader, made.agent)
+  claim every name: Text {
+    if (old @desk).is_present(name, now) { @desk.is_present(name, now) }
+  }
+
+  claim every id: ClientId { id == result or @desk.keeps_place(old @desk, id) }
+  claim every id: ClientId { @keeps_agent_unless_passed(old self, id) }
+  claim every id: ClientId { @adds_no_pass(old self, id) }
+  claim every name: Text { @keeps_shift_unless_away(old self, name) }
+  claim every name: Text {
+    @desk.is_away(name)
+      == ((old @desk).is_away(name)
+        or (result is some(reader) and (old @desk).seems_absent(name, reader, now)))
+  }
+
+  behind = @agents_behind()
+  if @desk.next_move(behind, now) is some(move) {
+    @move_chat(move.reader, move.agent, now)
+    return move.reader
+  }
+
+  made = try @desk.assign_next(behind, now)
+  @introduce(made.reader, made.agent)
+  made.reader
+}
+
+// Whether the reader has a new agent, and no reason to move on from her.
+spec fn Relay.is_placed(self, earlier: Relay, reader: ClientId, now: MonotonicTime) -> Bool {
+  @desk.agent_of.get(reader) is some(name)
+    and earlier.desk.agent_of.get(reader) != name
+    and @desk.is_present(name, now)
+    and not @desk.passes.has(reader)
+}
+
+// Whether no passed chat could move, and no agent has room for a reader in the line.
+spec fn Relay.is_settled(self, now: MonotonicTime) -> Bool {
+  opaque
+  every name: Text {
+    if @desk.agents.get(name) is some(one) and not @is_behind(name) {
+      (@desk.line.is_empty() or not one.has_room(@desk.policy.reader_turn, @desk.policy, now))
+        and every id: ClientId { not @desk.could_take(name, id, now) }
     }
   }
 }
 
 fn Relay.introduce(edit self, reader: ClientId, name: Str) {
+  proved require @desk.agent_of.get(reader) == name and not @is_behind(name)
+
   agent = @agent_clients.at(name)
   @tell(agent, :open(reader, @readers.at(reader).name))
   @tell(reader, :agent(name))
@@ -287,6 +380,9 @@ pub fn Relay.connect_reader(edit self, name: ReaderName, now: MonotonicTime) -> 
     if (old @readers).has(id) { id < result }
   }
 
+  claim every id: ClientId { @keeps_or_reports_wait(old self, id, now) }
+  claim every agent: Text { @heeds_absence(old self, agent, now) }
+
   reader = @outboxes.open()
   @readers.put(reader, Reader { name })
   @desk.add_reader(reader)
@@ -300,9 +396,7 @@ pub fn Relay.connect_reader(edit self, name: ReaderName, now: MonotonicTime) -> 
 
 pub fn Relay.obey_reader(edit self, reader: ClientId, command: ReaderCommand, now: MonotonicTime) {
   claim every id: ClientId { id == reader or @keeps_chat(old self, id) }
-  claim every id: ClientId {
-    @keeps_wait(old self, id) or (old self).is_reported(:unanswered, id, now)
-  }
+  claim every id: ClientId { @keeps_or_reports_wait(old self, id, now) }
 
   // What he says is kept, and is passed to his agent if he has one.
   claim if succeeds and command is :say(text) {
@@ -323,7 +417,7 @@ pub fn Relay.obey_reader(edit self, reader: ClientId, command: ReaderCommand, no
   }
 
   claim if command is :quit {
-    not @readers.has(reader) and @heeds_absence(old self, reader, now)
+    not @readers.has(reader) and every name: Text { @heeds_absence(old self, name, now) }
   } else {
     @sends_nobody_away(old self)
   }
@@ -358,22 +452,23 @@ fn Relay.tell_place(edit self, reader: ClientId) {
 
 fn Relay.dismiss_reader(edit self, reader: ClientId, farewell: Farewell, now: MonotonicTime) {
   claim not @readers.has(reader)
-  claim if farewell is :quit {
-    @heeds_absence(old self, reader, now)
-  } else {
-    @sends_nobody_away(old self)
+  claim every name: Text {
+    if farewell is :quit or not (old @desk).seems_absent(name, reader, now) {
+      @heeds_absence(old self, name, now)
+    }
   }
+
+  claim every name: Text { @keeps_shift_unless_away(old self, name) }
 
   claim every name: Text {
     if @desk.is_working(name) { (old @desk).is_working(name) }
   }
 
   claim every id: ClientId { id == reader or @keeps_chat(old self, id) }
-  claim every id: ClientId { id == reader or @keeps_agent(old self, id) }
+  claim every id: ClientId { id == reader or @keeps_agent_unless_passed(old self, id) }
   claim every id: ClientId { @stays_or_goes_to_worker(old self, id) }
-  claim every id: ClientId {
-    @keeps_wait(old self, id) or (old self).is_reported(:unanswered, id, now)
-  }
+  claim every id: ClientId { @keeps_or_reports_wait(old self, id, now) }
+  claim every id: ClientId { @adds_no_pass(old self, id) }
 
   his_agent: Text? = @desk.agent_of.get(reader)
   if his_agent is some(name) { @report_wait(:unanswered, name, reader, now) }
@@ -385,6 +480,9 @@ fn Relay.dismiss_reader(edit self, reader: ClientId, farewell: Farewell, now: Mo
   name = his_agent else return
   @tell_agent(name, :closed(reader))
   @follow_up_lost_chat(name, went_away)
+  prove every id: ClientId { id == reader or @desk.keeps_place(old @desk, id) }
+  prove every id: ClientId { @adds_no_pass(old self, id) }
+  prove every other: Text { @keeps_shift_unless_away(old self, other) }
   @look_for_room(now)
 }
 
@@ -392,9 +490,10 @@ fn Relay.dismiss_reader(edit self, reader: ClientId, farewell: Farewell, now: Mo
 
 // A second connection replaces her first, which may have died without the relay noticing.
 pub fn Relay.connect_agent(edit self, name: Str, now: MonotonicTime) -> ClientId {
-  claim every id: ClientId {
-    @keeps_wait(old self, id) or (old self).is_reported(:unanswered, id, now)
-  }
+  claim every id: ClientId { @keeps_or_reports_wait(old self, id, now) }
+
+  claim not @desk.is_away(name)
+  claim every other: Text { other == name or @heeds_absence(old self, other, now) }
 
   if @agent_clients.has(name) { @dismiss_agent(name, :replaced, now) }
   client = @outboxes.open()
@@ -421,7 +520,7 @@ pub fn Relay.obey_agent(edit self, name: Str, command: AgentCommand, now: Monoto
   claim if fails { identical(self, old self) }
   claim every id: ClientId { id == chat_named(command) or @keeps_chat(old self, id) }
   claim every id: ClientId {
-    (old @desk).agent_of.get(id) == name or @keeps_agent(old self, id)
+    (old @desk).agent_of.get(id) == name or @keeps_agent_unless_passed(old self, id)
   }
 
   // What she says is kept, and is passed to its reader.
@@ -446,6 +545,18 @@ pub fn Relay.obey_agent(edit self, name: Str, command: AgentCommand, now: Monoto
   claim if succeeds and command is :close(chat) { not @readers.has(chat) }
   claim if command is :quit { not @agent_clients.has(name) }
 
+  // Only `pass` adds a pass, and just the one that it names. `keep` withdraws it.
+  claim every id: ClientId {
+    @adds_no_pass(old self, id)
+      or (@desk.passes.get(id) is some(target) and command == :pass(id, target))
+  }
+
+  claim if succeeds and command is :keep(chat) { not @desk.passes.has(chat) }
+
+  // A move that follows her command can make a colleague away, but never her.
+  claim every other: Text { other == name or @heeds_absence(old self, other, now) }
+  claim if @desk.is_away(name) { (old @desk).is_away(name) }
+
   // Any command that's accepted shows that she's there.
   claim if succeeds and command is not :quit { @desk.agents.get(name)?.last_command == now }
 
@@ -460,6 +571,14 @@ pub fn Relay.obey_agent(edit self, name: Str, command: AgentCommand, now: Monoto
 
   @check_command(name, command, now)
   @desk.note_command(name, now)  // This comes first, or a move that she causes could make her away.
+  prove every id: ClientId { @desk.keeps_place(old @desk, id) }
+  prove every other: Text {
+    every id: ClientId {
+      @desk.seems_absent(other, id, now)
+        == (other != name and (old @desk).seems_absent(other, id, now))
+    }
+  }
+
   match command {
     :ready => {
       @desk.start_shift(name)
@@ -515,10 +634,7 @@ fn Relay.carry_from_agent(edit self, name: Str, reader: ClientId, text: Str, now
     @keeps_wait(old self, id) or (old self).is_reported(:replied, id, now)
   }
 
-  claim @sends_nobody_away(old self)
-  claim every other: Text {
-    if @desk.is_working(other) { (old @desk).is_working(other) }
-  }
+  claim @desk.keeps_shifts(old @desk)
 
   @readers.at_to_edit(reader).transcript.add_from_agent(text)
   @report_wait(:replied, name, reader, now)
@@ -561,7 +677,11 @@ fn Relay.tell_if_shift_is_over(edit self, name: Str) {
 
 fn Relay.dismiss_agent(edit self, name: Str, farewell: Farewell, now: MonotonicTime) {
   claim not @agent_clients.has(name)
-  claim @sends_nobody_away(old self)
+  claim every other: Text {
+    other == name or @agent_clients.get(other) == (old @agent_clients).get(other)
+  }
+
+  claim every other: Text { other == name or @heeds_absence(old self, other, now) }
   claim every other: Text {
     if @desk.is_working(other) { (old @desk).is_working(other) }
   }
@@ -569,12 +689,11 @@ fn Relay.dismiss_agent(edit self, name: Str, farewell: Farewell, now: MonotonicT
   claim every id: ClientId { @keeps_chat(old self, id) }
   claim every id: ClientId { @stays_or_goes_to_worker(old self, id) }
   claim every id: ClientId {
-    (old @desk).agent_of.get(id) == name or @keeps_agent(old self, id)
+    (old @desk).agent_of.get(id) == name or @keeps_agent_unless_passed(old self, id)
   }
 
-  claim every id: ClientId {
-    @keeps_wait(old self, id) or (old self).is_reported(:unanswered, id, now)
-  }
+  claim every id: ClientId { @keeps_or_reports_wait(old self, id, now) }
+  claim every id: ClientId { @adds_no_pass(old self, id) }
 
   stranded = @desk.agents.at(name).chats.map(chat => chat.reader)
   prove every id: ClientId { stranded.has(id) == (@desk.agent_of.get(id) == name) }
@@ -590,6 +709,17 @@ fn Relay.dismiss_agent(edit self, name: Str, farewell: Farewell, now: MonotonicT
   @agent_clients.remove(name)
   for reader in stranded { @tell_place(reader) }
   @lapse_passes_to(name)
+  prove every other: Text {
+    other == name or identical(@desk.agents.get(other), (old @desk).agents.get(other))
+  }
+
+  prove every other: Text {
+    every id: ClientId {
+      other == name
+        or @desk.seems_absent(other, id, now) == (old @desk).seems_absent(other, id, now)
+    }
+  }
+
   @look_for_room(now)
 }
 
@@ -610,22 +740,44 @@ pub fn Relay.obey_supervisor(
   command: SupervisorCommand,
   now: MonotonicTime,
 ) {
-  // The board is made without the readers' table, which holds all that was said.
-  claim before Outboxes.tell(_, to, notice) {
-    if command is :board | :quit {
-      to == client
-        and (notice is :bye(_)
-          or (notice is :board(rows) and rows == board.rows(old @desk, old @scorecards, now)))
-    }
+  // She can pass or keep any open chat, and a refusal changes nothing.
+  claim if command is :pass(chat, _) | :keep(chat) and not (old @desk).agent_of.has(chat) {
+    fails Refusal.no_such_chat
+  } else if command is :pass(chat, target) and (old self).is_unavailable(target, chat) {
+    fails Refusal.not_available
+  } else {
+    succeeds
   }
 
+  claim if fails { identical(self, old self) }
+  claim every id: ClientId { @keeps_or_reports_wait(old self, id, now) }
+
+  // Only `pass` adds a pass, and just the one that it names. `keep` withdraws it.
+  claim every id: ClientId {
+    @adds_no_pass(old self, id)
+      or (@desk.passes.get(id) is some(target) and command == :pass(id, target))
+  }
+
+  claim if succeeds and command is :keep(chat) { not @desk.passes.has(chat) }
+
+  // Her commands aren't an agent's, so they don't show that anyone is there.
+  claim every name: Text { @heeds_absence(old self, name, now) }
+  claim every name: Text { @keeps_shift_unless_away(old self, name) }
+
   match command {
-    :board => @tell(client, :board(board.rows(@desk, @scorecards, now)))
+    :board => @show_board(client, now)
     :pass(chat, target) => {
       @check_is_open(chat)
       @check_target(chat, target)
       @pass_chat(chat, target)
       @tell(client, :passing(chat, target))
+      prove every id: ClientId { @desk.keeps_place(old @desk, id) }
+      prove every name: Text {
+        every id: ClientId {
+          @desk.seems_absent(name, id, now) == (old @desk).seems_absent(name, id, now)
+        }
+      }
+
       @look_for_room(now)
     }
     :keep(chat) => {
@@ -635,6 +787,15 @@ pub fn Relay.obey_supervisor(
     }
     :quit => @tell(client, :bye(:quit))
   }
+}
+
+fn Relay.show_board(edit self, client: ClientId, now: MonotonicTime) {
+  // The board is made without the readers' table, which holds all that was said.
+  claim before Outboxes.tell(_, to, notice) {
+    to == client and notice is :board(rows) and rows == board.rows(old @desk, old @scorecards, now)
+  }
+
+  @tell(client, :board(board.rows(@desk, @scorecards, now)))
 }
 
 fn Relay.check_is_open(self, chat: ClientId) {
@@ -676,6 +837,15 @@ spec fn Relay.keeps_wait(self, earlier: Relay, reader: ClientId) -> Bool {
   earlier.desk.wait_of(reader) is none or @desk.wait_of(reader) == earlier.desk.wait_of(reader)
 }
 
+spec fn Relay.keeps_or_reports_wait(
+  self,
+  earlier: Relay,
+  reader: ClientId,
+  now: MonotonicTime,
+) -> Bool {
+  @keeps_wait(earlier, reader) or earlier.is_reported(:unanswered, reader, now)
+}
+
 // Passes
 
 fn Relay.check_target(self, chat: ClientId, target: Target) {
@@ -699,10 +869,39 @@ fn Relay.keep_chat(edit self, chat: ClientId) {
 
 // Call it whenever the agent has stopped working.
 fn Relay.lapse_passes_to(edit self, name: Str) {
-  for chat in @desk.passes_to(name) { @keep_chat(chat) }
+  claim every id: ClientId {
+    asked = (old @desk).passes.get(id)
+    if asked == :agent(name) { not @desk.passes.has(id) } else { @desk.passes.get(id) == asked }
+  }
+
+  lapsed = @desk.passes_to(name)
+  for at, chat in lapsed {
+    invariant every id: ClientId {
+      if lapsed[..at].has(id) {
+        not @desk.passes.has(id)
+      } else {
+        @desk.passes.get(id) == (old @desk).passes.get(id)
+      }
+    }
+
+    @keep_chat(chat)
+  }
 }
 
 fn Relay.move_chat(edit self, reader: ClientId, to: Str, now: MonotonicTime) {
+  proved require @desk.could_take(to, reader, now) and not @is_behind(to)
+
+  claim @desk.agent_of.get(reader) == to and not @desk.passes.has(reader)
+  claim @desk.is_present(to, now)
+  claim (old self).is_reported(:unanswered, reader, now)
+  claim every id: ClientId { id == reader or @desk.keeps_place(old @desk, id) }
+  claim every id: ClientId { @adds_no_pass(old self, id) }
+  claim every name: Text { @keeps_shift_unless_away(old self, name) }
+  claim every name: Text {
+    @desk.is_away(name)
+      == ((old @desk).is_away(name) or (old @desk).seems_absent(name, reader, now))
+  }
+
   from: Text = @desk.agent_of.at(reader)
   @report_wait(:unanswered, from, reader, now)
   went_away = @desk.mark_away_if_absent(reader, now)
