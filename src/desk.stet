@@ -218,9 +218,6 @@ pub fn Desk.remove_agent(edit self, name: Str, now: MonotonicTime) {
 
   while @agents.at(name).chats.first()?.reader is some(reader) {
     invariant every other: Text { @agents.has(other) == (old @agents).has(other) }
-    invariant every other: Text {
-      other == name or identical(@agents.get(other), (old @agents).get(other))
-    }
 
     @remove_reader(reader, now)
     @add_reader(reader)

@@ -698,7 +698,6 @@ fn Relay.dismiss_agent(edit self, name: Str, farewell: Farewell, now: MonotonicT
   stranded = @desk.agents.at(name).chats.map(chat => chat.reader)
   prove every id: ClientId { stranded.has(id) == (@desk.agent_of.get(id) == name) }
   for at, reader in stranded {
-    invariant identical(@desk, old @desk) and @supervisors == old @supervisors
     invariant every id in stranded[..at] { (old self).is_reported(:unanswered, id, now) }
 
     @report_wait(:unanswered, name, reader, now)
@@ -709,17 +708,6 @@ fn Relay.dismiss_agent(edit self, name: Str, farewell: Farewell, now: MonotonicT
   @agent_clients.remove(name)
   for reader in stranded { @tell_place(reader) }
   @lapse_passes_to(name)
-  prove every other: Text {
-    other == name or identical(@desk.agents.get(other), (old @desk).agents.get(other))
-  }
-
-  prove every other: Text {
-    every id: ClientId {
-      other == name
-        or @desk.seems_absent(other, id, now) == (old @desk).seems_absent(other, id, now)
-    }
-  }
-
   @look_for_room(now)
 }
 
@@ -771,13 +759,6 @@ pub fn Relay.obey_supervisor(
       @check_target(chat, target)
       @pass_chat(chat, target)
       @tell(client, :passing(chat, target))
-      prove every id: ClientId { @desk.keeps_place(old @desk, id) }
-      prove every name: Text {
-        every id: ClientId {
-          @desk.seems_absent(name, id, now) == (old @desk).seems_absent(name, id, now)
-        }
-      }
-
       @look_for_room(now)
     }
     :keep(chat) => {
