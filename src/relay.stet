@@ -197,6 +197,10 @@ spec fn Relay.keeps_agent_unless_passed(self, earlier: Relay, chat: ClientId) ->
     or (@desk.is_away(was) and earlier.desk.wait_of(chat) is not none)
 }
 
+spec fn Relay.ends_no_chat(self, earlier: Relay) -> Bool {
+  every id: ClientId { @desk.agent_of.has(id) or not earlier.desk.agent_of.has(id) }
+}
+
 // Whether the chat has no pass that it didn't have before.
 spec fn Relay.adds_no_pass(self, earlier: Relay, chat: ClientId) -> Bool {
   not @desk.passes.has(chat) or @desk.passes.get(chat) == earlier.desk.passes.get(chat)
@@ -553,6 +557,9 @@ pub fn Relay.obey_agent(edit self, name: Str, command: AgentCommand, now: Monoto
 
   claim if succeeds and command is :keep(chat) { not @desk.passes.has(chat) }
 
+  // A pass never leaves a reader without an agent.
+  claim if command is :pass(_, _) | :keep(_) { @ends_no_chat(old self) }
+
   // A move that follows her command can make a colleague away, but never her.
   claim every other: Text { other == name or @heeds_absence(old self, other, now) }
   claim if @desk.is_away(name) { (old @desk).is_away(name) }
@@ -748,6 +755,9 @@ pub fn Relay.obey_supervisor(
 
   claim if succeeds and command is :keep(chat) { not @desk.passes.has(chat) }
 
+  // A pass never leaves a reader without an agent.
+  claim @ends_no_chat(old self)
+
   // Her commands aren't an agent's, so they don't show that anyone is there.
   claim every name: Text { @heeds_absence(old self, name, now) }
   claim every name: Text { @keeps_shift_unless_away(old self, name) }
@@ -839,6 +849,9 @@ spec fn Relay.is_unavailable(self, target: Target, chat: ClientId) -> Bool {
 }
 
 fn Relay.pass_chat(edit self, chat: ClientId, target: Target) {
+  claim @desk.passes.get(chat) == target
+  claim every id: ClientId { id == chat or @adds_no_pass(old self, id) }
+
   @desk.pass(chat, target)
   @tell_agent(@desk.agent_of.at(chat), :passing(chat, target))
 }
