@@ -43,7 +43,17 @@ For the first reader in the line, it plays each working agent's chats five minut
 
 The limit binds the projection, so a real reply can still be late. In simulated shifts with the defaults, an agent whose turns take about 20 seconds carries about two readers who answer in four seconds, or four who take four minutes, and about 19 in 20 of her replies are within the limit. More are late as her turns get closer to the limit: up to 15 in 100 if they take about 30 seconds, and over a third at 50.
 
-A working agent becomes away when a reader of hers quits or hangs up while waiting for her reply, and both his wait and the time since her last accepted command are longer than the limit. She then gets nobody new until she says `ready`. Her other chats, her measured turns and her record stay hers, and she can still answer, close or `finish`. The rule can be wrong both ways: a slow agent may be taken for absent, and readers who leave within the limit reveal nothing.
+A working agent becomes away when a reader of hers quits, hangs up or is moved to a colleague while waiting for her reply, and both his wait and the time since her last accepted command are longer than the limit. Any end of his connection is hanging up. She then gets nobody new until she says `ready`. Her measured turns and her record stay hers, as do her other chats until they move, and she can still use any command. The rule can be wrong both ways: a slow agent may be taken for absent, and readers who leave within the limit reveal nothing.
+
+## Passing a chat
+
+An agent can pass a chat of hers, and a supervisor any open chat, to a working colleague or to `*` for anyone. The pass waits until there's room, and meanwhile the chat is its agent's in every way. It lapses if the colleague stops working, signs out or signs in again.
+
+Room is judged as for a new reader, but by this reader's measured turns, which go with him. Whenever the relay looks for room, it first moves the passed chats that can move, lowest number first, and takes from the line only when none can.
+
+While an agent is away, each chat of hers whose reader is waiting counts as passed to `*`, whatever `pass` or `keep` has said. So if an agent has walked off and her readers are too patient to hang up, a supervisor can pass one who has waited longer than the limit. Once he has moved she's away, and the rest follow as there's room.
+
+A look makes one projection for each working agent and each different turn among the readers passed to `*`. One takes about a microsecond with the defaults, so a hundred such readers and a hundred agents cost about 10 ms, but thousands and a thousand would stall the relay.
 
 ## The protocol
 
@@ -53,7 +63,7 @@ A client's line is at most 2,048 bytes of printable UTF-8, and ends in LF or CR 
 |-|-|
 | > `say TEXT` | Writes to his agent, or leaves it for her if he has none yet |
 | `waiting PLACE` | He has joined the line, or is back in it because his agent left |
-| `agent NAME` | His chat is open |
+| `agent NAME` | His chat is open, or has moved to this agent |
 | `from NAME TEXT` | His agent wrote |
 
 | Agent | |
@@ -63,26 +73,33 @@ A client's line is at most 2,048 bytes of printable UTF-8, and ends in LF or CR 
 | > `say CHAT TEXT` | Writes to a reader |
 | > `nudge CHAT TEXT` | Writes to a reader who isn't waiting for her reply, without its counting as a turn. He gets it, and it's kept, just as with `say` |
 | > `close CHAT` | Ends a chat, and its reader's connection |
+| > `pass CHAT AGENT` | Asks that a chat move to that agent, or with `*` to any colleague. It replaces the chat's earlier pass |
+| > `keep CHAT` | Withdraws the pass, if there's one |
 | `shift working`, `shift finishing`, `shift over` | It's over when she's finishing and has no chats |
-| `shift away` | She's taken to be absent. It comes straight after `closed CHAT` |
+| `shift away` | She's taken to be absent. It comes straight after `closed` or `passed` |
 | `open CHAT NAME` | She has a new reader, who is waiting for her first line |
 | `earlier CHAT reader TEXT`, `earlier CHAT agent TEXT` | What was said before she came |
 | `from CHAT TEXT` | A reader wrote |
 | `closed CHAT` | She closed the chat, or its reader left |
+| `passing CHAT AGENT` | She or a supervisor has asked for this pass |
+| `kept CHAT` | She or a supervisor said `keep`, or the pass has lapsed |
+| `passed CHAT AGENT` | The chat has moved, and is no longer hers |
 
 | Supervisor | |
 |-|-|
 | `replied AGENT CHAT projected=S real=S` | A reader's wait ended in a reply |
-| `unanswered AGENT CHAT projected=S real=S` | The chat ended while he was waiting |
+| `unanswered AGENT CHAT projected=S real=S` | The chat ended or moved while he was waiting |
+| > `pass CHAT AGENT`, > `keep CHAT` | As an agent's, for any open chat. The `passing` or `kept` also goes to its agent |
+| `passed OLD_AGENT CHAT NEW_AGENT` | A chat has moved, and a new wait has begun |
 | > `board` | Asks for the rows below, which are followed by `end` |
 | `desk limit=S waiting=N` | How many readers are in the line |
 | `agent AGENT shift=… chats=N projected_worst=S with_another=S` | Her longest coming delay, as things are and with one more reader. Her shift is `arriving` until she's `ready`, and then `working`, `away` or `finishing` |
-| `chat AGENT CHAT turn=… reader_turn=S agent_turn=S projected=S real=S` | On the agent's turn, what was projected as the wait began, and the wait so far. On the reader's, the projection for his next wait |
+| `chat AGENT CHAT turn=… reader_turn=S agent_turn=S projected=S real=S` | On the agent's turn, what was projected as the wait began, and the wait so far. On the reader's, the projection for his next wait. If the chat counts as passed, the row ends in `passing=AGENT` or `passing=*` |
 | `record AGENT replies=N unanswered=N late=N projected_mean=S real_mean=S real_worst=S` | Her figures since the relay started. A wait is late if it was longer than `--limit`. The means are over replies only |
 
 Times are in seconds, or `-` if there's none.
 
-`error REASON` means that a command did nothing: `bad_command`, `too_long`, `no_such_chat`, `reply_first` for a nudge to a reader who is waiting for her reply, or `wait_for_reply` after 50 unanswered lines. `bye REASON` ends the connection: `quit`, `closed`, `replaced` (the agent signed in elsewhere), `bad_greeting`, `bad_token`, `try_later`, `too_slow`, `full`, `timeout` or `shutdown`.
+`error REASON` means that a command did nothing: `bad_command`, `too_long`, `no_such_chat`, `reply_first` for a nudge to a reader who is waiting for her reply, `not_available` for a pass to an agent who isn't working or already has the chat, or `wait_for_reply` after 50 unanswered lines. `bye REASON` ends the connection: `quit`, `closed`, `replaced` (the agent signed in elsewhere), `bad_greeting`, `bad_token`, `try_later`, `too_slow`, `full`, `timeout` or `shutdown`.
 
 ## What's proved, and what's tested
 
@@ -95,20 +112,29 @@ Proved, of assigning:
 - Every open chat has exactly one agent, who is signed in, and its reader isn't also in the line.
 - A reader or an agent who quits, or whose connection ends, keeps no chat or place in the line, and nor does a reader whose chat is closed. The end of an agent's old connection doesn't sign her new one out.
 - An agent who has said `finish`, is away, or hasn't started her shift gets nobody new until she says `ready`. That includes the moment when a reader's leaving makes her away.
-- An agent becomes away just when she's working, a reader who is waiting for her reply quits or his connection ends, and both his wait and the time since her last command are longer than the limit. Each accepted command of hers restarts that time, and a refused one doesn't. That nothing else restarts it, and that she's sent `shift away`, are only tested.
+- An agent becomes away just when she's working, a reader who is waiting for her reply quits, is moved or loses his connection, and both his wait and the time since her last command are longer than the limit. Each accepted command of hers restarts that time, before any move that it leads to. A refused one doesn't, and nor does a supervisor's. That nothing else restarts it, and that she's sent `shift away`, are only tested.
 - A reader stays in the line or in a chat, even if his agent leaves. Only a command of his or hers, or the end of his connection, can dismiss him. He's never taken from the line ahead of one who dialed in earlier.
+
+Proved, of passing:
+- A pass never leaves a reader without an agent, or with two.
+- A chat moves only to another agent who is working and isn't behind, and whose projected replies all stay within the limit. They're projected from the reader's measured turns, which he keeps. With `*` she's chosen as for a new reader.
+- When the relay looks for room, a chat changes agents only as its pass asked, or because its reader was waiting and its agent is away.
+- The lowest-numbered chat that can move does so first. Nobody is taken from the line while one could move, and none that could is left when the relay has looked.
+- Only `pass` adds a pass, and only the one that it names. `keep` withdraws it, and it's gone once the chat moves or ends, or its reader goes back into the line.
+- `pass` and `keep` are accepted for an agent's own chats, and from a supervisor for any open chat, unless the named agent isn't working or already has the chat. They're refused for any other chat, and a refusal changes nothing.
+- That an accepted pass is answered and then stays until there's room, and when it lapses, are only tested.
 
 Proved, of what's said:
 - A `from` or `earlier` line holds words of that chat, and is addressed only to its reader or to the agent who has it now. No connection stands for two people.
 - An accepted `say` or `nudge` is added to the chat's last 50 lines, and addressed to the other side if the chat is open. A reader's is refused only after 50 unanswered lines.
-- An agent's `say` or `close` is accepted for any chat of hers. So is a `nudge`, unless its reader is waiting for her reply, when it changes nothing and is refused with `reply_first`. For any other chat they change nothing, and the refusal is always `no_such_chat`. No command of hers takes a chat from another agent.
+- An agent's `say` or `close` is accepted for any chat of hers. So is a `nudge`, unless its reader is waiting for her reply, when it changes nothing and is refused with `reply_first`. For any other chat they change nothing, and the refusal is always `no_such_chat`. No command of hers takes a chat from another agent, unless that chat counts as passed.
 - A nudge begins or ends no wait, and changes no agent's measured turns or projected replies, with or without another reader.
-- `waiting` gives the reader's true place, and `agent` and `open` name the right people.
+- `waiting` gives the reader's true place, and `agent` and `open` name the right people. `passed` names the chat's new agent.
 - A client's commands run only in its own name and role. A token yields a name only if the token check accepted it for that role.
 - The board is made without access to what was said.
 
 Proved, of what supervisors are told:
-- A wait begins as the chat opens or with the reader's first unanswered line, and the agent's next `say` ends it. It keeps the delay that was projected as it began.
+- A wait begins as the chat opens or moves, or with the reader's first unanswered line, and the agent's next `say` ends it. It keeps the delay that was projected as it began.
 - However a wait ends, a report of that projection and of the real time is addressed to every supervisor.
 - A recorded wait is late just if it was longer than the desk's limit. The counts in an agent's record never go down.
 
@@ -121,7 +147,7 @@ The proofs take as given the clock, the estimated turns, when each reader is exp
 Only tested:
 - Against a plain model that works out every line of generated days: timing the turns and estimating from them, how notices are worded, that none is repeated or left out, the board, and the rest of the records. Those days are also played twice, with different words in one chat, and nobody outside it may be sent anything different.
 - On a simulated network: reading the settings and commands, signing in, that a client who was told `bye` can't act, delivery, races between clients, nine hours of silence, pauses of up to ten minutes in a line, and that the relay looks for room every second.
-- On real sockets: the largest handover, a crowd, that a flood from readers doesn't get an agent cut off, that 633 readers get into a relay of 704 connections, and that the staff can sign in when strangers have taken every connection that they can and gone quiet.
+- On real sockets: the largest handover, from the line and by passes, a crowd, that a flood from readers doesn't get an agent cut off, that 633 readers get into a relay of 704 connections, and that the staff can sign in when strangers have taken every connection that they can and gone quiet.
 
 Checked at run time: that the settings are in range, and the size of a reader's name.
 
@@ -131,7 +157,7 @@ Checked at run time: that the settings are in range, and the size of a reader's 
 |-|-|
 | pace, chat | Measure turns |
 | projection, agent | Project an agent's replies, and say whether she has room |
-| desk | The line, and who has which chat |
+| desk | The line, the passes, and who has which chat |
 | relay, transcript, outboxes | What each command does, and who is told |
 | board, scorecard | What supervisors see |
 | main, talk, protocol, staff | Settings, connections, lines and tokens |
