@@ -857,6 +857,11 @@ fn Relay.pass_chat(edit self, chat: ClientId, target: Target) {
 }
 
 fn Relay.keep_chat(edit self, chat: ClientId) {
+  claim not @desk.passes.has(chat)
+  claim every id: ClientId {
+    id == chat or @desk.passes.get(id) == (old @desk).passes.get(id)
+  }
+
   @desk.keep(chat)
   @tell_agent(@desk.agent_of.at(chat), :kept(chat))
 }
@@ -879,6 +884,11 @@ fn Relay.lapse_passes_to(edit self, name: Str) {
     }
 
     @keep_chat(chat)
+
+    // Without this step, the proof needs the longer search.
+    prove every id: ClientId {
+      lapsed[..at + 1].has(id) == (lapsed[..at].has(id) or id == chat)
+    }
   }
 }
 
