@@ -455,6 +455,32 @@ test "the same holds when chats are passed and agents wander off" (setup: Setup,
   play_day(setup, with_passes(slack_day(seed), seed))
 }
 
+// In these days a long line keeps three agents full, so that passes pile up, and wait or lapse.
+fn crowded_day(seed: u64) -> List<Step> {
+  var rng = random.new(seed)
+  List.filled(10, Step.dial_in) + List.filled_by(150, _ => {
+    who = Name.all[rng.below(3)]
+    at = rng.below(6)
+    step: Step = match rng.below(40) {
+      0 => :sign_in_again(who)
+      1..=2 => :finish(who)
+      3..=4 => :reader_quits(at)
+      5..=7 => :dial_in
+      8..=13 => :ready(who)
+      14..=17 => :elapse(rng.below(41))
+      18..=20 => :agent_says(who, at)
+      21..=22 => :reader_says(at)
+      else => :supervisor_asks(at, :pass_to(who))
+    }
+
+    step
+  })
+}
+
+test "the same holds when passes have to wait" (setup: Setup, seed: u64) {
+  play_day(setup, with_passes(crowded_day(seed), seed))
+}
+
 // Ann has one reader. Returns what Ann is sent in the last step.
 fn last_sent_to_ann(steps: [Step]) -> List<Text> {
   var day = Day(:usual)
