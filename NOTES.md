@@ -1,7 +1,7 @@
 # Notes
 
 ## Open questions
-None.
+- Should `back` be able to send a chat to an agent who is finishing, away or full? The ticket says that it "goes straight back", but rules 1, 3, 8 and 12 forbid that, and the ticket doesn't name them. So they stand: such an agent counts as "nobody to take it back", and the sender gets `error not_available`. If the agent is only full, `pass` can wait for her, but the sender still has to find out her name.
 
 ## Rules that always hold
 1. I'm given another reader only if the projected reply times of all my chats, the new one included, stay within the limit.
@@ -17,6 +17,8 @@ None.
 11. A pass never leaves me without an agent, or with two. Once I've moved, my old agent is sent nothing that I write.
 12. No chat is moved to me unless I'm working and all my projected replies stay within the limit.
 13. An agent who could take my passed chat isn't given someone from the line instead.
+14. `back` sends my chat only to the agent it last came from.
+15. A refused `back` changes nothing.
 
 ## Other rules
 - The limit is 60 seconds unless `--limit` says otherwise.
@@ -26,7 +28,7 @@ None.
 - A wait runs from the reader's first unanswered line to the agent's next `say` in that chat.
 - An agent's `say` lines in a row in a chat are one turn, even if she wrote in other chats between them. The reader's turn runs from the last of them.
 - Any end of a reader's connection is hanging up, even if the relay ends it.
-- An agent's accepted `nudge`, `pass` or `keep` counts as a command, so it keeps her from being made away. A refused one doesn't, and nor does a supervisor's.
+- An agent's accepted `nudge`, `pass`, `keep` or `back` counts as a command, so it keeps her from being made away. A refused one doesn't, and nor does a supervisor's.
 - Each accepted command of hers counts before any move that it leads to, so her own `ready` or `close` can't make her away either.
 - An agent is taken to be answering whoever has waited longest. If that chat ends, her next turn starts then.
 - A new chat's guess at the agent's turn comes from her latest turns in all chats. If she has no chats, it's at most the limit, however slow she has been, since leaving her idle would help no reader.
@@ -41,6 +43,8 @@ None.
 - Passed chats move before anyone is taken from the line, lowest number first. The relay looks for a move again after each reader that it takes.
 - An away agent's chat counts as passed to `*` only while its reader is waiting. What `pass` or `keep` said is remembered meanwhile, can lapse, and applies again once she replies or says `ready`.
 - A chat may be passed back to an agent who had it before. She's then its new agent, and is shown its last 50 lines like any other.
+- `back` is refused with `not_available` whenever a pass couldn't move the chat to that agent at once: she's finishing, away or behind, has 50 chats, or would have a late projected reply. It can be sent again later, even if she has finished or been away in between.
+- `back` doesn't queue. It takes the agent's room ahead of any waiting pass, and of the line.
 - A reader is told his place when he joins the line, and not again as it moves.
 - `finish` takes effect when the relay reads it, so an `open` can still come before `shift finishing`. The relay doesn't read from a client while a write to it is blocked.
 - A line with a control character other than a tab, or with a mark that changes the direction of text, is refused.
