@@ -15,7 +15,8 @@ pub type Desk {
   pub readonly agents: Table<Text, Agent> = Table(),
   pub readonly agent_of: Table<ClientId, Text> = Table(),  // by reader, for each open chat
   pub readonly line: List<ClientId> = [],
-  pub readonly passes: Table<ClientId, Target> = Table(),  // by reader, as `pass` asked
+  pub readonly passes: Table<ClientId, Target> = Table(),   // by reader, as `pass` asked
+  pub readonly came_from: Table<ClientId, Text> = Table(),  // by reader, whom he last moved from
 }
   // Every open chat has exactly one agent: the one that `agent_of` names has it, and no other does.
   claim every reader: ClientId {
@@ -99,6 +100,7 @@ pub fn Desk.visit_tables(edit self, edit visitor: Visitor) {
   @agents.visit(edit visitor)
   @agent_of.visit(edit visitor)
   @passes.visit(edit visitor)
+  @came_from.visit(edit visitor)
 }
 
 pub fn Desk.has_reader(self, reader: ClientId) -> Bool {
@@ -188,6 +190,7 @@ pub fn Desk.remove_reader(edit self, reader: ClientId, now: MonotonicTime) {
     @agents.at_to_edit(name).close_chat(reader, now)
     @agent_of.remove(reader)
     @passes.remove(reader)
+    @came_from.remove(reader)
   } else {
     @line.retain(other => other != reader)
   }
@@ -224,6 +227,7 @@ pub fn Desk.remove_agent(edit self, name: Str, now: MonotonicTime) {
   }
 
   @agents.remove(name)
+  @came_from.retain((_, from) => from != name)
 }
 
 pub fn Desk.start_shift(edit self, name: Str) {
@@ -470,9 +474,11 @@ pub fn Desk.move_chat(edit self, reader: ClientId, to: Str, now: MonotonicTime) 
   claim every id: ClientId { id == reader or @wait_of(id) == (old self).wait_of(id) }
 
   measured = @reader_pace(reader)
-  @agents.at_to_edit(@agent_of.at(reader)).close_chat(reader, now)
+  from: Text = @agent_of.at(reader)
+  @agents.at_to_edit(from).close_chat(reader, now)
   _ = @agents.at_to_edit(to).take_reader(reader, measured, @policy, now)
   @agent_of.put(reader, to)
+  @came_from.put(reader, from)
   @passes.remove(reader)
 }
 

@@ -116,3 +116,37 @@ test "a quick reader whom nobody has room for doesn't hold up a slow one" {
   for reader in 1..=2 { desk.pass(reader, :anyone) }
   expect desk.next_move([], at(end + 20m)) == Assignment { reader: 2, agent: "bea" }
 }
+
+// Reader 1 has moved from Ann to Bea, and then to Cy.
+fn desk_after_two_moves() -> Desk {
+  var desk = desk_with(["ann", "bea", "cy"], 1)
+  expect desk.assign_all(at(0s)) == "1:ann" and desk.came_from.is_empty()
+  for to in ["bea", "cy"] {
+    desk.pass(1, :anyone)
+    desk.move_chat(1, to, at(0s))
+  }
+
+  desk
+}
+
+test "a chat remembers whom it last moved from, until she signs out" {
+  var desk = desk_after_two_moves()
+  desk.finish_shift("bea")
+  desk.remove_agent("ann", at(0s))
+  expect desk.came_from.get(1) == "bea"
+
+  desk.remove_agent("bea", at(0s))
+  expect desk.came_from.is_empty()
+}
+
+test "a chat that ends or goes through the line forgets where it came from" {
+  var desk = desk_after_two_moves()
+  if each(true, false) {
+    desk.remove_reader(1, at(0s))
+  } else {
+    desk.remove_agent("cy", at(0s))
+    expect desk.assign_all(at(0s)) == "1:ann"
+  }
+
+  expect desk.came_from.is_empty()
+}
