@@ -452,6 +452,13 @@ fn Desk.reader_pace(self, reader: ClientId) -> Pace {
   @agents.at(@agent_of.at(reader)).reader_pace(reader)
 }
 
+// The agent whom the chat last moved from, if she has room for its reader's own turns.
+pub fn Desk.previous_agent_with_room(self, reader: ClientId, now: MonotonicTime) -> Text? {
+  name = try @came_from.get(reader)
+  if not @agents.at(name).has_room(@reader_pace(reader).quick_turn(), @policy, now) { return none }
+  name
+}
+
 // Closes the reader's chat and opens it with an agent who has room, keeping his measured turns.
 pub fn Desk.move_chat(edit self, reader: ClientId, to: Str, now: MonotonicTime) {
   proved require @could_take(to, reader, now)

@@ -950,3 +950,241 @@ test "a reader whom the relay cuts off has hung up" with scenarios {
     expect receive("ann") == "closed 4\nshift away\n"
   })
 }
+
+// Sue, Ann, Bea and Cy sign in. Rita opens with Ann as chat 5, at the time that this returns, and
+// then Bea starts work too.
+fn open_with_three_agents() -> Int {
+  supervise()
+  start_work("ann")
+  for name in ["bea", "cy"] { sign_in(name) }
+  start = checkpoint().at
+  expect dial_in("Rita") == "waiting 1\nagent ann\n"
+  expect receive("ann") == "open 5 Rita\n"
+  expect send("bea", "ready") == "shift working\n"
+  start
+}
+
+fn pass_rita(from: Str, to: Str) {
+  expect send(from, "pass 5 {to}") == "passing 5 {to}\npassed 5 {to}\n"
+  expect receive(to) == "open 5 Rita\n"
+  expect receive("Rita") == "agent {to}\n"
+  expect receive("sue").ends_with("passed {from} 5 {to}\n")
+}
+
+test "`back` returns a chat with all that was said, and a new wait begins" with scenarios {
+  with_relay(() => {
+    start = open_with_three_agents()
+    _ = send("Rita", "say No paper")
+    wait_until(start, 20s)
+    _ = send("ann", "say 5 Bea can help\npass 5 bea")
+    wait_until(start, 40s - 300ms)
+    _ = send("bea", "say 5 Ann does deliveries")
+    for name in ["Rita", "sue"] { _ = receive(name) }
+
+    expect send("bea", "back 5") == "passed 5 ann\n"
+    expect receive("Rita") == "agent ann\n"
+    expect receive("sue") == "passed bea 5 ann\n"
+    expect receive("ann").lines() == [
+      "open 5 Rita",
+      "earlier 5 reader No paper",
+      "earlier 5 agent Bea can help",
+      "earlier 5 agent Ann does deliveries",
+    ]
+
+    expect send("bea", "say 5 Bye") == "error no_such_chat\n"
+    wait_until(start, 50s)
+    _ = send("ann", "say 5 Hello again")
+    expect receive("sue") == "replied ann 5 projected=20.0 real=10.0\n"
+  })
+}
+
+test "`back` undoes a supervisor's pass, and shows that its sender is there" with scenarios {
+  with_relay(() => {
+    _ = open_with_three_agents()
+    start = checkpoint().at
+    expect send("sue", "pass 5 *").ends_with("passed ann 5 bea\n")
+    expect receive("bea") == "open 5 Rita\n"
+    wait_until(start, 90s)
+    expect send("bea", "back 5") == "passed 5 ann\n"
+    expect receive("sue") == "unanswered bea 5 projected=20.0 real=90.0\npassed bea 5 ann\n"
+    expect board_row("agent bea").contains(" shift=working ")
+  })
+}
+
+test "`back` takes the reader's turns along, and can end its sender's shift" with scenarios {
+  with_relay(() => {
+    _ = open_with_three_agents()
+    start = checkpoint().at
+    pass_rita("ann", "bea")
+    for round in 0..3 {
+      wait_until(start, round * 120s + 20s)
+      _ = send("bea", "say 5 Yes?")
+      wait_until(start, round * 120s + 120s)
+      _ = send("Rita", "say Well")
+    }
+
+    wait_until(start, 370s)
+    expect send("bea", "finish") == "from 5 Well\nshift finishing\n"
+
+    // Sue asks before any of the new wait would show.
+    (answer, row) = tasks.all(
+      () => send("bea", "back 5"),
+      () => {
+        wait(20ms)
+        board_row("chat ann 5")
+      },
+    )
+
+    expect answer == "passed 5 ann\nshift over\n"
+    expect row == "chat ann 5 turn=agent reader_turn=100.0 agent_turn=20.0 projected=20.0 real=0.0"
+  })
+}
+
+test "going back is a move, so a second `back` undoes it" with scenarios {
+  with_relay(() => {
+    _ = open_with_three_agents()
+    _ = send("cy", "ready")
+    pass_rita("ann", "bea")
+    pass_rita("bea", "cy")
+    expect send("cy", "back 5") == "passed 5 bea\n"
+    expect send("bea", "back 5") == "open 5 Rita\npassed 5 cy\n"
+    expect receive("ann") == ""
+  })
+}
+
+test "`back` needs a chat that's the sender's, and that has moved" with scenarios {
+  with_relay(() => {
+    _ = open_with_three_agents()
+    expect send("ann", "back 5") == "error not_available\n"
+    expect send("ann", "back 9") == "error no_such_chat\n"
+    expect send("bea", "back 5") == "error no_such_chat\n"
+    for line in ["back", "back 5 bea"] { expect send("ann", line) == "error bad_command\n" }
+    for name in ["sue", "Rita"] { expect send(name, "back 5") == "error bad_command\n" }
+  })
+}
+
+test "a chat can't go back to an agent who has signed out since, and its pass stays"
+    with scenarios {
+  with_relay(() => {
+    _ = open_with_three_agents()
+    pass_rita("ann", "bea")
+    _ = send("ann", "quit")
+    expect send("bea", "pass 5 *") == "passing 5 *\n"
+    expect send("bea", "back 5") == "error not_available\n"
+    expect board_row("chat bea 5").ends_with(" passing=*")
+
+    expect send("bea", "keep 5") == "kept 5\n"
+    expect send("laptop", "agent ann-0123456789abcdef\nready") == "welcome ann\nshift working\n"
+    expect send("bea", "back 5") == "error not_available\n"
+  })
+}
+
+test "a chat can't go back to an agent who has signed in again" with scenarios {
+  with_relay(() => {
+    _ = open_with_three_agents()
+    pass_rita("ann", "bea")
+    expect send("laptop", "agent ann-0123456789abcdef\nready") == "welcome ann\nshift working\n"
+    expect send("bea", "back 5") == "error not_available\n"
+  })
+}
+
+test "a chat can't go back once it has been through the line" with scenarios {
+  with_relay(() => {
+    _ = open_with_three_agents()
+    pass_rita("ann", "bea")
+    _ = send("ann", "finish")
+    _ = send("bea", "quit")
+    expect receive("Rita") == "waiting 1\n"
+    expect send("cy", "ready") == "shift working\nopen 5 Rita\n"
+    _ = send("ann", "ready")
+    expect send("cy", "back 5") == "error not_available\n"
+  })
+}
+
+// Bea's `back 5` is refused, and nobody else hears of it.
+fn expect_back_refused() {
+  for name in ["ann", "bea", "sue", "Rita"] { _ = receive(name) }
+  expect send("bea", "back 5") == "error not_available\n"
+  for name in ["ann", "sue", "Rita"] { expect receive(name) == "" }
+}
+
+test "a chat can't go back to an agent who is finishing, until she's ready" with scenarios {
+  with_relay(() => {
+    _ = open_with_three_agents()
+    pass_rita("ann", "bea")
+    _ = send("ann", "finish")
+    expect_back_refused()
+    expect send("ann", "ready") == "shift working\n"
+    expect send("bea", "back 5") == "passed 5 ann\n"
+  })
+}
+
+test "a chat can't go back to an agent who is away, until she's ready" with scenarios {
+  with_relay(() => {
+    _ = open_with_three_agents()
+    wait(90s)
+    _ = send("sue", "pass 5 bea")
+    expect receive("ann") == "passing 5 bea\npassed 5 bea\nshift away\n"
+    expect_back_refused()
+    expect send("ann", "ready") == "shift working\n"
+    expect send("bea", "back 5") == "passed 5 ann\n"
+  })
+}
+
+test "a chat can't go back to an agent who is full, until she has room" with scenarios {
+  with_relay(() => {
+    _ = open_with_three_agents()
+    pass_rita("ann", "bea")
+    _ = send("bea", "finish")
+    for name in ["Tom", "Uma", "Vic"] { expect dial_in(name) == "waiting 1\nagent ann\n" }
+    expect_back_refused()
+    expect send("ann", "close 6") == "closed 6\n"
+    expect send("bea", "back 5") == "passed 5 ann\nshift over\n"
+  })
+}
+
+test "`back` forgets the chat's pass silently, and the room that it leaves is used" with scenarios {
+  with_relay(() => {
+    _ = open_with_three_agents()
+    pass_rita("ann", "bea")
+    _ = send("ann", "finish")
+    _ = send("cy", "ready")
+    for name in ["Tom", "Uma", "Vic", "Wes", "Xan"] { _ = dial_in(name) }
+    _ = send("ann", "ready")
+
+    // Bea and Cy are both full, and each has a chat waiting for the other.
+    expect send("bea", "pass 5 cy").ends_with("passing 5 cy\n")
+    expect send("cy", "pass 6 bea").ends_with("passing 6 bea\n")
+    expect send("bea", "back 5") == "passed 5 ann\nopen 6 Tom\n"
+    expect receive("cy") == "passed 6 bea\n"
+    expect receive("ann") == "open 5 Rita\n"
+    expect not board_row("chat ann 5").contains("passing")
+  })
+}
+
+test "a chat that's sent back as its old agent finishes never opens after that" with scenarios {
+  with_relay(() => {
+    _ = open_with_three_agents()
+    pass_rita("ann", "bea")
+    (to_bea, to_ann, _) = simulate(
+      only: [],
+      () => tasks.all(
+        () => send("bea", "back 5"),
+        () => send("ann", "finish"),
+        () => send("Rita", "say Hi"),
+      ),
+    )
+
+    // Whoever has the chat in the end has Rita's line, once.
+    bea = to_bea + receive("bea")
+    ann = (to_ann + receive("ann")).replace("earlier 5 reader", "from 5")
+    if bea.contains("error") {
+      expect bea.lines().sorted() == ["error not_available", "from 5 Hi"]
+      expect ann == "shift finishing\nshift over\n"
+    } else {
+      expect bea.trim_prefix("from 5 Hi\n") == "passed 5 ann\n"
+      expect ann.count("from 5 Hi\n") == 1
+      expect ann.replace("from 5 Hi\n", "") == "open 5 Rita\nshift finishing\n"
+    }
+  })
+}

@@ -23,6 +23,7 @@ pub type AgentCommand =
   | close(chat: ClientId)
   | pass(chat: ClientId, target: Target)
   | keep(chat: ClientId)
+  | back(chat: ClientId)
   | quit
 
 pub type SupervisorCommand =
@@ -66,6 +67,7 @@ pub fn parse_agent_command(line: [u8]) -> AgentCommand? {
       :pass(chat, target)
     }
     ("keep", chat) => :keep(try chat.to_int())
+    ("back", chat) => :back(try chat.to_int())
     ("quit", "") => :quit
     else => none
   }

@@ -29,3 +29,9 @@ test "a pass names one chat, and one agent or anyone" {
   line = each("pass", "pass 4", "pass bea 4", "pass 4 bea now", "pass 4 a\tb", "keep", "keep 4 bea")
   expect parse_agent_command(line) is none and parse_supervisor_command(line) is none
 }
+
+test "`back` names one chat, and is only for agents" {
+  expect parse_agent_command("back  5 ") == :back(5)
+  expect parse_agent_command(each("back", "back 5 bea", "back bea", "back *")) is none
+  expect parse_supervisor_command("back 5") is none and parse_reader_command("back 5") is none
+}

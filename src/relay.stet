@@ -606,6 +606,10 @@ pub fn Relay.obey_agent(edit self, name: Str, command: AgentCommand, now: Monoto
       @look_for_room(now)
     }
     :keep(chat) => @keep_chat(chat)
+    :back(chat) => {
+      @move_chat(chat, @back_to(chat, now) else panic("it was just checked"), now)
+      @look_for_room(now)
+    }
     :quit => @dismiss_agent(name, :quit, now)
   }
 }
@@ -622,12 +626,17 @@ fn Relay.check_command(self, name: Str, command: AgentCommand, now: MonotonicTim
       @check_is_hers(name, chat)
       @check_target(chat, target)
     }
+    :back(chat) => {
+      @check_is_hers(name, chat)
+      if @back_to(chat, now) is none { fail Refusal.not_available }
+    }
   }
 }
 
 spec fn chat_named(command: AgentCommand) -> ClientId? {
   match command {
-    :say(chat, _) | :nudge(chat, _) | :close(chat) | :pass(chat, _) | :keep(chat) => chat
+    :say(chat, _) | :nudge(chat, _) | :close(chat) | :pass(chat, _) | :keep(chat) | :back(chat) =>
+      chat
     :ready | :finish | :quit => none
   }
 }
@@ -890,6 +899,12 @@ fn Relay.lapse_passes_to(edit self, name: Str) {
       lapsed[..at + 1].has(id) == (lapsed[..at].has(id) or id == chat)
     }
   }
+}
+
+// Whom `back` would send the chat to. Like any move, it needs an agent who can take him now.
+fn Relay.back_to(self, chat: ClientId, now: MonotonicTime) -> Text? {
+  name = try @desk.previous_agent_with_room(chat, now)
+  if @outboxes.keeps_up(@agent_clients.at(name)) { name } else { none }
 }
 
 fn Relay.move_chat(edit self, reader: ClientId, to: Str, now: MonotonicTime) {

@@ -605,6 +605,27 @@ test "a chat isn't moved to an agent who is behind, until she catches up" {
   expect state.take_output(ann).text == "passed {readers[11]} bea\n"
 }
 
+test "a chat doesn't go back to an agent who is behind, until she catches up" {
+  now = MonotonicTime.distant_past()
+  var state = Relay { desk: Desk(Policy {}) }
+  (ann, bea) = (state.connect_agent("ann", now), state.connect_agent("bea", now))
+  for name in ["ann", "bea"] { state.obey_agent(name, :ready, now) }
+  rita = state.connect_reader("Rita", now)
+  state.obey_agent("ann", :pass(rita, :anyone), now)
+  for _ in 0..50 { state.obey_reader(rita, :say("x".repeat(2_000)), now) }
+
+  // Ann reads nothing, and is sent the full transcript each time.
+  for _ in 0..11 {
+    _ = state.take_output(bea)
+    for name in ["bea", "ann"] { state.obey_agent(name, :back(rita), now) }
+  }
+
+  expect state.obey_agent("bea", :back(rita), now) fails :not_available
+  expect not state.take_output(ann).is_last
+  state.obey_agent("bea", :back(rita), now)
+  expect state.take_output(ann).text.starts_with("open {rita} Rita\n")
+}
+
 test "nothing that readers write can fill an agent's outbox" {
   now = MonotonicTime.distant_past()
   longest = "x".repeat(2_048 - "say ".size)
