@@ -210,18 +210,36 @@ fn Model.move_one(edit self) -> Bool {
     target = @agents[from].target(at) else continue
     colleagues = @agents.keys().filter(name => name != from and (target == "*" or target == name))
     to = @choose(colleagues, chat.reader_turns) else continue
-    _ = @agents[from].close(at, @now)
-    @tell(@clients[from], "passed {id} {to}")
-    @judge_absence(from, chat)
-    @tell_if_over(from)
-    @open(id, to, chat.reader_turns)
-    @end_wait("unanswered", from, chat)
-    for client in @supervisors.keys() { @tell(client, "passed {from} {id} {to}") }
-    @lapse()
+    @move(id, to)
     return true
   }
 
   false
+}
+
+// Returns false if there's nobody to take the chat back.
+pub fn Model.send_back(edit self, id: Int) -> Bool {
+  (name, at) = @chat_of(id) else panic("the chat is open")
+  chat = @agents[name].chats[at]
+  previous = @agents.keys().filter(other => @clients[other] == chat.came_from)
+  to = @choose(previous, chat.reader_turns) else return false
+  @agents[name].last_command = @now
+  @move(id, to)
+  @assign()
+  true
+}
+
+fn Model.move(edit self, id: Int, to: Str) {
+  (from, at) = @chat_of(id) else panic("the chat is open")
+  chat = @agents[from].close(at, @now)
+  @tell(@clients[from], "passed {id} {to}")
+  @judge_absence(from, chat)
+  @tell_if_over(from)
+  @open(id, to, chat.reader_turns)
+  @agents[to].chats[@agents[to].chats.size - 1].came_from = @clients[from]
+  @end_wait("unanswered", from, chat)
+  for client in @supervisors.keys() { @tell(client, "passed {from} {id} {to}") }
+  @lapse()
 }
 
 fn Model.lapse(edit self) {

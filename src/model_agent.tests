@@ -10,7 +10,8 @@ pub data ModelChat {
   projected: Int = 0,
   reader_turns: List<Int>,
   agent_turns: List<Int>,
-  pass: Text? = none,  // an agent's name, or "*"
+  pass: Text? = none,      // an agent's name, or "*"
+  came_from: Int? = none,  // the connection of the agent whom it moved from
 }
 
 pub data ModelTurn { chat: Int?, seconds: Int }

@@ -23,6 +23,7 @@ type Step =
   | agent_nudges(Name, Pick)
   | agent_closes(Name, Pick)
   | agent_asks(Name, Pick, Request)
+  | agent_sends_back(Name, Pick)
   | supervise
   | supervisor_asks(Pick, Request)
   | supervisor_drops(Pick)
@@ -33,6 +34,7 @@ type ReaderView {
   agent: Text? = none,
   owed_since: Int? = none,
   passed_to: Text? = none,  // as the staff last asked, since he got this agent
+  came_from: Text? = none,  // whom he last moved from
   said: List<Text> = [],    // each line of his chat, after the side that wrote it
 }
 
@@ -150,6 +152,7 @@ fn Day.take_step(edit self, step: Step) {
     :agent_asks(who, at, request) => if @agents.get(who.name)?.client is some(client) {
       @ask(client, who, at, request)
     }
+    :agent_sends_back(who, at) => @send_back(who.name, at)
     :supervisor_asks(at, request) =>
       @ask(@supervisors[@steps_taken % @supervisors.size], none, at, request)
     :supervise => {
@@ -199,6 +202,16 @@ fn Day.ask(edit self, client: ClientId, agent: Name?, at: Int, request: Request)
     @readers[at].passed_to = target
   } else {
     expect @send(client, agent, line) fails :not_available
+  }
+}
+
+fn Day.send_back(edit self, name: Str, at: Int) {
+  reader: ReaderView = @readers.get(at) else return
+  now = @now()
+  if reader.agent == name and not @model.send_back(reader.id) {
+    expect @relay.obey_agent(name, :back(reader.id), now) fails :not_available
+  } else if @act_on_chat(name, at, :back(reader.id)) {
+    @readers[at].passed_to = reader.came_from
   }
 }
 
@@ -297,6 +310,7 @@ fn Day.meet_agent(edit self, at: Int, name: Str) {
   }
 
   @readers[at] = ReaderView { ..reader, agent: name, owed_since: @second, passed_to: none }
+  @readers[at].came_from = reader.agent
 }
 
 fn number(chat: Str) -> Int { chat.to_int() else panic("not a chat's number") }
@@ -479,6 +493,31 @@ fn crowded_day(seed: u64) -> List<Step> {
 
 test "the same holds when passes have to wait" (setup: Setup, seed: u64) {
   play_day(setup, with_passes(crowded_day(seed), seed))
+}
+
+// Now and then, one or more of the agents try to send the same chat back.
+fn with_backs(steps: [Step], seed: u64) -> List<Step> {
+  var rng = random.new(seed +% 1), mixed = List<Step>()
+  for step in steps {
+    mixed.push(step)
+    if rng.below(4) > 0 { continue }
+    at = rng.below(6)
+    for who in Name.all {
+      if rng.below(3) > 0 { mixed.push(:agent_sends_back(who, at)) }
+    }
+  }
+
+  mixed
+}
+
+test "the same holds when chats are sent back" (setup: Setup, seed: u64) {
+  steps = match seed % 3 {
+    0 => long_day(seed)
+    1 => slack_day(seed)
+    else => crowded_day(seed)
+  }
+
+  play_day(setup, with_backs(with_passes(steps[..150], seed), seed))
 }
 
 // Ann has one reader. Returns what Ann is sent in the last step.
