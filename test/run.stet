@@ -95,7 +95,7 @@ fn Client.hear(edit self, start: Str) -> Text {
 }
 
 // One agent is given the most chats that she can have, each with the longest transcript, and passes
-// them all to a colleague.
+// them all to a colleague, who sends them back.
 fn hand_over_full_transcripts(port: net.Port) {
   longest = "x".repeat(2_048 - "say ".size)
   var readers = List<Client>()
@@ -135,10 +135,20 @@ fn hand_over_full_transcripts(port: net.Port) {
   _ = agent.hear("passing {last} a1")
   _ = agent.hear("kept {last}")
 
-  agent.say("quit")
-  _ = agent.hear("bye quit")
+  // That chat leaves room for all but one of the others.
+  for chat in 1..chats_per_agent {
+    colleague.say("back {chat}")
+    _ = colleague.hear("passed {chat} a0")
+    agent.hear_full_chat(chat, longest)
+  }
+
+  colleague.say("back {chats_per_agent}")
+  _ = colleague.hear("error not_available")
+
   colleague.say("quit")
   _ = colleague.hear("bye quit")
+  agent.say("quit")
+  _ = agent.hear("bye quit")
   for edit reader in readers {
     reader.say("quit")
     while reader.hear("") != "bye quit" {}
@@ -146,10 +156,12 @@ fn hand_over_full_transcripts(port: net.Port) {
 }
 
 fn Client.hear_full_chats(edit self, line: Str) {
-  for chat in 1..=chats_per_agent {
-    _ = @hear("open {chat} Rita")
-    for _ in 0..transcript_lines { _ = @hear("earlier {chat} reader {line}") }
-  }
+  for chat in 1..=chats_per_agent { @hear_full_chat(chat, line) }
+}
+
+fn Client.hear_full_chat(edit self, chat: Int, line: Str) {
+  _ = @hear("open {chat} Rita")
+  for _ in 0..transcript_lines { _ = @hear("earlier {chat} reader {line}") }
 }
 
 // A stranger dials in again and again, and writes 30 MB while the agent reads nothing.
