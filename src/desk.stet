@@ -33,6 +33,13 @@ pub type Desk {
     if @passes.has(reader) { @agent_of.has(reader) }
   }
 
+  // An open chat can only have come from another agent, who is still signed in.
+  claim every reader: ClientId {
+    if @came_from.get(reader) is some(name) {
+      @agents.has(name) and @agent_of.has(reader) and @agent_of.get(reader) != name
+    }
+  }
+
   // The line is in the order that readers dialed in, since ids count up.
   claim every j in 0..@line.size {
     every i in 0..j { @line[i] < @line[j] }
@@ -92,6 +99,11 @@ pub type Desk {
     }
   }
 
+  // A chat remembers whom it last moved from, until it closes or she signs out.
+  claim every pub method {
+    every id: ClientId { @tracks_moves(old self, id) }
+  }
+
   claim every pub method { @policy == old @policy }
 
 pub fn Desk.new(policy: Policy) -> Desk { Desk { policy } }
@@ -139,6 +151,17 @@ pub spec fn Desk.is_present(self, name: Str, now: MonotonicTime) -> Bool {
 pub spec fn Desk.keeps_place(self, earlier: Desk, reader: ClientId) -> Bool {
   @agent_of.get(reader) == earlier.agent_of.get(reader)
     and @wait_of(reader) == earlier.wait_of(reader)
+}
+
+spec fn Desk.tracks_moves(self, earlier: Desk, reader: ClientId) -> Bool {
+  name = @agent_of.get(reader) else return not @came_from.has(reader)
+  if earlier.agent_of.get(reader) != name {
+    @came_from.get(reader) == earlier.agent_of.get(reader)
+  } else if earlier.came_from.get(reader) is some(from) and @agents.has(from) {
+    @came_from.get(reader) == from
+  } else {
+    not @came_from.has(reader)
+  }
 }
 
 pub spec fn Desk.keeps_shifts(self, earlier: Desk) -> Bool {
@@ -221,13 +244,46 @@ pub fn Desk.remove_agent(edit self, name: Str, now: MonotonicTime) {
 
   while @agents.at(name).chats.first()?.reader is some(reader) {
     invariant every other: Text { @agents.has(other) == (old @agents).has(other) }
+    invariant every id: ClientId { @tracks_moves(old self, id) }
+    invariant every id: ClientId { @has_reader(id) == (old self).has_reader(id) }
+    invariant every id: ClientId {
+      @keeps_place(old self, id) or ((old @agent_of).get(id) == name and not @agent_of.has(id))
+    }
 
     @remove_reader(reader, now)
     @add_reader(reader)
   }
 
   @agents.remove(name)
-  @came_from.retain((_, from) => from != name)
+  forget_moves_from(edit @came_from, name)
+}
+
+fn forget_moves_from(edit came_from: Table<ClientId, Text>, name: Str) {
+  claim every id: ClientId {
+    if (old came_from).get(id) == name {
+      not came_from.has(id)
+    } else {
+      came_from.get(id) == (old came_from).get(id)
+    }
+  }
+
+  chats = came_from.keys_where((_, from) => from == name)
+  prove every id in chats { came_from.get(id) == name }
+  prove every id: ClientId { chats.has(id) or came_from.get(id) != name }
+  for at, chat in chats {
+    invariant every id: ClientId {
+      if chats[..at].has(id) {
+        not came_from.has(id)
+      } else {
+        came_from.get(id) == (old came_from).get(id)
+      }
+    }
+
+    came_from.remove(chat)
+    prove every id: ClientId {
+      chats[..at + 1].has(id) == (chats[..at].has(id) or id == chat)
+    }
+  }
 }
 
 pub fn Desk.start_shift(edit self, name: Str) {
@@ -258,6 +314,12 @@ pub fn Desk.note_command(edit self, name: Str, now: MonotonicTime) {
       and @is_working(other) == (old self).is_working(other)
   }
 
+  claim every other: Text {
+    every id: ClientId {
+      @could_take_back(other, id, now) == (old self).could_take_back(other, id, now)
+    }
+  }
+
   @agents.at_to_edit(name).note_command(now)
 }
 
@@ -270,6 +332,10 @@ pub fn Desk.mark_away_if_absent(edit self, reader: ClientId, now: MonotonicTime)
 
   claim every name: Text {
     if (old self).could_take(name, reader, now) { @could_take(name, reader, now) }
+  }
+
+  claim every name: Text {
+    if (old self).could_take_back(name, reader, now) { @could_take_back(name, reader, now) }
   }
 
   name = @agent_of.get(reader) else return false
@@ -452,8 +518,20 @@ fn Desk.reader_pace(self, reader: ClientId) -> Pace {
   @agents.at(@agent_of.at(reader)).reader_pace(reader)
 }
 
-// The agent whom the chat last moved from, if she has room for its reader's own turns.
+// Whether the chat last moved from the agent, and she has room for its reader's own turns.
+pub spec fn Desk.could_take_back(self, name: Text, reader: ClientId, now: MonotonicTime) -> Bool {
+  opaque
+
+  claim if result { @came_from.get(reader) == name }
+
+  @came_from.get(reader) == name
+    and @agents.get(name) is some(one)
+    and one.has_room(@reader_pace(reader).quick_turn(), @policy, now)
+}
+
 pub fn Desk.previous_agent_with_room(self, reader: ClientId, now: MonotonicTime) -> Text? {
+  claim every name: Text { (result == name) == @could_take_back(name, reader, now) }
+
   name = try @came_from.get(reader)
   if not @agents.at(name).has_room(@reader_pace(reader).quick_turn(), @policy, now) { return none }
   name
@@ -461,7 +539,7 @@ pub fn Desk.previous_agent_with_room(self, reader: ClientId, now: MonotonicTime)
 
 // Closes the reader's chat and opens it with an agent who has room, keeping his measured turns.
 pub fn Desk.move_chat(edit self, reader: ClientId, to: Str, now: MonotonicTime) {
-  proved require @could_take(to, reader, now)
+  proved require @could_take(to, reader, now) or @could_take_back(to, reader, now)
 
   // It moves that reader and nobody else, and his pass is used up.
   claim @agent_of.get(reader) == to and not @passes.has(reader)
@@ -566,9 +644,14 @@ fn Desk.roomiest_agent(self, reader_turn: Duration, excused: [Text], now: Monoto
   }
 
   names = @agents.keys_where((name, one) => one.is_available() and not excused.has(name))
+  prove every name in names {
+    @agents.get(name) is some(one) and one.is_available() and not excused.has(name)
+  }
+
   prove every name: Text {
-    names.has(name)
-      == (@agents.get(name) is some(one) and one.is_available() and not excused.has(name))
+    if @agents.get(name) is some(one) and one.is_available() {
+      excused.has(name) or names.has(name)
+    }
   }
 
   try names.min_by(name => {

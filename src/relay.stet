@@ -496,6 +496,9 @@ fn Relay.dismiss_reader(edit self, reader: ClientId, farewell: Farewell, now: Mo
 pub fn Relay.connect_agent(edit self, name: Str, now: MonotonicTime) -> ClientId {
   claim every id: ClientId { @keeps_or_reports_wait(old self, id, now) }
 
+  // No chat can go back to her from before she signed in.
+  claim every id: ClientId { @desk.came_from.get(id) != name }
+
   claim not @desk.is_away(name)
   claim every other: Text { other == name or @heeds_absence(old self, other, now) }
 
@@ -510,11 +513,14 @@ pub fn Relay.connect_agent(edit self, name: Str, now: MonotonicTime) -> ClientId
 
 pub fn Relay.obey_agent(edit self, name: Str, command: AgentCommand, now: MonotonicTime) {
   // She can act on any chat of her own, and no other. The refusal gives nothing away. In a chat of
-  // hers, only a nudge to a waiting reader or a pass to an unavailable agent is refused.
+  // hers, only a nudge to a waiting reader, or a pass or `back` to an unavailable agent, is
+  // refused.
   claim if chat_named(command) is some(chat) and (old @desk).agent_of.get(chat) != name {
     fails Refusal.no_such_chat
   } else if command is :nudge(chat, _) and (old @desk).wait_of(chat) is not none {
     fails Refusal.reply_first
+  } else if command is :back(chat) and (old self).back_to(chat, now) is none {
+    fails Refusal.not_available
   } else if command is :pass(chat, target) and (old self).is_unavailable(target, chat) {
     fails Refusal.not_available
   } else {
@@ -558,7 +564,12 @@ pub fn Relay.obey_agent(edit self, name: Str, command: AgentCommand, now: Monoto
   claim if succeeds and command is :keep(chat) { not @desk.passes.has(chat) }
 
   // A pass never leaves a reader without an agent.
-  claim if command is :pass(_, _) | :keep(_) { @ends_no_chat(old self) }
+  claim if command is :pass(_, _) | :keep(_) | :back(_) { @ends_no_chat(old self) }
+
+  // `back` leaves the chat with the agent it last came from, and with no pass.
+  claim if succeeds and command is :back(chat) {
+    @desk.agent_of.get(chat) == (old @desk).came_from.get(chat) and not @desk.passes.has(chat)
+  }
 
   // A move that follows her command can make a colleague away, but never her.
   claim every other: Text { other == name or @heeds_absence(old self, other, now) }
@@ -903,12 +914,17 @@ fn Relay.lapse_passes_to(edit self, name: Str) {
 
 // Whom `back` would send the chat to. Like any move, it needs an agent who can take him now.
 fn Relay.back_to(self, chat: ClientId, now: MonotonicTime) -> Text? {
+  claim every name: Text {
+    (result == name) == (@desk.could_take_back(name, chat, now) and not @is_behind(name))
+  }
+
   name = try @desk.previous_agent_with_room(chat, now)
   if @outboxes.keeps_up(@agent_clients.at(name)) { name } else { none }
 }
 
 fn Relay.move_chat(edit self, reader: ClientId, to: Str, now: MonotonicTime) {
-  proved require @desk.could_take(to, reader, now) and not @is_behind(to)
+  proved require @desk.could_take(to, reader, now) or @desk.could_take_back(to, reader, now)
+  proved require not @is_behind(to)
 
   claim @desk.agent_of.get(reader) == to and not @desk.passes.has(reader)
   claim @desk.is_present(to, now)
