@@ -244,8 +244,6 @@ pub fn Desk.remove_agent(edit self, name: Str, now: MonotonicTime) {
 
   while @agents.at(name).chats.first()?.reader is some(reader) {
     invariant every other: Text { @agents.has(other) == (old @agents).has(other) }
-    invariant every id: ClientId { @tracks_moves(old self, id) }
-    invariant every id: ClientId { @has_reader(id) == (old self).has_reader(id) }
     invariant every id: ClientId {
       @keeps_place(old self, id) or ((old @agent_of).get(id) == name and not @agent_of.has(id))
     }
@@ -280,9 +278,6 @@ fn forget_moves_from(edit came_from: Table<ClientId, Text>, name: Str) {
     }
 
     came_from.remove(chat)
-    prove every id: ClientId {
-      chats[..at + 1].has(id) == (chats[..at].has(id) or id == chat)
-    }
   }
 }
 
@@ -419,7 +414,8 @@ pub fn Desk.passes_to(self, name: Str) -> List<ClientId> {
   claim every id: ClientId { result.has(id) == (@passes.get(id) == :agent(name)) }
 
   chats = @passes.keys_where((_, target) => target == :agent(name))
-  prove every id: ClientId { chats.has(id) == (@passes.get(id) == :agent(name)) }
+  prove every id in chats { @passes.get(id) == :agent(name) }
+  prove every id: ClientId { chats.has(id) or @passes.get(id) != :agent(name) }
   chats.sorted()
 }
 
