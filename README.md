@@ -53,6 +53,8 @@ Room is judged as for a new reader, but by this reader's measured turns, which g
 
 While an agent is away, each chat of hers whose reader is waiting counts as passed to `*`, whatever `pass` or `keep` has said. So if an agent has walked off and her readers are too patient to hang up, a supervisor can pass one who has waited longer than the limit. Once he has moved she's away, and the rest follow as there's room.
 
+An agent can undo a move with `back`. The chat goes at once to the agent it last moved from, whatever moved it, and any pass on it is forgotten. That's a move like any other, so it can be undone in turn, and the other agent has to be working and have room. If she can't take it, `back` is refused and nothing waits. It's also refused if the chat came from the line, or she has since signed out or signed in again.
+
 A look makes one projection for each working agent and each different turn among the readers passed to `*`. One takes about a microsecond with the defaults, so a hundred such readers and a hundred agents cost about 10 ms, but thousands and a thousand would stall the relay.
 
 ## The protocol
@@ -75,6 +77,7 @@ A client's line is at most 2,048 bytes of printable UTF-8, and ends in LF or CR 
 | > `close CHAT` | Ends a chat, and its reader's connection |
 | > `pass CHAT AGENT` | Asks that a chat move to that agent, or with `*` to any colleague. It replaces the chat's earlier pass |
 | > `keep CHAT` | Withdraws the pass, if there's one |
+| > `back CHAT` | Moves a chat straight back to the agent it last moved from. The answer is `passed` |
 | `shift working`, `shift finishing`, `shift over` | It's over when she's finishing and has no chats |
 | `shift away` | She's taken to be absent. It comes straight after `closed` or `passed` |
 | `open CHAT NAME` | She has a new reader, who is waiting for her first line |
@@ -99,7 +102,7 @@ A client's line is at most 2,048 bytes of printable UTF-8, and ends in LF or CR 
 
 Times are in seconds, or `-` if there's none.
 
-`error REASON` means that a command did nothing: `bad_command`, `too_long`, `no_such_chat`, `reply_first` for a nudge to a reader who is waiting for her reply, `not_available` for a pass to an agent who isn't working or already has the chat, or `wait_for_reply` after 50 unanswered lines. `bye REASON` ends the connection: `quit`, `closed`, `replaced` (the agent signed in elsewhere), `bad_greeting`, `bad_token`, `try_later`, `too_slow`, `full`, `timeout` or `shutdown`.
+`error REASON` means that a command did nothing: `bad_command`, `too_long`, `no_such_chat`, `reply_first` for a nudge to a reader who is waiting for her reply, `not_available` for a pass to an agent who isn't working or already has the chat, or for a `back` with nobody to take it, or `wait_for_reply` after 50 unanswered lines. `bye REASON` ends the connection: `quit`, `closed`, `replaced` (the agent signed in elsewhere), `bad_greeting`, `bad_token`, `try_later`, `too_slow`, `full`, `timeout` or `shutdown`.
 
 ## What's proved, and what's tested
 
@@ -116,13 +119,18 @@ Proved, of assigning:
 - A reader stays in the line or in a chat, even if his agent leaves. Only a command of his or hers, or the end of his connection, can dismiss him. He's never taken from the line ahead of one who dialed in earlier.
 
 Proved, of passing:
-- A pass never leaves a reader without an agent, or with two.
+- A pass or a `back` never leaves a reader without an agent, or with two.
 - A chat moves only to another agent who is working and isn't behind, and whose projected replies all stay within the limit. They're projected from the reader's measured turns, which he keeps. With `*` she's chosen as for a new reader.
 - When the relay looks for room, a chat changes agents only as its pass asked, or because its reader was waiting and its agent is away.
 - The lowest-numbered chat that can move does so first. Nobody is taken from the line while one could move, and none that could is left when the relay has looked.
 - Only `pass` adds a pass, and only the one that it names. `keep` withdraws it, and it's gone once the chat moves or ends, or its reader goes back into the line.
 - `pass` and `keep` are accepted for an agent's own chats, and from a supervisor for any open chat, unless the named agent isn't working or already has the chat. They're refused for any other chat, and a refusal changes nothing.
 - That an accepted pass is answered and then stays until there's room, and when it lapses, are only tested.
+
+Proved, of sending back:
+- A chat remembers the agent it last moved from until it ends, its reader goes back into the line, or she signs out or signs in again.
+- `back` is accepted just when the chat is the sender's, and that agent is working, isn't behind and has room for its reader's measured turns. A refusal changes nothing.
+- An accepted `back` leaves the chat with that agent, and with no pass. That the relay then looks for room is only tested.
 
 Proved, of what's said:
 - A `from` or `earlier` line holds words of that chat, and is addressed only to its reader or to the agent who has it now. No connection stands for two people.
@@ -147,7 +155,7 @@ The proofs take as given the clock, the estimated turns, when each reader is exp
 Only tested:
 - Against a plain model that works out every line of generated days: timing the turns and estimating from them, how notices are worded, that none is repeated or left out, the board, and the rest of the records. Those days are also played twice, with different words in one chat, and nobody outside it may be sent anything different.
 - On a simulated network: reading the settings and commands, signing in, that a client who was told `bye` can't act, delivery, races between clients, nine hours of silence, pauses of up to ten minutes in a line, and that the relay looks for room every second.
-- On real sockets: the largest handover, from the line and by passes, a crowd, that a flood from readers doesn't get an agent cut off, that 633 readers get into a relay of 704 connections, and that the staff can sign in when strangers have taken every connection that they can and gone quiet.
+- On real sockets: the largest handover, from the line, by passes and by `back`, a crowd, that a flood from readers doesn't get an agent cut off, that 633 readers get into a relay of 704 connections, and that the staff can sign in when strangers have taken every connection that they can and gone quiet.
 
 Checked at run time: that the settings are in range, and the size of a reader's name.
 
