@@ -106,56 +106,69 @@ Times are in seconds, or `-` if there's none.
 
 ## What's proved, and what's tested
 
+An agent *has room* for a reader if she's working, has fewer than 50 chats, and would have every projected reply within the limit with him added. She's *behind* if over 1 MiB is waiting to be sent to her, or she has been told `bye`. To *look for room* is to move the passed chats that can move, and then take readers from the line.
+
+The proofs all have these gaps:
+- They take as given the clock, the estimated turns, when each reader is expected to write, when an agent became free, and who is behind.
+- They say what a look for room does, but not when the relay looks.
+- They begin once a command has been parsed or a connection has ended, and stop when a line is queued for a client.
+- They cover only the commands that run to their end. One that crashes or takes too much memory changes nothing, and its sender is cut off without a `bye`. On a very large desk, that can happen to an ordinary `close` or `pass` (see REVIEWS.md).
+
 Proved, of assigning:
-- A reader is assigned only if every projected reply of that agent's, with the new chat included, is within the limit. This doesn't hold back an agent with no chats, whose turn is guessed to be at most the limit, however slow she has been (see NOTES.md).
-- That projection has a reply for each of her chats, and another each time that its reader would write again within five minutes. A reader who is expected later than that is taken to write at five minutes. It answers the oldest message first, one at a time, as soon as her estimated turn allows and never in the past.
-- She gets nobody while a reader of hers has already been waiting for longer than the limit.
-- When the relay looks for room, it leaves nobody waiting while an agent has any, unless she's behind: over 1 MiB is waiting in her outbox, or she has been told `bye`. No chat opens for an agent who is behind. A working agent has room unless she has 50 chats or a projected reply would be late, and always has if she has no chats.
-- Of the agents who could take him, the reader goes to the one whose longest projected delay would be shortest, or in a tie, whose last new reader came longest ago.
+- A reader is assigned only if all that agent's projected replies, his included, are within the limit. But a working agent with no chats always has room, however slow she has been, since her turn is guessed to be at most the limit.
+- The projection has a reply for each of her chats, and another each time that its reader would write again within five minutes. A reader who is expected later than that is taken to write at five minutes.
+- In the projection she answers the oldest message first, one at a time, as soon as her estimated turn allows and never in the past.
+- She gets nobody while she's behind, or while a reader of hers has been waiting for longer than the limit.
+- A look for room leaves nobody in the line while an agent has room and isn't behind.
+- Of the agents who could take him, the reader goes to the one whose longest projected delay would be shortest. In a tie, it's the one who has gone longest without a new reader.
+- Nobody is taken from the line ahead of one who dialed in earlier.
 - Every open chat has exactly one agent, who is signed in, and its reader isn't also in the line.
-- A reader or an agent who quits, or whose connection ends, keeps no chat or place in the line, and nor does a reader whose chat is closed. The end of an agent's old connection doesn't sign her new one out.
+- A reader stays in the line or in a chat, even if his agent leaves. Only a command of his or hers, or the end of his connection, can dismiss him.
+- Whoever quits or hangs up keeps no chat or place in the line, and nor does a reader whose chat is closed. The end of an agent's old connection doesn't sign her new one out.
+
+Proved, of shifts:
 - An agent who has said `finish`, is away, or hasn't started her shift gets nobody new until she says `ready`. That includes the moment when a reader's leaving makes her away.
-- An agent becomes away just when she's working, a reader who is waiting for her reply quits, is moved or loses his connection, and both his wait and the time since her last command are longer than the limit. Each accepted command of hers restarts that time, before any move that it leads to. A refused one doesn't, and nor does a supervisor's. That nothing else restarts it, and that she's sent `shift away`, are only tested.
-- A reader stays in the line or in a chat, even if his agent leaves. Only a command of his or hers, or the end of his connection, can dismiss him. He's never taken from the line ahead of one who dialed in earlier.
+- A working agent becomes away when a reader who is waiting for her reply quits, hangs up or is moved, and both his wait and the time since her last command are longer than the limit. Nothing else makes her away. That she's sent `shift away` is only tested.
+- Each accepted command of hers restarts that time, before any move that it leads to. A refused one doesn't, and nor does a supervisor's. That nothing else restarts it is only tested.
 
 Proved, of passing:
 - A pass or a `back` never leaves a reader without an agent, or with two.
-- A chat moves only to another agent who is working and isn't behind, and whose projected replies all stay within the limit. They're projected from the reader's measured turns, which he keeps. With `*` she's chosen as for a new reader.
-- When the relay looks for room, a chat changes agents only as its pass asked, or because its reader was waiting and its agent is away.
-- The lowest-numbered chat that can move does so first. Nobody is taken from the line while one could move, and none that could is left when the relay has looked.
-- Only `pass` adds a pass, and only the one that it names. `keep` withdraws it, and it's gone once the chat moves or ends, or its reader goes back into the line.
-- `pass` and `keep` are accepted for an agent's own chats, and from a supervisor for any open chat, unless the named agent isn't working or already has the chat. They're refused for any other chat, and a refusal changes nothing.
-- That an accepted pass is answered and then stays until there's room, and when it lapses, are only tested.
+- A chat moves only to another agent who has room and isn't behind. Her room is judged by the reader's measured turns, which he keeps. With `*` she's chosen as for a new reader.
+- A look for room moves a chat only as its pass asked, or because its reader is waiting and its agent is away.
+- The lowest-numbered chat that can move goes first. Nobody is taken from the line while a chat could move, and a look leaves none that could.
+- Only `pass` adds a pass, and only the one that it names. `keep` withdraws it, and it's gone once the chat moves or ends, or its reader goes back into the line. That it's answered, that it otherwise stays until there's room, and when it lapses are only tested.
+- An agent may `pass` or `keep` only her own chats, and a supervisor any open chat. The only other refusal is of a pass to an agent who isn't working or already has the chat. A refusal changes nothing.
 
 Proved, of sending back:
 - A chat remembers the agent it last moved from until it ends, its reader goes back into the line, or she signs out or signs in again.
-- `back` is accepted just when the chat is the sender's, and that agent is working, isn't behind and has room for its reader's measured turns. A refusal changes nothing.
-- An accepted `back` leaves the chat with that agent, and with no pass. That the relay then looks for room is only tested.
+- `back` is accepted if the chat is the sender's, and the agent it last moved from has room for its reader and isn't behind. Otherwise it's refused, and changes nothing.
+- An accepted `back` leaves the chat with that agent, and with no pass.
 
 Proved, of what's said:
 - A `from` or `earlier` line holds words of that chat, and is addressed only to its reader or to the agent who has it now. No connection stands for two people.
 - An accepted `say` or `nudge` is added to the chat's last 50 lines, and addressed to the other side if the chat is open. A reader's is refused only after 50 unanswered lines.
-- An agent's `say` or `close` is accepted for any chat of hers. So is a `nudge`, unless its reader is waiting for her reply, when it changes nothing and is refused with `reply_first`. For any other chat they change nothing, and the refusal is always `no_such_chat`. No command of hers takes a chat from another agent, unless that chat counts as passed.
+- An agent may `say`, `nudge` or `close` in any chat of hers, except that a nudge to a reader who is waiting for her reply gets `reply_first`. For any other chat she gets `no_such_chat`. A refusal changes nothing.
+- No command of hers takes a chat from another agent, unless that chat counts as passed.
 - A nudge begins or ends no wait, and changes no agent's measured turns or projected replies, with or without another reader.
 - `waiting` gives the reader's true place, and `agent` and `open` name the right people. `passed` names the chat's new agent.
-- A client's commands run only in its own name and role. A token yields a name only if the token check accepted it for that role.
 - The board is made without access to what was said.
 
 Proved, of what supervisors are told:
-- A wait begins as the chat opens or moves, or with the reader's first unanswered line, and the agent's next `say` ends it. It keeps the delay that was projected as it began.
-- However a wait ends, a report of that projection and of the real time is addressed to every supervisor.
-- A recorded wait is late just if it was longer than the desk's limit. The counts in an agent's record never go down.
+- A wait begins as the chat opens, or with the reader's first unanswered line, and the agent's next `say` ends it. It keeps the delay that was projected as it began.
+- A move begins a new wait. So if a reader is moved while he's waiting, each report has only part of the time that he went unanswered.
+- However a wait ends, its projected and real delays are addressed to every supervisor.
+- A recorded wait counts as late if it was longer than the limit, and not otherwise. The counts in an agent's record never go down.
 
 Proved, of connections:
+- A client's commands run only in the name and role that it was signed in with. That it takes the right token to sign in is only tested.
 - The quota for readers is nine tenths of the connections that fit, rounded down. That readers are turned away at it is only tested.
-- A client's idle timeout is turned off as it signs in. That it then survives a long silence is only tested.
-
-The proofs take as given the clock, the estimated turns, when each reader is expected to write, and when an agent became free. Those about commands begin at a parsed one, and end where a notice is handed to a client's outbox. They cover the calls that return: a change that panics is dropped whole.
+- The timeout for silence is turned off as a client signs in. That it then survives a long silence is only tested.
 
 Only tested:
-- Against a plain model that works out every line of generated days: timing the turns and estimating from them, how notices are worded, that none is repeated or left out, the board, and the rest of the records. Those days are also played twice, with different words in one chat, and nobody outside it may be sent anything different.
-- On a simulated network: reading the settings and commands, signing in, that a client who was told `bye` can't act, delivery, races between clients, nine hours of silence, pauses of up to ten minutes in a line, and that the relay looks for room every second.
-- On real sockets: the largest handover, from the line, by passes and by `back`, a crowd, that a flood from readers doesn't get an agent cut off, that 633 readers get into a relay of 704 connections, and that the staff can sign in when strangers have taken every connection that they can and gone quiet.
+- Against a plain model that works out every line of generated days: timing the turns and estimating from them, which commands lead to a look for room, how lines are worded, that none is repeated or left out, the board, and the rest of the records. Those days are also played twice, with different words in one chat, and nobody outside it may be sent anything different.
+- With full transcripts: when an agent is behind, and when she has caught up.
+- On a simulated network: reading the settings and commands, signing in, noticing that a client has hung up, that a client who was told `bye` can't act, delivery, races between clients, nine hours of silence, pauses of up to ten minutes in a line, and that the relay looks for room every second.
+- On real sockets: the largest handover to one agent (from the line, by passes and by `back`), a crowd, that a flood from readers doesn't get an agent cut off, that 633 readers get into a relay of 704 connections, and that the staff can sign in when strangers have taken every connection that they can and gone quiet.
 
 Checked at run time: that the settings are in range, and the size of a reader's name.
 
