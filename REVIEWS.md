@@ -34,3 +34,40 @@ Each of these follows README.md or NOTES.md.
 - **Many waiting passes are slow.** On a full desk, half the agents said `finish` and passed their three chats to `*`. Answering them all took 0.4 s with 100 agents, 10 s with 300, and 74 s with 600.
 - **Some ordinary text is refused.** A Hebrew line with a right-to-left mark gets only `error bad_command`, which doesn't tell the reader what to change.
 - **A long chat's opening isn't handed over.** After 51 lines, Bea wasn't shown the first, which had the account number, or told that any was missing.
+
+## 2027-01-08, a second review, of 4285103
+
+The code is as it was for the first review. I ran the built relay on real sockets, and found one more bug. I tried:
+- hanging up, `quit` and signing in again during the largest handovers
+- 14-minute shifts in real time, with 160 agents and 3,900 replies. Each `real` was within 0.1 s of the reader's own clock
+- README.md's figures for late replies, in simulated eight-hour shifts, where they roughly hold
+- a full relay with 64 to 512 MB of memory, 8,900 readers hanging up at once, and 24,000 chats one after another, which leaked nothing
+- a real pause of over nine minutes in a line, while strangers fought for the last connections
+- last words that cross a `close` or a hang-up, text that looks like HTTP or like the relay's own lines, odd chat numbers, and a restart on the same port
+
+### Bug: on a very large desk, someone who has hung up can stay signed in, and keep their chats
+It's met in the same kind of rush as the first review's bug, but this one lasts, and no client is told.
+
+**Input,** with the default settings:
+1. Ann says `ready`, is given Rita, Rob and Ray, and greets them.
+2. 70 other agents say `ready`, and are given three readers each.
+3. 3,500 more readers dial in and wait. Each sends 50 lines of `say` and 2,044 bytes.
+4. Within one second, the 70 answer each of their chats three times, and their readers write in between. From then on they read their output as fast as it comes.
+5. Straight after that, Ann closes her socket.
+
+**Right answer:** Ann is signed out, and her readers get `waiting` and then other agents. NOTES.md says so of a dropped connection, and README.md lists "Whoever quits or hangs up keeps no chat" as proved. That's what happened with 800, 1,500 or 2,500 readers in the line.
+
+**What it did:** three minutes later the board still had `agent ann shift=working chats=7`. She had been given four more readers, one of them about seven seconds after she hung up. Rita was told nothing, and her `say Hello?` was accepted and had no answer after 120 s, though the line was empty by then. Her readers were freed only when Ann signed in again. The log has `task stopped: Memory` several times, and then `cleanup failed`.
+
+It depends on timing, and happened in 8 runs of 11:
+- Ann hung up: 5 of 6, some with Ann finishing and not working.
+- Ann sent `quit`: 1 of 1. Her connection was reset, and she stayed signed in.
+- Rita hung up: 2 of 4. Ann got no `closed`, her `say` to Rita was accepted, and the chat stayed on the board until she closed it.
+
+The first review's bug is still there too. It also resets a reader who sends `quit`, and an agent who is signing in again.
+
+### For the owner to decide
+Each of these follows README.md or NOTES.md. The first two can happen on a desk of any size.
+- **A quick greeting overfills an agent.** Ann began her shift with 40 readers in the line. She took 2 s over each greeting and 20 s over each real answer, and her readers took 60 s. Each greeting counted as a turn, so she had nine readers within a minute. Of her next 23 replies, 20 were late, and they settled at 120 s. With 20 s greetings she had four readers, and no wait was more than a moment over 60 s.
+- **The start of a shift is much worse than README.md's figures.** With readers in the line, every agent is given three at once. In the first 14 minutes, 14 in 100 replies were late if her turns took about 20 s and her readers' 4 s. With readers who took 30 s, it was 35 in 100 if she took about 30 s, and 91 at 50 s. Signing in again forgets her pace, so it starts this over.
+- **A reader's last line can be lost as he hangs up.** If he closes his socket just as lines from his agent arrive, she may get `closed` without it. That was 1 of 300 such crossings, and 80 of 300 if he reset the connection. With 5 ms between them, none was lost.
