@@ -1,8 +1,5 @@
 # Notes
 
-## Open questions
-- Should `back` be able to send a chat to an agent who is finishing, away or full? The ticket says that it "goes straight back", but rules 1, 3, 8 and 12 forbid that, and the ticket doesn't name them. So they stand: such an agent counts as "nobody to take it back", and the sender gets `error not_available`. If the agent is only full, `pass` can wait for her, but the sender still has to find out her name.
-
 ## Rules that always hold
 1. I'm given another reader only if the projected reply times of all my chats, the new one included, stay within the limit.
 2. My open chat has exactly one agent.
