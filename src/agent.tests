@@ -106,6 +106,31 @@ test "however she moves between chats, each turn is the time that she gave it" (
   }
 }
 
+// She greets a new reader in one or more lines, and he may then get a real answer.
+type LineSeconds = Int where 0 <= it <= 30
+data Meeting { greeting: LineSeconds, more_lines: List<LineSeconds>, is_answered: Bool }
+
+test "however she greets, she never looks quicker than her answers are" (meetings: List<Meeting>) {
+  var agent = working_with([]), elapsed = 0s
+  for reader, meeting in meetings {
+    expect agent.take_new_reader(reader, policy, at(elapsed))
+    for seconds in [meeting.greeting] + meeting.more_lines {
+      elapsed += seconds * 1s
+      agent.wrote_to(reader, at(elapsed))
+    }
+
+    if meeting.is_answered {
+      agent.reader_wrote(reader, at(elapsed))
+      elapsed += policy.agent_turn
+      agent.wrote_to(reader, at(elapsed))
+    }
+
+    expect agent.rhythms(at(elapsed))[0].agent_turn >= policy.agent_turn
+    agent.close_chat(reader, at(elapsed))
+    expect agent.newcomer(policy.reader_turn, policy).agent_turn >= policy.agent_turn
+  }
+}
+
 test "a reader is expected after his usual turn, or if he's overdue, after as long again" {
   var agent = working_with([1])
   agent.wrote_to(1, at(20s))

@@ -169,7 +169,7 @@ pub fn Model.agent_says(edit self, id: Int, words: Str) {
   @agents[name].last_command = @now
   @readers[id].said.push("agent {words}")
   @end_wait("replied", name, @agents[name].chats[at])
-  @agents[name].answer(at, @now)
+  @agents[name].answer(at, @settings, @now)
   @tell(id, "from {name} {words}")
 }
 

@@ -10,6 +10,8 @@ pub data ModelChat {
   projected: Int = 0,
   reader_turns: List<Int>,
   agent_turns: List<Int>,
+  answers: Int = 0,        // how many turns she has begun here
+  first_turn: Int = 0,     // how long the first of them has taken
   pass: Text? = none,      // an agent's name, or "*"
   came_from: Int? = none,  // the connection of the agent whom it moved from
 }
@@ -111,17 +113,24 @@ pub fn ModelAgent.hear(edit self, at: Int, now: Int) {
   @project(at, now)
 }
 
-pub fn ModelAgent.answer(edit self, at: Int, now: Int) {
+pub fn ModelAgent.answer(edit self, at: Int, settings: Settings, now: Int) {
   edit chat = @chats[at]
-  if chat.is_waiting {
-    chat.agent_turns.push(0)
-    @turns.push(ModelTurn { chat: chat.id, seconds: 0 })
+  work = min(now - chat.since, now - @free_since)
+  if chat.is_waiting { chat.answers += 1 }
+  if chat.answers == 1 { chat.first_turn += work }
+
+  if chat.answers > 1 or chat.first_turn > settings.agent_turn {
+    if chat.is_waiting or chat.agent_turns.size == 1 {
+      earlier_lines = if chat.answers == 1 { chat.first_turn - work } else { 0 }
+      chat.agent_turns.push(earlier_lines)
+      @turns.push(ModelTurn { chat: chat.id, seconds: earlier_lines })
+    }
+
+    chat.agent_turns[chat.agent_turns.size - 1] += work
+    edit turn = @turns.last_where(one => one.chat == chat.id) else panic("she has had a turn")
+    turn.seconds += work
   }
 
-  work = min(now - chat.since, now - @free_since)
-  chat.agent_turns[chat.agent_turns.size - 1] += work
-  edit turn = @turns.last_where(one => one.chat == chat.id) else panic("she has had a turn")
-  turn.seconds += work
   chat.is_waiting = false
   chat.since = now
   @free_since = now
