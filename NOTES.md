@@ -16,6 +16,7 @@
 13. An agent who could take my passed chat isn't given someone from the line instead.
 14. `back` sends my chat only to the agent it last came from.
 15. A refused `back` changes nothing.
+16. A quick greeting never makes me look quicker.
 
 ## Other rules
 - The limit is 60 seconds unless `--limit` says otherwise.
@@ -24,6 +25,7 @@
 - Time in the line isn't reply time, even for a reader who has lost his agent. His first wait runs from when the chat opens.
 - A wait runs from the reader's first unanswered line to the agent's next `say` in that chat.
 - An agent's `say` lines in a row in a chat are one turn, even if she wrote in other chats between them. The reader's turn runs from the last of them.
+- A first turn whose lines add up to more than `--agent-turn` is measured whole, as her latest turn, at the line that takes it over. One that isn't measured still ends his wait and begins his turn, and her next turn starts no earlier.
 - Any end of a reader's connection is hanging up, even if the relay ends it.
 - An agent's accepted `nudge`, `pass`, `keep` or `back` counts as a command, so it keeps her from being made away. A refused one doesn't, and nor does a supervisor's.
 - Each accepted command of hers counts before any move that it leads to, so her own `ready` or `close` can't make her away either.

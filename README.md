@@ -37,11 +37,13 @@ Run `nc 127.0.0.1 7000` in three terminals, and type the lines marked `>`:
 
 The relay times both sides' turns in every chat. From the last fifteen it takes a cautious figure: the reader's quicker quartile, and the agent's slower one. Time that she spent on another chat isn't part of her turn.
 
+The relay can't tell a greeting from an answer. So her first turn after each `open` is measured only if it takes longer than `--agent-turn`, counting all her `say` lines in a row. That has two limits. A quick first answer isn't measured either, so an agent who settles every chat in one quick turn never comes to look quicker. And an agent who is slower than `--agent-turn` is still overfilled as her shift starts, and whenever she signs in again, since she's given readers before she has been measured.
+
 **To ask "Are you still there?", use `nudge` and not `say`.** The relay can't tell a late `say` from the rest of a slow answer, so it adds all the silence to her turn, and that can keep new readers from her. A nudge changes no measured turn and no projection: the reader's turn runs on from her last `say` in that chat.
 
 For the first reader in the line, it plays each working agent's chats five minutes forward with that reader added. She answers one message at a time, oldest first, and each reader writes again one turn after his answer. The reader goes to the agent whose longest delay is shortest, if that's within the limit. Otherwise he waits, and the relay looks again every second.
 
-The limit binds the projection, so a real reply can still be late. In simulated shifts with the defaults, an agent whose turns take about 20 seconds carries about two readers who answer in four seconds, or four who take four minutes, and about 19 in 20 of her replies are within the limit. More are late as her turns get closer to the limit: up to 15 in 100 if they take about 30 seconds, and over a third at 50.
+The limit binds the projection, so a real reply can still be late. In simulated eight-hour shifts with the defaults, an agent whose turns take about 20 seconds carries about two readers who answer in four seconds, or four who take four minutes, and at least 19 in 20 of her replies are within the limit. More are late as her turns get closer to the limit: up to about 7 in 100 if they take about 30 seconds, and about a third at 50. The first 14 minutes are much worse if there's a line of quick readers: about 20 in 100 are late with 20-second turns, 75 at 30, and 95 at 50.
 
 A working agent becomes away when a reader of hers quits, hangs up or is moved to a colleague while waiting for her reply, and both his wait and the time since her last accepted command are longer than the limit. Any end of his connection is hanging up. She then gets nobody new until she says `ready`. Her measured turns and her record stay hers, as do her other chats until they move, and she can still use any command. The rule can be wrong both ways: a slow agent may be taken for absent, and readers who leave within the limit reveal nothing.
 

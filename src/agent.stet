@@ -274,7 +274,7 @@ pub fn Agent.reader_wrote(edit self, reader: ClientId, now: MonotonicTime) {
   @chats[at].note_projection(projected)
 }
 
-pub fn Agent.wrote_to(edit self, reader: ClientId, now: MonotonicTime) {
+pub fn Agent.wrote_to(edit self, reader: ClientId, policy: Policy, now: MonotonicTime) {
   claim every id: ClientId { @serves(id) == (old self).serves(id) }
 
   // Her line ends his wait, and nobody else's.
@@ -286,15 +286,7 @@ pub fn Agent.wrote_to(edit self, reader: ClientId, now: MonotonicTime) {
 
   // Until she was free she was in another chat, and the projection adds that wait for itself.
   work = now - max(chat.turn_began, @free_since)
-  match chat.turn {
-    :agent => {
-      @pace.record(work)
-      chat.note_turn_number(@pace.last_number)
-    }
-    :reader => @pace.extend(chat.turn_number, work)
-  }
-
-  chat.agent_wrote(work, now)
+  chat.agent_wrote(edit @pace, work, policy.agent_turn, now)
   @free_since = now
 }
 

@@ -35,7 +35,7 @@ test "she takes readers up to the limit exactly" {
 test "her room is judged by the turns that a reader brings with him" {
   var agent = working_with([])
   expect agent.take_reader(1, Pace(100s), policy, at(0s))
-  agent.wrote_to(1, at(20s))
+  agent.wrote_to(1, policy, at(20s))
 
   // The first would write again just as her other reader does, and the second always misses him.
   strict = Policy { limit: 30s }
@@ -55,15 +55,15 @@ test "she has room only while she's working" {
 
 test "time that she spent on one reader isn't part of her turn with another" {
   var agent = working_with([1, 2])
-  agent.wrote_to(1, at(25s))
-  agent.wrote_to(2, at(55s))
+  agent.wrote_to(1, policy, at(25s))
+  agent.wrote_to(2, policy, at(55s))
   expect agent.rhythms(at(55s)).map(rhythm => rhythm.agent_turn) == [25s, 30s]
 }
 
 test "several lines in a row are one turn, on either side" {
   var agent = working_with([1])
-  agent.wrote_to(1, at(2s))
-  agent.wrote_to(1, at(40s))
+  agent.wrote_to(1, policy, at(2s))
+  agent.wrote_to(1, policy, at(40s))
   agent.reader_wrote(1, at(45s))
   agent.reader_wrote(1, at(46s))
   expect agent.rhythms(at(50s)) == [Rhythm { asks_at: -5s, reader_turn: 5s, agent_turn: 40s }]
@@ -72,8 +72,8 @@ test "several lines in a row are one turn, on either side" {
 
 test "an agent who first asks everyone to hold on isn't taken to be quick" {
   var agent = working_with([1, 2, 3])
-  for reader in 1..=3 { agent.wrote_to(reader, at(reader * 2s)) }
-  for reader in 1..=3 { agent.wrote_to(reader, at(6s + reader * 38s)) }
+  for reader in 1..=3 { agent.wrote_to(reader, policy, at(reader * 2s)) }
+  for reader in 1..=3 { agent.wrote_to(reader, policy, at(6s + reader * 38s)) }
   for reader in 1..=3 { agent.close_chat(reader, at(2m)) }
 
   // Each of her turns took 40 s, so the second of two new readers would wait for 80.
@@ -90,16 +90,26 @@ data TrueTurn { reader: ClientId, took: Duration }
 
 test "however she moves between chats, each turn is the time that she gave it" (jobs: List<Job>) {
   var agent = working_with([1, 2, 3]), elapsed = 0s
-  var waiting = Set.of(agent.chats.map(chat => chat.reader)), turns = List<TrueTurn>()
+  var turns = List<TrueTurn>(), unmeasured = Map.of(agent.chats, chat => (chat.reader, 0s))
+  var in_first_turn = Set.of(unmeasured.keys())
   for job in jobs {
     elapsed += Int(job.seconds) * 1s
-    agent.wrote_to(job.reader, at(elapsed))
-    if waiting.swap_remove(job.reader) { turns.push(TrueTurn { reader: job.reader, took: 0s }) }
-    edit turn = turns.last_where(one => one.reader == job.reader) else panic("she has had a turn")
-    turn.took += Int(job.seconds) * 1s
+    agent.wrote_to(job.reader, policy, at(elapsed))
+    if edit unmeasured.get(job.reader) is some(took) {
+      took += Int(job.seconds) * 1s
+      if took > policy.agent_turn or not in_first_turn.has(job.reader) {
+        turns.push(TrueTurn { reader: job.reader, took })
+        unmeasured.swap_remove(job.reader)
+      }
+    } else {
+      edit turn = turns.last_where(one => one.reader == job.reader) else panic("she has had a turn")
+      turn.took += Int(job.seconds) * 1s
+    }
+
     if job.is_answered {
       agent.reader_wrote(job.reader, at(elapsed))
-      waiting.add(job.reader)
+      unmeasured[job.reader] = 0s
+      in_first_turn.swap_remove(job.reader)
     }
 
     expect agent.pace.turns == ([policy.agent_turn] + turns.map(one => one.took)).last_items(15)
@@ -116,13 +126,13 @@ test "however she greets, she never looks quicker than her answers are" (meeting
     expect agent.take_new_reader(reader, policy, at(elapsed))
     for seconds in [meeting.greeting] + meeting.more_lines {
       elapsed += seconds * 1s
-      agent.wrote_to(reader, at(elapsed))
+      agent.wrote_to(reader, policy, at(elapsed))
     }
 
     if meeting.is_answered {
       agent.reader_wrote(reader, at(elapsed))
       elapsed += policy.agent_turn
-      agent.wrote_to(reader, at(elapsed))
+      agent.wrote_to(reader, policy, at(elapsed))
     }
 
     expect agent.rhythms(at(elapsed))[0].agent_turn >= policy.agent_turn
@@ -133,7 +143,7 @@ test "however she greets, she never looks quicker than her answers are" (meeting
 
 test "a reader is expected after his usual turn, or if he's overdue, after as long again" {
   var agent = working_with([1])
-  agent.wrote_to(1, at(20s))
+  agent.wrote_to(1, policy, at(20s))
   expect agent.rhythms(at(22s)) == [Rhythm { asks_at: 3s, reader_turn: 5s, agent_turn: 20s }]
   expect agent.rhythms(at(25s)) == [Rhythm { asks_at: 0s, reader_turn: 5s, agent_turn: 20s }]
   expect agent.rhythms(at(60s)) == [Rhythm { asks_at: 35s, reader_turn: 40s, agent_turn: 20s }]
@@ -142,7 +152,7 @@ test "a reader is expected after his usual turn, or if he's overdue, after as lo
 test "a slow agent still gets one reader at a time" (minutes: u16) {
   var agent = working_with([1])
   now = at(61s + Int(minutes) * 1m)
-  agent.wrote_to(1, now)
+  agent.wrote_to(1, policy, now)
   expect not agent.has_room(policy.reader_turn, policy, now)
   agent.close_chat(1, now)
   expect agent.take_new_reader(2, policy, now)
@@ -159,7 +169,7 @@ test "a wait keeps the projection that was made as it began" {
   var agent = working_with([1, 2])
   expect agent.delay_of(2, at(3s)) == Delay { projected: 40s, real: 3s }
 
-  agent.wrote_to(1, at(5s))
+  agent.wrote_to(1, policy, at(5s))
   expect agent.delay_of(1, at(6s)) is none
   expect agent.delay_of(2, at(6s)) == Delay { projected: 40s, real: 6s }
 
@@ -186,7 +196,7 @@ test "if everyone keeps their rhythm, no reply is later than projected, whoever 
       worked += 1
       if worked == 20 {
         expect agent.delay_of(first.id, now) is some(delay) and delay.real <= delay.projected
-        agent.wrote_to(first.id, now)
+        agent.wrote_to(first.id, policy, now)
         first.writes_at = second + reader_seconds
       }
 
@@ -227,7 +237,7 @@ fn work_a_shift(reader_seconds: Int, agent_seconds: Int) -> Workload {
       work_left -= 1
       if work_left == 0 {
         edit caller = callers[first]
-        agent.wrote_to(caller.id, now)
+        agent.wrote_to(caller.id, policy, now)
         replies += 1
         if second - caller.writes_at > 60 { late += 1 }
         caller.writes_at = second + roughly(reader_seconds, edit rng)

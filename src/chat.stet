@@ -23,8 +23,9 @@ pub type Chat {
   pub readonly turn_began: MonotonicTime,
   pub readonly reader_pace: Pace,
   agent_pace: Pace,
-  pub readonly projected: Duration,   // the delay projected as the reader's latest wait began
-  pub readonly turn_number: Int = 0,  // of her latest turn here, in her pace over all chats
+  pub readonly projected: Duration,  // the delay projected as the reader's latest wait began
+  turn_number: Int = 0,              // of her latest turn here, in her pace over all chats
+  greeting: Duration? = 0s,          // her first turn so far, until it's measured or over
 }
 
 // A chat opens with the reader waiting to be greeted, and with a guess at the agent's turn.
@@ -55,11 +56,10 @@ pub fn Chat.end_reader_turn(edit self, now: MonotonicTime) {
   @reader_pace.record(now - @turn_began)
   @turn = :agent
   @turn_began = now
+  @greeting = none
 }
 
 pub fn Chat.note_projection(edit self, delay: Duration) { @projected = delay }
-
-pub fn Chat.note_turn_number(edit self, number: Int) { @turn_number = number }
 
 // Returns none unless the reader is waiting for a reply.
 pub fn Chat.delay(self, now: MonotonicTime) -> Delay? {
@@ -67,16 +67,45 @@ pub fn Chat.delay(self, now: MonotonicTime) -> Delay? {
   Delay { projected: @projected, real: now - @turn_began }
 }
 
-// `work` is how long she spent on the line. A line that follows one of her own is part of the same
-// turn, so "One moment, please" doesn't make her look quick or the reader slow.
-pub fn Chat.agent_wrote(edit self, work: Duration, now: MonotonicTime) {
-  match @turn {
-    :agent => @agent_pace.record(work)
-    :reader => @agent_pace.extend(@agent_pace.last_number, work)
+// `work` is how long she spent on the line, and `overall` is her pace over all chats. A line that
+// follows one of her own is part of the same turn, so "One moment, please" doesn't make her look
+// quick or the reader slow. Her first turn may be only a greeting, so it's measured only once it
+// has taken longer than `longest_greeting`.
+pub fn Chat.agent_wrote(
+  edit self,
+  edit overall: Pace,
+  work: Duration,
+  longest_greeting: Duration,
+  now: MonotonicTime,
+) {
+  // A quick greeting changes neither pace, and a slow one is the latest turn in both.
+  claim if old @greeting is some(so_far) {
+    if so_far + work <= longest_greeting {
+      identical(overall, old overall) and identical(@agent_pace, old @agent_pace)
+    } else {
+      overall.turns.last() == so_far + work and @agent_pace.turns.last() == so_far + work
+    }
+  }
+
+  if @greeting is some(so_far) {
+    @greeting = so_far + work
+    if so_far + work > longest_greeting { @measure(edit overall, so_far + work) }
+  } else if @turn is :agent {
+    @measure(edit overall, work)
+  } else {
+    @agent_pace.extend(@agent_pace.last_number, work)
+    overall.extend(@turn_number, work)
   }
 
   @turn = :reader
   @turn_began = now
+}
+
+fn Chat.measure(edit self, edit overall: Pace, turn: Duration) {
+  @agent_pace.record(turn)
+  overall.record(turn)
+  @turn_number = overall.last_number
+  @greeting = none
 }
 
 pub fn Chat.rhythm(self, now: MonotonicTime) -> Rhythm {

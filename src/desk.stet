@@ -353,7 +353,7 @@ pub fn Desk.agent_wrote_to(edit self, reader: ClientId, now: MonotonicTime) {
   claim @wait_of(reader) is none
   claim every id: ClientId { id == reader or @wait_of(id) == (old self).wait_of(id) }
 
-  @agents.at_to_edit(@agent_of.at(reader)).wrote_to(reader, now)
+  @agents.at_to_edit(@agent_of.at(reader)).wrote_to(reader, @policy, now)
 }
 
 pub fn Desk.pass(edit self, reader: ClientId, target: Target) {

@@ -571,7 +571,12 @@ test "her own command counts before the move that it leads to" {
 
   // Bea has no room until she answers her own readers, and the relay doesn't look just then.
   state.obey_agent("ann", :pass(3, :anyone), start)
-  for chat in 6..=8 { state.obey_agent("bea", :say(chat, "Hello"), start) }
+  for chat in 6..=8 {
+    state.obey_agent("bea", :say(chat, "Hello"), start)
+    state.obey_reader(chat, :say("No paper"), start)
+    state.obey_agent("bea", :say(chat, "Sorry"), start)
+  }
+
   expect not state.take_output(ann).text.contains("passed")
 
   state.obey_agent("ann", command, start + 61s)
