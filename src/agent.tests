@@ -221,14 +221,18 @@ test "if everyone keeps their rhythm, no reply is later than projected, whoever 
   }
 }
 
-// Four hours of work with an endless line of readers, who each want eight replies. Every turn takes
+// A shift with an endless line of readers, who each want eight replies. Every turn takes
 // between half and one and a half times what's usual for that side.
 type Caller { id: ClientId, writes_at: Int, replies_left: Int = 8 }
 data Workload { mean_chats: F64, replies: Int, late: Int }
 
-fn work_a_shift(reader_seconds: Int, agent_seconds: Int) -> Workload {
-  shift_seconds = 4 * 3_600
-  var rng = random.new(1), agent = working_with([]), callers = List<Caller>()
+fn work_a_shift(
+  reader_seconds: Int,
+  agent_seconds: Int,
+  shift_seconds: Int = 4 * 3_600,
+  seed: u64 = 1,
+) -> Workload {
+  var rng = random.new(seed), agent = working_with([]), callers = List<Caller>()
   var work_left = agent_seconds, chat_seconds = 0, replies = 0, late = 0
   for second in 0..shift_seconds {
     now = at(second * 1s)
@@ -273,4 +277,12 @@ test "she's given twice as many slow typists as quick readers, and they're still
 test "though turns vary, 19 in 20 real replies are within the limit" {
   load = work_a_shift(reader_seconds: each(4, 30, 120, 240), agent_seconds: each(10, 20))
   expect load.late * 20 <= load.replies
+}
+
+test "README.md's figures for late replies hold, to within 3 in 100" {
+  (agent_seconds, minutes, shifts, percent) =
+    each((30, 480, 4, 7), (50, 480, 4, 33), (20, 14, 100, 20), (30, 14, 100, 75), (50, 14, 100, 95))
+  loads = List.filled_by(shifts, i => work_a_shift(4, agent_seconds, minutes * 60, u64(i + 1)))
+  late = 100 * loads.sum(load => load.late) / loads.sum(load => load.replies)
+  expect (late - percent).abs() <= 3
 }
