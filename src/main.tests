@@ -1255,3 +1255,47 @@ test "a greeting whose lines add up to longer is measured whole" with scenarios 
     expect board_row("chat ann 4").contains(" agent_turn=30.0 ")
   })
 }
+
+test "a supervisor is told how long a reader has gone unanswered, over all his moves"
+    with scenarios {
+  with_relay(() => {
+    start = open_with_rita()
+    _ = send("bea", "ready")
+    send_at(start, 50s, "ann", "pass 4 bea")
+    expect receive("sue") == "unanswered ann 4 projected=20.0 real=50.0\npassed ann 4 bea\n"
+    send_at(start, 100s, "bea", "back 4")
+    expect receive("sue")
+      == "unanswered bea 4 projected=20.0 real=50.0 total=100.0\npassed bea 4 ann\n"
+    wait_until(start, 120s)
+    expect board_row("chat ann 4")
+      == "chat ann 4 turn=agent reader_turn=5.0 agent_turn=20.0 projected=20.0 real=20.0 total=120.0"
+
+    send_at(start, 150s, "ann", "say 4 Hello")
+    expect receive("sue") == "replied ann 4 projected=20.0 real=50.0 total=150.0\n"
+    expect board_row("record bea").contains(" late=1 ")
+    expect board_row("record ann").contains(" late=0 ")
+
+    send_at(start, 160s, "Rita", "say Well")
+    send_at(start, 170s, "ann", "say 4 Yes")
+    expect receive("sue") == "replied ann 4 projected=50.0 real=10.0\n"
+  })
+}
+
+test "there's no total after the line, or after a move of a reader who wasn't waiting"
+    with scenarios {
+  with_relay(() => {
+    start = open_with_rita()
+    _ = send("bea", "ready")
+    send_at(start, 50s, "ann", "pass 4 bea")
+    _ = receive("sue")
+    send_at(start, 55s, "bea", "quit")
+    expect receive("sue") == "unanswered bea 4 projected=20.0 real=5.0 total=55.0\n"
+    expect send_at(start, 75s, "ann", "say 4 Hello") == "open 4 Rita\n"
+    expect receive("sue") == "replied ann 4 projected=20.0 real=20.0\n"
+
+    expect send("laptop", "agent bea-0123456789abcdef\nready") == "welcome bea\nshift working\n"
+    send_at(start, 80s, "ann", "pass 4 bea")
+    send_at(start, 90s, "laptop", "say 4 Hello")
+    expect receive("sue") == "passed ann 4 bea\nreplied bea 4 projected=20.0 real=10.0\n"
+  })
+}
