@@ -3,7 +3,7 @@
 import ./model_agent { ModelAgent, ModelChat, Settings }
 
 data ModelReader { name: Text, said: List<Text> = [] }
-data EndedWait { outcome: Text, projected: Int, real: Int }
+data EndedWait { outcome: Text, projected: Int, real: Int, waited_before: Int }
 
 pub type Model {
   settings: Settings,
@@ -74,11 +74,27 @@ fn Model.open(edit self, id: Int, name: Str, reader_turns: [Int]) {
 
 fn Model.end_wait(edit self, outcome: Str, name: Str, chat: ModelChat) {
   if not chat.is_waiting { return }
-  wait = EndedWait { outcome, projected: chat.projected, real: @now - chat.since }
+  wait = EndedWait {
+    outcome,
+    projected: chat.projected,
+    real: @now - chat.since,
+    waited_before: chat.waited_before else 0,
+  }
+
   @waits.get_or_insert(name, []).push(wait)
   for client in @supervisors.keys() {
-    @tell(client, "{outcome} {name} {chat.id} projected={wait.projected}.0 real={wait.real}.0")
+    @tell(client, "{outcome} {name} {chat.id} {@wait_figures(chat)}")
   }
+}
+
+fn Model.wait_figures(self, chat: ModelChat) -> Text {
+  real = @now - chat.since
+  total = chat.waited_before.map(before => " total={before + real}.0") else ""
+  "projected={chat.projected}.0 real={real}.0{total}"
+}
+
+fn EndedWait.is_late(self, limit: Int) -> Bool {
+  @real > limit or 0 <= limit - @waited_before < @real
 }
 
 pub fn Model.elapse(edit self, seconds: Int) {
@@ -236,7 +252,12 @@ fn Model.move(edit self, id: Int, to: Str) {
   @judge_absence(from, chat)
   @tell_if_over(from)
   @open(id, to, chat.reader_turns)
-  @agents[to].chats[@agents[to].chats.size - 1].came_from = @clients[from]
+  edit moved = @agents[to].chats[@agents[to].chats.size - 1]
+  moved.came_from = @clients[from]
+  if chat.is_waiting {
+    moved.waited_before = (chat.waited_before else 0) + @now - chat.since
+  }
+
   @end_wait("unanswered", from, chat)
   for client in @supervisors.keys() { @tell(client, "passed {from} {id} {to}") }
   @lapse()
@@ -277,7 +298,7 @@ fn Model.agent_rows(self, name: Str) -> List<Text> {
   for at, chat in agent.chats {
     turns = "reader_turn={chat.reader_turn(@now)}.0 agent_turn={chat.agent_turn()}.0"
     var row = if chat.is_waiting {
-      "chat {name} {chat.id} turn=agent {turns} projected={chat.projected}.0 real={@now - chat.since}.0"
+      "chat {name} {chat.id} turn=agent {turns} {@wait_figures(chat)}"
     } else {
       "chat {name} {chat.id} turn=reader {turns} projected={agent.delays(@now)[at][0]}.0 real=-"
     }
@@ -293,7 +314,7 @@ fn Model.record_row(self, name: Str) -> Text {
   waits: List<EndedWait> = @waits.get(name) else []
   replies = waits.filter(wait => wait.outcome == "replied")
   "record {name} replies={replies.size} unanswered={waits.size - replies.size}"
-    + " late={waits.count(wait => wait.real > @settings.limit)}"
+    + " late={waits.count(wait => wait.is_late(@settings.limit))}"
     + " projected_mean={mean(replies.map(wait => wait.projected))}"
     + " real_mean={mean(replies.map(wait => wait.real))}"
     + " real_worst={figure(waits.map(wait => wait.real).max())}"

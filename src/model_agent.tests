@@ -8,6 +8,7 @@ pub data ModelChat {
   is_waiting: Bool = true,
   since: Int,  // when the present turn began
   projected: Int = 0,
+  waited_before: Int? = none,  // how long he had gone unanswered when he was moved here
   reader_turns: List<Int>,
   agent_turns: List<Int>,
   answers: Int = 0,        // how many turns she has begun here
@@ -132,6 +133,7 @@ pub fn ModelAgent.answer(edit self, at: Int, settings: Settings, now: Int) {
   }
 
   chat.is_waiting = false
+  chat.waited_before = none
   chat.since = now
   @free_since = now
 }

@@ -33,6 +33,7 @@ type ReaderView {
   id: ClientId,
   agent: Text? = none,
   owed_since: Int? = none,
+  left_since: Int? = none,  // when he began to wait, if he has been moved since
   passed_to: Text? = none,  // as the staff last asked, since he got this agent
   came_from: Text? = none,  // whom he last moved from
   said: List<Text> = [],    // each line of his chat, after the side that wrote it
@@ -228,8 +229,14 @@ fn Day.send(edit self, client: ClientId, agent: Name?, line: Str) {
 fn Day.end_wait(edit self, outcome: Str, at: Int) {
   since = @readers[at].owed_since.take() else return
   name = @readers[at].agent else panic("only an agent can owe a reply")
+  total = if @readers[at].left_since.take() is some(first) {
+    " total={@second - first}.0"
+  } else {
+    ""
+  }
+
   for client in @supervisors {
-    @due.push((client, "{outcome} {name} {@readers[at].id} real={@second - since}.0"))
+    @due.push((client, "{outcome} {name} {@readers[at].id} real={@second - since}.0{total}"))
   }
 }
 
@@ -311,6 +318,7 @@ fn Day.meet_agent(edit self, at: Int, name: Str) {
 
   @readers[at] = ReaderView { ..reader, agent: name, owed_since: @second, passed_to: none }
   @readers[at].came_from = reader.agent
+  @readers[at].left_since = reader.left_since else reader.owed_since
 }
 
 fn number(chat: Str) -> Int { chat.to_int() else panic("not a chat's number") }
@@ -518,6 +526,38 @@ test "the same holds when chats are sent back" (setup: Setup, seed: u64) {
   }
 
   play_day(setup, with_backs(with_passes(steps[..150], seed), seed))
+}
+
+// Rita is handed round the agents, and none of them answers her.
+data Hop { after: Seconds, by_supervisor: Bool }
+
+test "however often a reader is moved, his whole wait is told, and is late on some record" (
+  hops: List<Hop>,
+) {
+  var day = Day(:usual)
+  day.play(:dial_in)
+  for hop in hops {
+    (from, to) = if day.readers[0].agent == "ann" {
+      (Name.ann, Name.bea)
+    } else {
+      (Name.bea, Name.ann)
+    }
+
+    day.play(:elapse(hop.after))
+    day.play(
+      if hop.by_supervisor {
+        :supervisor_asks(0, :pass_to(to))
+      } else {
+        :agent_asks(from, 0, :pass_to(to))
+      }
+    )
+  }
+
+  day.sent.clear()
+  day.play(:reader_quits(0))
+  heard = day.sent[day.supervisors[0]]
+  expect heard[0].ends_with("{if hops.is_empty() { "real" } else { "total" }}={day.second}.0")
+  expect heard.count(row => row.contains(" late=1 ")) == Int(day.second > 60)
 }
 
 // Ann has one reader. Returns what Ann is sent in the last step.
