@@ -17,6 +17,7 @@
 14. `back` sends my chat only to the agent it last came from.
 15. A refused `back` changes nothing.
 16. A quick greeting never makes me look quicker.
+17. However often I'm moved, a supervisor is told how long I've gone unanswered.
 
 ## Other rules
 - The limit is 60 seconds unless `--limit` says otherwise.
@@ -24,6 +25,7 @@
 - When an agent's connection drops, her chats close, and their readers go back into the line.
 - Time in the line isn't reply time, even for a reader who has lost his agent. His first wait runs from when the chat opens.
 - A wait runs from the reader's first unanswered line to the agent's next `say` in that chat.
+- A reader who is moved while he isn't waiting has no `total`, but is then waiting for his new agent. If he's moved again before she answers, his total runs from the first move.
 - An agent's `say` lines in a row in a chat are one turn, even if she wrote in other chats between them. The reader's turn runs from the last of them.
 - A first turn whose lines add up to more than `--agent-turn` is measured whole, as her latest turn, at the line that takes it over. One that isn't measured still ends his wait and begins his turn, and her next turn starts no earlier.
 - Any end of a reader's connection is hanging up, even if the relay ends it.

@@ -100,9 +100,11 @@ A client's line is at most 2,048 bytes of printable UTF-8, and ends in LF or CR 
 | `desk limit=S waiting=N` | How many readers are in the line |
 | `agent AGENT shift=… chats=N projected_worst=S with_another=S` | Her longest coming delay, as things are and with one more reader. Her shift is `arriving` until she's `ready`, and then `working`, `away` or `finishing` |
 | `chat AGENT CHAT turn=… reader_turn=S agent_turn=S projected=S real=S` | On the agent's turn, what was projected as the wait began, and the wait so far. On the reader's, the projection for his next wait. If the chat counts as passed, the row ends in `passing=AGENT` or `passing=*` |
-| `record AGENT replies=N unanswered=N late=N projected_mean=S real_mean=S real_worst=S` | Her figures since the relay started. A wait is late if it was longer than `--limit`. The means are over replies only |
+| `record AGENT replies=N unanswered=N late=N projected_mean=S real_mean=S real_worst=S` | Her figures since the relay started. A wait is late if it was longer than `--limit`, or if its `total` went over that during it. The means are over replies only |
 
 Times are in seconds, or `-` if there's none.
+
+If a wait began by moving a reader who was already waiting, its `replied` or `unanswered` line and its `chat` row have `total=S` straight after `real=S`. That's how long he has gone unanswered, over all those moves. It ends when he's answered, his chat ends, or he goes back into the line.
 
 `error REASON` means that a command did nothing: `bad_command`, `too_long`, `no_such_chat`, `reply_first` for a nudge to a reader who is waiting for her reply, `not_available` for a pass to an agent who isn't working or already has the chat, or for a `back` with nobody to take it, or `wait_for_reply` after 50 unanswered lines. `bye REASON` ends the connection: `quit`, `closed`, `replaced` (the agent signed in elsewhere), `bad_greeting`, `bad_token`, `try_later`, `too_slow`, `full`, `timeout` or `shutdown`.
 
@@ -157,9 +159,9 @@ Proved, of what's said:
 
 Proved, of what supervisors are told:
 - A wait begins as the chat opens, or with the reader's first unanswered line, and the agent's next `say` ends it. It keeps the delay that was projected as it began.
-- A move begins a new wait. So if a reader is moved while he's waiting, each report has only part of the time that he went unanswered.
-- However a wait ends, its projected and real delays are addressed to every supervisor.
-- A recorded wait counts as late if it was longer than the limit, and not otherwise. The counts in an agent's record never go down.
+- A move begins a new wait. If the reader was already waiting, it has a total, which runs from the start of the first wait in that run of moves. No other wait has one.
+- However a wait ends, its projected and real delays, and any total, are addressed to every supervisor.
+- A recorded wait counts as late if it was longer than the limit or its total went over the limit during it, and not otherwise. The counts in an agent's record never go down.
 
 Proved, of connections:
 - A client's commands run only in the name and role that it was signed in with. That it takes the right token to sign in is only tested.

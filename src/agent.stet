@@ -67,11 +67,17 @@ pub spec fn Agent.wait_of(self, reader: ClientId) -> Wait? {
 }
 
 // Whether the reader's wait begins now, with the delay that's now projected for his next reply.
-pub spec fn Agent.has_fresh_wait(self, reader: ClientId, now: MonotonicTime) -> Bool {
+pub spec fn Agent.has_fresh_wait(
+  self,
+  reader: ClientId,
+  carried_from: MonotonicTime?,
+  now: MonotonicTime,
+) -> Bool {
   any at, chat in @chats {
     chat.reader == reader
       and chat.wait() is some(wait)
       and wait.began == now
+      and wait.carried_from == carried_from
       and wait.projected == projection.next_delay(@coming_replies(now), at)
   }
 }
@@ -188,13 +194,15 @@ pub fn Agent.has_room(self, reader_turn: Duration, policy: Policy, now: Monotoni
   @is_available() and @delay_with_another(reader_turn, policy, now) <= policy.limit
 }
 
-// Opens a chat with the reader if she has room, and returns whether she had.
+// Opens a chat with the reader if she has room, and returns whether she had. If he's being moved
+// while he's waiting, `carried_from` is when he began to.
 pub fn Agent.take_reader(
   edit self,
   reader: ClientId,
   reader_pace: Pace,
   policy: Policy,
   now: MonotonicTime,
+  carried_from: MonotonicTime? = none,
 ) -> Bool {
   proved require not @serves(reader)
   claim result == (old self).has_room(reader_pace.quick_turn(), policy, now)
@@ -223,14 +231,17 @@ pub fn Agent.take_reader(
   claim if result { identical(@reader_pace(reader), reader_pace) }
 
   // His wait begins as the chat opens, and nobody else's changes.
-  claim if result { @has_fresh_wait(reader, now) and @last_assigned == now }
+  claim if result {
+    @has_fresh_wait(reader, carried_from, now) and @last_assigned == now
+  }
+
   claim every id: ClientId { id == reader or @wait_of(id) == (old self).wait_of(id) }
 
   reader_turn = reader_pace.quick_turn()
   if not @has_room(reader_turn, policy, now) { return false }
   guess = @newcomer(reader_turn, policy)
   projected = projection.next_delay(@replies_with_another(reader_turn, policy, now), @chats.size)
-  @chats.push(Chat(reader, reader_pace, guess.agent_turn, projected, now))
+  @chats.push(Chat(reader, reader_pace, guess.agent_turn, projected, carried_from, now))
   @last_assigned = now
   prove @rhythms(now) == (old self).rhythms(now) + [guess]
   prove @coming_replies(now) == (old self).replies_with_another(reader_turn, policy, now)
@@ -262,7 +273,7 @@ pub fn Agent.reader_wrote(edit self, reader: ClientId, now: MonotonicTime) {
   claim if (old self).wait_of(reader) is some(wait) {
     @wait_of(reader) == wait
   } else {
-    @has_fresh_wait(reader, now)
+    @has_fresh_wait(reader, carried_from: none, now)
   }
 
   claim every id: ClientId { id == reader or @wait_of(id) == (old self).wait_of(id) }
@@ -295,6 +306,12 @@ pub fn Agent.delay_of(self, reader: ClientId, now: MonotonicTime) -> Delay? {
   claim is_report_of(result, @wait_of(reader), now)
 
   @chats[@position_of(reader)].delay(now)
+}
+
+pub fn Agent.unanswered_since(self, reader: ClientId) -> MonotonicTime? {
+  claim result == @wait_of(reader)?.unanswered_since()
+
+  @chats[@position_of(reader)].unanswered_since()
 }
 
 pub fn Agent.reader_pace(self, reader: ClientId) -> Pace {

@@ -4,7 +4,7 @@ import ./agent { Agent, Policy }
 import ./chat { Chat }
 import ./desk { Desk, Target }
 import ./projection
-import ./protocol { seconds, target_word }
+import ./protocol { figures, seconds, target_word }
 import ./scorecard { Scorecard }
 
 pub fn rows(desk: Desk, scorecards: Table<Text, Scorecard>, now: MonotonicTime) -> List<Text> {
@@ -41,11 +41,10 @@ fn chat_row(
   now: MonotonicTime,
 ) -> Text {
   rhythm = chat.rhythm(now)
-  wait = chat.delay(now)
   row = [
     "chat {name} {chat.reader} turn={chat.turn.name}",
     "reader_turn={seconds(rhythm.reader_turn)} agent_turn={seconds(rhythm.agent_turn)}",
-    "projected={seconds(wait?.projected else next_delay)} real={seconds(wait?.real)}",
+    chat.delay(now).map(delay => figures(delay)) else "projected={seconds(next_delay)} real=-",
   ].join(" ")
 
   if pass is some(target) { "{row} passing={target_word(target)}" } else { row }

@@ -5,16 +5,24 @@ import ./projection { Rhythm }
 
 pub type Side = reader | agent
 
-// How long a reader was projected to wait for a reply, and how long he really has.
-pub data Delay { projected: Duration, real: Duration }
+// How long a reader was projected to wait for a reply, and how long he really has. If this wait
+// began by moving him while he was waiting, `total` is how long he has gone unanswered in all.
+pub data Delay { projected: Duration, real: Duration, total: Duration? = none }
 
 // When a reader began to wait for a reply, and the delay that was projected for it.
-pub spec data Wait { began: MonotonicTime, projected: Duration }
+pub spec data Wait { began: MonotonicTime, projected: Duration, carried_from: MonotonicTime? }
+
+pub spec fn Wait.unanswered_since(self) -> MonotonicTime { @carried_from else @began }
+
+// The true report of the wait.
+pub spec fn Wait.report(self, now: MonotonicTime) -> Delay {
+  total: Duration? = if @carried_from is some(since) { now - since } else { none }
+  Delay { projected: @projected, real: now - @began, total }
+}
 
 // Whether `delay` is a true report of the wait, or else there's neither.
 pub spec fn is_report_of(delay: Delay?, wait: Wait?, now: MonotonicTime) -> Bool {
-  Wait { began, projected } = wait else return delay is none
-  delay is some(shown) and shown.real == now - began and shown.projected == projected
+  if wait is some(one) { delay == one.report(now) } else { delay is none }
 }
 
 pub type Chat {
@@ -26,6 +34,9 @@ pub type Chat {
   pub readonly projected: Duration,  // the delay projected as the reader's latest wait began
   turn_number: Int = 0,              // of her latest turn here, in her pace over all chats
   greeting: Duration? = 0s,          // her first turn so far, until it's measured or over
+
+  // If his latest wait began by moving him while he was waiting, since when he has gone unanswered.
+  pub readonly carried_from: MonotonicTime?,
 }
 
 // A chat opens with the reader waiting to be greeted, and with a guess at the agent's turn.
@@ -34,6 +45,7 @@ pub fn Chat.new(
   take reader_pace: Pace,
   agent_turn: Duration,
   projected: Duration,
+  carried_from: MonotonicTime?,
   now: MonotonicTime,
 ) -> Chat {
   Chat {
@@ -43,11 +55,13 @@ pub fn Chat.new(
     reader_pace,
     agent_pace: Pace(agent_turn),
     projected,
+    carried_from,
   }
 }
 
 pub spec fn Chat.wait(self) -> Wait? {
-  if @turn is :agent { Wait { began: @turn_began, projected: @projected } } else { none }
+  if @turn is :reader { return none }
+  Wait { began: @turn_began, projected: @projected, carried_from: @carried_from }
 }
 
 pub fn Chat.end_reader_turn(edit self, now: MonotonicTime) {
@@ -56,6 +70,7 @@ pub fn Chat.end_reader_turn(edit self, now: MonotonicTime) {
   @reader_pace.record(now - @turn_began)
   @turn = :agent
   @turn_began = now
+  @carried_from = none
   @greeting = none
 }
 
@@ -64,7 +79,17 @@ pub fn Chat.note_projection(edit self, delay: Duration) { @projected = delay }
 // Returns none unless the reader is waiting for a reply.
 pub fn Chat.delay(self, now: MonotonicTime) -> Delay? {
   if @turn is :reader { return none }
-  Delay { projected: @projected, real: now - @turn_began }
+  Delay {
+    projected: @projected,
+    real: now - @turn_began,
+    total: @carried_from.map(since => now - since),
+  }
+}
+
+// Returns none unless the reader is waiting for a reply.
+pub fn Chat.unanswered_since(self) -> MonotonicTime? {
+  if @turn is :reader { return none }
+  @carried_from else @turn_began
 }
 
 // `work` is how long she spent on the line, and `overall` is her pace over all chats. A line that

@@ -78,6 +78,15 @@ pub type Desk {
     every id: ClientId { @wait_of(id) == (old self).wait_of(id) }
   }
 
+  // While a reader goes on waiting, nothing restarts the time that he has gone unanswered.
+  claim every pub method {
+    every id: ClientId {
+      if (old self).wait_of(id) is some(was) and @wait_of(id) is some(wait) {
+        wait.unanswered_since() == was.unanswered_since()
+      }
+    }
+  }
+
   // An agent who is away or has finished stays so until she starts again.
   claim every pub method except [start_shift] {
     every name: Text {
@@ -184,10 +193,15 @@ pub spec fn Desk.wait_of(self, reader: ClientId) -> Wait? {
   (try @agents.get(try @agent_of.get(reader))).wait_of(reader)
 }
 
-pub spec fn Desk.has_fresh_wait(self, reader: ClientId, now: MonotonicTime) -> Bool {
+pub spec fn Desk.has_fresh_wait(
+  self,
+  reader: ClientId,
+  carried_from: MonotonicTime?,
+  now: MonotonicTime,
+) -> Bool {
   @agent_of.get(reader) is some(name)
     and @agents.get(name) is some(one)
-    and one.has_fresh_wait(reader, now)
+    and one.has_fresh_wait(reader, carried_from, now)
 }
 
 // Puts the reader in the line, unless he already has a place.
@@ -341,7 +355,7 @@ pub fn Desk.reader_wrote(edit self, reader: ClientId, now: MonotonicTime) {
   claim if (old self).wait_of(reader) is some(wait) {
     @wait_of(reader) == wait
   } else {
-    @has_fresh_wait(reader, now)
+    @has_fresh_wait(reader, carried_from: none, now)
   }
 
   claim every id: ClientId { id == reader or @wait_of(id) == (old self).wait_of(id) }
@@ -551,13 +565,14 @@ pub fn Desk.move_chat(edit self, reader: ClientId, to: Str, now: MonotonicTime) 
 
   // He keeps his measured turns. A new wait begins for him, and nobody else's changes.
   claim identical(@reader_pace(reader), (old self).reader_pace(reader))
-  claim @has_fresh_wait(reader, now)
+  claim @has_fresh_wait(reader, (old self).wait_of(reader)?.unanswered_since(), now)
   claim every id: ClientId { id == reader or @wait_of(id) == (old self).wait_of(id) }
 
   measured = @reader_pace(reader)
   from: Text = @agent_of.at(reader)
+  unanswered_since = @agents.at(from).unanswered_since(reader)
   @agents.at_to_edit(from).close_chat(reader, now)
-  _ = @agents.at_to_edit(to).take_reader(reader, measured, @policy, now)
+  _ = @agents.at_to_edit(to).take_reader(reader, measured, @policy, now, unanswered_since)
   @agent_of.put(reader, to)
   @came_from.put(reader, from)
   @passes.remove(reader)
@@ -614,7 +629,7 @@ pub fn Desk.assign_next(edit self, excused: [Text], now: MonotonicTime) -> Assig
   }
 
   // His first wait begins now, and nobody else's changes.
-  claim if result is some(made) { @has_fresh_wait(made.reader, now) }
+  claim if result is some(made) { @has_fresh_wait(made.reader, carried_from: none, now) }
   claim every id: ClientId {
     id == result?.reader or @wait_of(id) == (old self).wait_of(id)
   }

@@ -835,7 +835,7 @@ test "a supervisor's pass takes the reader's turns along, and leaves his wait on
     expect heard.lines()[..3]
       == ["passing 4 *", "unanswered ann 4 projected=20.0 real=10.0", "passed ann 4 bea"]
     expect heard.contains(
-      "chat bea 4 turn=agent reader_turn=100.0 agent_turn=20.0 projected=20.0 real=0.0\n"
+      "chat bea 4 turn=agent reader_turn=100.0 agent_turn=20.0 projected=20.0 real=0.0 total=10.0\n"
     )
     expect heard.contains("agent ann shift=working ")
     expect heard.contains("record ann replies=3 unanswered=1 late=0 ")
@@ -1000,13 +1000,13 @@ test "`back` returns a chat with all that was said, and a new wait begins" with 
 
 test "`back` undoes a supervisor's pass, and shows that its sender is there" with scenarios {
   with_relay(() => {
-    _ = open_with_three_agents()
-    start = checkpoint().at
-    expect send("sue", "pass 5 *").ends_with("passed ann 5 bea\n")
+    start = open_with_three_agents()
+    expect send_at(start, 10s, "sue", "pass 5 *").ends_with("passed ann 5 bea\n")
     expect receive("bea") == "open 5 Rita\n"
-    wait_until(start, 90s)
+    wait_until(start, 100s)
     expect send("bea", "back 5") == "passed 5 ann\n"
-    expect receive("sue") == "unanswered bea 5 projected=20.0 real=90.0\npassed bea 5 ann\n"
+    expect receive("sue")
+      == "unanswered bea 5 projected=20.0 real=90.0 total=100.0\npassed bea 5 ann\n"
     expect board_row("agent bea").contains(" shift=working ")
   })
 }
@@ -1036,7 +1036,8 @@ test "`back` takes the reader's turns along, and can end its sender's shift" wit
     )
 
     expect answer == "passed 5 ann\nshift over\n"
-    expect row == "chat ann 5 turn=agent reader_turn=100.0 agent_turn=20.0 projected=20.0 real=0.0"
+    expect row
+      == "chat ann 5 turn=agent reader_turn=100.0 agent_turn=20.0 projected=20.0 real=0.0 total=10.1"
   })
 }
 

@@ -176,11 +176,15 @@ pub fn Notice.line(self) -> Text {
     :passed(chat, to) => "passed {chat} {to}\n"
     :passing(chat, target) => "passing {chat} {target_word(target)}\n"
     :kept(chat) => "kept {chat}\n"
-    :wait_ended(outcome, name, chat, Delay { projected, real }) =>
-      "{outcome.name} {name} {chat} projected={seconds(projected)} real={seconds(real)}\n"
+    :wait_ended(outcome, name, chat, delay) => "{outcome.name} {name} {chat} {figures(delay)}\n"
     :moved(from, chat, to) => "passed {from} {chat} {to}\n"
     :board(rows) => "{rows.join("\n")}\nend\n"
   }
+}
+
+pub fn figures(delay: Delay) -> Text {
+  text = "projected={seconds(delay.projected)} real={seconds(delay.real)}"
+  if delay.total is some(total) { "{text} total={seconds(total)}" } else { text }
 }
 
 pub fn seconds(time: Duration?) -> Text { time?.float_seconds().to_fixed(1) else "-" }

@@ -2,7 +2,7 @@
 import shared_state { SharedState, Table, Visitor }
 import ./agent { Policy }
 import ./board
-import ./chat { Delay, is_report_of }
+import ./chat { is_report_of }
 import ./desk { Desk, Target }
 import ./outboxes { ClientId, Outboxes, Output }
 import ./protocol {
@@ -416,7 +416,7 @@ pub fn Relay.obey_reader(edit self, reader: ClientId, command: ReaderCommand, no
     if (old @desk).wait_of(reader) is some(wait) {
       @desk.wait_of(reader) == wait
     } else {
-      @desk.has_fresh_wait(reader, now)
+      @desk.has_fresh_wait(reader, carried_from: none, now)
     }
   }
 
@@ -836,7 +836,7 @@ fn Relay.report_wait(edit self, outcome: Outcome, name: Str, reader: ClientId, n
 // Whether every supervisor has been told of the reader's wait, if he has one, as ending now.
 spec fn Relay.is_reported(self, outcome: Outcome, reader: ClientId, now: MonotonicTime) -> Bool {
   if @desk.agent_of.get(reader) is some(name) and @desk.wait_of(reader) is some(wait) {
-    delay = Delay { projected: wait.projected, real: now - wait.began }
+    delay = wait.report(now)
     every client in @supervisors { was_told(client, :wait_ended(outcome, name, reader, delay)) }
   } else {
     true

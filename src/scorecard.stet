@@ -10,7 +10,7 @@ pub type Scorecard {
   pub readonly unanswered: Int = 0,
   pub readonly late: Int = 0,
   pub readonly worst: Duration? = none,
-  total: Delay = Delay { projected: 0s, real: 0s },
+  sum: Delay = Delay { projected: 0s, real: 0s },
 }
 
 pub fn Scorecard.new() -> Scorecard { Scorecard {} }
@@ -20,23 +20,28 @@ pub spec fn Scorecard.includes(self, earlier: Scorecard) -> Bool {
 }
 
 pub fn Scorecard.record(edit self, outcome: Outcome, delay: Delay, limit: Duration) {
-  claim @late == old @late + Int(delay.real > limit)
+  // A wait is late if it was longer than the limit, or if the total went over the limit during it.
+  claim @late
+    == old @late + Int(
+      delay.real > limit or (delay.total is some(total) and total - delay.real <= limit < total)
+    )
   claim @replies == old @replies + Int(outcome is :replied)
   claim @unanswered == old @unanswered + Int(outcome is :unanswered)
 
-  if delay.real > limit { @late += 1 }
+  earlier_waits = (delay.total else delay.real) - delay.real
+  if delay.real > limit or earlier_waits <= limit < earlier_waits + delay.real { @late += 1 }
   @worst = max(@worst else delay.real, delay.real)
   match outcome {
     :unanswered => @unanswered += 1
     :replied => {
       @replies += 1
-      @total.projected += delay.projected
-      @total.real += delay.real
+      @sum.projected += delay.projected
+      @sum.real += delay.real
     }
   }
 }
 
 pub fn Scorecard.mean(self) -> Delay? {
   if @replies == 0 { return none }
-  Delay { projected: @total.projected / @replies, real: @total.real / @replies }
+  Delay { projected: @sum.projected / @replies, real: @sum.real / @replies }
 }

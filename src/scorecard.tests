@@ -9,3 +9,12 @@ test "a reader who gives up counts as late, but not in the means" {
   expect (card.replies, card.unanswered, card.late) == (2, 1, 1)
   expect card.worst == 90s
 }
+
+test "a total is late only in the wait that takes it over the limit" {
+  (real, total, late) =
+    each((10s, 60s, 0), (10s, 61s, 1), (10s, 70s, 1), (10s, 71s, 0), (61s, 200s, 1))
+  var card = Scorecard()
+  card.record(:replied, Delay { projected: 20s, real, total }, 60s)
+  expect card.late == late
+  expect card.mean() == Delay { projected: 20s, real } and card.worst == real
+}
