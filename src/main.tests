@@ -1300,3 +1300,21 @@ test "there's no total after the line, or after a move of a reader who wasn't wa
     expect receive("sue") == "passed ann 4 bea\nreplied bea 4 projected=20.0 real=10.0\n"
   })
 }
+
+test "direction marks are dropped from a line, but count towards its length" with scenarios {
+  with_relay(() => {
+    _ = open_with_rita()
+    expect send("Rita", "say שלום\u{200f}\nsay \u{202a}555 0100\u{202c}") == ""
+    expect send("ann", "say 4 \u{202e}abc") == "from 4 שלום\nfrom 4 555 0100\n"
+    expect receive("Rita") == "from ann abc\n"
+    expect send("Tom", "reader Tom\u{200e}").starts_with("welcome Tom\n")
+
+    for line in ["say \u{200f}", "say a\u{1b}b"] {
+      expect send("Rita", line) == "error bad_command\n"
+    }
+
+    expect send("Rita", "say {"x".repeat(2_042)}\u{200f}") == "error too_long\n"
+    expect send("Rita", "say a\u{200c}b") == ""
+    expect receive("ann") == "open 5 Tom\nfrom 4 a\u{200c}b\n"
+  })
+}
