@@ -35,3 +35,49 @@ test "`back` names one chat, and is only for agents" {
   expect parse_agent_command(each("back", "back 5 bea", "back bea", "back *")) is none
   expect parse_supervisor_command("back 5") is none and parse_reader_command("back 5") is none
 }
+
+const marks =
+  "\u{61c}\u{200e}\u{200f}\u{202a}\u{202b}\u{202c}\u{202d}\u{202e}\u{2066}\u{2067}\u{2068}\u{2069}"
+
+const sample_lines: List<Text> = [
+  "reader Zoë",
+  "reader {"n".repeat(100)}",
+  "agent token",
+  "supervisor token",
+  "say 12 שלום",
+  "say ",
+  "say a\rb",
+  "nudge 12 hi",
+  "pass 12 bea",
+  "pass 12 *",
+  "close 12",
+  "board",
+  "quit",
+]
+
+test "a direction mark makes no difference, wherever it is in anyone's line" {
+  line = each(sample_lines)
+  mark = each(marks.char_list())
+  chars = line.char_list().map(char => "{char}")
+  for at in 0..=chars.size {
+    marked = "{chars[..at].join("")}{mark}{chars[at..].join("")}"
+    expect parse_greeting(marked) == parse_greeting(line)
+    expect parse_reader_command(marked) == parse_reader_command(line)
+    expect parse_agent_command(marked) == parse_agent_command(line)
+    expect parse_supervisor_command(marked) == parse_supervisor_command(line)
+  }
+}
+
+test "every other character is carried as it is, unless it's unsafe to print" {
+  for code in 0..=0x10ffff {
+    char = Char.of(u32(code)) else continue
+    if marks.chars.has(char) { continue }
+    is_refused = char != '\t' and char.is_unsafe_to_print()
+    expect parse_reader_command("say a{char}b") == if is_refused { none } else { :say("a{char}b") }
+  }
+}
+
+test "dropping a mark can't mend bad UTF-8, and a name in the settings can't have one" {
+  expect parse_reader_command(concat(["say ", [0xc3], "\u{200f}", [0xa9]])) is none
+  expect not is_word("ann{each(marks.char_list())}")
+}
