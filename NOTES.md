@@ -48,7 +48,7 @@
 - `back` doesn't queue. It takes the agent's room ahead of any waiting pass, and of the line.
 - A reader is told his place when he joins the line, and not again as it moves.
 - `finish` takes effect when the relay reads it, so an `open` can still come before `shift finishing`. The relay doesn't read from a client while a write to it is blocked.
-- A line with a control character other than a tab, or with a mark that changes the direction of text, is refused.
+- A line with a control character other than a tab, or with a line or paragraph separator, is refused. Direction marks are dropped first, so they don't count towards the size of a reader's name. A name in the settings can't have one.
 - Supervisors see figures, and never what was said.
 - The quotas are 10,000 connections (fewer if memory or file descriptors are short), 50 chats for an agent, 100 bytes for a reader's name, and 8 MiB of unread output for a client.
 - A reader is told `bye full` once nine tenths of the connections are in use. The rest are kept for agents and supervisors.

@@ -61,7 +61,7 @@ A look makes one projection for each working agent and each different turn among
 
 ## The protocol
 
-A client's line is at most 2,048 bytes of printable UTF-8, and ends in LF or CR LF. The first is `reader NAME`, `agent TOKEN` or `supervisor TOKEN`, and is answered by `welcome NAME`. Anyone can then `quit`.
+A client's line is at most 2,048 bytes of printable UTF-8, and ends in LF or CR LF. Direction marks (U+061C, U+200E, U+200F, U+202A to U+202E, and U+2066 to U+2069) are dropped from it, but count towards those bytes. The first line is `reader NAME`, `agent TOKEN` or `supervisor TOKEN`, and is answered by `welcome NAME`. Anyone can then `quit`.
 
 | Reader | |
 |-|-|

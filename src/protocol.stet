@@ -33,7 +33,7 @@ pub type SupervisorCommand =
   | quit
 
 pub fn parse_greeting(line: [u8]) -> Greeting? {
-  match first_word(try printable(line)) {
+  match first_word(try text_of(line)) {
     ("reader", name) => :reader(try ReaderName.of(name))
     ("agent", token) => :agent(token)
     ("supervisor", token) => :supervisor(token)
@@ -42,7 +42,7 @@ pub fn parse_greeting(line: [u8]) -> Greeting? {
 }
 
 pub fn parse_reader_command(line: [u8]) -> ReaderCommand? {
-  match first_word(try printable(line)) {
+  match first_word(try text_of(line)) {
     ("say", text) if text != "" => :say(text)
     ("quit", "") => :quit
     else => none
@@ -50,7 +50,7 @@ pub fn parse_reader_command(line: [u8]) -> ReaderCommand? {
 }
 
 pub fn parse_agent_command(line: [u8]) -> AgentCommand? {
-  match first_word(try printable(line)) {
+  match first_word(try text_of(line)) {
     ("ready", "") => :ready
     ("finish", "") => :finish
     ("say", rest) => {
@@ -86,7 +86,7 @@ fn parse_pass(words: Str) -> (ClientId, Target)? {
 }
 
 pub fn parse_supervisor_command(line: [u8]) -> SupervisorCommand? {
-  match first_word(try printable(line)) {
+  match first_word(try text_of(line)) {
     ("board", "") => :board
     ("pass", rest) => {
       (chat, target) = try parse_pass(rest)
@@ -98,15 +98,31 @@ pub fn parse_supervisor_command(line: [u8]) -> SupervisorCommand? {
   }
 }
 
-// With a control character, a message could pass for a line of the relay's, or drive a terminal.
-fn printable(line: [u8]) -> Str? {
+// A client's line without its direction marks, which keyboards and clipboards add unseen. Returns
+// none unless the rest is printable.
+fn text_of(line: [u8]) -> Text? {
   text = try line.utf8()
-  if text.chars.any(char => char != '\t' and char.is_unsafe_to_print()) { return none }
-  text
+  if is_printable(text) { return text }
+
+  var rest = ""
+  for char in text.chars {
+    if not is_direction_mark(char) { rest.push_char(char) }
+  }
+
+  if is_printable(rest) { rest } else { none }
+}
+
+fn is_direction_mark(char: Char) -> Bool {
+  char is '\u{61c}' | '\u{200e}' | '\u{200f}' | '\u{202a}'..='\u{202e}' | '\u{2066}'..='\u{2069}'
+}
+
+// With a control character, a message could pass for a line of the relay's, or drive a terminal.
+fn is_printable(text: Str) -> Bool {
+  text.chars.all(char => char == '\t' or not char.is_unsafe_to_print())
 }
 
 // Whether the text can stand in the middle of a line.
-pub fn is_word(text: Str) -> Bool { printable(text) is not none and text.words().first() == text }
+pub fn is_word(text: Str) -> Bool { is_printable(text) and text.words().first() == text }
 
 fn first_word(text: Str) -> (Str, Str) {
   (word, rest) = text.trim().cut(' ')

@@ -6,7 +6,7 @@ test "a reader's name is the rest of the greeting" {
 }
 
 test "a line has to be printable text" {
-  expect parse_greeting("reader Ri{each("\r", "\u{1b}", "\u{2028}", "\u{202e}")}ta") is none
+  expect parse_greeting("reader Ri{each("\r", "\u{1b}", "\u{2028}")}ta") is none
   expect parse_greeting(concat(["reader ", [0xff]])) is none
 }
 
