@@ -1,10 +1,9 @@
 // Runs the built relay on real sockets, with the largest handover, a flood, a crowd and a
 // full house.
-import exec
 import net
 import settings
 import tasks
-import server/listener { Connection }
+import ./rig { Client, Setup, connect, dial, token }
 
 const agent_count = 3
 const chats_per_agent = 50
@@ -39,59 +38,9 @@ fn main() {
   })
 }
 
-// The relay has fewer connections than it has file descriptors.
+// With such a limit, only the quota of chats holds an agent back.
 fn with_relay<E>(port: net.Port, descriptors: Int, scene: fn() fails E) {
-  program: Text = copy Str(Env.get("PROGRAM") else panic("PROGRAM isn't set"))
-  tokens = [
-    exec.EnvVar {
-      name: "AGENT_TOKENS",
-      value: "a0:a0-0123456789abcdef,a1:a1-0123456789abcdef,a2:a2-0123456789abcdef",
-    },
-    exec.EnvVar { name: "SUPERVISOR_TOKENS", value: "sue:sue-0123456789abcdef" },
-  ]
-
-  // With such a limit, only the quota of chats holds an agent back.
-  script = "ulimit -n {descriptors} && exec \"$0\" --listen 127.0.0.1:{port} --limit 1h"
-  command = exec.any_program("sh", ["-c", script, program])
-  :started(server) = exec.start(command, exec.Start {
-    output: :pipe,
-    error: :inherit,
-    settings: tokens,
-  }) else panic("the relay didn't start")
-
-  if Exec.stream(server, :output)?.next() is none { panic("the relay didn't start") }
-
-  scene()
-  if exec.stop(server, :term, 10s) is not :exited(0) { panic("the relay didn't stop cleanly") }
-}
-
-fn token(name: Str) -> Text { "{name}-0123456789abcdef" }
-
-// The socket closes when it's dropped, so it's kept beside its connection.
-type Client { socket: net.Conn, connection: Connection }
-
-fn connect(port: net.Port) -> Client {
-  socket = net.connect("127.0.0.1", port)
-  connection = listener.wrap_outgoing(socket.id(), 30s)
-  Client { socket, connection }
-}
-
-fn dial(port: net.Port, greeting: Str) -> Client {
-  var client = connect(port)
-  client.say(greeting)
-  _ = client.hear("welcome ")
-  client
-}
-
-fn Client.say(edit self, line: Str) {
-  @connection.send("{line}\n")
-  @connection.flush()
-}
-
-// Reads a line that has to begin with `start`, and returns the rest.
-fn Client.hear(edit self, start: Str) -> Text {
-  line = @connection.read_line(4_096).utf8_lossy()
-  line.strip_prefix(start) else panic("expected {start}, but heard {line}")
+  rig.with_relay(port, Setup { descriptors, agents: agent_count, limit: 1h }, scene)
 }
 
 // One agent is given the most chats that she can have, each with the longest transcript, and passes
@@ -112,7 +61,7 @@ fn hand_over_full_transcripts(port: net.Port) {
   var agent = dial(port, "agent {token("a0")}")
   agent.say("ready")
   _ = agent.hear("shift working")
-  agent.hear_full_chats(longest)
+  hear_full_chats(edit agent, longest)
   for chat in 1..=chats_per_agent {
     agent.say("pass {chat} *")
     _ = agent.hear("passing {chat} *")
@@ -123,7 +72,7 @@ fn hand_over_full_transcripts(port: net.Port) {
   var colleague = dial(port, "agent {token("a1")}")
   colleague.say("ready")
   _ = colleague.hear("shift working")
-  colleague.hear_full_chats(longest)
+  hear_full_chats(edit colleague, longest)
   for chat in 1..=chats_per_agent { _ = agent.hear("passed {chat} a1") }
 
   // The colleague is at her quota, so one more chat stays where it is.
@@ -139,7 +88,7 @@ fn hand_over_full_transcripts(port: net.Port) {
   for chat in 1..chats_per_agent {
     colleague.say("back {chat}")
     _ = colleague.hear("passed {chat} a0")
-    agent.hear_full_chat(chat, longest)
+    hear_full_chat(edit agent, chat, longest)
   }
 
   colleague.say("back {chats_per_agent}")
@@ -155,13 +104,13 @@ fn hand_over_full_transcripts(port: net.Port) {
   }
 }
 
-fn Client.hear_full_chats(edit self, line: Str) {
-  for chat in 1..=chats_per_agent { @hear_full_chat(chat, line) }
+fn hear_full_chats(edit agent: Client, line: Str) {
+  for chat in 1..=chats_per_agent { hear_full_chat(edit agent, chat, line) }
 }
 
-fn Client.hear_full_chat(edit self, chat: Int, line: Str) {
-  _ = @hear("open {chat} Rita")
-  for _ in 0..transcript_lines { _ = @hear("earlier {chat} reader {line}") }
+fn hear_full_chat(edit agent: Client, chat: Int, line: Str) {
+  _ = agent.hear("open {chat} Rita")
+  for _ in 0..transcript_lines { _ = agent.hear("earlier {chat} reader {line}") }
 }
 
 // A stranger dials in again and again, and writes 30 MB while the agent reads nothing.
