@@ -55,3 +55,12 @@ pub fn Client.hear(edit self, start: Str) -> Text {
   line = @connection.read_line(4_096).utf8_lossy()
   line.strip_prefix(start) else panic("expected {start}, but heard {line}")
 }
+
+// Like `hear`, but skips any other lines that come first.
+pub fn Client.wait_for(edit self, start: Str) -> Text {
+  loop {
+    if @hear("").strip_prefix(start) is some(rest) { return rest }
+  }
+}
+
+pub fn Client.hang_up(self) { _ = Net.close(@socket) }
