@@ -5,15 +5,17 @@ import server/listener { Connection }
 
 // The relay has fewer connections than it has file descriptors. Its staff are sue, ann, bea, and
 // more agents called a0, a1 and so on.
-pub data Setup { descriptors: Int, agents: Int, limit: Duration = 60s }
+pub data Setup { descriptors: Int, agents: Int, limit: Duration = 60s, memory: Text? = none }
 
 pub fn with_relay<E>(port: net.Port, setup: Setup, scene: fn() fails E) {
   program: Text = copy Str(Env.get("PROGRAM") else panic("PROGRAM isn't set"))
   agents = List.filled_by(setup.agents, i => "a{i}") + ["ann", "bea"]
-  settings = [
+  var settings: List<exec.EnvVar> = [
     exec.any_env("AGENT_TOKENS", agents.map(name => "{name}:{token(name)}").join(",")),
     exec.any_env("SUPERVISOR_TOKENS", "sue:{token("sue")}"),
   ]
+
+  if setup.memory is some(size) { settings.push(exec.any_env("STET_MEMORY", size)) }
 
   flags = "--listen 127.0.0.1:{port} --limit {setup.limit}"
   script = "ulimit -n {setup.descriptors} && exec \"$0\" {flags}"
@@ -54,6 +56,11 @@ pub fn Client.say(edit self, line: Str) {
 pub fn Client.hear(edit self, start: Str) -> Text {
   line = @connection.read_line(4_096).utf8_lossy()
   line.strip_prefix(start) else panic("expected {start}, but heard {line}")
+}
+
+pub fn Client.ask(edit self, line: Str, answer: Str) {
+  @say(line)
+  _ = @hear(answer)
 }
 
 // Like `hear`, but skips any other lines that come first.

@@ -6,35 +6,55 @@ import tasks
 import ./rig { Client, Setup, dial, token }
 
 // Each reader in the line has written `lines` of the longest size.
-data Rush { agents: Int = 70, waiting: Int, lines: Int = 50 }
+pub data Rush { agents: Int = 70, waiting: Int, lines: Int = 50, memory: Text? = none }
 
-type Act = ann_closes | rita_hangs_up | ann_hangs_up
+// These are the ways in which one client can set off a look for room, apart from `back`.
+pub type Act =
+  | ann_closes
+  | ann_passes
+  | ann_quits
+  | ann_hangs_up
+  | ann_signs_in_again
+  | bea_is_ready
+  | sue_passes
+  | rita_quits
+  | rita_hangs_up
 
 fn main() {
   port = settings.port("PORT") else panic("PORT isn't set")
-  play(port, Rush { waiting: 800 }, :ann_closes)
+  for act in Act.all { play(port, Rush { waiting: 800 }, act) }
   for act in [Act.rita_hangs_up, :ann_hangs_up] { play(port, Rush { waiting: 3_500 }, act) }
+
+  // With this little memory, these are all the readers that the quota lets in.
+  for act in [Act.ann_closes, :ann_hangs_up] {
+    play(port, Rush { agents: 35, waiting: 444, memory: "256M" }, act)
+  }
 }
 
-fn play(port: net.Port, rush: Rush, act: Act) {
-  rig.with_relay(port, Setup { descriptors: 16_384, agents: rush.agents }, () => {
-    var cast = open_desk(port)
-    var agents = List.filled_by(rush.agents, i => start_work(port, "a{i}"))
-    var line = List.filled_by(rush.waiting, _ => join_line(port, rush.lines))
-    answer_quickly(edit agents)
-    tasks.cancel_when_with(
-      edit agents,
-      () => {
-        cast.perform(act)
+pub fn play(port: net.Port, rush: Rush, act: Act) {
+  Console.print("{act.name}, with {rush.agents} agents and {rush.waiting} in the line")
+  rig.with_relay(
+    port,
+    Setup { descriptors: 16_384, agents: rush.agents, memory: rush.memory },
+    () => {
+      var cast = open_desk(port)
+      var agents = List.filled_by(rush.agents, i => start_work(port, "a{i}"))
+      var line = List.filled_by(rush.waiting, _ => join_line(port, rush.lines))
+      answer_quickly(edit agents)
+      tasks.cancel_when_with(
+        edit agents,
+        () => {
+          cast.perform(act, port)
 
-        // Nobody can have more than 50 chats.
-        if rush.waiting <= rush.agents * 40 {
-          for edit reader in line { _ = reader.hear("agent ") }
-        }
-      },
-      lent => tasks.each(edit lent, (_, agent) => keep_reading(edit agent.client)),
-    )
-  })
+          // Nobody can have more than 50 chats.
+          if rush.waiting <= rush.agents * 40 {
+            for edit reader in line { _ = reader.hear("agent ") }
+          }
+        },
+        lent => tasks.each(edit lent, (_, agent) => keep_reading(edit agent.client)),
+      )
+    },
+  )
 }
 
 type Cast { sue: Client, ann: Client, bea: Client, rita: Client, rob: Client }
@@ -52,25 +72,59 @@ fn open_desk(port: net.Port) -> Cast {
   Cast { sue, ann, bea, rita, rob }
 }
 
-fn Cast.perform(edit self, act: Act) {
+fn Cast.perform(edit self, act: Act, port: net.Port) {
   match act {
     :ann_closes => {
-      @ann.say("close 4")
-      _ = @ann.hear("closed 4")
+      @ann.ask("close 4", "closed 4")
       _ = @rita.hear("bye closed")
-      @expect_chats(["ann 5"])
+      @expect_only_rob()
+    }
+    :ann_passes => {
+      @ann.ask("pass 4 *", "passing 4 *")
+      @expect_rita_moved()
+    }
+    :ann_quits => {
+      @ann.ask("quit", "bye quit")
+      @expect_ann_gone()
+    }
+    :ann_hangs_up => {
+      @ann.hang_up()
+      @expect_ann_gone()
+    }
+    :ann_signs_in_again => {
+      _ = dial(port, "agent {token("ann")}")
+      _ = @ann.hear("bye replaced")
+      @expect_new_agents()
+    }
+    :bea_is_ready => @bea.ask("ready", "shift working")
+    :sue_passes => {
+      @sue.say("pass 4 *")
+      _ = @sue.wait_for("passing 4 *")
+      _ = @ann.hear("passing 4 *")
+      @expect_rita_moved()
+    }
+    :rita_quits => {
+      @rita.ask("quit", "bye quit")
+      _ = @ann.hear("closed 4")
+      @expect_only_rob()
     }
     :rita_hangs_up => {
       @rita.hang_up()
       _ = @ann.hear("closed 4")
-      @expect_chats(["ann 5"])
-    }
-    :ann_hangs_up => {
-      @ann.hang_up()
-      @expect_new_agents()
-      if @board().any(row => row.starts_with("agent ann ")) { panic("Ann is still signed in") }
+      @expect_only_rob()
     }
   }
+}
+
+fn Cast.expect_rita_moved(edit self) {
+  name = @rita.hear("agent ")
+  _ = @ann.hear("passed 4 {name}")
+  @ann.ask("close 5", "closed 5")
+}
+
+fn Cast.expect_ann_gone(edit self) {
+  @expect_new_agents()
+  if @board().any(row => row.starts_with("agent ann ")) { panic("Ann is still signed in") }
 }
 
 fn Cast.expect_new_agents(edit self) {
@@ -80,14 +134,9 @@ fn Cast.expect_new_agents(edit self) {
   }
 }
 
-// The board has to show just these of Rita's and Rob's chats, each after its agent's name.
-fn Cast.expect_chats(edit self, expected: [Str]) {
-  shown = @board().filter_map(row => {
-    ["chat", name, chat, ..] = row.words().list() else return none
-    if chat is "4" | "5" { "{name} {chat}" } else { none }
-  })
-
-  if shown.join(", ") != expected.join(", ") { panic("the board has {shown}") }
+fn Cast.expect_only_rob(edit self) {
+  chats = @board().filter(row => row.starts_with("chat ann "))
+  if chats.size != 1 or not chats[0].starts_with("chat ann 5 ") { panic("Ann has {chats}") }
 }
 
 fn Cast.board(edit self) -> List<Text> {
@@ -118,8 +167,7 @@ fn join_line(port: net.Port, lines: Int) -> Client {
   _ = reader.hear("waiting ")
 
   // The refusal shows that the relay has read all the rest.
-  reader.say("say {"x".repeat(2_044)}\n".repeat(lines) + "?")
-  _ = reader.hear("error bad_command")
+  reader.ask("say {"x".repeat(2_044)}\n".repeat(lines) + "?", "error bad_command")
   reader
 }
 
