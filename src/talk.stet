@@ -15,7 +15,10 @@ pub const options: listener.Options = listener.Options {
   max_connections: 10_000,
   files_per_connection: 0,
   memory_per_connection: 2 * transcript.max_lines * max_line_size,  // with buffers, as measured
-  limits: tasks.Limits { cpu: :per_slice(10s), memory: 64 << 20 },
+
+  // A command or a hang-up runs in its client's task, but what it costs depends on the whole desk.
+  // A limit here would cut that client off for the others' work, so the quotas are the only bound.
+  limits: tasks.Limits { cpu: :per_slice(forever) },
 }
 
 // Readers are turned away once this many clients are connected. They need no token and may wait
