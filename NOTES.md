@@ -18,6 +18,7 @@
 15. A refused `back` changes nothing.
 16. A quick greeting never makes me look quicker.
 17. However often I'm moved, a supervisor is told how long I've gone unanswered.
+18. However busy the desk, my command or hang-up takes effect, and others' handovers never cut me off.
 
 ## Other rules
 - The limit is 60 seconds unless `--limit` says otherwise.

@@ -47,6 +47,8 @@ The limit binds the projection, so a real reply can still be late. In simulated 
 
 A working agent becomes away when a reader of hers quits, hangs up or is moved to a colleague while waiting for her reply, and both his wait and the time since her last accepted command are longer than the limit. Any end of his connection is hanging up. She then gets nobody new until she says `ready`. Her measured turns and her record stay hers, as do her other chats until they move, and she can still use any command. The rule can be wrong both ways: a slow agent may be taken for absent, and readers who leave within the limit reveal nothing.
 
+In a rush, a look goes in steps of 100 readers, and clients are served between them. A command or a hang-up that leads to a look takes only the first step, and the next regular look does the rest. The largest rushes that the quotas allow take about half a minute to clear.
+
 ## Passing a chat
 
 An agent can pass a chat of hers, and a supervisor any open chat, to a working colleague or to `*` for anyone. The pass waits until there's room, and meanwhile the chat is its agent's in every way. It lapses if the colleague stops working, signs out or signs in again.
@@ -116,14 +118,14 @@ The proofs all have these gaps:
 - They take as given the clock, the estimated turns, when each reader is expected to write, when an agent became free, and who is behind.
 - They say what a look for room does, but not when the relay looks.
 - They begin once a command has been parsed or a connection has ended, and stop when a line is queued for a client.
-- They cover only the commands that run to their end. One that crashes or takes too much memory changes nothing, and its sender is cut off without a `bye`. On a very large desk, that can happen to an ordinary `close` or `pass` (see REVIEWS.md).
+- They cover only the commands that run to their end. One that crashes, or runs the whole process out of memory, changes nothing, and its sender is cut off without a `bye`. That no rush does so is only tested.
 
 Proved, of assigning:
 - A reader is assigned only if all that agent's projected replies, his included, are within the limit. But a working agent with no chats always has room, however slow she has been, since her turn is guessed to be at most the limit.
 - The projection has a reply for each of her chats, and another each time that its reader would write again within five minutes. A reader who is expected later than that is taken to write at five minutes.
 - In the projection she answers the oldest message first, one at a time, as soon as her estimated turn allows and never in the past.
 - She gets nobody while she's behind, or while a reader of hers has been waiting for longer than the limit.
-- A look for room leaves nobody in the line while an agent has room and isn't behind.
+- A step of a look for room places at most 100 readers. Unless it has placed that many, it leaves nobody in the line while an agent has room and isn't behind. That the regular look takes steps until then is only tested.
 - Of the agents who could take him, the reader goes to the one whose longest projected delay would be shortest. In a tie, it's the one who has gone longest without a new reader.
 - Nobody is taken from the line ahead of one who dialed in earlier.
 - Every open chat has exactly one agent, who is signed in, and its reader isn't also in the line.
@@ -139,7 +141,7 @@ Proved, of passing:
 - A pass or a `back` never leaves a reader without an agent, or with two.
 - A chat moves only to another agent who has room and isn't behind. Her room is judged by the reader's measured turns, which he keeps. With `*` she's chosen as for a new reader.
 - A look for room moves a chat only as its pass asked, or because its reader is waiting and its agent is away.
-- The lowest-numbered chat that can move goes first. Nobody is taken from the line while a chat could move, and a look leaves none that could.
+- The lowest-numbered chat that can move goes first. Nobody is taken from the line while a chat could move, and a step leaves none that could, unless it has placed its 100.
 - Only `pass` adds a pass, and only the one that it names. `keep` withdraws it, and it's gone once the chat moves or ends, or its reader goes back into the line. That it's answered, that it otherwise stays until there's room, and when it lapses are only tested.
 - An agent may `pass` or `keep` only her own chats, and a supervisor any open chat. The only other refusal is of a pass to an agent who isn't working or already has the chat. A refusal changes nothing.
 
@@ -172,7 +174,7 @@ Only tested:
 - Against a plain model that works out every line of generated days: timing the turns and estimating from them, which commands lead to a look for room, how lines are worded, that none is repeated or left out, the board, and the rest of the records. Those days are also played twice, with different words in one chat, and nobody outside it may be sent anything different.
 - With full transcripts: when an agent is behind, and when she has caught up.
 - On a simulated network: reading the settings and commands, signing in, noticing that a client has hung up, that a client who was told `bye` can't act, delivery, races between clients, nine hours of silence, pauses of up to ten minutes in a line, and that the relay looks for room every second.
-- On real sockets: the largest handover to one agent (from the line, by passes and by `back`), a crowd, that a flood from readers doesn't get an agent cut off, that 633 readers get into a relay of 704 connections, and that the staff can sign in when strangers have taken every connection that they can and gone quiet.
+- On real sockets: the largest handover to one agent (from the line, by passes and by `back`), that commands, hang-ups and signing in again work in a rush (even on a full desk in 256 MB), a crowd, that a flood from readers doesn't get an agent cut off, that 633 readers get into a relay of 704 connections, and that the staff can sign in when strangers have taken every connection that they can and gone quiet.
 
 Checked at run time: that the settings are in range, and the size of a reader's name.
 
@@ -187,3 +189,5 @@ Checked at run time: that the settings are in range, and the size of a reader's 
 | board, scorecard | What supervisors see |
 | main, talk, protocol, staff | Settings, connections, lines and tokens |
 | model.tests, model_agent.tests | The plain model that relay.tests compares with |
+
+The scripts in test/ run the built relay. slow/largest_rush.stet has the rushes that fill the quota of connections, and is run by hand.

@@ -1,12 +1,15 @@
-// The rushes that fill the quota of connections. They take too long for the gate, so run them with
+// A rush with every act, and the rushes that fill the quota of connections. They take too long for
+// the gate, so run them with
 //     stet build && PROGRAM=tmp/main PORT=7000 stet run slow/largest_rush.stet
 import net
 import settings
 import ../test/rig { Setup, dial, token }
-import ../test/rush { Rush }
+import ../test/rush { Act, Rush }
 
 fn main() {
   port = settings.port("PORT") else panic("PORT isn't set")
+
+  for act in Act.all { rush.play(port, Rush { waiting: 800 }, act) }
 
   // The most text to hand over.
   rush.play(port, Rush { waiting: 8_715 }, :ann_hangs_up)

@@ -52,8 +52,11 @@ fn main() {
 // Room also comes from a reply being sent, or just from time passing.
 fn watch_for_gaps() {
   while tasks.sleep(1s) is :woke {
-    tasks.isolated(() => relay.change((state, now) => state.look_for_room(now))) catch why {
-      Log.line("couldn't look for room: {why}")
-    }
+    tasks.isolated(use_all_room) catch why { Log.line("couldn't look for room: {why}") }
   }
+}
+
+// In a rush this takes many changes, and clients are served between them.
+fn use_all_room() {
+  while not relay.change((state, now) => state.look_for_room(now)) and tasks.yield_now() {}
 }

@@ -13,6 +13,11 @@ import ./transcript { Line, Transcript }
 
 pub shared port Shared = SharedState<Relay>
 
+// One change gives at most this many readers a new agent, so that in a rush its draft stays small
+// and other clients are soon served. It's enough for an agent to take 50 passed chats, and for the
+// line to fill the room that they leave.
+const max_placed = 100
+
 pub type Role = reader | agent(name: Text) | supervisor
 
 type Reader { name: ReaderName, transcript: Transcript = Transcript() }
@@ -273,7 +278,8 @@ pub fn Relay.disconnect(edit self, client: ClientId, role: Role, now: MonotonicT
 }
 
 // Moves passed chats, and takes from the line whenever none can move, until neither is possible.
-pub fn Relay.look_for_room(edit self, now: MonotonicTime) {
+// Returns false if it stopped at `max_placed`, and then the relay's regular look does the rest.
+pub fn Relay.look_for_room(edit self, now: MonotonicTime) -> ignorable Bool {
   claim every id: ClientId { @stays_or_goes_to_worker(old self, id) }
   claim every id: ClientId { @keeps_agent_unless_passed(old self, id) }
   claim every id: ClientId { @keeps_or_reports_wait(old self, id, now) }
@@ -281,9 +287,10 @@ pub fn Relay.look_for_room(edit self, now: MonotonicTime) {
   claim every name: Text { @heeds_absence(old self, name, now) }
   claim every name: Text { @keeps_shift_unless_away(old self, name) }
 
-  claim @is_settled(now)
+  claim Relay.place_one.calls.size <= 100
+  claim if result { @is_settled(now) } else { Relay.place_one.calls.size == 100 }
 
-  while @place_one(now) is not none {
+  for _ in 0..max_placed {
     // A chat is as it was, or has gone to an agent who won't lose it before this ends.
     invariant every id: ClientId {
       @desk.keeps_place(old @desk, id) or @is_placed(old self, id, now)
@@ -297,7 +304,11 @@ pub fn Relay.look_for_room(edit self, now: MonotonicTime) {
     invariant every name: Text { @keeps_shift_unless_away(old self, name) }
     invariant every name: Text { @heeds_absence(old self, name, now) }
     invariant every id: ClientId { @keeps_agent_unless_passed(old self, id) }
+
+    if @place_one(now) is none { return true }
   }
+
+  false
 }
 
 // Returns the reader who was given a new agent, if anyone could be.

@@ -22,7 +22,10 @@ pub type Act =
 
 fn main() {
   port = settings.port("PORT") else panic("PORT isn't set")
-  for act in Act.all { play(port, Rush { waiting: 800 }, act) }
+  for act in [Act.ann_closes, :ann_passes, :sue_passes, :rita_quits, :ann_signs_in_again] {
+    play(port, Rush { waiting: 800 }, act)
+  }
+
   for act in [Act.rita_hangs_up, :ann_hangs_up] { play(port, Rush { waiting: 3_500 }, act) }
 
   // With this little memory, these are all the readers that the quota lets in.
@@ -50,6 +53,9 @@ pub fn play(port: net.Port, rush: Rush, act: Act) {
           if rush.waiting <= rush.agents * 40 {
             for edit reader in line { _ = reader.hear("agent ") }
           }
+
+          // If everyone hung up together, that second rush would hold up the relay's shutdown.
+          while line.pop() is some(reader) { leave(reader) }
         },
         lent => tasks.each(edit lent, (_, agent) => keep_reading(edit agent.client)),
       )
@@ -169,6 +175,11 @@ fn join_line(port: net.Port, lines: Int) -> Client {
   // The refusal shows that the relay has read all the rest.
   reader.ask("say {"x".repeat(2_044)}\n".repeat(lines) + "?", "error bad_command")
   reader
+}
+
+fn leave(take reader: Client) {
+  reader.say("quit")
+  _ = reader.wait_for("bye quit")
 }
 
 // Four instant answers in each chat give every agent room for 50.
