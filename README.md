@@ -47,7 +47,7 @@ The limit binds the projection, so a real reply can still be late. In simulated 
 
 A working agent becomes away when a reader of hers quits, hangs up or is moved to a colleague while waiting for her reply, and both his wait and the time since her last accepted command are longer than the limit. Any end of his connection is hanging up. She then gets nobody new until she says `ready`. Her measured turns and her record stay hers, as do her other chats until they move, and she can still use any command. The rule can be wrong both ways: a slow agent may be taken for absent, and readers who leave within the limit reveal nothing.
 
-In a rush, a look goes in steps of 100 readers, and clients are served between them. A command or a hang-up that leads to a look takes only the first step, and the next regular look does the rest. The largest rushes that the quotas allow take about half a minute to clear.
+In a rush, a look goes in steps of 100 readers, and clients are served between them. A command or a hang-up that leads to a look takes only the first step, and the next regular look does the rest. With 200 to 1,000 agents and a full line, a rush takes about half a minute to clear.
 
 ## Passing a chat
 
@@ -118,7 +118,7 @@ The proofs all have these gaps:
 - They take as given the clock, the estimated turns, when each reader is expected to write, when an agent became free, and who is behind.
 - They say what a look for room does, but not when the relay looks.
 - They begin once a command has been parsed or a connection has ended, and stop when a line is queued for a client.
-- They cover only the commands that run to their end. One that crashes, or runs the whole process out of memory, changes nothing, and its sender is cut off without a `bye`. That no rush does so is only tested.
+- They cover only the commands and hang-ups that run to their end. One that crashes, or runs the whole process out of memory, changes nothing, and a command's sender is cut off without a `bye`. That no rush does so is only tested.
 
 Proved, of assigning:
 - A reader is assigned only if all that agent's projected replies, his included, are within the limit. But a working agent with no chats always has room, however slow she has been, since her turn is guessed to be at most the limit.
@@ -171,9 +171,9 @@ Proved, of connections:
 - The timeout for silence is turned off as a client signs in. That it then survives a long silence is only tested.
 
 Only tested:
-- Against a plain model that works out every line of generated days: timing the turns and estimating from them, which commands lead to a look for room, how lines are worded, that none is repeated or left out, the board, and the rest of the records. Those days are also played twice, with different words in one chat, and nobody outside it may be sent anything different.
+- Against a plain model that works out every line of generated days: timing the turns, which of them are greetings, estimating from them, which commands lead to a look for room, how lines are worded, that none is repeated or left out, the board, and the rest of the records. Those days are also played twice, with different words in one chat, and nobody outside it may be sent anything different.
 - With full transcripts: when an agent is behind, and when she has caught up.
-- On a simulated network: reading the settings and commands, signing in, noticing that a client has hung up, that a client who was told `bye` can't act, delivery, races between clients, nine hours of silence, pauses of up to ten minutes in a line, and that the relay looks for room every second.
+- On a simulated network: reading the settings and commands, dropping direction marks, signing in, noticing that a client has hung up, that a client who was told `bye` can't act, delivery, races between clients, nine hours of silence, pauses of up to ten minutes in a line, and that the relay looks for room every second.
 - On real sockets: the largest handover to one agent (from the line, by passes and by `back`), that commands, hang-ups and signing in again work in a rush (even on a full desk in 256 MB), a crowd, that a flood from readers doesn't get an agent cut off, that 633 readers get into a relay of 704 connections, and that the staff can sign in when strangers have taken every connection that they can and gone quiet.
 
 Checked at run time: that the settings are in range, and the size of a reader's name.
