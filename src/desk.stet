@@ -258,6 +258,14 @@ pub fn Desk.remove_agent(edit self, name: Str, now: MonotonicTime) {
 
   while @agents.at(name).chats.first()?.reader is some(reader) {
     invariant every other: Text { @agents.has(other) == (old @agents).has(other) }
+
+    // Without these three steps, the proof needs the longer search.
+    invariant every id: ClientId { @tracks_moves(old self, id) }
+    invariant every id: ClientId { @has_reader(id) == (old self).has_reader(id) }
+    invariant every other: Text {
+      other == name or identical(@agents.get(other), (old @agents).get(other))
+    }
+
     invariant every id: ClientId {
       @keeps_place(old self, id) or ((old @agent_of).get(id) == name and not @agent_of.has(id))
     }
