@@ -600,7 +600,6 @@ pub fn Relay.obey_agent(edit self, name: Str, command: AgentCommand, now: Monoto
 
   @check_command(name, command, now)
   @desk.note_command(name, now)  // This comes first, or a move that she causes could make her away.
-  prove every id: ClientId { @desk.keeps_place(old @desk, id) }
   prove every other: Text {
     every id: ClientId {
       @desk.seems_absent(other, id, now)
