@@ -1319,6 +1319,128 @@ test "direction marks are dropped from a line, but count towards its length" wit
   })
 }
 
+test "a reader's place is told only as he joins, and an agent may finish before she starts"
+    with scenarios {
+  with_relay(() => {
+    supervise()
+    for name in ["ann", "bea"] { sign_in(name) }
+    for ahead, name in ["Rita", "Tom", "Uma"] { expect dial_in(name) == "waiting {ahead + 1}\n" }
+    expect send("Tom", "quit") == "bye quit\n"
+    expect receive("Uma") == ""
+    expect dial_in("Vic") == "waiting 3\n"
+    expect send("ann", "finish") == "shift finishing\nshift over\n"
+    expect send("ann", "ready") == "shift working\nopen 4 Rita\nopen 6 Uma\nopen 7 Vic\n"
+  })
+}
+
+test "a blank line or a word in capitals is no command, and no first line" with scenarios {
+  with_relay(() => {
+    _ = open_with_rita()
+    for name in ["sue", "ann", "Rita"] {
+      for line in ["", "   ", "QUIT"] { expect send(name, line) == "error bad_command\n" }
+    }
+
+    expect send("Rita", "say Hello") == ""
+    expect receive("ann") == "from 4 Hello\n"
+    expect send("stranger", "") == "bye bad_greeting\n"
+  })
+}
+
+test "if a reader wasn't waiting when he was first moved, his total runs from that move"
+    with scenarios {
+  with_relay(() => {
+    start = open_with_rita()
+    _ = send("bea", "ready")
+    send_at(start, 10s, "ann", "say 4 Hello")
+    _ = receive("sue")
+    send_at(start, 20s, "ann", "pass 4 bea")
+    expect receive("sue") == "passed ann 4 bea\n"
+    send_at(start, 50s, "bea", "back 4")
+    expect receive("sue") == "unanswered bea 4 projected=20.0 real=30.0\npassed bea 4 ann\n"
+    send_at(start, 90s, "ann", "say 4 Hello again")
+    expect receive("sue") == "replied ann 4 projected=20.0 real=40.0 total=70.0\n"
+    expect board_row("record ann").contains(" late=1 ")
+    expect board_row("record bea").contains(" late=0 ")
+  })
+}
+
+test "a quick greeting after a move isn't one of her turns either" with scenarios {
+  with_relay(() => {
+    start = open_with_rita()
+    _ = send("bea", "ready")
+    _ = send("ann", "pass 4 bea")
+    send_at(start, 2s, "bea", "say 4 Hello")
+    for (asked, agent_turn) in [(5s, "20.0"), (20s, "20.0"), (35s, "10.0")] {
+      send_at(start, asked, "Rita", "say Well")
+      send_at(start, asked + 10s, "bea", "say 4 Yes")
+      expect board_row("chat bea 4").contains(" agent_turn={agent_turn} ")
+    }
+  })
+}
+
+test "a total comes before a pass on the board, and is reported when its reader quits"
+    with scenarios {
+  with_relay(() => {
+    start = open_with_rita()
+    _ = send("bea", "ready")
+    send_at(start, 10s, "ann", "pass 4 bea\nfinish")
+    expect send("bea", "pass 4 *") == "open 4 Rita\npassing 4 *\n"
+    wait_until(start, 25s)
+    expect board_row("chat bea 4")
+      == "chat bea 4 turn=agent reader_turn=5.0 agent_turn=20.0"
+        + " projected=20.0 real=15.0 total=25.0 passing=*"
+
+    send_at(start, 30s, "Rita", "quit")
+    expect receive("bea") == "closed 4\n"
+    expect receive("sue") == "unanswered bea 4 projected=20.0 real=20.0 total=30.0\n"
+  })
+}
+
+test "with the smallest settings, an agent has one reader at a time" with scenarios {
+  with_relay(["--limit", "1s", "--agent-turn", "1s", "--reader-turn", "0s"], () => {
+    _ = open_with_rita()
+    expect dial_in("Tom") == "waiting 1\n"
+    expect send("ann", "close 4") == "closed 4\nopen 5 Tom\n"
+  })
+}
+
+test "a regular look takes all its steps without a pause" with scenarios {
+  agents = ["ann", "bea", "cy"]
+  with_relay(() => {
+    start = checkpoint().at  // The relay looks at each whole second from now.
+    _ = open_desk(agents)
+    _ = tasks.map_index(160, i => {
+      wait(i * 1ms)
+      dial_in("r{i + 5}")
+    })
+
+    expect board_row("desk") == "desk limit=60.0 waiting=151"
+    chats = agents.map(name => opened_chats(receive(name)))
+
+    // Four quick answers in each chat give every agent room for 50.
+    wait_until(start, 5s + 50ms)
+    for round in 0..4 {
+      if round > 0 {
+        _ = tasks.map(chats.flat_map(hers => hers), chat => send("r{chat}", "say Well"))
+      }
+
+      _ = tasks.map_index(agents.size, i => {
+        send(agents[i], chats[i].map(chat => "say {chat} Yes").join("\n"))
+      })
+    }
+
+    expect board_row("desk") == "desk limit=60.0 waiting=151"
+    wait_until(start, 6s + 50ms)
+    expect board_row("desk") == "desk limit=60.0 waiting=10"
+    expect agents.map(name => opened_chats(receive(name)).size).sum() == 141
+  })
+}
+
+// The numbers of the chats that these lines open.
+fn opened_chats(lines: Str) -> List<Int> {
+  lines.lines().filter_map(line => (try line.strip_prefix("open ")).cut(' ').0.to_int())
+}
+
 // Counts the `open` lines that these agents haven't yet been sent.
 fn count_opened(agents: [Int]) -> Int {
   relay.change(
