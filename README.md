@@ -125,7 +125,7 @@ Proved, of assigning:
 - The projection has a reply for each of her chats, and another each time that its reader would write again within five minutes. A reader who is expected later than that is taken to write at five minutes.
 - In the projection she answers the oldest message first, one at a time, as soon as her estimated turn allows and never in the past.
 - She gets nobody while she's behind, or while a reader of hers has been waiting for longer than the limit.
-- A step of a look for room places at most 100 readers. Unless it has placed that many, it leaves nobody in the line while an agent has room and isn't behind. That the regular look takes steps until then is only tested.
+- A step of a look for room places at most 100 readers. Unless it has placed that many, it leaves nobody in the line while an agent has room and isn't behind. The regular look takes steps until one leaves nobody, unless it crashes or the relay is shutting down.
 - Of the agents who could take him, the reader goes to the one whose longest projected delay would be shortest. In a tie, it's the one who has gone longest without a new reader.
 - Nobody is taken from the line ahead of one who dialed in earlier.
 - Every open chat has exactly one agent, who is signed in, and its reader isn't also in the line.

@@ -51,12 +51,30 @@ fn main() {
 
 // Room also comes from a reply being sent, or just from time passing.
 fn watch_for_gaps() {
-  while tasks.sleep(1s) is :woke {
-    tasks.isolated(use_all_room) catch why { Log.line("couldn't look for room: {why}") }
+  // Between any two waits there's a whole look, unless it crashes, and never just a step of one.
+  claim before wait_a_second() {
+    after wait_a_second() returned true { use_all_room returned _ or log_crash called }
+  }
+
+  claim never uses Relay.look_for_room except [use_all_room]
+
+  while wait_a_second() {
+    tasks.isolated(use_all_room) catch why { log_crash(why) }
   }
 }
 
 // In a rush this takes many changes, and clients are served between them.
 fn use_all_room() {
-  while not relay.change((state, now) => state.look_for_room(now)) and tasks.yield_now() {}
+  // It goes on until a step leaves nobody who could be placed, or the relay is shutting down.
+  claim last Relay.look_for_room returned true or last serve_clients returned false
+
+  while not relay.change((state, now) => state.look_for_room(now)) and serve_clients() {}
 }
+
+// A claim can't name a function of `tasks`, so these stand for them. Each returns false if the
+// relay is shutting down.
+fn wait_a_second() -> Bool { tasks.sleep(1s) is :woke }
+
+fn serve_clients() -> Bool { tasks.yield_now() }
+
+fn log_crash(why: tasks.StopReport) { Log.line("couldn't look for room: {why}") }
