@@ -185,7 +185,8 @@ Checked at run time: that the settings are in range, and the size of a reader's 
 | pace, chat | Measure turns |
 | projection, agent | Project an agent's replies, and say whether she has room |
 | desk | The line, the passes, and who has which chat |
-| relay, transcript, outboxes | What each command does, and who is told |
+| relay, transcript, outboxes | The shared state, and who is told what |
+| relay/ | What each command does, and in specs the terms of the claims |
 | board, scorecard | What supervisors see |
 | main, talk, protocol, staff | Settings, connections, lines and tokens |
 | model.tests, model_agent.tests | The plain model that relay.tests compares with |
