@@ -331,6 +331,13 @@ pub fn Desk.note_command(edit self, name: Str, now: MonotonicTime) {
       and @is_working(other) == (old self).is_working(other)
   }
 
+  // She no longer seems absent, and nobody else is any different.
+  claim every other: Text {
+    every id: ClientId {
+      @seems_absent(other, id, now) == (other != name and (old self).seems_absent(other, id, now))
+    }
+  }
+
   claim every other: Text {
     every id: ClientId {
       @could_take_back(other, id, now) == (old self).could_take_back(other, id, now)

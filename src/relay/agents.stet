@@ -96,59 +96,58 @@ pub fn Relay.obey_agent(edit self, name: Str, command: AgentCommand, now: Monoto
     }
   }
 
-  @check_command(name, command, now)
-  @desk.note_command(name, now)  // This comes first, or a move that she causes could make her away.
-  prove every other: Text {
-    every id: ClientId {
-      @desk.seems_absent(other, id, now)
-        == (other != name and (old @desk).seems_absent(other, id, now))
-    }
-  }
-
+  // A command is checked first, so that a refusal changes nothing. It's noted before it's carried
+  // out, or a move that she causes could make her away.
   match command {
     :ready => {
+      @desk.note_command(name, now)
       @desk.start_shift(name)
       @tell_agent(name, :shift(:working))
       @look_for_room(now)
     }
     :finish => {
+      @desk.note_command(name, now)
       @desk.finish_shift(name)
       @tell_agent(name, :shift(:finishing))
       @tell_if_shift_is_over(name)
       @lapse_passes_to(name)
     }
-    :say(chat, text) => @carry_from_agent(name, chat, text, now)
-    :nudge(chat, text) => @carry_nudge(name, chat, text)
-    :close(chat) => @dismiss_reader(chat, :closed, now)
-    :pass(chat, target) => {
-      @pass_chat(chat, target)
-      @look_for_room(now)
-    }
-    :keep(chat) => @keep_chat(chat)
-    :back(chat) => {
-      @move_chat(chat, @back_to(chat, now) else panic("it was just checked"), now)
-      @look_for_room(now)
-    }
-    :quit => @dismiss_agent(name, :quit, now)
-  }
-}
-
-fn Relay.check_command(self, name: Str, command: AgentCommand, now: MonotonicTime) {
-  match command {
-    :ready | :finish | :quit => {}
-    :say(chat, _) | :close(chat) | :keep(chat) => @check_is_hers(name, chat)
-    :nudge(chat, _) => {
+    :say(chat, text) => {
       @check_is_hers(name, chat)
-      if @desk.agents.at(name).delay_of(chat, now) is not none { fail Refusal.reply_first }
+      @desk.note_command(name, now)
+      @carry_from_agent(name, chat, text, now)
+    }
+    :nudge(chat, text) => {
+      @check_is_hers(name, chat)
+      if @desk.agents.at(name).owes_reply(chat) { fail Refusal.reply_first }
+      @desk.note_command(name, now)
+      @carry_nudge(name, chat, text)
+    }
+    :close(chat) => {
+      @check_is_hers(name, chat)
+      @desk.note_command(name, now)
+      @dismiss_reader(chat, :closed, now)
     }
     :pass(chat, target) => {
       @check_is_hers(name, chat)
       @check_target(chat, target)
+      @desk.note_command(name, now)
+      @pass_chat(chat, target)
+      @look_for_room(now)
+    }
+    :keep(chat) => {
+      @check_is_hers(name, chat)
+      @desk.note_command(name, now)
+      @keep_chat(chat)
     }
     :back(chat) => {
       @check_is_hers(name, chat)
-      if @back_to(chat, now) is none { fail Refusal.not_available }
+      to = @back_to(chat, now) else fail Refusal.not_available
+      @desk.note_command(name, now)
+      @move_chat(chat, to, now)
+      @look_for_room(now)
     }
+    :quit => @dismiss_agent(name, :quit, now)
   }
 }
 
