@@ -128,18 +128,8 @@ pub fn Relay.obey_agent(edit self, name: Str, command: AgentCommand, now: Monoto
       @desk.note_command(name, now)
       @dismiss_reader(chat, :closed, now)
     }
-    :pass(chat, target) => {
-      @check_is_hers(name, chat)
-      @check_target(chat, target)
-      @desk.note_command(name, now)
-      @pass_chat(chat, target)
-      @look_for_room(now)
-    }
-    :keep(chat) => {
-      @check_is_hers(name, chat)
-      @desk.note_command(name, now)
-      @keep_chat(chat)
-    }
+    :pass(chat, target) => @obey_pass(:agent(name), chat, target, now)
+    :keep(chat) => @obey_keep(:agent(name), chat, now)
     :back(chat) => {
       @check_is_hers(name, chat)
       to = @back_to(chat, now) else fail Refusal.not_available

@@ -1,6 +1,32 @@
 // Passing a chat, sending it back, and the move that either leads to.
 part of relay
 
+// Who has sent a `pass` or a `keep`.
+type Asker = agent(name: Str) | supervisor(client: ClientId)
+
+fn Relay.obey_pass(edit self, asker: Asker, chat: ClientId, target: Target, now: MonotonicTime) {
+  @check_may_ask(asker, chat)
+  @check_target(chat, target)
+  if asker is :agent(name) { @desk.note_command(name, now) }
+  @pass_chat(chat, target)
+  if asker is :supervisor(client) { @tell(client, :passing(chat, target)) }
+  @look_for_room(now)
+}
+
+fn Relay.obey_keep(edit self, asker: Asker, chat: ClientId, now: MonotonicTime) {
+  @check_may_ask(asker, chat)
+  if asker is :agent(name) { @desk.note_command(name, now) }
+  @keep_chat(chat)
+  if asker is :supervisor(client) { @tell(client, :kept(chat)) }
+}
+
+fn Relay.check_may_ask(self, asker: Asker, chat: ClientId) {
+  match asker {
+    :agent(name) => @check_is_hers(name, chat)
+    :supervisor(_) => if not @desk.agent_of.has(chat) { fail Refusal.no_such_chat }
+  }
+}
+
 fn Relay.check_target(self, chat: ClientId, target: Target) {
   :agent(name) = target else return
   if not @desk.is_working(name) or @desk.agent_of.get(chat) == name { fail Refusal.not_available }

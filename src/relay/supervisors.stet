@@ -45,18 +45,8 @@ pub fn Relay.obey_supervisor(
 
   match command {
     :board => @show_board(client, now)
-    :pass(chat, target) => {
-      @check_is_open(chat)
-      @check_target(chat, target)
-      @pass_chat(chat, target)
-      @tell(client, :passing(chat, target))
-      @look_for_room(now)
-    }
-    :keep(chat) => {
-      @check_is_open(chat)
-      @keep_chat(chat)
-      @tell(client, :kept(chat))
-    }
+    :pass(chat, target) => @obey_pass(:supervisor(client), chat, target, now)
+    :keep(chat) => @obey_keep(:supervisor(client), chat, now)
     :quit => @tell(client, :bye(:quit))
   }
 }
@@ -68,8 +58,4 @@ fn Relay.show_board(edit self, client: ClientId, now: MonotonicTime) {
   }
 
   @tell(client, :board(board.rows(@desk, @scorecards, now)))
-}
-
-fn Relay.check_is_open(self, chat: ClientId) {
-  if not @desk.agent_of.has(chat) { fail Refusal.no_such_chat }
 }
