@@ -67,17 +67,19 @@ pub spec fn Agent.wait_of(self, reader: ClientId) -> Wait? {
 }
 
 // Whether the reader's wait begins now, with the delay that's now projected for his next reply.
+// `unanswered_since` is none unless it carries on from an earlier wait.
 pub spec fn Agent.has_fresh_wait(
   self,
   reader: ClientId,
-  carried_from: MonotonicTime?,
+  unanswered_since: MonotonicTime?,
   now: MonotonicTime,
 ) -> Bool {
   any at, chat in @chats {
     chat.reader == reader
       and chat.wait() is some(wait)
       and wait.began == now
-      and wait.carried_from == carried_from
+      and wait.unanswered_since == (unanswered_since else now)
+      and wait.has_total == (unanswered_since is not none)
       and wait.projected == projection.next_delay(@coming_replies(now), at)
   }
 }
@@ -195,14 +197,14 @@ pub fn Agent.has_room(self, reader_turn: Duration, policy: Policy, now: Monotoni
 }
 
 // Opens a chat with the reader if she has room, and returns whether she had. If he's being moved
-// while he's waiting, `carried_from` is when he began to.
+// while he's waiting, `unanswered_since` is when he began to.
 pub fn Agent.take_reader(
   edit self,
   reader: ClientId,
   reader_pace: Pace,
   policy: Policy,
   now: MonotonicTime,
-  carried_from: MonotonicTime? = none,
+  unanswered_since: MonotonicTime? = none,
 ) -> Bool {
   proved require not @serves(reader)
   claim result == (old self).has_room(reader_pace.quick_turn(), policy, now)
@@ -232,7 +234,7 @@ pub fn Agent.take_reader(
 
   // His wait begins as the chat opens, and nobody else's changes.
   claim if result {
-    @has_fresh_wait(reader, carried_from, now) and @last_assigned == now
+    @has_fresh_wait(reader, unanswered_since, now) and @last_assigned == now
   }
 
   claim every id: ClientId { id == reader or @wait_of(id) == (old self).wait_of(id) }
@@ -241,7 +243,7 @@ pub fn Agent.take_reader(
   if not @has_room(reader_turn, policy, now) { return false }
   guess = @newcomer(reader_turn, policy)
   projected = projection.next_delay(@replies_with_another(reader_turn, policy, now), @chats.size)
-  @chats.push(Chat(reader, reader_pace, guess.agent_turn, projected, carried_from, now))
+  @chats.push(Chat(reader, reader_pace, guess.agent_turn, projected, unanswered_since, now))
   @last_assigned = now
   prove @rhythms(now) == (old self).rhythms(now) + [guess]
   prove @coming_replies(now) == (old self).replies_with_another(reader_turn, policy, now)
@@ -273,7 +275,7 @@ pub fn Agent.reader_wrote(edit self, reader: ClientId, now: MonotonicTime) {
   claim if (old self).wait_of(reader) is some(wait) {
     @wait_of(reader) == wait
   } else {
-    @has_fresh_wait(reader, carried_from: none, now)
+    @has_fresh_wait(reader, unanswered_since: none, now)
   }
 
   claim every id: ClientId { id == reader or @wait_of(id) == (old self).wait_of(id) }
@@ -308,10 +310,12 @@ pub fn Agent.delay_of(self, reader: ClientId, now: MonotonicTime) -> Delay? {
   @chats[@position_of(reader)].delay(now)
 }
 
+// Returns none unless the reader is waiting for her reply.
 pub fn Agent.unanswered_since(self, reader: ClientId) -> MonotonicTime? {
-  claim result == @wait_of(reader)?.unanswered_since()
+  claim result == @wait_of(reader)?.unanswered_since
 
-  @chats[@position_of(reader)].unanswered_since()
+  chat = @chats[@position_of(reader)]
+  if chat.turn is :agent { chat.unanswered_since } else { none }
 }
 
 pub fn Agent.reader_pace(self, reader: ClientId) -> Pace {

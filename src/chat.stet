@@ -9,14 +9,19 @@ pub type Side = reader | agent
 // began by moving him while he was waiting, `total` is how long he has gone unanswered in all.
 pub data Delay { projected: Duration, real: Duration, total: Duration? = none }
 
-// When a reader began to wait for a reply, and the delay that was projected for it.
-pub spec data Wait { began: MonotonicTime, projected: Duration, carried_from: MonotonicTime? }
-
-pub spec fn Wait.unanswered_since(self) -> MonotonicTime { @carried_from else @began }
+// When a reader began to wait for a reply, and the delay that was projected for it. A wait has a
+// total if it began by moving him while he was waiting, and only then is `unanswered_since`
+// earlier.
+pub spec data Wait {
+  began: MonotonicTime,
+  projected: Duration,
+  unanswered_since: MonotonicTime,
+  has_total: Bool,
+}
 
 // The true report of the wait.
 pub spec fn Wait.report(self, now: MonotonicTime) -> Delay {
-  total: Duration? = if @carried_from is some(since) { now - since } else { none }
+  total: Duration? = if @has_total { now - @unanswered_since } else { none }
   Delay { projected: @projected, real: now - @began, total }
 }
 
@@ -31,21 +36,23 @@ pub type Chat {
   pub readonly turn_began: MonotonicTime,
   pub readonly reader_pace: Pace,
   agent_pace: Pace,
-  pub readonly projected: Duration,  // the delay projected as the reader's latest wait began
-  turn_number: Int = 0,              // of her latest turn here, in her pace over all chats
-  greeting: Duration? = 0s,          // her first turn so far, until it's measured or over
+  turn_number: Int = 0,      // of her latest turn here, in her pace over all chats
+  greeting: Duration? = 0s,  // her first turn so far, until it's measured or over
 
-  // If his latest wait began by moving him while he was waiting, since when he has gone unanswered.
-  pub readonly carried_from: MonotonicTime?,
+  // These are of the reader's latest wait, as in `Wait`.
+  pub readonly projected: Duration,
+  pub readonly unanswered_since: MonotonicTime,
+  pub readonly has_total: Bool,
 }
 
 // A chat opens with the reader waiting to be greeted, and with a guess at the agent's turn.
+// `unanswered_since` is none unless he's being moved while he's waiting.
 pub fn Chat.new(
   reader: ClientId,
   take reader_pace: Pace,
   agent_turn: Duration,
   projected: Duration,
-  carried_from: MonotonicTime?,
+  unanswered_since: MonotonicTime?,
   now: MonotonicTime,
 ) -> Chat {
   Chat {
@@ -55,13 +62,19 @@ pub fn Chat.new(
     reader_pace,
     agent_pace: Pace(agent_turn),
     projected,
-    carried_from,
+    unanswered_since: unanswered_since else now,
+    has_total: unanswered_since is not none,
   }
 }
 
 pub spec fn Chat.wait(self) -> Wait? {
   if @turn is :reader { return none }
-  Wait { began: @turn_began, projected: @projected, carried_from: @carried_from }
+  Wait {
+    began: @turn_began,
+    projected: @projected,
+    unanswered_since: @unanswered_since,
+    has_total: @has_total,
+  }
 }
 
 pub fn Chat.end_reader_turn(edit self, now: MonotonicTime) {
@@ -70,7 +83,8 @@ pub fn Chat.end_reader_turn(edit self, now: MonotonicTime) {
   @reader_pace.record(now - @turn_began)
   @turn = :agent
   @turn_began = now
-  @carried_from = none
+  @unanswered_since = now
+  @has_total = false
   @greeting = none
 }
 
@@ -82,14 +96,8 @@ pub fn Chat.delay(self, now: MonotonicTime) -> Delay? {
   Delay {
     projected: @projected,
     real: now - @turn_began,
-    total: @carried_from.map(since => now - since),
+    total: if @has_total { now - @unanswered_since } else { none },
   }
-}
-
-// Returns none unless the reader is waiting for a reply.
-pub fn Chat.unanswered_since(self) -> MonotonicTime? {
-  if @turn is :reader { return none }
-  @carried_from else @turn_began
 }
 
 // `work` is how long she spent on the line, and `overall` is her pace over all chats. A line that

@@ -1,4 +1,5 @@
 // Who is where: the agents, the line of waiting readers, and which agent takes the next one.
+// The desk can't see the outboxes, so the relay tells it which agents are `behind`.
 import shared_state { Table, Visitor }
 import ./agent { Agent, Policy }
 import ./chat { Wait }
@@ -82,7 +83,7 @@ pub type Desk {
   claim every pub method {
     every id: ClientId {
       if (old self).wait_of(id) is some(was) and @wait_of(id) is some(wait) {
-        wait.unanswered_since() == was.unanswered_since()
+        wait.unanswered_since == was.unanswered_since
       }
     }
   }
@@ -196,12 +197,12 @@ pub spec fn Desk.wait_of(self, reader: ClientId) -> Wait? {
 pub spec fn Desk.has_fresh_wait(
   self,
   reader: ClientId,
-  carried_from: MonotonicTime?,
+  unanswered_since: MonotonicTime?,
   now: MonotonicTime,
 ) -> Bool {
   @agent_of.get(reader) is some(name)
     and @agents.get(name) is some(one)
-    and one.has_fresh_wait(reader, carried_from, now)
+    and one.has_fresh_wait(reader, unanswered_since, now)
 }
 
 // Puts the reader in the line, unless he already has a place.
@@ -370,7 +371,7 @@ pub fn Desk.reader_wrote(edit self, reader: ClientId, now: MonotonicTime) {
   claim if (old self).wait_of(reader) is some(wait) {
     @wait_of(reader) == wait
   } else {
-    @has_fresh_wait(reader, carried_from: none, now)
+    @has_fresh_wait(reader, unanswered_since: none, now)
   }
 
   claim every id: ClientId { id == reader or @wait_of(id) == (old self).wait_of(id) }
@@ -460,35 +461,35 @@ pub spec fn Desk.could_take(self, name: Text, reader: ClientId, now: MonotonicTi
     and one.has_room(@reader_pace(reader).quick_turn(), @policy, now)
 }
 
-// The lowest-numbered passed chat that can move to an agent who isn't `excused`, and to whom.
-pub fn Desk.next_move(self, excused: [Text], now: MonotonicTime) -> Assignment? {
+// The lowest-numbered passed chat that can move to an agent who isn't `behind`, and to whom.
+pub fn Desk.next_move(self, behind: [Text], now: MonotonicTime) -> Assignment? {
   claim if result is some(move) {
-    @could_take(move.agent, move.reader, now) and not excused.has(move.agent)
+    @could_take(move.agent, move.reader, now) and not behind.has(move.agent)
   }
 
   claim every id: ClientId {
     every name: Text {
-      if @could_take(name, id, now) and not excused.has(name) {
+      if @could_take(name, id, now) and not behind.has(name) {
         result is some(move) and move.reader <= id
       }
     }
   }
 
   // With `*`, he goes to the colleague who has most room for him.
-  claim if result is some(move) { @is_usual_choice(move.agent, move.reader, excused, now) }
+  claim if result is some(move) { @is_usual_choice(move.agent, move.reader, behind, now) }
 
   // Many readers have the same turn, and it's costly to ask every agent about each of them.
   var unwanted_turns = Set<Duration>()
   candidates = @move_candidates()
   for at, reader in candidates {
     invariant every id in candidates[..at] {
-      every name: Text { excused.has(name) or not @could_take(name, id, now) }
+      every name: Text { behind.has(name) or not @could_take(name, id, now) }
     }
 
     invariant every turn: Duration {
       every name: Text {
         if unwanted_turns.has(turn) and @agents.get(name) is some(one) {
-          excused.has(name) or not one.has_room(turn, @policy, now)
+          behind.has(name) or not one.has_room(turn, @policy, now)
         }
       }
     }
@@ -496,7 +497,7 @@ pub fn Desk.next_move(self, excused: [Text], now: MonotonicTime) -> Assignment? 
     target = @pass_of(reader) else continue
     turn = @reader_pace(reader).quick_turn()
     if unwanted_turns.has(turn) { continue }
-    if @taker_of(reader, excused, now) is some(agent) { return Assignment { reader, agent } }
+    if @taker_of(reader, behind, now) is some(agent) { return Assignment { reader, agent } }
 
     // His own agent wasn't asked, and she might take a colleague's reader.
     own = @agents.at(@agent_of.at(reader))
@@ -506,18 +507,18 @@ pub fn Desk.next_move(self, excused: [Text], now: MonotonicTime) -> Assignment? 
   none
 }
 
-fn Desk.taker_of(self, reader: ClientId, excused: [Text], now: MonotonicTime) -> Text? {
+fn Desk.taker_of(self, reader: ClientId, behind: [Text], now: MonotonicTime) -> Text? {
   claim if result is some(name) {
-    @could_take(name, reader, now) and not excused.has(name)
+    @could_take(name, reader, now) and not behind.has(name)
   } else {
-    every name: Text { excused.has(name) or not @could_take(name, reader, now) }
+    every name: Text { behind.has(name) or not @could_take(name, reader, now) }
   }
 
-  claim if result is some(name) { @is_usual_choice(name, reader, excused, now) }
+  claim if result is some(name) { @is_usual_choice(name, reader, behind, now) }
 
   target = try @pass_of(reader)
   reader_turn = @reader_pace(reader).quick_turn()
-  ruled_out = excused + [@agent_of.at(reader)]
+  ruled_out = behind + [@agent_of.at(reader)]
   name: Text = match target {
     :anyone => try @roomiest_agent(reader_turn, ruled_out, now)
     :agent(named) => named
@@ -531,12 +532,12 @@ spec fn Desk.is_usual_choice(
   self,
   name: Text,
   reader: ClientId,
-  excused: [Text],
+  behind: [Text],
   now: MonotonicTime,
 ) -> Bool {
   own = @agent_of.get(reader) else return false
   @pass_of(reader) != :anyone
-    or @is_roomiest(name, @reader_pace(reader).quick_turn(), excused + [own], now)
+    or @is_roomiest(name, @reader_pace(reader).quick_turn(), behind + [own], now)
 }
 
 fn Desk.reader_pace(self, reader: ClientId) -> Pace {
@@ -580,7 +581,7 @@ pub fn Desk.move_chat(edit self, reader: ClientId, to: Str, now: MonotonicTime) 
 
   // He keeps his measured turns. A new wait begins for him, and nobody else's changes.
   claim identical(@reader_pace(reader), (old self).reader_pace(reader))
-  claim @has_fresh_wait(reader, (old self).wait_of(reader)?.unanswered_since(), now)
+  claim @has_fresh_wait(reader, (old self).wait_of(reader)?.unanswered_since, now)
   claim every id: ClientId { id == reader or @wait_of(id) == (old self).wait_of(id) }
 
   measured = @reader_pace(reader)
@@ -593,11 +594,11 @@ pub fn Desk.move_chat(edit self, reader: ClientId, to: Str, now: MonotonicTime) 
   @passes.remove(reader)
 }
 
-// Gives the first reader in the line to an agent, if one has room and isn't `excused`.
-pub fn Desk.assign_next(edit self, excused: [Text], now: MonotonicTime) -> Assignment? {
+// Gives the first reader in the line to an agent, if one has room and isn't `behind`.
+pub fn Desk.assign_next(edit self, behind: [Text], now: MonotonicTime) -> Assignment? {
   // An agent who could take a passed chat isn't given someone from the line instead.
   proved require every id: ClientId {
-    every name: Text { excused.has(name) or not @could_take(name, id, now) }
+    every name: Text { behind.has(name) or not @could_take(name, id, now) }
   }
 
   // It moves the reader that it says, and nobody else.
@@ -633,24 +634,24 @@ pub fn Desk.assign_next(edit self, excused: [Text], now: MonotonicTime) -> Assig
   claim if result is none and not (old @line).is_empty() {
     every name: Text {
       if (old @agents).get(name) is some(one) {
-        excused.has(name) or not one.has_room(@policy.reader_turn, @policy, now)
+        behind.has(name) or not one.has_room(@policy.reader_turn, @policy, now)
       }
     }
   }
 
   // He goes to the agent who has most room.
   claim if result is some(made) {
-    (old self).is_roomiest(made.agent, @policy.reader_turn, excused, now)
+    (old self).is_roomiest(made.agent, @policy.reader_turn, behind, now)
   }
 
   // His first wait begins now, and nobody else's changes.
-  claim if result is some(made) { @has_fresh_wait(made.reader, carried_from: none, now) }
+  claim if result is some(made) { @has_fresh_wait(made.reader, unanswered_since: none, now) }
   claim every id: ClientId {
     id == result?.reader or @wait_of(id) == (old self).wait_of(id)
   }
 
   reader = try @line.first()
-  name = try @roomiest_agent(@policy.reader_turn, excused, now)
+  name = try @roomiest_agent(@policy.reader_turn, behind, now)
   if not @agents.at(name).has_room(@policy.reader_turn, @policy, now) { return none }
   _ = @agents.at_to_edit(name).take_reader(reader, Pace(@policy.reader_turn), @policy, now)
   @agent_of.put(reader, name)
@@ -660,23 +661,28 @@ pub fn Desk.assign_next(edit self, excused: [Text], now: MonotonicTime) -> Assig
 
 // Of the agents who are taking readers, the one whose longest projected delay would be shortest. In
 // a tie, it's whoever has gone longest without a new reader.
-fn Desk.roomiest_agent(self, reader_turn: Duration, excused: [Text], now: MonotonicTime) -> Text? {
+fn Desk.roomiest_agent(
+  self,
+  reader_turn: Duration,
+  ruled_out: [Text],
+  now: MonotonicTime,
+) -> Text? {
   claim if result is some(name) {
-    @is_roomiest(name, reader_turn, excused, now) and @agents.at(name).is_available()
+    @is_roomiest(name, reader_turn, ruled_out, now) and @agents.at(name).is_available()
   } else {
     every name: Text {
-      if @agents.get(name) is some(one) { excused.has(name) or not one.is_available() }
+      if @agents.get(name) is some(one) { ruled_out.has(name) or not one.is_available() }
     }
   }
 
-  names = @agents.keys_where((name, one) => one.is_available() and not excused.has(name))
+  names = @agents.keys_where((name, one) => one.is_available() and not ruled_out.has(name))
   prove every name in names {
-    @agents.get(name) is some(one) and one.is_available() and not excused.has(name)
+    @agents.get(name) is some(one) and one.is_available() and not ruled_out.has(name)
   }
 
   prove every name: Text {
     if @agents.get(name) is some(one) and one.is_available() {
-      excused.has(name) or names.has(name)
+      ruled_out.has(name) or names.has(name)
     }
   }
 
@@ -690,15 +696,15 @@ spec fn Desk.is_roomiest(
   self,
   name: Text,
   reader_turn: Duration,
-  excused: [Text],
+  ruled_out: [Text],
   now: MonotonicTime,
 ) -> Bool {
   chosen = @agents.get(name) else return false
   hers = chosen.delay_with_another(reader_turn, @policy, now)
-  not excused.has(name) and every other_name: Text {
+  not ruled_out.has(name) and every other_name: Text {
     if @agents.get(other_name) is some(other)
         and other.is_available()
-        and not excused.has(other_name) {
+        and not ruled_out.has(other_name) {
       theirs = other.delay_with_another(reader_turn, @policy, now)
       hers < theirs or (hers == theirs and chosen.last_assigned <= other.last_assigned)
     }

@@ -33,10 +33,10 @@ type ReaderView {
   id: ClientId,
   agent: Text? = none,
   owed_since: Int? = none,
-  left_since: Int? = none,  // when he began to wait, if he has been moved since
-  passed_to: Text? = none,  // as the staff last asked, since he got this agent
-  came_from: Text? = none,  // whom he last moved from
-  said: List<Text> = [],    // each line of his chat, after the side that wrote it
+  unanswered_since: Int? = none,  // when he began to wait, if he has been moved since
+  passed_to: Text? = none,        // as the staff last asked, since he got this agent
+  came_from: Text? = none,        // whom he last moved from
+  said: List<Text> = [],          // each line of his chat, after the side that wrote it
 }
 
 type AgentView {
@@ -229,7 +229,7 @@ fn Day.send(edit self, client: ClientId, agent: Name?, line: Str) {
 fn Day.end_wait(edit self, outcome: Str, at: Int) {
   since = @readers[at].owed_since.take() else return
   name = @readers[at].agent else panic("only an agent can owe a reply")
-  total = if @readers[at].left_since.take() is some(first) {
+  total = if @readers[at].unanswered_since.take() is some(first) {
     " total={@second - first}.0"
   } else {
     ""
@@ -318,7 +318,7 @@ fn Day.meet_agent(edit self, at: Int, name: Str) {
 
   @readers[at] = ReaderView { ..reader, agent: name, owed_since: @second, passed_to: none }
   @readers[at].came_from = reader.agent
-  @readers[at].left_since = reader.left_since else reader.owed_since
+  @readers[at].unanswered_since = reader.unanswered_since else reader.owed_since
 }
 
 fn number(chat: Str) -> Int { chat.to_int() else panic("not a chat's number") }

@@ -40,7 +40,7 @@ pub fn Relay.obey_reader(edit self, reader: ClientId, command: ReaderCommand, no
     if (old @desk).wait_of(reader) is some(wait) {
       @desk.wait_of(reader) == wait
     } else {
-      @desk.has_fresh_wait(reader, carried_from: none, now)
+      @desk.has_fresh_wait(reader, unanswered_since: none, now)
     }
   }
 
