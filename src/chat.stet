@@ -30,14 +30,19 @@ pub spec fn is_report_of(delay: Delay?, wait: Wait?, now: MonotonicTime) -> Bool
   if wait is some(one) { delay == one.report(now) } else { delay is none }
 }
 
+// The turn that the agent's next line in a chat will be part of.
+type Measuring =
+  | first_turn(so_far: Duration)  // It has been too quick to measure.
+  | new_turn                      // The reader has written since her last line.
+  | recorded_turn(number: Int)    // This is its number in her pace over all chats.
+
 pub type Chat {
   pub readonly reader: ClientId,
   pub readonly turn: Side,
   pub readonly turn_began: MonotonicTime,
   pub readonly reader_pace: Pace,
   agent_pace: Pace,
-  turn_number: Int = 0,      // of her latest turn here, in her pace over all chats
-  greeting: Duration? = 0s,  // her first turn so far, until it's measured or over
+  measuring: Measuring = :first_turn(0s),
 
   // These are of the reader's latest wait, as in `Wait`.
   pub readonly projected: Duration,
@@ -85,7 +90,7 @@ pub fn Chat.end_reader_turn(edit self, now: MonotonicTime) {
   @turn_began = now
   @unanswered_since = now
   @has_total = false
-  @greeting = none
+  @measuring = :new_turn
 }
 
 pub fn Chat.note_projection(edit self, delay: Duration) { @projected = delay }
@@ -103,42 +108,42 @@ pub fn Chat.delay(self, now: MonotonicTime) -> Delay? {
 // `work` is how long she spent on the line, and `overall` is her pace over all chats. A line that
 // follows one of her own is part of the same turn, so "One moment, please" doesn't make her look
 // quick or the reader slow. Her first turn may be only a greeting, so it's measured only once it
-// has taken longer than `longest_greeting`.
+// has taken longer than `longest_unmeasured`.
 pub fn Chat.agent_wrote(
   edit self,
   edit overall: Pace,
   work: Duration,
-  longest_greeting: Duration,
+  longest_unmeasured: Duration,
   now: MonotonicTime,
 ) {
-  // A quick greeting changes neither pace, and a slow one is the latest turn in both.
-  claim if old @greeting is some(so_far) {
-    if so_far + work <= longest_greeting {
+  // A quick first turn changes neither pace, and a slow one is the latest turn in both.
+  claim if old @measuring is :first_turn(so_far) {
+    if so_far + work <= longest_unmeasured {
       identical(overall, old overall) and identical(@agent_pace, old @agent_pace)
     } else {
       overall.turns.last() == so_far + work and @agent_pace.turns.last() == so_far + work
     }
   }
 
-  if @greeting is some(so_far) {
-    @greeting = so_far + work
-    if so_far + work > longest_greeting { @measure(edit overall, so_far + work) }
-  } else if @turn is :agent {
-    @measure(edit overall, work)
-  } else {
-    @agent_pace.extend(@agent_pace.last_number, work)
-    overall.extend(@turn_number, work)
+  match @measuring {
+    :first_turn(so_far) if so_far + work <= longest_unmeasured =>
+      @measuring = :first_turn(so_far + work)
+    :first_turn(so_far) => @record_agent_turn(edit overall, so_far + work)
+    :new_turn => @record_agent_turn(edit overall, work)
+    :recorded_turn(number) => {
+      @agent_pace.extend(@agent_pace.last_number, work)
+      overall.extend(number, work)
+    }
   }
 
   @turn = :reader
   @turn_began = now
 }
 
-fn Chat.measure(edit self, edit overall: Pace, turn: Duration) {
+fn Chat.record_agent_turn(edit self, edit overall: Pace, turn: Duration) {
   @agent_pace.record(turn)
   overall.record(turn)
-  @turn_number = overall.last_number
-  @greeting = none
+  @measuring = :recorded_turn(overall.last_number)
 }
 
 pub fn Chat.rhythm(self, now: MonotonicTime) -> Rhythm {
