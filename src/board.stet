@@ -51,10 +51,9 @@ fn chat_row(
 }
 
 fn record_row(name: Str, card: Scorecard) -> Text {
-  mean = card.mean()
   [
     "record {name} replies={card.replies} unanswered={card.unanswered} late={card.late}",
-    "projected_mean={seconds(mean?.projected)} real_mean={seconds(mean?.real)}",
+    "projected_mean={seconds(card.projected_mean())} real_mean={seconds(card.real_mean())}",
     "real_worst={seconds(card.worst)}",
   ].join(" ")
 }

@@ -10,7 +10,8 @@ pub type Scorecard {
   pub readonly unanswered: Int = 0,
   pub readonly late: Int = 0,
   pub readonly worst: Duration? = none,
-  sum: Delay = Delay { projected: 0s, real: 0s },
+  projected_sum: Duration = 0s,
+  real_sum: Duration = 0s,
 }
 
 pub fn Scorecard.new() -> Scorecard { Scorecard {} }
@@ -35,13 +36,16 @@ pub fn Scorecard.record(edit self, outcome: Outcome, delay: Delay, limit: Durati
     :unanswered => @unanswered += 1
     :replied => {
       @replies += 1
-      @sum.projected += delay.projected
-      @sum.real += delay.real
+      @projected_sum += delay.projected
+      @real_sum += delay.real
     }
   }
 }
 
-pub fn Scorecard.mean(self) -> Delay? {
-  if @replies == 0 { return none }
-  Delay { projected: @sum.projected / @replies, real: @sum.real / @replies }
+pub fn Scorecard.projected_mean(self) -> Duration? { @per_reply(@projected_sum) }
+
+pub fn Scorecard.real_mean(self) -> Duration? { @per_reply(@real_sum) }
+
+fn Scorecard.per_reply(self, sum: Duration) -> Duration? {
+  if @replies == 0 { none } else { sum / @replies }
 }

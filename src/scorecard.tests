@@ -1,11 +1,11 @@
 test "a reader who gives up counts as late, but not in the means" {
   var card = Scorecard()
-  expect card.mean() is none and card.worst is none
+  expect card.projected_mean() is none and card.real_mean() is none and card.worst is none
 
   card.record(:replied, Delay { projected: 20s, real: 10s }, 60s)
   card.record(:unanswered, Delay { projected: 20s, real: 90s }, 60s)
   card.record(:replied, Delay { projected: 40s, real: 60s }, 60s)
-  expect card.mean() == Delay { projected: 30s, real: 35s }
+  expect card.projected_mean() == 30s and card.real_mean() == 35s
   expect (card.replies, card.unanswered, card.late) == (2, 1, 1)
   expect card.worst == 90s
 }
@@ -16,5 +16,5 @@ test "a total is late only in the wait that takes it over the limit" {
   var card = Scorecard()
   card.record(:replied, Delay { projected: 20s, real, total }, 60s)
   expect card.late == late
-  expect card.mean() == Delay { projected: 20s, real } and card.worst == real
+  expect card.projected_mean() == 20s and card.real_mean() == real and card.worst == real
 }
