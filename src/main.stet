@@ -43,38 +43,28 @@ fn main() {
       port => Console.line("listening on {address.line_with_port(port)}"),
       connection => talk.handle_connection(edit connection, members, quota),
       talk.send_goodbye,
-      background: watch_for_gaps,
+      background: look_every_second,
     )
     if not has_listened { tasks.quit(1) }
   }
 }
 
 // Room also comes from a reply being sent, or just from time passing.
-fn watch_for_gaps() {
+fn look_every_second() {
   // Between any two waits there's a whole look, unless it crashes, and never just a step of one.
   claim before wait_a_second() {
-    after wait_a_second() returned true { use_all_room returned _ or log_crash called }
+    after wait_a_second() returned true { relay.look_for_room returned _ or log_crash called }
   }
 
-  claim never uses Relay.look_for_room except [use_all_room]
+  claim never uses Relay.place_some except [relay.look_for_room]
 
   while wait_a_second() {
-    tasks.isolated(use_all_room) catch why { log_crash(why) }
+    tasks.isolated(relay.look_for_room) catch why { log_crash(why) }
   }
 }
 
-// In a rush this takes many changes, and clients are served between them.
-fn use_all_room() {
-  // It goes on until a step leaves nobody who could be placed, or the relay is shutting down.
-  claim last Relay.look_for_room returned true or last serve_clients returned false
-
-  while not relay.change((state, now) => state.look_for_room(now)) and serve_clients() {}
-}
-
-// A claim can't name a function of `tasks`, so these stand for them. Each returns false if the
-// relay is shutting down.
+// A claim can't name a function of `tasks`, so this stands for one. It returns false if the relay
+// is shutting down.
 fn wait_a_second() -> Bool { tasks.sleep(1s) is :woke }
-
-fn serve_clients() -> Bool { tasks.yield_now() }
 
 fn log_crash(why: tasks.StopReport) { Log.line("couldn't look for room: {why}") }

@@ -1470,6 +1470,6 @@ test "in a rush a command places the first hundred readers, and the next look al
   expect count_opened(agents) == 21
   relay.change((state, now) => state.obey_agent("a0", :close(1), now))
   expect count_opened(agents) == 100
-  use_all_room()
+  relay.look_for_room()
   expect count_opened(agents) == 7 * 50 - 20 - 100
 }

@@ -1,5 +1,6 @@
 // The state that all connections share. Its parts, in relay/, say what each command does to it.
 import shared_state { SharedState, Table, Visitor }
+import tasks
 import ./agent { Policy }
 import ./board
 import ./chat { is_report_of }
@@ -75,7 +76,7 @@ pub type Relay {
     obey_agent,
     obey_supervisor,
     disconnect,
-    look_for_room,
+    place_some,
   ] { @sends_nobody_away(old self) }
 
   // These are the only ways for a wait to end, and each claims to report it.
@@ -86,7 +87,7 @@ pub type Relay {
     obey_agent,
     obey_supervisor,
     disconnect,
-    look_for_room,
+    place_some,
   ] {
     every id: ClientId { @keeps_wait(old self, id) }
   }

@@ -169,7 +169,7 @@ fn Day.take_step(edit self, step: Step) {
     :elapse(seconds) => {
       @model.elapse(seconds)
       @second += seconds
-      @relay.look_for_room(@now())
+      @relay.place_some(@now())
     }
   }
 }
@@ -685,7 +685,7 @@ test "a chat isn't moved to an agent who is behind, until she catches up" {
 
   expect state.take_output(ann).text.count("passed ") == 11
   expect state.take_output(bea).text.count("open ") == 11
-  state.look_for_room(now)
+  state.place_some(now)
   expect state.take_output(ann).text == "passed {readers[11]} bea\n"
 }
 

@@ -103,7 +103,7 @@ pub fn Relay.obey_agent(edit self, name: Str, command: AgentCommand, now: Monoto
       @desk.note_command(name, now)
       @desk.start_shift(name)
       @tell_agent(name, :shift(:working))
-      @look_for_room(now)
+      @place_some(now)
     }
     :finish => {
       @desk.note_command(name, now)
@@ -135,7 +135,7 @@ pub fn Relay.obey_agent(edit self, name: Str, command: AgentCommand, now: Monoto
       to = @back_to(chat, now) else fail Refusal.not_available
       @desk.note_command(name, now)
       @move_chat(chat, to, now)
-      @look_for_room(now)
+      @place_some(now)
     }
     :quit => @dismiss_agent(name, :quit, now)
   }
@@ -218,5 +218,5 @@ fn Relay.dismiss_agent(edit self, name: Str, farewell: Farewell, now: MonotonicT
   @agent_clients.remove(name)
   for reader in stranded { @tell_place(reader) }
   @lapse_passes_to(name)
-  @look_for_room(now)
+  @place_some(now)
 }

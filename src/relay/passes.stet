@@ -10,7 +10,7 @@ fn Relay.obey_pass(edit self, asker: Asker, chat: ClientId, target: Target, now:
   if asker is :agent(name) { @desk.note_command(name, now) }
   @pass_chat(chat, target)
   if asker is :supervisor(client) { @tell(client, :passing(chat, target)) }
-  @look_for_room(now)
+  @place_some(now)
 }
 
 fn Relay.obey_keep(edit self, asker: Asker, chat: ClientId, now: MonotonicTime) {

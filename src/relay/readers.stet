@@ -18,7 +18,7 @@ pub fn Relay.connect_reader(edit self, name: ReaderName, now: MonotonicTime) -> 
   @tell_place(reader)
 
   // If others are ahead of him, there was no room a moment ago, and looking again is costly.
-  if @desk.line.size == 1 { @look_for_room(now) }
+  if @desk.line.size == 1 { @place_some(now) }
   reader
 }
 
@@ -111,5 +111,5 @@ fn Relay.dismiss_reader(edit self, reader: ClientId, farewell: Farewell, now: Mo
   prove every id: ClientId { id == reader or @desk.keeps_place(old @desk, id) }
   prove every id: ClientId { @adds_no_pass(old self, id) }
   prove every other: Text { @keeps_shift_unless_away(old self, other) }
-  @look_for_room(now)
+  @place_some(now)
 }

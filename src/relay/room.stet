@@ -1,14 +1,27 @@
 // Looking for room: giving passed chats, and readers in the line, to the agents who can take them.
 part of relay
 
-// One change gives at most this many readers a new agent, so that in a rush its draft stays small
+// One step gives at most this many readers a new agent, so that in a rush its draft stays small
 // and other clients are soon served. It's enough for an agent to take 50 passed chats, and for the
 // line to fill the room that they leave.
 const max_placed = 100
 
-// Moves passed chats, and takes from the line whenever none can move, until neither is possible.
-// Returns false if it stopped at `max_placed`, and then the relay's regular look does the rest.
-pub fn Relay.look_for_room(edit self, now: MonotonicTime) -> ignorable Bool {
+// A whole look. In a rush it takes many steps, and clients are served between them.
+pub fn look_for_room() {
+  // It goes on until a step leaves nobody who could be placed, or the relay is shutting down.
+  claim last Relay.place_some returned true or last serve_clients returned false
+
+  while not change((state, now) => state.place_some(now)) and serve_clients() {}
+}
+
+// A claim can't name a function of `tasks`, so this stands for one. It returns false if the relay
+// is shutting down.
+fn serve_clients() -> Bool { tasks.yield_now() }
+
+// One step of a look, which is all that a command or a hang-up takes. It moves passed chats, and
+// takes from the line whenever none can move. Returns true once neither is possible, or false if it
+// stopped at `max_placed`.
+pub fn Relay.place_some(edit self, now: MonotonicTime) -> ignorable Bool {
   claim every id: ClientId { @stays_or_goes_to_worker(old self, id) }
   claim every id: ClientId { @keeps_agent_unless_passed(old self, id) }
   claim every id: ClientId { @keeps_or_reports_wait(old self, id, now) }
