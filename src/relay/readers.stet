@@ -17,7 +17,8 @@ pub fn Relay.connect_reader(edit self, name: ReaderName, now: MonotonicTime) -> 
   @tell(reader, :welcome(name))
   @tell_place(reader)
 
-  // If others are ahead of him, there was no room a moment ago, and looking again is costly.
+  // If others are ahead of him, there was no room a moment ago, or a rush hasn't cleared yet. The
+  // regular look sees to both, and looking for each reader who dials in would be costly.
   if @desk.line.size == 1 { @place_some(now) }
   reader
 }
