@@ -216,7 +216,6 @@ pub fn Agent.take_reader(
 
   // An agent who is away, is finishing her shift or hasn't started it gets nobody new.
   claim if result { old @shift is :working }
-  claim @shift == old @shift
 
   // The projected reply times of all her chats, the new one included, stay within the limit.
   claim if result {

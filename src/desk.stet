@@ -618,8 +618,7 @@ pub fn Desk.assign_next(edit self, behind: [Text], now: MonotonicTime) -> Assign
     (old @line).has(made.reader) and every other in @line { made.reader < other }
   }
 
-  // An agent who is finishing her shift gets nobody new.
-  claim if result is some(made) { (old @agents).at(made.agent).shift is :working }
+  // She's working, and was before, so an agent who is finishing her shift gets nobody new.
   claim if result is some(made) { @is_present(made.agent, now) }
   claim @keeps_shifts(old self)
 

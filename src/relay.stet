@@ -51,7 +51,10 @@ pub type Relay {
     if @desk.agents.has(name) { @agent_clients.has(name) }
   }
 
-  // No step leaves an agent with a new reader unless it leaves her working.
+  // The claims on `pub` methods don't bind the private helpers. So a long helper makes some of them
+  // again for itself, and its callers' proofs use that.
+
+  // No change leaves an agent with a new reader unless it leaves her working.
   claim every pub method {
     every id: ClientId { @stays_or_goes_to_worker(old self, id) }
   }
@@ -68,18 +71,9 @@ pub type Relay {
     }
   }
 
-  // Only a reader's leaving or moving makes an agent away, and each of these claims just when.
-  claim every pub method except [
-    connect_reader,
-    connect_agent,
-    obey_reader,
-    obey_agent,
-    obey_supervisor,
-    disconnect,
-    place_some,
-  ] { @sends_nobody_away(old self) }
-
-  // These are the only ways for a wait to end, and each claims to report it.
+  // The methods that can move a chat each claim just when an agent becomes away, and that they
+  // report any wait that they end. The others make nobody away and end no wait. Today those are
+  // just `take_output`, `refuse` and `connect_supervisor`.
   claim every pub method except [
     connect_reader,
     connect_agent,
@@ -89,7 +83,7 @@ pub type Relay {
     disconnect,
     place_some,
   ] {
-    every id: ClientId { @keeps_wait(old self, id) }
+    @sends_nobody_away(old self) and every id: ClientId { @keeps_wait(old self, id) }
   }
 
   // Only the staff's commands add a pass, and each of these claims which.

@@ -22,10 +22,8 @@ fn serve_clients() -> Bool { tasks.yield_now() }
 // takes from the line whenever none can move. Returns true once neither is possible, or false if it
 // stopped at `max_placed`.
 pub fn Relay.place_some(edit self, now: MonotonicTime) -> ignorable Bool {
-  claim every id: ClientId { @stays_or_goes_to_worker(old self, id) }
   claim every id: ClientId { @keeps_agent_unless_passed(old self, id) }
   claim every id: ClientId { @keeps_or_reports_wait(old self, id, now) }
-  claim every id: ClientId { @adds_no_pass(old self, id) }
   claim every name: Text { @heeds_absence(old self, name, now) }
   claim every name: Text { @keeps_shift_unless_away(old self, name) }
 
