@@ -18,13 +18,24 @@ fn send(connection: Str, line: Str) -> Text {
 
 fn receive(connection: Str) -> Text { write_bytes(connection, "", 100ms).bytes().utf8_lossy() }
 
+// `start` is a time from `checkpoint`, such as `open_with_rita` returns.
+fn wait_until(start: Int, elapsed: Duration) { wait(elapsed - (checkpoint().at - start) * 1ms) }
+
+// Sends the line when this long has passed since `start`.
+fn send_at(start: Int, elapsed: Duration, connection: Str, line: Str) -> ignorable Text {
+  wait_until(start, elapsed)
+  send(connection, line)
+}
+
 fn sign_in(name: Str) {
   expect send(name, "agent {name}-0123456789abcdef") == "welcome {name}\n"
 }
 
+fn say_ready(name: Str) { expect send(name, "ready") == "shift working\n" }
+
 fn start_work(name: Str) {
   sign_in(name)
-  expect send(name, "ready") == "shift working\n"
+  say_ready(name)
 }
 
 fn supervise(connection: Str = "sue") {
@@ -33,6 +44,39 @@ fn supervise(connection: Str = "sue") {
 
 // Returns what the reader is told after the welcome.
 fn dial_in(name: Str) -> Text { send(name, "reader {name}").trim_prefix("welcome {name}\n") }
+
+// Asks for the board as Sue, and returns the row that begins with these words.
+fn board_row(start: Str) -> Text {
+  rows = send("sue", "board")
+  rows.lines().first_where(row => row.starts_with("{start} ")) else panic("no row for {start}")
+}
+
+// Sue, Ann and Bea sign in, so the next connection is number 4.
+fn open_desk() {
+  supervise()
+  for name in ["ann", "bea"] { sign_in(name) }
+}
+
+// After that only Ann starts work. Rita opens with her as chat 4, at the time that this returns.
+fn open_with_rita() -> ignorable Int {
+  open_desk()
+  say_ready("ann")
+  start = checkpoint().at
+  expect dial_in("Rita") == "waiting 1\nagent ann\n"
+  expect receive("ann") == "open 4 Rita\n"
+  start
+}
+
+// After that Ann is finishing, Bea is full with chats 5 to 7, and Wes is in the line.
+fn open_full_desk() -> ignorable Int {
+  start = open_with_rita()
+  expect send("ann", "finish") == "shift finishing\n"
+  say_ready("bea")
+  for name in ["Tom", "Uma", "Vic"] { expect dial_in(name) == "waiting 1\nagent bea\n" }
+  expect dial_in("Wes") == "waiting 1\n"
+  expect receive("bea") == "open 5 Tom\nopen 6 Uma\nopen 7 Vic\n"
+  start
+}
 
 test "a reader dials in, may stay silent, and hangs up" with scenarios {
   with_relay(() => {
@@ -449,20 +493,12 @@ test "time spent on readers who gave up isn't taken for work on the next" with s
   })
 }
 
-// Sue signs in, and then the agents, who start work. Returns the time, which `wait_until` counts
-// from.
-fn open_desk(agents: [Str] = ["ann"]) -> Int {
-  supervise()
-  for name in agents { start_work(name) }
-  checkpoint().at
-}
-
-fn wait_until(start: Int, elapsed: Duration) { wait(elapsed - (checkpoint().at - start) * 1ms) }
-
 test "once a reader has given up on an empty chair, the next goes to an agent who's there"
     with scenarios {
   with_relay(() => {
-    start = open_desk(["ann", "bea"])
+    open_desk()
+    for name in ["ann", "bea"] { say_ready(name) }
+    start = checkpoint().at
     expect dial_in("Rita") == "waiting 1\nagent ann\n"
     wait_until(start, 10s)
     expect dial_in("Tom") == "waiting 1\nagent bea\n"
@@ -481,54 +517,52 @@ test "once a reader has given up on an empty chair, the next goes to an agent wh
 
 test "an agent who is away gets nobody from the line until she's ready" with scenarios {
   with_relay(() => {
-    start = open_desk()
-    _ = dial_in("Rita")
+    start = open_with_rita()
     wait_until(start, 70s)
     expect dial_in("Tom") == "waiting 1\n"
     wait_until(start, 90s)
     close("Rita")
     wait(5s)
-    expect receive("ann") == "open 3 Rita\nclosed 3\nshift away\n"
+    expect receive("ann") == "closed 4\nshift away\n"
 
     rows = send("sue", "board")
     expect rows.contains(" waiting=1\nagent ann shift=away chats=0 ")
-    expect send("ann", "ready") == "shift working\nopen 4 Tom\n"
+    expect send("ann", "ready") == "shift working\nopen 5 Tom\n"
   })
 }
 
 test "she's away only if she has been silent everywhere, and keeps her other chats" with scenarios {
   (quits_at, notice, shift) = each((90s, "", "working"), (111s, "shift away\n", "away"))
   with_relay(() => {
-    start = open_desk()
-    for name in ["Rita", "Tom"] { _ = dial_in(name) }
+    start = open_with_rita()
+    _ = dial_in("Tom")
     wait_until(start, 50s)
-    expect send("ann", "say 4 Hello") == "open 3 Rita\nopen 4 Tom\n"
+    expect send("ann", "say 5 Hello") == "open 5 Tom\n"
     wait_until(start, quits_at)
     _ = send("Rita", "quit")
-    expect receive("ann") == "closed 3\n" + notice
+    expect receive("ann") == "closed 4\n" + notice
 
-    expect send("ann", "say 4 Sorry") == ""
+    expect send("ann", "say 5 Sorry") == ""
     expect receive("Tom") == "from ann Hello\nfrom ann Sorry\n"
     expect send("sue", "board").contains("agent ann shift={shift} chats=1 ")
   })
 }
 
 test "a line that's refused doesn't show that she's there" with scenarios {
-  line = each("hello", "say 9 Hello", "nudge 3 Hello?", "close 9", "x".repeat(3_000))
+  line = each("hello", "say 9 Hello", "nudge 4 Hello?", "close 9", "x".repeat(3_000))
   with_relay(() => {
-    _ = open_desk()
-    _ = dial_in("Rita")
+    open_with_rita()
     wait(90s)
-    expect send("ann", line).starts_with("open 3 Rita\nerror ")
+    expect send("ann", line).starts_with("error ")
     _ = send("Rita", "quit")
-    expect receive("ann") == "closed 3\nshift away\n"
+    expect receive("ann") == "closed 4\nshift away\n"
   })
 }
 
 test "readers who give up together as she comes back leave her working" with scenarios {
   with_relay(() => {
-    _ = open_desk()
-    for name in ["Rita", "Tom"] { _ = dial_in(name) }
+    open_with_rita()
+    _ = dial_in("Tom")
     _ = receive("ann")
     wait(90s)
     (to_ann, _, _) = simulate(
@@ -537,29 +571,28 @@ test "readers who give up together as she comes back leave her working" with sce
     )
 
     // She's away only if a reader left before her `ready` was read.
-    heard = (to_ann + receive("ann")).replace("closed 4", "closed 3")
-    expect heard == "shift working\nclosed 3\nclosed 3\n"
-      or heard == "closed 3\nshift away\nshift working\nclosed 3\n"
-      or heard == "closed 3\nshift away\nclosed 3\nshift working\n"
+    heard = (to_ann + receive("ann")).replace("closed 5", "closed 4")
+    expect heard == "shift working\nclosed 4\nclosed 4\n"
+      or heard == "closed 4\nshift away\nshift working\nclosed 4\n"
+      or heard == "closed 4\nshift away\nclosed 4\nshift working\n"
     expect dial_in("Uma") == "waiting 1\nagent ann\n"
   })
 }
 
 test "asking whether a reader is still there doesn't stop her work" with scenarios {
   with_relay(() => {
-    start = open_desk()
-    _ = dial_in("Rita")
+    start = open_with_rita()
     wait_until(start, 20s)
-    expect send("ann", "say 3 Hello") == "open 3 Rita\n"
+    expect send("ann", "say 4 Hello") == ""
     expect receive("Rita") == "from ann Hello\n"
-    expect receive("sue") == "replied ann 3 projected=20.0 real=20.0\n"
+    expect receive("sue") == "replied ann 4 projected=20.0 real=20.0\n"
 
     // Each call takes 100 ms, and the board is asked for at 140 s.
     wait_until(start, 140s - 200ms)
-    expect send("ann", "nudge 3 Are you still there?") == ""
+    expect send("ann", "nudge 4 Are you still there?") == ""
     expect receive("sue") == ""
     expect send("sue", "board")
-      .contains("chat ann 3 turn=reader reader_turn=120.0 agent_turn=20.0 ")
+      .contains("chat ann 4 turn=reader reader_turn=120.0 agent_turn=20.0 ")
     expect receive("Rita") == "from ann Are you still there?\n"
     expect dial_in("Tom") == "waiting 1\nagent ann\n"
   })
@@ -567,70 +600,64 @@ test "asking whether a reader is still there doesn't stop her work" with scenari
 
 test "a nudge can't stand in for a reply, or go to another's reader" with scenarios {
   with_relay(() => {
-    _ = open_desk()
-    _ = dial_in("Rita")
-    expect send("ann", "nudge 3 Hello?") == "open 3 Rita\nerror reply_first\n"
+    open_with_rita()
+    expect send("ann", "nudge 4 Hello?") == "error reply_first\n"
     expect send("ann", "nudge 9 Hello?") == "error no_such_chat\n"
-    expect send("ann", "nudge 3") == "error bad_command\n"
-    sign_in("bea")
-    expect send("bea", "nudge 3 Hello?") == "error no_such_chat\n"
+    expect send("ann", "nudge 4") == "error bad_command\n"
+    expect send("bea", "nudge 4 Hello?") == "error no_such_chat\n"
     expect receive("Rita") == "" and receive("sue") == ""
   })
 }
 
 test "a nudge shows that she's there, and is handed over as her line" with scenarios {
   with_relay(() => {
-    _ = open_desk()
-    for name in ["Rita", "Tom"] { _ = dial_in(name) }
-    _ = send("ann", "say 4 Hello")
+    open_with_rita()
+    _ = dial_in("Tom")
+    _ = send("ann", "say 5 Hello")
     wait(90s)
-    expect send("ann", "nudge 4 Hello?") == ""
+    expect send("ann", "nudge 5 Hello?") == ""
     _ = send("Rita", "quit")
-    expect send("ann", "quit") == "closed 3\nbye quit\n"
+    expect send("ann", "quit") == "closed 4\nbye quit\n"
 
-    sign_in("bea")
-    expect send("bea", "ready").ends_with("earlier 4 agent Hello\nearlier 4 agent Hello?\n")
+    expect send("bea", "ready").ends_with("earlier 5 agent Hello\nearlier 5 agent Hello?\n")
   })
 }
 
 test "a nudge that crosses a reader's line leaves him waiting for his reply" with scenarios {
   with_relay(() => {
-    _ = open_desk()
-    _ = dial_in("Rita")
-    _ = send("ann", "say 3 Hello")
+    open_with_rita()
+    _ = send("ann", "say 4 Hello")
     _ = receive("Rita")
     (to_ann, to_rita) = simulate(
       only: [],
-      () => tasks.all(() => send("ann", "nudge 3 Hello?"), () => send("Rita", "say Yes")),
+      () => tasks.all(() => send("ann", "nudge 4 Hello?"), () => send("Rita", "say Yes")),
     )
     heard = (to_ann + receive("ann"), to_rita + receive("Rita"))
-    expect heard == ("from 3 Yes\n", "from ann Hello?\n")
-      or heard == ("from 3 Yes\nerror reply_first\n", "")
-    expect send("sue", "board").contains("chat ann 3 turn=agent ")
+    expect heard == ("from 4 Yes\n", "from ann Hello?\n")
+      or heard == ("from 4 Yes\nerror reply_first\n", "")
+    expect send("sue", "board").contains("chat ann 4 turn=agent ")
   })
 }
 
 test "everyone who has signed in may be silent all day" with scenarios {
   with_relay(() => {
-    _ = open_desk()
-    _ = dial_in("Rita")
-    expect send("ann", "say 3 Hello\nfinish") == "open 3 Rita\nshift finishing\n"
+    open_with_rita()
+    expect send("ann", "say 4 Hello\nfinish") == "shift finishing\n"
     expect dial_in("Tom") == "waiting 1\n"
     for name in ["sue", "Rita"] { _ = receive(name) }
 
     wait(9h)
     for name in ["sue", "ann", "Rita", "Tom"] { expect receive(name) == "" }
     expect send("Rita", "say Back") == ""
-    expect receive("ann") == "from 3 Back\n"
+    expect receive("ann") == "from 4 Back\n"
     expect send("sue", "board").starts_with("desk limit=60.0 waiting=1\n")
   })
 }
 
 test "an agent may pause for nine minutes in a line" with scenarios {
   with_relay(() => {
-    _ = open_desk()
-    _ = dial_in("Rita")
-    _ = write_bytes("ann", "say 3 Hel", 100ms)
+    open_with_rita()
+    _ = write_bytes("ann", "say 4 Hel", 100ms)
     wait(9m)
     expect send("ann", "lo") == ""
     expect receive("Rita") == "from ann Hello\n"
@@ -658,38 +685,10 @@ test "anyone may pause for ten minutes in any line, and no longer" with scenario
   })
 }
 
-// Sue, Ann and Bea sign in, and only Ann starts work. Rita opens with her as chat 4, at the time
-// that this returns.
-fn open_with_rita() -> Int {
-  supervise()
-  start_work("ann")
-  sign_in("bea")
-  start = checkpoint().at
-  expect dial_in("Rita") == "waiting 1\nagent ann\n"
-  expect receive("ann") == "open 4 Rita\n"
-  start
-}
-
-// After that Ann is finishing, Bea is full with chats 5 to 7, and Wes is in the line.
-fn open_full_desk() -> Int {
-  start = open_with_rita()
-  expect send("ann", "finish") == "shift finishing\n"
-  expect send("bea", "ready") == "shift working\n"
-  for name in ["Tom", "Uma", "Vic"] { expect dial_in(name) == "waiting 1\nagent bea\n" }
-  expect dial_in("Wes") == "waiting 1\n"
-  expect receive("bea") == "open 5 Tom\nopen 6 Uma\nopen 7 Vic\n"
-  start
-}
-
-fn board_row(start: Str) -> Text {
-  rows = send("sue", "board")
-  rows.lines().first_where(row => row.starts_with("{start} ")) else panic("no row for {start}")
-}
-
 test "a pass needs a chat that's the asker's to pass, and a colleague who is working"
     with scenarios {
   with_relay(() => {
-    _ = open_with_rita()
+    open_with_rita()
     for name in ["bea", "ann", "zed"] {
       for asker in ["ann", "sue"] {
         expect send(asker, "pass 4 {name}") == "error not_available\n"
@@ -717,7 +716,7 @@ test "a pass needs a chat that's the asker's to pass, and a colleague who is wor
 
 test "the board shows a chat's latest pass, and its reader is told nothing" with scenarios {
   with_relay(() => {
-    _ = open_full_desk()
+    open_full_desk()
     expect send("ann", "pass 4 *") == "passing 4 *\n"
     expect send("sue", "pass 4 bea") == "passing 4 bea\n"
     expect send("ann", "pass 4 zed") == "passing 4 bea\nerror not_available\n"
@@ -736,7 +735,7 @@ test "a pass lapses when its agent finishes, and doesn't come back with her" wit
     expect send("ann", "pass 4 bea") == "passing 4 bea\n"
     expect send("bea", "finish") == "shift finishing\n"
     expect receive("ann") == "kept 4\n"
-    expect send("bea", "ready") == "shift working\n"
+    say_ready("bea")
     wait_until(start, 10s)
     expect send("bea", "close 5") == "closed 5\nopen 8 Wes\n"
     expect receive("Rita") == "" and receive("ann") == ""
@@ -747,7 +746,7 @@ test "a pass lapses when its agent leaves, signs in again or becomes away" with 
   (connection, line) =
     each(("bea", "quit"), ("laptop", "agent bea-0123456789abcdef"), ("Tom", "quit"))
   with_relay(() => {
-    _ = open_full_desk()
+    open_full_desk()
     expect send("sue", "pass 4 bea") == "passing 4 bea\n"
     wait(90s)
     _ = send(connection, line)
@@ -759,7 +758,7 @@ test "a pass lapses when its agent leaves, signs in again or becomes away" with 
 
 test "a pass is forgotten when its reader goes back into the line" with scenarios {
   with_relay(() => {
-    _ = open_with_rita()
+    open_with_rita()
     expect send("ann", "pass 4 *") == "passing 4 *\n"
     expect send("laptop", "agent ann-0123456789abcdef\nready")
       == "welcome ann\nshift working\nopen 4 Rita\n"
@@ -774,7 +773,7 @@ test "a passed chat moves at once if there's room, and a new wait begins" with s
     _ = send("Rita", "say No paper")
     wait_until(start, 20s - 200ms)  // Each call takes 100 ms, and the pass is at 20 s.
     expect send("ann", "say 4 Bea can help") == "from 4 No paper\n"
-    expect send("bea", "ready") == "shift working\n"
+    say_ready("bea")
     expect send("ann", "pass 4 bea") == "passing 4 bea\npassed 4 bea\n"
     expect receive("Rita") == "from ann Bea can help\nagent bea\n"
     expect receive("bea")
@@ -808,7 +807,7 @@ test "on a full desk a pass waits, and then goes ahead of the line" with scenari
 
 test "a chat that's waiting for one agent holds up nobody" with scenarios {
   with_relay(() => {
-    _ = open_full_desk()
+    open_full_desk()
     expect send("ann", "pass 4 bea") == "passing 4 bea\n"
     sign_in("cy")
     expect send("cy", "ready") == "shift working\nopen 8 Wes\n"
@@ -830,7 +829,7 @@ test "a supervisor's pass takes the reader's turns along, and leaves his wait on
 
     for name in ["ann", "sue"] { _ = receive(name) }
     wait_until(start, 370s - 100ms)
-    expect send("bea", "ready") == "shift working\n"
+    say_ready("bea")
     heard = send("sue", "pass 4 *\nboard")
     expect heard.lines()[..3]
       == ["passing 4 *", "unanswered ann 4 projected=20.0 real=10.0", "passed ann 4 bea"]
@@ -860,8 +859,8 @@ test "passed chats move in order of number, and a kept one stays" with scenarios
 test "a chat that's passed two ways as its reader writes has one agent, who hears him once"
     with scenarios {
   with_relay(() => {
-    _ = open_with_rita()
-    _ = send("bea", "ready")
+    open_with_rita()
+    say_ready("bea")
     start_work("cy")
     (to_ann, _, to_rita) = simulate(
       only: [],
@@ -882,14 +881,14 @@ test "a chat that's passed two ways as its reader writes has one agent, who hear
 
 // Rita waits from the start. Ann answers Tom, in chat 5, at 20 s and walks off. Bea starts work,
 // and this returns at 90 s.
-fn leave_rita_waiting() -> Int {
+fn leave_rita_waiting() -> ignorable Int {
   start = open_with_rita()
   _ = dial_in("Tom")
   wait_until(start, 20s)
   expect send("ann", "say 5 Hello") == "open 5 Tom\n"
   for name in ["Tom", "sue"] { _ = receive(name) }
   wait_until(start, 90s - 100ms)
-  expect send("bea", "ready") == "shift working\n"
+  say_ready("bea")
   start
 }
 
@@ -914,7 +913,7 @@ test "a supervisor's pass shows that an agent is absent, and her readers follow 
 
 test "her own pass shows that she's there" with scenarios {
   with_relay(() => {
-    _ = leave_rita_waiting()
+    leave_rita_waiting()
     expect send("ann", "pass 4 *") == "passing 4 *\npassed 4 bea\n"
     _ = send("Tom", "say Hello?")
     wait(5s)
@@ -925,7 +924,7 @@ test "her own pass shows that she's there" with scenarios {
 test "an away agent can't keep a waiting reader, and her own pass applies again later"
     with scenarios {
   with_relay(() => {
-    _ = leave_rita_waiting()
+    leave_rita_waiting()
     for name in ["Uma", "Vic", "Wes"] { expect dial_in(name) == "waiting 1\nagent bea\n" }
     _ = send("Rita", "quit")
     expect receive("ann") == "closed 4\nshift away\n"
@@ -943,7 +942,7 @@ test "an away agent can't keep a waiting reader, and her own pass applies again 
 
 test "a reader whom the relay cuts off has hung up" with scenarios {
   with_relay(() => {
-    _ = open_with_rita()
+    open_with_rita()
     _ = write_bytes("Rita", "say Hel", 100ms)
     wait(10m + 1s)
     expect receive("Rita") == "bye timeout\n"
@@ -951,202 +950,203 @@ test "a reader whom the relay cuts off has hung up" with scenarios {
   })
 }
 
-// Sue, Ann, Bea and Cy sign in. Rita opens with Ann as chat 5, at the time that this returns, and
-// then Bea starts work too.
-fn open_with_three_agents() -> Int {
-  supervise()
-  start_work("ann")
-  for name in ["bea", "cy"] { sign_in(name) }
-  start = checkpoint().at
-  expect dial_in("Rita") == "waiting 1\nagent ann\n"
-  expect receive("ann") == "open 5 Rita\n"
-  expect send("bea", "ready") == "shift working\n"
-  start
-}
-
 fn pass_rita(from: Str, to: Str) {
-  expect send(from, "pass 5 {to}") == "passing 5 {to}\npassed 5 {to}\n"
-  expect receive(to) == "open 5 Rita\n"
+  expect send(from, "pass 4 {to}") == "passing 4 {to}\npassed 4 {to}\n"
+  expect receive(to) == "open 4 Rita\n"
   expect receive("Rita") == "agent {to}\n"
-  expect receive("sue").ends_with("passed {from} 5 {to}\n")
+  expect receive("sue").ends_with("passed {from} 4 {to}\n")
 }
 
 test "`back` returns a chat with all that was said, and a new wait begins" with scenarios {
   with_relay(() => {
-    start = open_with_three_agents()
+    start = open_with_rita()
+    say_ready("bea")
     _ = send("Rita", "say No paper")
     wait_until(start, 20s)
-    _ = send("ann", "say 5 Bea can help\npass 5 bea")
+    _ = send("ann", "say 4 Bea can help\npass 4 bea")
     wait_until(start, 40s - 300ms)
-    _ = send("bea", "say 5 Ann does deliveries")
+    _ = send("bea", "say 4 Ann does deliveries")
     for name in ["Rita", "sue"] { _ = receive(name) }
 
-    expect send("bea", "back 5") == "passed 5 ann\n"
+    expect send("bea", "back 4") == "passed 4 ann\n"
     expect receive("Rita") == "agent ann\n"
-    expect receive("sue") == "passed bea 5 ann\n"
+    expect receive("sue") == "passed bea 4 ann\n"
     expect receive("ann").lines() == [
-      "open 5 Rita",
-      "earlier 5 reader No paper",
-      "earlier 5 agent Bea can help",
-      "earlier 5 agent Ann does deliveries",
+      "open 4 Rita",
+      "earlier 4 reader No paper",
+      "earlier 4 agent Bea can help",
+      "earlier 4 agent Ann does deliveries",
     ]
 
-    expect send("bea", "say 5 Bye") == "error no_such_chat\n"
+    expect send("bea", "say 4 Bye") == "error no_such_chat\n"
     wait_until(start, 50s)
-    _ = send("ann", "say 5 Hello again")
-    expect receive("sue") == "replied ann 5 projected=20.0 real=10.0\n"
+    _ = send("ann", "say 4 Hello again")
+    expect receive("sue") == "replied ann 4 projected=20.0 real=10.0\n"
   })
 }
 
 test "`back` undoes a supervisor's pass, and shows that its sender is there" with scenarios {
   with_relay(() => {
-    start = open_with_three_agents()
-    expect send_at(start, 10s, "sue", "pass 5 *").ends_with("passed ann 5 bea\n")
-    expect receive("bea") == "open 5 Rita\n"
+    start = open_with_rita()
+    say_ready("bea")
+    expect send_at(start, 10s, "sue", "pass 4 *").ends_with("passed ann 4 bea\n")
+    expect receive("bea") == "open 4 Rita\n"
     wait_until(start, 100s)
-    expect send("bea", "back 5") == "passed 5 ann\n"
+    expect send("bea", "back 4") == "passed 4 ann\n"
     expect receive("sue")
-      == "unanswered bea 5 projected=20.0 real=90.0 total=100.0\npassed bea 5 ann\n"
+      == "unanswered bea 4 projected=20.0 real=90.0 total=100.0\npassed bea 4 ann\n"
     expect board_row("agent bea").contains(" shift=working ")
   })
 }
 
 test "`back` takes the reader's turns along, and can end its sender's shift" with scenarios {
   with_relay(() => {
-    _ = open_with_three_agents()
+    open_with_rita()
+    say_ready("bea")
     start = checkpoint().at
     pass_rita("ann", "bea")
     for round in 0..3 {
       wait_until(start, round * 120s + 20s)
-      _ = send("bea", "say 5 Yes?")
+      _ = send("bea", "say 4 Yes?")
       wait_until(start, round * 120s + 120s)
       _ = send("Rita", "say Well")
     }
 
     wait_until(start, 370s)
-    expect send("bea", "finish") == "from 5 Well\nshift finishing\n"
+    expect send("bea", "finish") == "from 4 Well\nshift finishing\n"
 
     // Sue asks before any of the new wait would show.
     (answer, row) = tasks.all(
-      () => send("bea", "back 5"),
+      () => send("bea", "back 4"),
       () => {
         wait(20ms)
-        board_row("chat ann 5")
+        board_row("chat ann 4")
       },
     )
 
-    expect answer == "passed 5 ann\nshift over\n"
+    expect answer == "passed 4 ann\nshift over\n"
     expect row
-      == "chat ann 5 turn=agent reader_turn=100.0 agent_turn=20.0 projected=20.0 real=0.0 total=10.1"
+      == "chat ann 4 turn=agent reader_turn=100.0 agent_turn=20.0 projected=20.0 real=0.0 total=10.1"
   })
 }
 
 test "going back is a move, so a second `back` undoes it" with scenarios {
   with_relay(() => {
-    _ = open_with_three_agents()
-    _ = send("cy", "ready")
+    open_with_rita()
+    say_ready("bea")
+    start_work("cy")
     pass_rita("ann", "bea")
     pass_rita("bea", "cy")
-    expect send("cy", "back 5") == "passed 5 bea\n"
-    expect send("bea", "back 5") == "open 5 Rita\npassed 5 cy\n"
+    expect send("cy", "back 4") == "passed 4 bea\n"
+    expect send("bea", "back 4") == "open 4 Rita\npassed 4 cy\n"
     expect receive("ann") == ""
   })
 }
 
 test "`back` needs a chat that's the sender's, and that has moved" with scenarios {
   with_relay(() => {
-    _ = open_with_three_agents()
-    expect send("ann", "back 5") == "error not_available\n"
+    open_with_rita()
+    say_ready("bea")
+    expect send("ann", "back 4") == "error not_available\n"
     expect send("ann", "back 9") == "error no_such_chat\n"
-    expect send("bea", "back 5") == "error no_such_chat\n"
-    for line in ["back", "back 5 bea"] { expect send("ann", line) == "error bad_command\n" }
-    for name in ["sue", "Rita"] { expect send(name, "back 5") == "error bad_command\n" }
+    expect send("bea", "back 4") == "error no_such_chat\n"
+    for line in ["back", "back 4 bea"] { expect send("ann", line) == "error bad_command\n" }
+    for name in ["sue", "Rita"] { expect send(name, "back 4") == "error bad_command\n" }
   })
 }
 
 test "a chat can't go back to an agent who has signed out since, and its pass stays"
     with scenarios {
   with_relay(() => {
-    _ = open_with_three_agents()
+    open_with_rita()
+    say_ready("bea")
     pass_rita("ann", "bea")
     _ = send("ann", "quit")
-    expect send("bea", "pass 5 *") == "passing 5 *\n"
-    expect send("bea", "back 5") == "error not_available\n"
-    expect board_row("chat bea 5").ends_with(" passing=*")
+    expect send("bea", "pass 4 *") == "passing 4 *\n"
+    expect send("bea", "back 4") == "error not_available\n"
+    expect board_row("chat bea 4").ends_with(" passing=*")
 
-    expect send("bea", "keep 5") == "kept 5\n"
+    expect send("bea", "keep 4") == "kept 4\n"
     expect send("laptop", "agent ann-0123456789abcdef\nready") == "welcome ann\nshift working\n"
-    expect send("bea", "back 5") == "error not_available\n"
+    expect send("bea", "back 4") == "error not_available\n"
   })
 }
 
 test "a chat can't go back to an agent who has signed in again" with scenarios {
   with_relay(() => {
-    _ = open_with_three_agents()
+    open_with_rita()
+    say_ready("bea")
     pass_rita("ann", "bea")
     expect send("laptop", "agent ann-0123456789abcdef\nready") == "welcome ann\nshift working\n"
-    expect send("bea", "back 5") == "error not_available\n"
+    expect send("bea", "back 4") == "error not_available\n"
   })
 }
 
 test "a chat can't go back once it has been through the line" with scenarios {
   with_relay(() => {
-    _ = open_with_three_agents()
+    open_with_rita()
+    say_ready("bea")
+    sign_in("cy")
     pass_rita("ann", "bea")
     _ = send("ann", "finish")
     _ = send("bea", "quit")
     expect receive("Rita") == "waiting 1\n"
-    expect send("cy", "ready") == "shift working\nopen 5 Rita\n"
+    expect send("cy", "ready") == "shift working\nopen 4 Rita\n"
     _ = send("ann", "ready")
-    expect send("cy", "back 5") == "error not_available\n"
+    expect send("cy", "back 4") == "error not_available\n"
   })
 }
 
-// Bea's `back 5` is refused, and nobody else hears of it.
+// Bea's `back 4` is refused, and nobody else hears of it.
 fn expect_back_refused() {
   for name in ["ann", "bea", "sue", "Rita"] { _ = receive(name) }
-  expect send("bea", "back 5") == "error not_available\n"
+  expect send("bea", "back 4") == "error not_available\n"
   for name in ["ann", "sue", "Rita"] { expect receive(name) == "" }
 }
 
 test "a chat can't go back to an agent who is finishing, until she's ready" with scenarios {
   with_relay(() => {
-    _ = open_with_three_agents()
+    open_with_rita()
+    say_ready("bea")
     pass_rita("ann", "bea")
     _ = send("ann", "finish")
     expect_back_refused()
-    expect send("ann", "ready") == "shift working\n"
-    expect send("bea", "back 5") == "passed 5 ann\n"
+    say_ready("ann")
+    expect send("bea", "back 4") == "passed 4 ann\n"
   })
 }
 
 test "a chat can't go back to an agent who is away, until she's ready" with scenarios {
   with_relay(() => {
-    _ = open_with_three_agents()
+    open_with_rita()
+    say_ready("bea")
     wait(90s)
-    _ = send("sue", "pass 5 bea")
-    expect receive("ann") == "passing 5 bea\npassed 5 bea\nshift away\n"
+    _ = send("sue", "pass 4 bea")
+    expect receive("ann") == "passing 4 bea\npassed 4 bea\nshift away\n"
     expect_back_refused()
-    expect send("ann", "ready") == "shift working\n"
-    expect send("bea", "back 5") == "passed 5 ann\n"
+    say_ready("ann")
+    expect send("bea", "back 4") == "passed 4 ann\n"
   })
 }
 
 test "a chat can't go back to an agent who is full, until she has room" with scenarios {
   with_relay(() => {
-    _ = open_with_three_agents()
+    open_with_rita()
+    say_ready("bea")
     pass_rita("ann", "bea")
     _ = send("bea", "finish")
     for name in ["Tom", "Uma", "Vic"] { expect dial_in(name) == "waiting 1\nagent ann\n" }
     expect_back_refused()
-    expect send("ann", "close 6") == "closed 6\n"
-    expect send("bea", "back 5") == "passed 5 ann\nshift over\n"
+    expect send("ann", "close 5") == "closed 5\n"
+    expect send("bea", "back 4") == "passed 4 ann\nshift over\n"
   })
 }
 
 test "`back` forgets the chat's pass silently, and the room that it leaves is used" with scenarios {
   with_relay(() => {
-    _ = open_with_three_agents()
+    open_with_rita()
+    say_ready("bea")
+    sign_in("cy")
     pass_rita("ann", "bea")
     _ = send("ann", "finish")
     _ = send("cy", "ready")
@@ -1154,23 +1154,24 @@ test "`back` forgets the chat's pass silently, and the room that it leaves is us
     _ = send("ann", "ready")
 
     // Bea and Cy are both full, and each has a chat waiting for the other.
-    expect send("bea", "pass 5 cy").ends_with("passing 5 cy\n")
+    expect send("bea", "pass 4 cy").ends_with("passing 4 cy\n")
     expect send("cy", "pass 6 bea").ends_with("passing 6 bea\n")
-    expect send("bea", "back 5") == "passed 5 ann\nopen 6 Tom\n"
+    expect send("bea", "back 4") == "passed 4 ann\nopen 6 Tom\n"
     expect receive("cy") == "passed 6 bea\n"
-    expect receive("ann") == "open 5 Rita\n"
-    expect not board_row("chat ann 5").contains("passing")
+    expect receive("ann") == "open 4 Rita\n"
+    expect not board_row("chat ann 4").contains("passing")
   })
 }
 
 test "a chat that's sent back as its old agent finishes never opens after that" with scenarios {
   with_relay(() => {
-    _ = open_with_three_agents()
+    open_with_rita()
+    say_ready("bea")
     pass_rita("ann", "bea")
     (to_bea, to_ann, _) = simulate(
       only: [],
       () => tasks.all(
-        () => send("bea", "back 5"),
+        () => send("bea", "back 4"),
         () => send("ann", "finish"),
         () => send("Rita", "say Hi"),
       ),
@@ -1178,14 +1179,14 @@ test "a chat that's sent back as its old agent finishes never opens after that" 
 
     // Whoever has the chat in the end has Rita's line, once.
     bea = to_bea + receive("bea")
-    ann = (to_ann + receive("ann")).replace("earlier 5 reader", "from 5")
+    ann = (to_ann + receive("ann")).replace("earlier 4 reader", "from 4")
     if bea.contains("error") {
-      expect bea.lines().sorted() == ["error not_available", "from 5 Hi"]
+      expect bea.lines().sorted() == ["error not_available", "from 4 Hi"]
       expect ann == "shift finishing\nshift over\n"
     } else {
-      expect bea.trim_prefix("from 5 Hi\n") == "passed 5 ann\n"
-      expect ann.count("from 5 Hi\n") == 1
-      expect ann.replace("from 5 Hi\n", "") == "open 5 Rita\nshift finishing\n"
+      expect bea.trim_prefix("from 4 Hi\n") == "passed 4 ann\n"
+      expect ann.count("from 4 Hi\n") == 1
+      expect ann.replace("from 4 Hi\n", "") == "open 4 Rita\nshift finishing\n"
     }
   })
 }
@@ -1229,12 +1230,6 @@ test "quick greetings don't overfill an agent" with scenarios {
   })
 }
 
-// Sends the line when this long has passed since `start`.
-fn send_at(start: Int, elapsed: Duration, connection: Str, line: Str) -> ignorable Text {
-  wait_until(start, elapsed)
-  send(connection, line)
-}
-
 test "a greeting that takes no longer than --agent-turn isn't one of her turns" with scenarios {
   with_relay(() => {
     start = open_with_rita()
@@ -1261,7 +1256,7 @@ test "a supervisor is told how long a reader has gone unanswered, over all his m
     with scenarios {
   with_relay(() => {
     start = open_with_rita()
-    _ = send("bea", "ready")
+    say_ready("bea")
     send_at(start, 50s, "ann", "pass 4 bea")
     expect receive("sue") == "unanswered ann 4 projected=20.0 real=50.0\npassed ann 4 bea\n"
     send_at(start, 100s, "bea", "back 4")
@@ -1286,7 +1281,7 @@ test "there's no total after the line, or after a move of a reader who wasn't wa
     with scenarios {
   with_relay(() => {
     start = open_with_rita()
-    _ = send("bea", "ready")
+    say_ready("bea")
     send_at(start, 50s, "ann", "pass 4 bea")
     _ = receive("sue")
     send_at(start, 55s, "bea", "quit")
@@ -1303,7 +1298,7 @@ test "there's no total after the line, or after a move of a reader who wasn't wa
 
 test "direction marks are dropped from a line, but count towards its length" with scenarios {
   with_relay(() => {
-    _ = open_with_rita()
+    open_with_rita()
     expect send("Rita", "say שלום\u{200f}\nsay \u{202a}555 0100\u{202c}") == ""
     expect send("ann", "say 4 \u{202e}abc") == "from 4 שלום\nfrom 4 555 0100\n"
     expect receive("Rita") == "from ann abc\n"
@@ -1322,8 +1317,7 @@ test "direction marks are dropped from a line, but count towards its length" wit
 test "a reader's place is told only as he joins, and an agent may finish before she starts"
     with scenarios {
   with_relay(() => {
-    supervise()
-    for name in ["ann", "bea"] { sign_in(name) }
+    open_desk()
     for ahead, name in ["Rita", "Tom", "Uma"] { expect dial_in(name) == "waiting {ahead + 1}\n" }
     expect send("Tom", "quit") == "bye quit\n"
     expect receive("Uma") == ""
@@ -1335,7 +1329,7 @@ test "a reader's place is told only as he joins, and an agent may finish before 
 
 test "a blank line or a word in capitals is no command, and no first line" with scenarios {
   with_relay(() => {
-    _ = open_with_rita()
+    open_with_rita()
     for name in ["sue", "ann", "Rita"] {
       for line in ["", "   ", "QUIT"] { expect send(name, line) == "error bad_command\n" }
     }
@@ -1350,7 +1344,7 @@ test "if a reader wasn't waiting when he was first moved, his total runs from th
     with scenarios {
   with_relay(() => {
     start = open_with_rita()
-    _ = send("bea", "ready")
+    say_ready("bea")
     send_at(start, 10s, "ann", "say 4 Hello")
     _ = receive("sue")
     send_at(start, 20s, "ann", "pass 4 bea")
@@ -1367,7 +1361,7 @@ test "if a reader wasn't waiting when he was first moved, his total runs from th
 test "a quick greeting after a move isn't one of her turns either" with scenarios {
   with_relay(() => {
     start = open_with_rita()
-    _ = send("bea", "ready")
+    say_ready("bea")
     _ = send("ann", "pass 4 bea")
     send_at(start, 2s, "bea", "say 4 Hello")
     for (asked, agent_turn) in [(5s, "20.0"), (20s, "20.0"), (35s, "10.0")] {
@@ -1382,7 +1376,7 @@ test "a total comes before a pass on the board, and is reported when its reader 
     with scenarios {
   with_relay(() => {
     start = open_with_rita()
-    _ = send("bea", "ready")
+    say_ready("bea")
     send_at(start, 10s, "ann", "pass 4 bea\nfinish")
     expect send("bea", "pass 4 *") == "open 4 Rita\npassing 4 *\n"
     wait_until(start, 25s)
@@ -1398,7 +1392,7 @@ test "a total comes before a pass on the board, and is reported when its reader 
 
 test "with the smallest settings, an agent has one reader at a time" with scenarios {
   with_relay(["--limit", "1s", "--agent-turn", "1s", "--reader-turn", "0s"], () => {
-    _ = open_with_rita()
+    open_with_rita()
     expect dial_in("Tom") == "waiting 1\n"
     expect send("ann", "close 4") == "closed 4\nopen 5 Tom\n"
   })
@@ -1408,7 +1402,9 @@ test "a regular look takes all its steps without a pause" with scenarios {
   agents = ["ann", "bea", "cy"]
   with_relay(() => {
     start = checkpoint().at  // The relay looks at each whole second from now.
-    _ = open_desk(agents)
+    open_desk()
+    sign_in("cy")
+    for name in agents { say_ready(name) }
     _ = tasks.map_index(160, i => {
       wait(i * 1ms)
       dial_in("r{i + 5}")
