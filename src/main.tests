@@ -502,12 +502,10 @@ test "once a reader has given up on an empty chair, the next goes to an agent wh
     expect dial_in("Rita") == "waiting 1\nagent ann\n"
     wait_until(start, 10s)
     expect dial_in("Tom") == "waiting 1\nagent bea\n"
-    wait_until(start, 35s)
-    expect send("bea", "say 5 Hello\nclose 5") == "open 5 Tom\nclosed 5\n"
+    expect send_at(start, 35s, "bea", "say 5 Hello\nclose 5") == "open 5 Tom\nclosed 5\n"
     expect receive("sue") == "replied bea 5 projected=20.0 real=25.0\n"
 
-    wait_until(start, 90s)
-    _ = send("Rita", "quit")
+    send_at(start, 90s, "Rita", "quit")
     wait_until(start, 91s)
     expect dial_in("Uma") == "waiting 1\nagent bea\n"
     expect receive("ann") == "open 4 Rita\nclosed 4\nshift away\n"
@@ -536,10 +534,8 @@ test "she's away only if she has been silent everywhere, and keeps her other cha
   with_relay(() => {
     start = open_with_rita()
     _ = dial_in("Tom")
-    wait_until(start, 50s)
-    expect send("ann", "say 5 Hello") == "open 5 Tom\n"
-    wait_until(start, quits_at)
-    _ = send("Rita", "quit")
+    expect send_at(start, 50s, "ann", "say 5 Hello") == "open 5 Tom\n"
+    send_at(start, quits_at, "Rita", "quit")
     expect receive("ann") == "closed 4\n" + notice
 
     expect send("ann", "say 5 Sorry") == ""
@@ -582,14 +578,12 @@ test "readers who give up together as she comes back leave her working" with sce
 test "asking whether a reader is still there doesn't stop her work" with scenarios {
   with_relay(() => {
     start = open_with_rita()
-    wait_until(start, 20s)
-    expect send("ann", "say 4 Hello") == ""
+    expect send_at(start, 20s, "ann", "say 4 Hello") == ""
     expect receive("Rita") == "from ann Hello\n"
     expect receive("sue") == "replied ann 4 projected=20.0 real=20.0\n"
 
     // Each call takes 100 ms, and the board is asked for at 140 s.
-    wait_until(start, 140s - 200ms)
-    expect send("ann", "nudge 4 Are you still there?") == ""
+    expect send_at(start, 140s - 200ms, "ann", "nudge 4 Are you still there?") == ""
     expect receive("sue") == ""
     expect send("sue", "board")
       .contains("chat ann 4 turn=reader reader_turn=120.0 agent_turn=20.0 ")
@@ -736,8 +730,7 @@ test "a pass lapses when its agent finishes, and doesn't come back with her" wit
     expect send("bea", "finish") == "shift finishing\n"
     expect receive("ann") == "kept 4\n"
     say_ready("bea")
-    wait_until(start, 10s)
-    expect send("bea", "close 5") == "closed 5\nopen 8 Wes\n"
+    expect send_at(start, 10s, "bea", "close 5") == "closed 5\nopen 8 Wes\n"
     expect receive("Rita") == "" and receive("ann") == ""
   })
 }
@@ -771,8 +764,9 @@ test "a passed chat moves at once if there's room, and a new wait begins" with s
   with_relay(() => {
     start = open_with_rita()
     _ = send("Rita", "say No paper")
-    wait_until(start, 20s - 200ms)  // Each call takes 100 ms, and the pass is at 20 s.
-    expect send("ann", "say 4 Bea can help") == "from 4 No paper\n"
+
+    // Each call takes 100 ms, and the pass is at 20 s.
+    expect send_at(start, 20s - 200ms, "ann", "say 4 Bea can help") == "from 4 No paper\n"
     say_ready("bea")
     expect send("ann", "pass 4 bea") == "passing 4 bea\npassed 4 bea\n"
     expect receive("Rita") == "from ann Bea can help\nagent bea\n"
@@ -782,8 +776,7 @@ test "a passed chat moves at once if there's room, and a new wait begins" with s
 
     _ = send("Rita", "say Card 4242")
     expect send("ann", "say 4 Bye") == "error no_such_chat\n"
-    wait_until(start, 30s)
-    expect send("bea", "say 4 Hello") == "from 4 Card 4242\n"
+    expect send_at(start, 30s, "bea", "say 4 Hello") == "from 4 Card 4242\n"
     expect receive("sue") == "replied bea 4 projected=20.0 real=10.0\n"
   })
 }
@@ -793,12 +786,11 @@ test "on a full desk a pass waits, and then goes ahead of the line" with scenari
     start = open_full_desk()
     expect send("ann", "pass 4 *") == "passing 4 *\n"
     expect board_row("chat ann 4").ends_with(" passing=*")
-    wait_until(start, 5s)
-    expect send("ann", "say 4 One moment") == ""
+    expect send_at(start, 5s, "ann", "say 4 One moment") == ""
     expect receive("Rita") == "from ann One moment\n"
 
-    wait_until(start, 10s)
-    expect send("bea", "close 5") == "closed 5\nopen 4 Rita\nearlier 4 agent One moment\n"
+    expect send_at(start, 10s, "bea", "close 5")
+      == "closed 5\nopen 4 Rita\nearlier 4 agent One moment\n"
     expect receive("Rita") == "agent bea\n"
     expect receive("ann") == "passed 4 bea\nshift over\n"
     expect receive("Wes") == ""
@@ -821,10 +813,8 @@ test "a supervisor's pass takes the reader's turns along, and leaves his wait on
   with_relay(() => {
     start = open_with_rita()
     for round in 0..3 {
-      wait_until(start, round * 120s + 20s)
-      _ = send("ann", "say 4 Yes?")
-      wait_until(start, round * 120s + 120s)
-      _ = send("Rita", "say Well")
+      send_at(start, round * 120s + 20s, "ann", "say 4 Yes?")
+      send_at(start, round * 120s + 120s, "Rita", "say Well")
     }
 
     for name in ["ann", "sue"] { _ = receive(name) }
@@ -850,8 +840,7 @@ test "passed chats move in order of number, and a kept one stays" with scenarios
     for chat in [6, 5, 4] { expect send("ann", "pass {chat} *") == "passing {chat} *\n" }
     expect send("sue", "keep 5") == "kept 5\n"
     expect receive("ann") == "kept 5\n"
-    wait_until(start, 10s)
-    expect send("bea", "ready") == "shift working\nopen 4 Rita\nopen 6 Uma\n"
+    expect send_at(start, 10s, "bea", "ready") == "shift working\nopen 4 Rita\nopen 6 Uma\n"
     expect receive("Tom") == ""
   })
 }
@@ -884,8 +873,7 @@ test "a chat that's passed two ways as its reader writes has one agent, who hear
 fn leave_rita_waiting() -> ignorable Int {
   start = open_with_rita()
   _ = dial_in("Tom")
-  wait_until(start, 20s)
-  expect send("ann", "say 5 Hello") == "open 5 Tom\n"
+  expect send_at(start, 20s, "ann", "say 5 Hello") == "open 5 Tom\n"
   for name in ["Tom", "sue"] { _ = receive(name) }
   wait_until(start, 90s - 100ms)
   say_ready("bea")
@@ -899,8 +887,7 @@ test "a supervisor's pass shows that an agent is absent, and her readers follow 
     expect send("sue", "pass 4 *")
       == "passing 4 *\nunanswered ann 4 projected=20.0 real=90.0\npassed ann 4 bea\n"
     expect receive("ann") == "passing 4 *\npassed 4 bea\nshift away\n"
-    wait_until(start, 100s)
-    expect send("bea", "say 4 Hello") == "open 4 Rita\n"
+    expect send_at(start, 100s, "bea", "say 4 Hello") == "open 4 Rita\n"
     wait_until(start, 110s - 100ms)
     expect receive("Tom") == ""
 
@@ -962,10 +949,8 @@ test "`back` returns a chat with all that was said, and a new wait begins" with 
     start = open_with_rita()
     say_ready("bea")
     _ = send("Rita", "say No paper")
-    wait_until(start, 20s)
-    _ = send("ann", "say 4 Bea can help\npass 4 bea")
-    wait_until(start, 40s - 300ms)
-    _ = send("bea", "say 4 Ann does deliveries")
+    send_at(start, 20s, "ann", "say 4 Bea can help\npass 4 bea")
+    send_at(start, 40s - 300ms, "bea", "say 4 Ann does deliveries")
     for name in ["Rita", "sue"] { _ = receive(name) }
 
     expect send("bea", "back 4") == "passed 4 ann\n"
@@ -979,8 +964,7 @@ test "`back` returns a chat with all that was said, and a new wait begins" with 
     ]
 
     expect send("bea", "say 4 Bye") == "error no_such_chat\n"
-    wait_until(start, 50s)
-    _ = send("ann", "say 4 Hello again")
+    send_at(start, 50s, "ann", "say 4 Hello again")
     expect receive("sue") == "replied ann 4 projected=20.0 real=10.0\n"
   })
 }
@@ -991,8 +975,7 @@ test "`back` undoes a supervisor's pass, and shows that its sender is there" wit
     say_ready("bea")
     expect send_at(start, 10s, "sue", "pass 4 *").ends_with("passed ann 4 bea\n")
     expect receive("bea") == "open 4 Rita\n"
-    wait_until(start, 100s)
-    expect send("bea", "back 4") == "passed 4 ann\n"
+    expect send_at(start, 100s, "bea", "back 4") == "passed 4 ann\n"
     expect receive("sue")
       == "unanswered bea 4 projected=20.0 real=90.0 total=100.0\npassed bea 4 ann\n"
     expect board_row("agent bea").contains(" shift=working ")
@@ -1006,14 +989,11 @@ test "`back` takes the reader's turns along, and can end its sender's shift" wit
     start = checkpoint().at
     pass_rita("ann", "bea")
     for round in 0..3 {
-      wait_until(start, round * 120s + 20s)
-      _ = send("bea", "say 4 Yes?")
-      wait_until(start, round * 120s + 120s)
-      _ = send("Rita", "say Well")
+      send_at(start, round * 120s + 20s, "bea", "say 4 Yes?")
+      send_at(start, round * 120s + 120s, "Rita", "say Well")
     }
 
-    wait_until(start, 370s)
-    expect send("bea", "finish") == "from 4 Well\nshift finishing\n"
+    expect send_at(start, 370s, "bea", "finish") == "from 4 Well\nshift finishing\n"
 
     // Sue asks before any of the new wait would show.
     (answer, row) = tasks.all(
