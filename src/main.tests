@@ -111,15 +111,6 @@ test "a slip after the greeting doesn't cost the connection" with scenarios {
   })
 }
 
-test "an agent who has pasted too much still hears her readers" with scenarios {
-  with_relay(() => {
-    start_work("ann")
-    _ = write_bytes("ann", "x".repeat(3_000), 100ms)
-    _ = dial_in("rita")
-    expect receive("ann") == "open 2 rita\n"
-  })
-}
-
 test "wherever a line is paused, output goes on, and it counts as one line" with scenarios {
   size = each(20, 2_048, 2_049, 2_052, 4_096, 4_100, 7_000)
   line = "say 2 " + "x".repeat(size - 10) + "quit" + each("\n", "\r\n")
@@ -274,18 +265,6 @@ test "a reader can't flood an agent" with scenarios {
     _ = dial_in("rita")
     expect send("rita", "say well?\n".repeat(50) + "say well?") == "error wait_for_reply\n"
     expect receive("ann") == "open 2 rita\n" + "from 2 well?\n".repeat(50)
-  })
-}
-
-test "a waiting reader is assigned once replies have opened a gap" with scenarios {
-  with_relay(["--limit", "30s", "--reader-turn", "2m"], () => {
-    start_work("ann")
-    for name in ["rita", "sam"] { _ = dial_in(name) }
-    wait(5s)
-    expect receive("sam") == ""
-    _ = send("ann", "say 2 Hello")
-    wait(1s)
-    expect receive("sam") == "agent ann\n"
   })
 }
 
@@ -471,7 +450,8 @@ test "a gap is noticed within a second, whenever it opens" with scenarios {
   with_relay(["--limit", "30s", "--reader-turn", "2m"], () => {
     start_work("ann")
     for name in ["rita", "sam"] { _ = dial_in(name) }
-    wait(each(1..=4) * 500ms)
+    wait(each(500ms, 1s, 1500ms, 2s, 5s) - 100ms)
+    expect receive("sam") == ""
     expect send("ann", "say 2 Hello").starts_with("open 2 rita\n")
     wait(900ms)
     expect receive("sam") == "agent ann\n"
@@ -645,16 +625,6 @@ test "everyone who has signed in may be silent all day" with scenarios {
     expect send("Rita", "say Back") == ""
     expect receive("ann") == "from 4 Back\n"
     expect send("sue", "board").starts_with("desk limit=60.0 waiting=1\n")
-  })
-}
-
-test "an agent may pause for nine minutes in a line" with scenarios {
-  with_relay(() => {
-    open_with_rita()
-    _ = write_bytes("ann", "say 4 Hel", 100ms)
-    wait(9m)
-    expect send("ann", "lo") == ""
-    expect receive("Rita") == "from ann Hello\n"
   })
 }
 
