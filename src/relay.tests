@@ -36,6 +36,7 @@ type ReaderView {
   unanswered_since: Int? = none,  // when he began to wait, if he has been moved since
   passed_to: Text? = none,        // as the staff last asked, since he got this agent
   came_from: Text? = none,        // whom he last moved from
+  is_sent_back: Bool = false,     // by a `back` that he hasn't yet heard of
   said: List<Text> = [],          // each line of his chat, after the side that wrote it
 }
 
@@ -70,108 +71,129 @@ fn Day.words_in(self, chat: ClientId) -> Text {
 }
 
 fn Day.take_step(edit self, step: Step) {
-  now = @now()
   @steps_taken += 1
   match step {
-    :dial_in => {
-      name: ReaderName = "Rita{@steps_taken}"
-      id = @relay.connect_reader(name, now)
-      @model.dial_in(id, name)
-      @readers.push(ReaderView { id })
-    }
-    :reader_says(at) => {
-      reader: ReaderView = @readers.get(at) else return
-      words = @words_in(reader.id)
-      if not @model.reader_says(reader.id, words) {
-        expect @relay.obey_reader(reader.id, :say(words), now) fails :wait_for_reply
-        return
-      }
-
-      @relay.obey_reader(reader.id, :say(words), now)
-      @readers[at].said.push("reader {words}")
-      name = reader.agent else return
-      @due.push((@agents[name].client, "from {reader.id} {words}"))
-      @readers[at].owed_since = reader.owed_since else @second
-    }
-    :reader_quits(at) | :reader_drops(at) => if at < @readers.size {
-      @end_wait("unanswered", at)
-      id = @readers.remove(at).id
-      @model.reader_leaves(id)
-      if step is :reader_quits(_) { @relay.obey_reader(id, :quit, now) }
-      @relay.disconnect(id, :reader, now)
-    }
-    :sign_in_again(who) => {
-      @end_waits_for(who.name)
-      previous = @agents.get(who.name)?.client
-      @agents[who.name] = AgentView { client: @relay.connect_agent(who.name, now) }
-      @model.sign_in(who.name, @agents[who.name].client)
-      if previous is some(client) { @relay.disconnect(client, :agent(who.name), now) }
-    }
-    :agent_drops(who) => if @agents.swap_remove(who.name) is some(view) {
-      @end_waits_for(who.name)
-      @model.sign_out(who.name)
-      @relay.disconnect(view.client, :agent(who.name), now)
-    }
-    :ready(who) | :finish(who) => {
-      if not @agents.has(who.name) { @take_step(:sign_in_again(who)) }
-      @model.set_shift(who.name, if step is :ready(_) { "working" } else { "finishing" })
-      @agents[who.name].is_working = step is :ready(_)
-      @relay.obey_agent(who.name, if step is :ready(_) { :ready } else { :finish }, now)
-    }
-    :agent_says(who, at) => {
-      id = @readers.get(at)?.id else return
-      words = @words_in(id)
-      if not @act_on_chat(who.name, at, :say(id, words)) { return }
-      @model.agent_says(id, words)
-      @readers[at].said.push("agent {words}")
-      @due.push((id, "from {who.name} {words}"))
-      @end_wait("replied", at)
-    }
-    :agent_nudges(who, at) => {
-      reader: ReaderView = @readers.get(at) else return
-      words = @words_in(reader.id)
-      if reader.agent == who.name and reader.owed_since is not none {
-        expect @relay.obey_agent(who.name, :nudge(reader.id, words), now) fails :reply_first
-        return
-      }
-
-      rows = board.rows(@relay.desk, @relay.scorecards, now)
-      if not @act_on_chat(who.name, at, :nudge(reader.id, words)) { return }
-      expect board.rows(@relay.desk, @relay.scorecards, now) == rows
-      @model.agent_nudges(reader.id, words)
-      @readers[at].said.push("agent {words}")
-      @due.push((reader.id, "from {who.name} {words}"))
-    }
-    :agent_closes(who, at) => {
-      id = @readers.get(at)?.id else return
-      if not @act_on_chat(who.name, at, :close(id)) { return }
-      expect @relay.take_output(id).text == "bye closed\n"
-      @end_wait("unanswered", at)
-      @model.agent_closes(id)
-      _ = @readers.remove(at)
-    }
+    :dial_in => @dial_in()
+    :reader_says(at) => @reader_says(at)
+    :reader_quits(at) => @reader_leaves(at, says_quit: true)
+    :reader_drops(at) => @reader_leaves(at, says_quit: false)
+    :sign_in_again(who) => @sign_in(who.name)
+    :agent_drops(who) => @agent_drops(who.name)
+    :ready(who) => @set_shift(who.name, is_working: true)
+    :finish(who) => @set_shift(who.name, is_working: false)
+    :agent_says(who, at) => @agent_says(who.name, at)
+    :agent_nudges(who, at) => @agent_nudges(who.name, at)
+    :agent_closes(who, at) => @agent_closes(who.name, at)
     :agent_asks(who, at, request) => if @agents.get(who.name)?.client is some(client) {
       @ask(client, who, at, request)
     }
     :agent_sends_back(who, at) => @send_back(who.name, at)
-    :supervisor_asks(at, request) =>
-      @ask(@supervisors[@steps_taken % @supervisors.size], none, at, request)
-    :supervise => {
-      client = @relay.connect_supervisor("sue")
-      @model.supervise(client, "sue")
-      @supervisors.push(client)
-    }
-
-    // The first one stays all day, so that no report goes unchecked.
-    :supervisor_drops(at) => if 0 < at < @supervisors.size {
-      @relay.disconnect(@supervisors.remove(at), :supervisor, now)
-    }
-    :elapse(seconds) => {
-      @model.elapse(seconds)
-      @second += seconds
-      @relay.place_some(@now())
-    }
+    :supervise => @supervise()
+    :supervisor_asks(at, request) => @ask(@next_supervisor(), none, at, request)
+    :supervisor_drops(at) => @supervisor_drops(at)
+    :elapse(seconds) => @elapse(seconds)
   }
+}
+
+fn Day.elapse(edit self, seconds: Int) {
+  @model.elapse(seconds)
+  @second += seconds
+  @relay.place_some(@now())
+}
+
+// Readers
+
+fn Day.dial_in(edit self) {
+  name: ReaderName = "Rita{@steps_taken}"
+  id = @relay.connect_reader(name, @now())
+  @model.dial_in(id, name)
+  @readers.push(ReaderView { id })
+}
+
+fn Day.reader_says(edit self, at: Int) {
+  reader: ReaderView = @readers.get(at) else return
+  words = @words_in(reader.id)
+  if not @model.reader_says(reader.id, words) {
+    expect @relay.obey_reader(reader.id, :say(words), @now()) fails :wait_for_reply
+    return
+  }
+
+  @relay.obey_reader(reader.id, :say(words), @now())
+  @readers[at].said.push("reader {words}")
+  name = reader.agent else return
+  @due.push((@agents[name].client, "from {reader.id} {words}"))
+  @readers[at].owed_since = reader.owed_since else @second
+}
+
+fn Day.reader_leaves(edit self, at: Int, says_quit: Bool) {
+  if at >= @readers.size { return }
+  @end_wait("unanswered", at)
+  id = @readers.remove(at).id
+  @model.reader_leaves(id)
+  if says_quit { @relay.obey_reader(id, :quit, @now()) }
+  @relay.disconnect(id, :reader, @now())
+}
+
+// Agents
+
+fn Day.sign_in(edit self, name: Str) {
+  @end_waits_for(name)
+  previous = @agents.get(name)?.client
+  @agents[name] = AgentView { client: @relay.connect_agent(name, @now()) }
+  @model.sign_in(name, @agents[name].client)
+  if previous is some(client) { @relay.disconnect(client, :agent(name), @now()) }
+}
+
+fn Day.agent_drops(edit self, name: Str) {
+  view = @agents.swap_remove(name) else return
+  @end_waits_for(name)
+  @model.sign_out(name)
+  @relay.disconnect(view.client, :agent(name), @now())
+}
+
+fn Day.set_shift(edit self, name: Str, is_working: Bool) {
+  if not @agents.has(name) { @sign_in(name) }
+  @model.set_shift(name, if is_working { "working" } else { "finishing" })
+  @agents[name].is_working = is_working
+  @relay.obey_agent(name, if is_working { :ready } else { :finish }, @now())
+}
+
+fn Day.agent_says(edit self, name: Str, at: Int) {
+  id = @readers.get(at)?.id else return
+  words = @words_in(id)
+  if not @act_on_chat(name, at, :say(id, words)) { return }
+  @model.agent_says(id, words)
+  @expect_delivery(name, at, words)
+  @end_wait("replied", at)
+}
+
+fn Day.agent_nudges(edit self, name: Str, at: Int) {
+  reader: ReaderView = @readers.get(at) else return
+  words = @words_in(reader.id)
+  if reader.agent == name and reader.owed_since is not none {
+    expect @relay.obey_agent(name, :nudge(reader.id, words), @now()) fails :reply_first
+    return
+  }
+
+  board = @read_board()
+  if not @act_on_chat(name, at, :nudge(reader.id, words)) { return }
+  expect @read_board() == board
+  @model.agent_nudges(reader.id, words)
+  @expect_delivery(name, at, words)
+}
+
+fn Day.expect_delivery(edit self, name: Str, at: Int, words: Str) {
+  @readers[at].said.push("agent {words}")
+  @due.push((@readers[at].id, "from {name} {words}"))
+}
+
+fn Day.agent_closes(edit self, name: Str, at: Int) {
+  id = @readers.get(at)?.id else return
+  if not @act_on_chat(name, at, :close(id)) { return }
+  expect @relay.take_output(id).text == "bye closed\n"
+  @end_wait("unanswered", at)
+  @model.agent_closes(id)
+  _ = @readers.remove(at)
 }
 
 // Returns whether the chat was hers. If it wasn't, the command has to be refused.
@@ -185,6 +207,8 @@ fn Day.act_on_chat(edit self, name: Str, at: Int, command: AgentCommand) -> Bool
   @relay.obey_agent(name, command, now)
   true
 }
+
+// Passes
 
 // Sends `pass` or `keep` for the agent, or for a supervisor if there's none.
 fn Day.ask(edit self, client: ClientId, agent: Name?, at: Int, request: Request) {
@@ -206,16 +230,6 @@ fn Day.ask(edit self, client: ClientId, agent: Name?, at: Int, request: Request)
   }
 }
 
-fn Day.send_back(edit self, name: Str, at: Int) {
-  reader: ReaderView = @readers.get(at) else return
-  now = @now()
-  if reader.agent == name and not @model.send_back(reader.id) {
-    expect @relay.obey_agent(name, :back(reader.id), now) fails :not_available
-  } else if @act_on_chat(name, at, :back(reader.id)) {
-    @readers[at].passed_to = reader.came_from
-  }
-}
-
 fn Day.send(edit self, client: ClientId, agent: Name?, line: Str) {
   now = @now()
   if agent is some(who) {
@@ -225,6 +239,42 @@ fn Day.send(edit self, client: ClientId, agent: Name?, line: Str) {
     @relay.obey_supervisor(client, command, now)
   }
 }
+
+fn Day.send_back(edit self, name: Str, at: Int) {
+  reader: ReaderView = @readers.get(at) else return
+  now = @now()
+  if reader.agent == name and not @model.send_back(reader.id) {
+    expect @relay.obey_agent(name, :back(reader.id), now) fails :not_available
+  } else if @act_on_chat(name, at, :back(reader.id)) {
+    @readers[at].is_sent_back = true
+  }
+}
+
+// Supervisors
+
+fn Day.supervise(edit self) {
+  client = @relay.connect_supervisor("sue")
+  @model.supervise(client, "sue")
+  @supervisors.push(client)
+}
+
+// The first one stays all day, so that no report goes unchecked.
+fn Day.supervisor_drops(edit self, at: Int) {
+  if 0 < at < @supervisors.size {
+    @relay.disconnect(@supervisors.remove(at), :supervisor, @now())
+  }
+}
+
+// They take it in turns to send commands.
+fn Day.next_supervisor(self) -> ClientId { @supervisors[@steps_taken % @supervisors.size] }
+
+fn Day.read_board(edit self) -> Text {
+  asker = @next_supervisor()
+  @relay.obey_supervisor(asker, :board, @now())
+  @relay.take_output(asker).text
+}
+
+// What each client has to be told
 
 fn Day.end_wait(edit self, outcome: Str, at: Int) {
   since = @readers[at].owed_since.take() else return
@@ -306,8 +356,7 @@ fn Day.listen(edit self) -> List<(ClientId, Text)> {
 fn Day.meet_agent(edit self, at: Int, name: Str) {
   reader: ReaderView = @readers[at]
   if reader.agent is some(from) {
-    is_left_waiting = @agents[from].is_away and reader.owed_since is not none
-    expect from != name and (reader.passed_to == name or reader.passed_to == "*" or is_left_waiting)
+    expect from != name and @may_move(reader, from, name)
     @end_wait("unanswered", at)
     for client in @supervisors { @due.push((client, "passed {from} {reader.id} {name}")) }
   }
@@ -318,7 +367,15 @@ fn Day.meet_agent(edit self, at: Int, name: Str) {
 
   @readers[at] = ReaderView { ..reader, agent: name, owed_since: @second, passed_to: none }
   @readers[at].came_from = reader.agent
+  @readers[at].is_sent_back = false
   @readers[at].unanswered_since = reader.unanswered_since else reader.owed_since
+}
+
+// A chat moves only if it's sent back or passed, or its reader is waiting for an agent who is away.
+fn Day.may_move(self, reader: ReaderView, from: Str, to: Str) -> Bool {
+  if reader.is_sent_back { return reader.came_from == to }
+  is_left_waiting = @agents[from].is_away and reader.owed_since is not none
+  reader.passed_to == to or reader.passed_to == "*" or is_left_waiting
 }
 
 fn number(chat: Str) -> Int { chat.to_int() else panic("not a chat's number") }
@@ -329,7 +386,7 @@ fn Day.play(edit self, step: Step) {
   expect heard.sorted() == @due.sorted()
   @due = []
 
-  asker = @supervisors[@steps_taken % @supervisors.size]
+  asker = @next_supervisor()
   @relay.obey_supervisor(asker, :board, @now())
   @model.show_board(asker)
   _ = checked_output(edit @relay, edit @model, edit @sent, asker)
