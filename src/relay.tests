@@ -438,126 +438,118 @@ fn play_day(setup: Setup, steps: [Step], secret: Str = "card 4242") -> ignorable
   day.sent
 }
 
-test "whatever happens, each line reaches just whom it should" (steps: List<Step>) {
-  for setup in Setup.all { play_day(setup, steps) }
+// Generated lists are short, and end chats early. So there are three kinds of day as well.
+// - A long day is mostly talk, so that paces settle and transcripts fill up.
+// - In a slack day the agents are often silent for about the limit, and readers give up. Time
+//   passes by fives, so that some silences and waits are exactly the limit.
+// - In a crowded day a long line keeps the agents full, so that passes pile up, and wait or lapse.
+table DayKind | steps: Int | agents: Int | first_readers: Int | longest_pause: Int
+    | pause_unit: Int {
+  long    | 600 | 2 | 0  | 15 | 1
+  slack   | 200 | 2 | 0  | 40 | 5
+  crowded | 150 | 3 | 10 | 40 | 1
 }
 
-// Generated lists are short, and end chats early. These days are mostly talk, so that paces settle
-// and transcripts fill up.
-fn long_day(seed: u64) -> List<Step> {
+// The odds of each step, in each kind of day.
+table StepKind      | long: Int | slack: Int | crowded: Int {
+  dial_in           | 4         | 7          | 3
+  reader_says       | 60        | 3          | 2
+  reader_quits      | 0         | 3          | 2
+  reader_drops      | 1         | 3          | 0
+  sign_in_again     | 1         | 1          | 1
+  agent_drops       | 1         | 0          | 0
+  ready             | 8         | 3          | 6
+  finish            | 1         | 1          | 2
+  agent_says        | 80        | 5          | 3
+  agent_nudges      | 20        | 4          | 0
+  agent_closes      | 2         | 2          | 0
+  supervise         | 1         | 0          | 0
+  supervisor_passes | 0         | 0          | 17
+  supervisor_drops  | 1         | 0          | 0
+  elapse            | 40        | 12         | 4
+}
+
+fn StepKind.odds(self, day: DayKind) -> Int {
+  match day {
+    :long => @long
+    :slack => @slack
+    :crowded => @crowded
+  }
+}
+
+fn draw_day(day: DayKind, seed: u64) -> List<Step> {
   var rng = random.new(seed)
-  List.filled_by(600, _ => {
-    who = Name.all[rng.below(2)]
-    at = min(rng.below(6), rng.below(6))
-    step: Step = match rng.below(220) {
-      0 => :sign_in_again(who)
-      1 => :finish(who)
-      2 => :reader_drops(at)
-      3..=4 => :agent_closes(who, at)
-      5..=8 => :dial_in
-      9 => :agent_drops(who)
-      10 => :supervise
-      11 => :supervisor_drops(at)
-      12..=19 => :ready(who)
-      20..=59 => :elapse(rng.below(16))
-      60..=119 => :reader_says(at)
-      120..=139 => :agent_nudges(who, at)
-      else => :agent_says(who, at)
-    }
-
-    step
-  })
+  kinds = StepKind.all.flat_map(kind => List.filled(kind.odds(day), kind))
+  List.filled(day.first_readers, Step.dial_in)
+    + List.filled_by(day.steps, _ => draw_step(kinds[rng.below(kinds.size)], day, edit rng))
 }
 
-test "the same holds over a long day" (setup: Setup, seed: u64) { play_day(setup, long_day(seed)) }
+fn draw_step(kind: StepKind, day: DayKind, edit rng: random.Rng) -> Step {
+  who = Name.all[rng.below(day.agents)]
 
-// In these days the agents are often silent for about the limit, and readers give up. Time passes
-// by fives, so that some silences and waits are exactly the limit.
-fn slack_day(seed: u64) -> List<Step> {
-  var rng = random.new(seed)
-  List.filled_by(200, _ => {
-    who = Name.all[rng.below(2)]
-    at = min(rng.below(6), rng.below(6))
-    step: Step = match rng.below(44) {
-      0 => :sign_in_again(who)
-      1 => :finish(who)
-      2..=3 => :agent_closes(who, at)
-      4..=6 => :ready(who)
-      7..=9 => :reader_quits(at)
-      10..=12 => :reader_drops(at)
-      13..=19 => :dial_in
-      20..=22 => :reader_says(at)
-      23..=27 => :agent_says(who, at)
-      28..=31 => :agent_nudges(who, at)
-      else => :elapse(5 * rng.below(9))
-    }
-
-    step
-  })
+  // Unless the desk is crowded, it's the first few readers who have chats.
+  at = if day is :crowded { rng.below(6) } else { min(rng.below(6), rng.below(6)) }
+  match kind {
+    :dial_in => :dial_in
+    :reader_says => :reader_says(at)
+    :reader_quits => :reader_quits(at)
+    :reader_drops => :reader_drops(at)
+    :sign_in_again => :sign_in_again(who)
+    :agent_drops => :agent_drops(who)
+    :ready => :ready(who)
+    :finish => :finish(who)
+    :agent_says => :agent_says(who, at)
+    :agent_nudges => :agent_nudges(who, at)
+    :agent_closes => :agent_closes(who, at)
+    :supervise => :supervise
+    :supervisor_passes => :supervisor_asks(at, :pass_to(who))
+    :supervisor_drops => :supervisor_drops(at)
+    :elapse => :elapse(day.pause_unit * rng.below(day.longest_pause / day.pause_unit + 1))
+  }
 }
 
-test "the same holds when agents wander off" (setup: Setup, seed: u64) {
-  play_day(setup, slack_day(seed))
+// The odds of what `with_passes` adds after a step.
+table Extra       | odds: Int {
+  ready           | 1
+  dial_in         | 1
+  supervisor_asks | 4
+  agent_asks      | 4
+  cy_says         | 5
+  nothing         | 15
 }
 
-// A long day or a slack one, in which Cy works too, and chats are often passed and kept.
+// The same day, but Cy works too, and chats are often passed and kept.
 fn with_passes(steps: [Step], seed: u64) -> List<Step> {
   var rng = random.new(~seed), mixed = List<Step>()
+  extras = Extra.all.flat_map(extra => List.filled(extra.odds, extra))
   for step in steps {
     mixed.push(step)
     who = Name.all[rng.below(Name.all.size)]
     at = rng.below(6)
-    request: Request = match rng.below(6) {
-      0 => :keep
-      1..=2 => :pass_to_anyone
-      else => :pass_to(Name.all[rng.below(Name.all.size)])
-    }
-
-    match rng.below(30) {
-      0 => mixed.push(:ready(who))
-      1 => mixed.push(:dial_in)
-      2..=5 => mixed.push(:supervisor_asks(at, request))
-      6..=9 => mixed.push(:agent_asks(who, at, request))
-      10..=14 => mixed.push(:agent_says(:cy, at))
-      else => {}
+    request = draw_request(edit rng)
+    match extras[rng.below(extras.size)] {
+      :ready => mixed.push(:ready(who))
+      :dial_in => mixed.push(:dial_in)
+      :supervisor_asks => mixed.push(:supervisor_asks(at, request))
+      :agent_asks => mixed.push(:agent_asks(who, at, request))
+      :cy_says => mixed.push(:agent_says(:cy, at))
+      :nothing => {}
     }
   }
 
   mixed
 }
 
-test "the same holds when chats are passed" (setup: Setup, seed: u64) {
-  play_day(setup, with_passes(long_day(seed)[..300], seed))
-}
-
-test "the same holds when chats are passed and agents wander off" (setup: Setup, seed: u64) {
-  play_day(setup, with_passes(slack_day(seed), seed))
-}
-
-// In these days a long line keeps three agents full, so that passes pile up, and wait or lapse.
-fn crowded_day(seed: u64) -> List<Step> {
-  var rng = random.new(seed)
-  List.filled(10, Step.dial_in) + List.filled_by(150, _ => {
-    who = Name.all[rng.below(3)]
-    at = rng.below(6)
-    step: Step = match rng.below(40) {
-      0 => :sign_in_again(who)
-      1..=2 => :finish(who)
-      3..=4 => :reader_quits(at)
-      5..=7 => :dial_in
-      8..=13 => :ready(who)
-      14..=17 => :elapse(rng.below(41))
-      18..=20 => :agent_says(who, at)
-      21..=22 => :reader_says(at)
-      else => :supervisor_asks(at, :pass_to(who))
-    }
-
-    step
-  })
-}
-
-test "the same holds when passes have to wait" (setup: Setup, seed: u64) {
-  play_day(setup, with_passes(crowded_day(seed), seed))
+fn draw_request(edit rng: random.Rng) -> Request {
+  requests = [
+    Request.keep,
+    :pass_to_anyone,
+    :pass_to_anyone,
+    :pass_to(:ann),
+    :pass_to(:bea),
+    :pass_to(:cy),
+  ]
+  requests[rng.below(requests.size)]
 }
 
 // Now and then, one or more of the agents try to send the same chat back.
@@ -575,13 +567,32 @@ fn with_backs(steps: [Step], seed: u64) -> List<Step> {
   mixed
 }
 
-test "the same holds when chats are sent back" (setup: Setup, seed: u64) {
-  steps = match seed % 3 {
-    0 => long_day(seed)
-    1 => slack_day(seed)
-    else => crowded_day(seed)
-  }
+test "whatever happens, each line reaches just whom it should" (steps: List<Step>) {
+  for setup in Setup.all { play_day(setup, steps) }
+}
 
+test "the same holds over a long day" (setup: Setup, seed: u64) {
+  play_day(setup, draw_day(:long, seed))
+}
+
+test "the same holds when agents wander off" (setup: Setup, seed: u64) {
+  play_day(setup, draw_day(:slack, seed))
+}
+
+test "the same holds when chats are passed" (setup: Setup, seed: u64) {
+  play_day(setup, with_passes(draw_day(:long, seed)[..300], seed))
+}
+
+test "the same holds when chats are passed and agents wander off" (setup: Setup, seed: u64) {
+  play_day(setup, with_passes(draw_day(:slack, seed), seed))
+}
+
+test "the same holds when passes have to wait" (setup: Setup, seed: u64) {
+  play_day(setup, with_passes(draw_day(:crowded, seed), seed))
+}
+
+test "the same holds when chats are sent back" (setup: Setup, seed: u64) {
+  steps = draw_day(DayKind.all[Int(seed % 3)], seed)
   play_day(setup, with_backs(with_passes(steps[..150], seed), seed))
 }
 
