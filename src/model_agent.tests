@@ -3,6 +3,9 @@
 
 pub data Settings { limit: Int, reader_turn: Int, agent_turn: Int }
 
+// One turn of hers in a chat, which is all the lines that she writes in a row.
+pub data Answer { seconds: Int = 0, is_measured: Bool = false }
+
 pub data ModelChat {
   id: Int,
   is_waiting: Bool = true,
@@ -10,9 +13,8 @@ pub data ModelChat {
   projected: Int = 0,
   waited_before: Int? = none,  // how long he had gone unanswered when he was moved here
   reader_turns: List<Int>,
-  agent_turns: List<Int>,
-  answers: Int = 0,        // how many turns she has begun here
-  first_turn: Int = 0,     // how long the first of them has taken
+  guess: Int,  // at her turn, as the chat opened
+  answers: List<Answer> = [],
   pass: Text? = none,      // an agent's name, or "*"
   came_from: Int? = none,  // the connection of the agent whom it moved from
 }
@@ -40,7 +42,10 @@ fn quicker_quartile(turns: [Int]) -> Int {
 
 fn slower_quartile(turns: [Int]) -> Int { -quicker_quartile(turns.map(turn => -turn)) }
 
-pub fn ModelChat.agent_turn(self) -> Int { slower_quartile(@agent_turns) }
+pub fn ModelChat.agent_turn(self) -> Int {
+  measured = @answers.filter(answer => answer.is_measured).map(answer => answer.seconds)
+  slower_quartile([@guess] + measured)
+}
 
 pub fn ModelChat.reader_turn(self, now: Int) -> Int {
   max(quicker_quartile(@reader_turns), if @is_waiting { 0 } else { now - @since })
@@ -84,7 +89,7 @@ pub fn ModelAgent.worst_with_another(
 pub fn ModelAgent.open(edit self, id: Int, reader_turns: [Int], settings: Settings, now: Int) {
   var guess = slower_quartile(@turns.map(turn => turn.seconds))
   if @chats.is_empty() { guess = min(guess, settings.limit) }
-  @chats.push(ModelChat { id, since: now, reader_turns, agent_turns: [guess] })
+  @chats.push(ModelChat { id, since: now, reader_turns, guess })
 
   @project(@chats.size - 1, now)
   @last_reader = now
@@ -116,24 +121,27 @@ pub fn ModelAgent.hear(edit self, at: Int, now: Int) {
 
 pub fn ModelAgent.answer(edit self, at: Int, settings: Settings, now: Int) {
   edit chat = @chats[at]
-  work = min(now - chat.since, now - @free_since)
-  if chat.is_waiting { chat.answers += 1 }
-  if chat.answers == 1 { chat.first_turn += work }
-
-  if chat.answers > 1 or chat.first_turn > settings.agent_turn {
-    if chat.is_waiting or chat.agent_turns.size == 1 {
-      earlier_lines = if chat.answers == 1 { chat.first_turn - work } else { 0 }
-      chat.agent_turns.push(earlier_lines)
-      @turns.push(ModelTurn { chat: chat.id, seconds: earlier_lines })
-    }
-
-    chat.agent_turns[chat.agent_turns.size - 1] += work
-    edit turn = @turns.last_where(one => one.chat == chat.id) else panic("she has had a turn")
-    turn.seconds += work
-  }
-
+  if chat.is_waiting { chat.answers.push(Answer {}) }
+  chat.answers[chat.answers.size - 1].seconds += min(now - chat.since, now - @free_since)
   chat.is_waiting = false
   chat.waited_before = none
   chat.since = now
   @free_since = now
+
+  // Her first turn in a chat is taken for a greeting, unless it's longer than --agent-turn.
+  is_greeting = chat.answers.size == 1 and chat.answers[0].seconds <= settings.agent_turn
+  if not is_greeting { @measure_answer(at) }
+}
+
+// The first time that an answer is measured, it becomes her latest turn. After that it only grows.
+fn ModelAgent.measure_answer(edit self, at: Int) {
+  edit chat = @chats[at]
+  edit answer = chat.answers[chat.answers.size - 1]
+  if not answer.is_measured {
+    answer.is_measured = true
+    @turns.push(ModelTurn { chat: chat.id, seconds: 0 })
+  }
+
+  edit turn = @turns.last_where(one => one.chat == chat.id) else panic("she has had a turn")
+  turn.seconds = answer.seconds
 }
