@@ -1386,36 +1386,3 @@ test "a regular look takes all its steps without a pause" with scenarios {
 fn opened_chats(lines: Str) -> List<Int> {
   lines.lines().filter_map(line => (try line.strip_prefix("open ")).cut(' ').0.to_int())
 }
-
-// Counts the `open` lines that these agents haven't yet been sent.
-fn count_opened(agents: [Int]) -> Int {
-  relay.change(
-    (state, _) => agents.map(agent => state.take_output(agent).text.count("open ")).sum()
-  )
-}
-
-test "in a rush a command places the first hundred readers, and the next look all the rest"
-    with Shared = relay.new(Policy {}) {
-  names: List<Text> = List.filled_by(7, i => "a{i}")
-  agents = relay.change((state, now) => {
-    for _ in 0..400 { _ = state.connect_reader("Rita", now) }
-    clients = names.map(name => state.connect_agent(name, now))
-    for name in names { state.obey_agent(name, :ready, now) }
-
-    // Each has three readers, and instant answers give her room for 50.
-    for chat in 1..=21 {
-      for _ in 0..4 {
-        state.obey_reader(chat, :say("Well"), now)
-        state.obey_agent(names[(chat - 1) / 3], :say(chat, "Yes"), now)
-      }
-    }
-
-    clients
-  })
-
-  expect count_opened(agents) == 21
-  relay.change((state, now) => state.obey_agent("a0", :close(1), now))
-  expect count_opened(agents) == 100
-  relay.look_for_room()
-  expect count_opened(agents) == 7 * 50 - 20 - 100
-}

@@ -90,3 +90,34 @@ test "nothing that readers write can fill an agent's outbox" {
   sam = state.connect_reader("Sam", now)
   expect state.take_output(ann).text == "open {sam} Sam\n"
 }
+
+// Counts the `open` lines that these agents haven't yet been sent.
+fn count_opened(agents: [Int]) -> Int {
+  change((state, _) => agents.map(agent => state.take_output(agent).text.count("open ")).sum())
+}
+
+test "in a rush a command places the first hundred readers, and the next look all the rest"
+    with Shared = new(Policy {}) {
+  names: List<Text> = List.filled_by(7, i => "a{i}")
+  agents = change((state, now) => {
+    for _ in 0..400 { _ = state.connect_reader("Rita", now) }
+    clients = names.map(name => state.connect_agent(name, now))
+    for name in names { state.obey_agent(name, :ready, now) }
+
+    // Each has three readers, and instant answers give her room for 50.
+    for chat in 1..=21 {
+      for _ in 0..4 {
+        state.obey_reader(chat, :say("Well"), now)
+        state.obey_agent(names[(chat - 1) / 3], :say(chat, "Yes"), now)
+      }
+    }
+
+    clients
+  })
+
+  expect count_opened(agents) == 21
+  change((state, now) => state.obey_agent("a0", :close(1), now))
+  expect count_opened(agents) == 100
+  look_for_room()
+  expect count_opened(agents) == 7 * 50 - 20 - 100
+}
