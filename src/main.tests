@@ -7,58 +7,58 @@ const tokens = [
   "SUPERVISOR_TOKENS=sue:sue-0123456789abcdef",
 ]
 
-fn with_relay(flags: [Str] = [], scene: fn()) {
+pub fn with_relay(flags: [Str] = [], scene: fn()) {
   scenarios.run(main, settings: tokens[..] + ["--listen", "127.0.0.1:8090"] + flags, scene)
 }
 
 // Sends a line on the named connection, and returns all that has arrived there. It takes 100 ms.
-fn send(connection: Str, line: Str) -> Text {
+pub fn send(connection: Str, line: Str) -> Text {
   write_bytes(connection, "{line}\n", 100ms).bytes().utf8_lossy()
 }
 
-fn receive(connection: Str) -> Text { write_bytes(connection, "", 100ms).bytes().utf8_lossy() }
+pub fn receive(connection: Str) -> Text { write_bytes(connection, "", 100ms).bytes().utf8_lossy() }
 
 // `start` is a time from `checkpoint`, such as `open_with_rita` returns.
-fn wait_until(start: Int, elapsed: Duration) { wait(elapsed - (checkpoint().at - start) * 1ms) }
+pub fn wait_until(start: Int, elapsed: Duration) { wait(elapsed - (checkpoint().at - start) * 1ms) }
 
 // Sends the line when this long has passed since `start`.
-fn send_at(start: Int, elapsed: Duration, connection: Str, line: Str) -> ignorable Text {
+pub fn send_at(start: Int, elapsed: Duration, connection: Str, line: Str) -> ignorable Text {
   wait_until(start, elapsed)
   send(connection, line)
 }
 
-fn sign_in(name: Str) {
+pub fn sign_in(name: Str) {
   expect send(name, "agent {name}-0123456789abcdef") == "welcome {name}\n"
 }
 
-fn say_ready(name: Str) { expect send(name, "ready") == "shift working\n" }
+pub fn say_ready(name: Str) { expect send(name, "ready") == "shift working\n" }
 
-fn start_work(name: Str) {
+pub fn start_work(name: Str) {
   sign_in(name)
   say_ready(name)
 }
 
-fn supervise(connection: Str = "sue") {
+pub fn supervise(connection: Str = "sue") {
   expect send(connection, "supervisor sue-0123456789abcdef") == "welcome sue\n"
 }
 
 // Returns what the reader is told after the welcome.
-fn dial_in(name: Str) -> Text { send(name, "reader {name}").trim_prefix("welcome {name}\n") }
+pub fn dial_in(name: Str) -> Text { send(name, "reader {name}").trim_prefix("welcome {name}\n") }
 
 // Asks for the board as Sue, and returns the row that begins with these words.
-fn board_row(start: Str) -> Text {
+pub fn board_row(start: Str) -> Text {
   rows = send("sue", "board")
   rows.lines().first_where(row => row.starts_with("{start} ")) else panic("no row for {start}")
 }
 
 // Sue, Ann and Bea sign in, so the next connection is number 4.
-fn open_desk() {
+pub fn open_desk() {
   supervise()
   for name in ["ann", "bea"] { sign_in(name) }
 }
 
 // After that only Ann starts work. Rita opens with her as chat 4, at the time that this returns.
-fn open_with_rita() -> ignorable Int {
+pub fn open_with_rita() -> ignorable Int {
   open_desk()
   say_ready("ann")
   start = checkpoint().at
@@ -68,7 +68,7 @@ fn open_with_rita() -> ignorable Int {
 }
 
 // After that Ann is finishing, Bea is full with chats 5 to 7, and Wes is in the line.
-fn open_full_desk() -> ignorable Int {
+pub fn open_full_desk() -> ignorable Int {
   start = open_with_rita()
   expect send("ann", "finish") == "shift finishing\n"
   say_ready("bea")
@@ -76,73 +76,6 @@ fn open_full_desk() -> ignorable Int {
   expect dial_in("Wes") == "waiting 1\n"
   expect receive("bea") == "open 5 Tom\nopen 6 Uma\nopen 7 Vic\n"
   start
-}
-
-test "a reader dials in, may stay silent, and hangs up" with scenarios {
-  with_relay(() => {
-    expect send("rita", "reader Rita") == "welcome Rita\nwaiting 1\n"
-    wait(20m)
-    reply = write_bytes("rita", "quit\n", 1s)
-    expect reply.bytes() == "bye quit\n" and reply.is_closed()
-  })
-}
-
-test "a bad greeting closes the connection" with scenarios {
-  with_relay(() => {
-    reply = write_bytes("stranger", "{"hello".repeat(each(1, 1000))}\nreader Rita\n", 1s)
-    expect reply.bytes() == "bye bad_greeting\n" and reply.is_closed()
-  })
-}
-
-test "a caller who never says who he is gets a minute" with scenarios {
-  with_relay(() => {
-    expect receive("stranger") == ""
-    wait(61s)
-    expect receive("stranger") == "bye timeout\n"
-  })
-}
-
-test "a slip after the greeting doesn't cost the connection" with scenarios {
-  with_relay(() => {
-    _ = send("rita", "reader Rita")
-    expect send("rita", "hello?") == "error bad_command\n"
-    expect send("rita", "x".repeat(5000)) == "error too_long\n"
-    expect send("rita", "quit") == "bye quit\n"
-  })
-}
-
-test "wherever a line is paused, output goes on, and it counts as one line" with scenarios {
-  size = each(20, 2_048, 2_049, 2_052, 4_096, 4_100, 7_000)
-  line = "say 2 " + "x".repeat(size - 10) + "quit" + each("\n", "\r\n")
-  pause_at = each(size / 2, line.size - 1)
-  with_relay(() => {
-    start_work("ann")
-    _ = write_bytes("ann", line[..pause_at], 100ms)
-    _ = dial_in("rita")
-    expect receive("ann") == "open 2 rita\n"
-
-    refusal = if size > 2_048 { "error too_long\n" } else { "" }
-    expect send("ann", line[pause_at..] + "finish") == refusal + "shift finishing\n"
-    expect receive("rita") == if size > 2_048 { "" } else { "from ann {line[6..size]}\n" }
-  })
-}
-
-test "a shutdown says goodbye, and doesn't wait for a silent client" with scenarios {
-  with_relay(() => {
-    _ = send("rita", "reader Rita")
-    since = checkpoint()
-    send_sigterm()
-    expect since.exit_codes() == [0]
-    expect checkpoint().at - since.at < 1000
-    expect receive("rita") == "bye shutdown\n"
-  })
-}
-
-test "an agent needs her token" with scenarios {
-  with_relay(() => {
-    reply = write_bytes("stranger", "agent {each("", "ann", "bob-0123456789abcdef")}\nready\n", 1s)
-    expect reply.bytes() == "bye bad_token\n" and reply.is_closed()
-  })
 }
 
 test "a reader waits until an agent is ready, and only she can close the chat" with scenarios {
@@ -204,17 +137,6 @@ test "a lost agent's reader goes back to the head of the line" with scenarios {
   })
 }
 
-test "signing in again replaces the old connection" with scenarios {
-  with_relay(() => {
-    start_work("ann")
-    _ = dial_in("rita")
-    expect send("laptop", "agent ann-0123456789abcdef") == "welcome ann\n"
-    expect receive("ann") == "open 2 rita\nbye replaced\n"
-    close("ann")
-    expect send("laptop", "ready") == "shift working\nopen 2 rita\n"
-  })
-}
-
 test "bad settings are refused at the start" with scenarios {
   scenarios.run(main, autostart: false, settings: tokens, () => {
     setting = each(
@@ -224,47 +146,6 @@ test "bad settings are refused at the start" with scenarios {
       "'AGENT_TOKENS=a b:0123456789abcdef'",
     )
     expect run_command("{setting} --listen 127.0.0.1:8090").exit_code == 2
-  })
-}
-
-test "a chat is carried between its reader and its agent, and nobody else" with scenarios {
-  with_relay(() => {
-    start_work("ann")
-    sign_in("bea")
-    for name in ["rita", "sam"] { _ = dial_in(name) }
-    expect send("rita", "say No paper today") == ""
-    expect send("bea", "say 3 Go away") == "error no_such_chat\n"
-    expect send("ann", "say 3 Sorry!") == "open 3 rita\nopen 4 sam\nfrom 3 No paper today\n"
-    expect receive("rita") == "from ann Sorry!\n"
-    expect receive("sam") == "" and receive("bea") == ""
-  })
-}
-
-test "an agent is shown what was said before she came" with scenarios {
-  with_relay(() => {
-    _ = send("rita", "reader rita\nsay No paper today")
-    sign_in("ann")
-    expect send("ann", "ready") == "shift working\nopen 1 rita\nearlier 1 reader No paper today\n"
-    expect send("ann", "say 1 Where?\nquit\nsay 1 Gone") == "bye quit\n"
-    expect send("rita", "say Elm Street") == "agent ann\nfrom ann Where?\nwaiting 1\n"
-
-    sign_in("bea")
-    expect send("bea", "ready").lines() == [
-      "shift working",
-      "open 1 rita",
-      "earlier 1 reader No paper today",
-      "earlier 1 agent Where?",
-      "earlier 1 reader Elm Street",
-    ]
-  })
-}
-
-test "a reader can't flood an agent" with scenarios {
-  with_relay(() => {
-    start_work("ann")
-    _ = dial_in("rita")
-    expect send("rita", "say well?\n".repeat(50) + "say well?") == "error wait_for_reply\n"
-    expect receive("ann") == "open 2 rita\n" + "from 2 well?\n".repeat(50)
   })
 }
 
@@ -285,35 +166,6 @@ test "a reader who dials in as she finishes is never opened after it" with scena
     wait(5s)
     heard = to_ann + receive("ann")
     expect heard == "open 2 rita\nshift finishing\n" or heard == "shift finishing\nshift over\n"
-  })
-}
-
-test "a reader and an agent who hang up together leave no chat behind" with scenarios {
-  with_relay(() => {
-    start_work("ann")
-    _ = dial_in("rita")
-    _ = simulate(
-      only: [],
-      () => tasks.all(
-        () => send("ann", "say 2 Bye\nclose 2\nquit"),
-        () => send("rita", "say Bye\nquit"),
-      ),
-    )
-    start_work("bea")
-    expect dial_in("sam") == "waiting 1\nagent bea\n"
-  })
-}
-
-test "a token or a command is good only for its own role" with scenarios {
-  with_relay(() => {
-    expect send("a", "supervisor ann-0123456789abcdef") == "bye bad_token\n"
-    expect send("b", "agent sue-0123456789abcdef") == "bye bad_token\n"
-    supervise()
-    sign_in("ann")
-    _ = dial_in("rita")
-    for (name, command) in [("rita", "board"), ("ann", "board"), ("sue", "close 3")] {
-      expect send(name, command) == "error bad_command\n"
-    }
   })
 }
 
@@ -416,22 +268,6 @@ test "each of a lost agent's readers is told his own place" with scenarios {
     close("ann")
     for ahead, name in ["rita", "sam", "tom"] { expect receive(name) == "waiting {ahead + 1}\n" }
     expect dial_in("vic") == "waiting 5\n"
-  })
-}
-
-test "an agent who is replaced as she writes is heard before it or not at all" with scenarios {
-  with_relay(() => {
-    start_work("ann")
-    _ = dial_in("rita")
-    (to_laptop, _) = simulate(
-      only: [],
-      () => tasks.all(
-        () => send("laptop", "agent ann-0123456789abcdef\nready"),
-        () => send("ann", "say 2 Hello"),
-      ),
-    )
-    reply = if to_laptop.ends_with("earlier 2 agent Hello\n") { "from ann Hello\n" } else { "" }
-    expect receive("rita") == reply + "waiting 1\nagent ann\n"
   })
 }
 
@@ -552,100 +388,6 @@ test "readers who give up together as she comes back leave her working" with sce
       or heard == "closed 4\nshift away\nshift working\nclosed 4\n"
       or heard == "closed 4\nshift away\nclosed 4\nshift working\n"
     expect dial_in("Uma") == "waiting 1\nagent ann\n"
-  })
-}
-
-test "asking whether a reader is still there doesn't stop her work" with scenarios {
-  with_relay(() => {
-    start = open_with_rita()
-    expect send_at(start, 20s, "ann", "say 4 Hello") == ""
-    expect receive("Rita") == "from ann Hello\n"
-    expect receive("sue") == "replied ann 4 projected=20.0 real=20.0\n"
-
-    // Each call takes 100 ms, and the board is asked for at 140 s.
-    expect send_at(start, 140s - 200ms, "ann", "nudge 4 Are you still there?") == ""
-    expect receive("sue") == ""
-    expect send("sue", "board")
-      .contains("chat ann 4 turn=reader reader_turn=120.0 agent_turn=20.0 ")
-    expect receive("Rita") == "from ann Are you still there?\n"
-    expect dial_in("Tom") == "waiting 1\nagent ann\n"
-  })
-}
-
-test "a nudge can't stand in for a reply, or go to another's reader" with scenarios {
-  with_relay(() => {
-    open_with_rita()
-    expect send("ann", "nudge 4 Hello?") == "error reply_first\n"
-    expect send("ann", "nudge 9 Hello?") == "error no_such_chat\n"
-    expect send("ann", "nudge 4") == "error bad_command\n"
-    expect send("bea", "nudge 4 Hello?") == "error no_such_chat\n"
-    expect receive("Rita") == "" and receive("sue") == ""
-  })
-}
-
-test "a nudge shows that she's there, and is handed over as her line" with scenarios {
-  with_relay(() => {
-    open_with_rita()
-    _ = dial_in("Tom")
-    _ = send("ann", "say 5 Hello")
-    wait(90s)
-    expect send("ann", "nudge 5 Hello?") == ""
-    _ = send("Rita", "quit")
-    expect send("ann", "quit") == "closed 4\nbye quit\n"
-
-    expect send("bea", "ready").ends_with("earlier 5 agent Hello\nearlier 5 agent Hello?\n")
-  })
-}
-
-test "a nudge that crosses a reader's line leaves him waiting for his reply" with scenarios {
-  with_relay(() => {
-    open_with_rita()
-    _ = send("ann", "say 4 Hello")
-    _ = receive("Rita")
-    (to_ann, to_rita) = simulate(
-      only: [],
-      () => tasks.all(() => send("ann", "nudge 4 Hello?"), () => send("Rita", "say Yes")),
-    )
-    heard = (to_ann + receive("ann"), to_rita + receive("Rita"))
-    expect heard == ("from 4 Yes\n", "from ann Hello?\n")
-      or heard == ("from 4 Yes\nerror reply_first\n", "")
-    expect send("sue", "board").contains("chat ann 4 turn=agent ")
-  })
-}
-
-test "everyone who has signed in may be silent all day" with scenarios {
-  with_relay(() => {
-    open_with_rita()
-    expect send("ann", "say 4 Hello\nfinish") == "shift finishing\n"
-    expect dial_in("Tom") == "waiting 1\n"
-    for name in ["sue", "Rita"] { _ = receive(name) }
-
-    wait(9h)
-    for name in ["sue", "ann", "Rita", "Tom"] { expect receive(name) == "" }
-    expect send("Rita", "say Back") == ""
-    expect receive("ann") == "from 4 Back\n"
-    expect send("sue", "board").starts_with("desk limit=60.0 waiting=1\n")
-  })
-}
-
-test "anyone may pause for ten minutes in any line, and no longer" with scenarios {
-  (greeting, name) = each(
-    ("reader Rita", "Rita"),
-    ("agent ann-0123456789abcdef", "ann"),
-    ("supervisor sue-0123456789abcdef", "sue"),
-  )
-  (pause, is_in_time) = each((10m - 1s, true), (10m + 1s, false))
-  is_signed_in = each(false, true)
-  (line, answer) = if is_signed_in { ("quit", "bye quit") } else { (greeting, "welcome {name}") }
-  with_relay(() => {
-    if is_signed_in { _ = send(name, greeting) }
-    _ = write_bytes(name, line[..2], 100ms)
-    wait(pause)
-    if is_in_time {
-      expect send(name, line[2..]).lines().first() == answer
-    } else {
-      expect receive(name) == "bye timeout\n"
-    }
   })
 }
 
@@ -1246,24 +988,6 @@ test "there's no total after the line, or after a move of a reader who wasn't wa
   })
 }
 
-test "direction marks are dropped from a line, but count towards its length" with scenarios {
-  with_relay(() => {
-    open_with_rita()
-    expect send("Rita", "say שלום\u{200f}\nsay \u{202a}555 0100\u{202c}") == ""
-    expect send("ann", "say 4 \u{202e}abc") == "from 4 שלום\nfrom 4 555 0100\n"
-    expect receive("Rita") == "from ann abc\n"
-    expect send("Tom", "reader Tom\u{200e}").starts_with("welcome Tom\n")
-
-    for line in ["say \u{200f}", "say a\u{1b}b"] {
-      expect send("Rita", line) == "error bad_command\n"
-    }
-
-    expect send("Rita", "say {"x".repeat(2_042)}\u{200f}") == "error too_long\n"
-    expect send("Rita", "say a\u{200c}b") == ""
-    expect receive("ann") == "open 5 Tom\nfrom 4 a\u{200c}b\n"
-  })
-}
-
 test "a reader's place is told only as he joins, and an agent may finish before she starts"
     with scenarios {
   with_relay(() => {
@@ -1274,19 +998,6 @@ test "a reader's place is told only as he joins, and an agent may finish before 
     expect dial_in("Vic") == "waiting 3\n"
     expect send("ann", "finish") == "shift finishing\nshift over\n"
     expect send("ann", "ready") == "shift working\nopen 4 Rita\nopen 6 Uma\nopen 7 Vic\n"
-  })
-}
-
-test "a blank line or a word in capitals is no command, and no first line" with scenarios {
-  with_relay(() => {
-    open_with_rita()
-    for name in ["sue", "ann", "Rita"] {
-      for line in ["", "   ", "QUIT"] { expect send(name, line) == "error bad_command\n" }
-    }
-
-    expect send("Rita", "say Hello") == ""
-    expect receive("ann") == "from 4 Hello\n"
-    expect send("stranger", "") == "bye bad_greeting\n"
   })
 }
 
