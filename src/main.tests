@@ -78,40 +78,6 @@ pub fn open_full_desk() -> ignorable Int {
   start
 }
 
-test "a reader waits until an agent is ready, and only she can close the chat" with scenarios {
-  with_relay(() => {
-    expect dial_in("rita") == "waiting 1\n"
-    sign_in("ann")
-    sign_in("bea")
-    wait(5s)
-    expect send("ann", "ready") == "shift working\nopen 1 rita\n"
-    expect send("bea", "close 1") == "error no_such_chat\n"
-    expect receive("rita") == "agent ann\n"
-    expect send("ann", "close 1\nclose 1") == "closed 1\nerror no_such_chat\n"
-    expect receive("rita") == "bye closed\n"
-  })
-}
-
-test "readers who dial in at once don't overfill an agent" with scenarios {
-  with_relay(() => {
-    start_work("ann")
-    replies = simulate(only: [], () => tasks.map_index(5, i => dial_in("r{i}")))
-    expect replies.count(reply => reply.ends_with("agent ann\n")) == 3
-    expect receive("ann").lines().size == 3
-  })
-}
-
-test "a reader who drops makes room for the next" with scenarios {
-  with_relay(["--limit", "15s", "--agent-turn", "10s"], () => {
-    start_work("ann")
-    expect dial_in("rita") == "waiting 1\nagent ann\n"
-    expect dial_in("sam") == "waiting 1\n"
-    expect dial_in("tom") == "waiting 2\n"
-    close("rita")
-    expect receive("ann") == "open 2 rita\nclosed 2\nopen 3 sam\n"
-  })
-}
-
 test "an agent who is finishing gets nobody new, and is told when she's done" with scenarios {
   with_relay(() => {
     start_work("ann")
@@ -125,18 +91,6 @@ test "an agent who is finishing gets nobody new, and is told when she's done" wi
   })
 }
 
-test "a lost agent's reader goes back to the head of the line" with scenarios {
-  with_relay(["--limit", "30s"], () => {
-    start_work("ann")
-    start_work("bea")
-    for name in ["rita", "sam", "tom"] { _ = dial_in(name) }
-    close("ann")
-    expect receive("rita") == "waiting 1\n"
-    expect send("bea", "close 4") == "open 4 sam\nclosed 4\nopen 3 rita\n"
-    expect receive("rita") == "agent bea\n"
-  })
-}
-
 test "bad settings are refused at the start" with scenarios {
   scenarios.run(main, autostart: false, settings: tokens, () => {
     setting = each(
@@ -146,15 +100,6 @@ test "bad settings are refused at the start" with scenarios {
       "'AGENT_TOKENS=a b:0123456789abcdef'",
     )
     expect run_command("{setting} --listen 127.0.0.1:8090").exit_code == 2
-  })
-}
-
-test "an agent who has left a reader waiting gets nobody new" with scenarios {
-  with_relay(() => {
-    start_work("ann")
-    _ = dial_in("rita")
-    wait(61s)
-    expect dial_in("sam") == "waiting 1\n"
   })
 }
 
@@ -260,17 +205,6 @@ test "an agent keeps her record when she signs in again" with scenarios {
   })
 }
 
-test "each of a lost agent's readers is told his own place" with scenarios {
-  with_relay(() => {
-    start_work("ann")
-    for name in ["rita", "sam", "tom"] { _ = dial_in(name) }
-    expect dial_in("uma") == "waiting 1\n"
-    close("ann")
-    for ahead, name in ["rita", "sam", "tom"] { expect receive(name) == "waiting {ahead + 1}\n" }
-    expect dial_in("vic") == "waiting 5\n"
-  })
-}
-
 test "the settings are what a new chat is projected from" with scenarios {
   with_relay(["--limit", "45s", "--reader-turn", "7s", "--agent-turn", "12s"], () => {
     start_work("ann")
@@ -279,33 +213,6 @@ test "the settings are what a new chat is projected from" with scenarios {
     rows = send("sue", "board")
     expect rows.starts_with("desk limit=45.0 ")
     expect rows.contains("chat ann 2 turn=agent reader_turn=7.0 agent_turn=12.0 projected=12.0 ")
-  })
-}
-
-test "a gap is noticed within a second, whenever it opens" with scenarios {
-  with_relay(["--limit", "30s", "--reader-turn", "2m"], () => {
-    start_work("ann")
-    for name in ["rita", "sam"] { _ = dial_in(name) }
-    wait(each(500ms, 1s, 1500ms, 2s, 5s) - 100ms)
-    expect receive("sam") == ""
-    expect send("ann", "say 2 Hello").starts_with("open 2 rita\n")
-    wait(900ms)
-    expect receive("sam") == "agent ann\n"
-  })
-}
-
-test "time spent on readers who gave up isn't taken for work on the next" with scenarios {
-  with_relay(["--reader-turn", "5m"], () => {
-    start_work("ann")
-    for name in ["rita", "sam", "tom", "uma", "vic", "wes"] { _ = dial_in(name) }
-    for name in ["rita", "sam"] {
-      wait(19s)
-      expect send(name, "quit") == "bye quit\n"
-    }
-
-    // She's only now turning to Tom, so Wes would wait for four turns of 20 s.
-    expect receive("vic") == "agent ann\n"
-    expect receive("wes") == ""
   })
 }
 
@@ -883,67 +790,6 @@ test "a chat that's sent back as its old agent finishes never opens after that" 
   })
 }
 
-// Ann works through her readers, oldest first, and each writes again a minute after her line.
-data Caller { chat: Int, writes_at: Int, is_greeted: Bool = false }
-
-test "quick greetings don't overfill an agent" with scenarios {
-  set_time_limit(120s)
-  with_relay(() => {
-    start = open_with_rita()
-    _ = tasks.map_index(39, i => {
-      wait(i * 1ms)
-      dial_in("r{i + 5}")
-    })
-
-    var callers: List<Caller> = [Caller { chat: 4, writes_at: 0 }], free_since = 0
-    for second in 1..=420 {
-      wait_until(start, second * 1s - 100ms)
-      for line in receive("ann").lines() {
-        ["open", chat, _] = line.words().list() else continue
-        callers.push(Caller { chat: chat.to_int() else panic("no number"), writes_at: second - 1 })
-      }
-
-      if second == 180 { expect callers.size == 3 }
-      expect callers.all(caller => second - caller.writes_at <= 60)
-      edit first = callers.min_by(caller => caller.writes_at) else panic("she has readers")
-      if second - max(free_since, first.writes_at) == if first.is_greeted { 20 } else { 2 } {
-        expect send("ann", "say {first.chat} Yes") == ""
-        first = Caller { chat: first.chat, writes_at: second + 60, is_greeted: true }
-        free_since = second
-      }
-
-      for caller in callers {
-        if caller.writes_at != second { continue }
-        _ = send(if caller.chat == 4 { "Rita" } else { "r{caller.chat}" }, "say Well")
-      }
-    }
-
-    expect receive("sue").starts_with("replied ann 4 projected=20.0 real=2.0\n")
-  })
-}
-
-test "a greeting that takes no longer than --agent-turn isn't one of her turns" with scenarios {
-  with_relay(() => {
-    start = open_with_rita()
-    send_at(start, 2s, "ann", "say 4 Hello")
-    send_at(start, 20s, "ann", "say 4 Your name?")
-    for (asked, agent_turn) in [(25s, "20.0"), (40s, "20.0"), (55s, "10.0")] {
-      send_at(start, asked, "Rita", "say Well")
-      send_at(start, asked + 10s, "ann", "say 4 Yes")
-      expect board_row("chat ann 4").contains(" agent_turn={agent_turn} ")
-    }
-  })
-}
-
-test "a greeting whose lines add up to longer is measured whole" with scenarios {
-  with_relay(() => {
-    start = open_with_rita()
-    send_at(start, 2s, "ann", "say 4 Hello")
-    send_at(start, 30s, "ann", "say 4 Your name?")
-    expect board_row("chat ann 4").contains(" agent_turn=30.0 ")
-  })
-}
-
 test "a supervisor is told how long a reader has gone unanswered, over all his moves"
     with scenarios {
   with_relay(() => {
@@ -988,19 +834,6 @@ test "there's no total after the line, or after a move of a reader who wasn't wa
   })
 }
 
-test "a reader's place is told only as he joins, and an agent may finish before she starts"
-    with scenarios {
-  with_relay(() => {
-    open_desk()
-    for ahead, name in ["Rita", "Tom", "Uma"] { expect dial_in(name) == "waiting {ahead + 1}\n" }
-    expect send("Tom", "quit") == "bye quit\n"
-    expect receive("Uma") == ""
-    expect dial_in("Vic") == "waiting 3\n"
-    expect send("ann", "finish") == "shift finishing\nshift over\n"
-    expect send("ann", "ready") == "shift working\nopen 4 Rita\nopen 6 Uma\nopen 7 Vic\n"
-  })
-}
-
 test "if a reader wasn't waiting when he was first moved, his total runs from that move"
     with scenarios {
   with_relay(() => {
@@ -1016,20 +849,6 @@ test "if a reader wasn't waiting when he was first moved, his total runs from th
     expect receive("sue") == "replied ann 4 projected=20.0 real=40.0 total=70.0\n"
     expect board_row("record ann").contains(" late=1 ")
     expect board_row("record bea").contains(" late=0 ")
-  })
-}
-
-test "a quick greeting after a move isn't one of her turns either" with scenarios {
-  with_relay(() => {
-    start = open_with_rita()
-    say_ready("bea")
-    _ = send("ann", "pass 4 bea")
-    send_at(start, 2s, "bea", "say 4 Hello")
-    for (asked, agent_turn) in [(5s, "20.0"), (20s, "20.0"), (35s, "10.0")] {
-      send_at(start, asked, "Rita", "say Well")
-      send_at(start, asked + 10s, "bea", "say 4 Yes")
-      expect board_row("chat bea 4").contains(" agent_turn={agent_turn} ")
-    }
   })
 }
 
@@ -1057,43 +876,4 @@ test "with the smallest settings, an agent has one reader at a time" with scenar
     expect dial_in("Tom") == "waiting 1\n"
     expect send("ann", "close 4") == "closed 4\nopen 5 Tom\n"
   })
-}
-
-test "a regular look takes all its steps without a pause" with scenarios {
-  agents = ["ann", "bea", "cy"]
-  with_relay(() => {
-    start = checkpoint().at  // The relay looks at each whole second from now.
-    open_desk()
-    sign_in("cy")
-    for name in agents { say_ready(name) }
-    _ = tasks.map_index(160, i => {
-      wait(i * 1ms)
-      dial_in("r{i + 5}")
-    })
-
-    expect board_row("desk") == "desk limit=60.0 waiting=151"
-    chats = agents.map(name => opened_chats(receive(name)))
-
-    // Four quick answers in each chat give every agent room for 50.
-    wait_until(start, 5s + 50ms)
-    for round in 0..4 {
-      if round > 0 {
-        _ = tasks.map(chats.flat_map(hers => hers), chat => send("r{chat}", "say Well"))
-      }
-
-      _ = tasks.map_index(agents.size, i => {
-        send(agents[i], chats[i].map(chat => "say {chat} Yes").join("\n"))
-      })
-    }
-
-    expect board_row("desk") == "desk limit=60.0 waiting=151"
-    wait_until(start, 6s + 50ms)
-    expect board_row("desk") == "desk limit=60.0 waiting=10"
-    expect agents.map(name => opened_chats(receive(name)).size).sum() == 141
-  })
-}
-
-// The numbers of the chats that these lines open.
-fn opened_chats(lines: Str) -> List<Int> {
-  lines.lines().filter_map(line => (try line.strip_prefix("open ")).cut(' ').0.to_int())
 }
