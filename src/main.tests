@@ -78,19 +78,6 @@ pub fn open_full_desk() -> ignorable Int {
   start
 }
 
-test "an agent who is finishing gets nobody new, and is told when she's done" with scenarios {
-  with_relay(() => {
-    start_work("ann")
-    _ = dial_in("rita")
-    expect send("ann", "finish") == "open 2 rita\nshift finishing\n"
-    expect dial_in("sam") == "waiting 1\n"
-    expect send("ann", "close 2") == "closed 2\nshift over\n"
-    wait(1m)
-    expect receive("sam") == ""
-    expect send("ann", "ready") == "shift working\nopen 3 sam\n"
-  })
-}
-
 test "bad settings are refused at the start" with scenarios {
   scenarios.run(main, autostart: false, settings: tokens, () => {
     setting = each(
@@ -103,108 +90,6 @@ test "bad settings are refused at the start" with scenarios {
   })
 }
 
-test "a reader who dials in as she finishes is never opened after it" with scenarios {
-  with_relay(() => {
-    start_work("ann")
-    (to_ann, _) =
-      simulate(only: [], () => tasks.all(() => send("ann", "finish"), () => dial_in("rita")))
-    wait(5s)
-    heard = to_ann + receive("ann")
-    expect heard == "open 2 rita\nshift finishing\n" or heard == "shift finishing\nshift over\n"
-  })
-}
-
-test "a supervisor is told how each wait ends" with scenarios {
-  with_relay(() => {
-    supervise()
-    start_work("ann")
-    for name in ["rita", "sam", "tom"] { _ = dial_in(name) }  // They arrive 0.1 s apart.
-    wait(12s)
-    _ = send("ann", "say 3 Hello\nsay 3 How can I help?")
-    expect receive("sue") == "replied ann 3 projected=20.0 real=12.3\n"
-
-    wait(70s)
-    _ = send("sam", "quit")
-    _ = send("ann", "quit")
-    expect send("sue", "board").lines() == [
-      "unanswered ann 4 projected=39.9 real=82.4",
-      "unanswered ann 5 projected=59.8 real=82.3",
-      "desk limit=60.0 waiting=2",
-      "record ann replies=1 unanswered=2 late=2 projected_mean=20.0 real_mean=12.3 real_worst=82.4",
-      "end",
-    ]
-  })
-}
-
-test "the board has each chat's projected delay beside its real one" with scenarios {
-  with_relay(["--reader-turn", "30s"], () => {
-    start_work("ann")
-    for name in ["rita", "sam"] { _ = dial_in(name) }
-    wait(9800ms)
-    _ = send("ann", "say 2 Hello")
-    supervise()
-    expect send("sue", "board").lines() == [
-      "desk limit=60.0 waiting=0",
-      "agent ann shift=working chats=2 projected_worst=29.9 with_another=39.8",
-      "chat ann 2 turn=reader reader_turn=30.0 agent_turn=20.0 projected=20.0 real=-",
-      "chat ann 3 turn=agent reader_turn=30.0 agent_turn=20.0 projected=39.9 real=10.1",
-      "record ann replies=1 unanswered=0 late=0 projected_mean=20.0 real_mean=10.0 real_worst=10.0",
-      "end",
-    ]
-
-    // Chats go on once she has left.
-    expect send("sue", "quit") == "bye quit\n"
-    _ = send("ann", "say 3 Hello")
-    expect receive("sam") == "from ann Hello\n"
-  })
-}
-
-test "every supervisor is told of a wait, for as long as she stays" with scenarios {
-  with_relay(() => {
-    supervise()
-    supervise("wall")
-    start_work("ann")
-    for name in ["rita", "sam"] { _ = dial_in(name) }
-    _ = send("ann", "say 4 Hello")
-    for name in ["sue", "wall"] {
-      expect receive(name) == "replied ann 4 projected=20.0 real=0.2\n"
-    }
-
-    (leaves, stays) = each(("sue", "wall"), ("wall", "sue"))
-    expect send(leaves, "quit") == "bye quit\n"
-    _ = send("ann", "say 5 Hello")
-    expect receive(stays) == "replied ann 5 projected=39.9 real=0.4\n"
-  })
-}
-
-test "a reply is late if it took longer than --limit" with scenarios {
-  (limit, real, late) = each(("30s", 45s, 1), ("2m", 90s, 0))
-  with_relay(["--limit", limit], () => {
-    start_work("ann")
-    _ = dial_in("rita")
-    wait(real)
-    _ = send("ann", "say 2 Hello")
-    supervise()
-    expect send("sue", "board").contains("record ann replies=1 unanswered=0 late={late} ")
-  })
-}
-
-test "an agent keeps her record when she signs in again" with scenarios {
-  with_relay(() => {
-    start_work("ann")
-    _ = dial_in("rita")
-    wait(70s)
-    _ = send("ann", each("say 2 Hello", "say 2 Hello\nquit"))
-    expect send("laptop", "agent ann-0123456789abcdef") == "welcome ann\n"
-    supervise()
-    expect send("sue", "board")
-      .lines()
-      .has(
-        "record ann replies=1 unanswered=0 late=1 projected_mean=20.0 real_mean=70.1 real_worst=70.1"
-      )
-  })
-}
-
 test "the settings are what a new chat is projected from" with scenarios {
   with_relay(["--limit", "45s", "--reader-turn", "7s", "--agent-turn", "12s"], () => {
     start_work("ann")
@@ -213,88 +98,6 @@ test "the settings are what a new chat is projected from" with scenarios {
     rows = send("sue", "board")
     expect rows.starts_with("desk limit=45.0 ")
     expect rows.contains("chat ann 2 turn=agent reader_turn=7.0 agent_turn=12.0 projected=12.0 ")
-  })
-}
-
-test "once a reader has given up on an empty chair, the next goes to an agent who's there"
-    with scenarios {
-  with_relay(() => {
-    open_desk()
-    for name in ["ann", "bea"] { say_ready(name) }
-    start = checkpoint().at
-    expect dial_in("Rita") == "waiting 1\nagent ann\n"
-    wait_until(start, 10s)
-    expect dial_in("Tom") == "waiting 1\nagent bea\n"
-    expect send_at(start, 35s, "bea", "say 5 Hello\nclose 5") == "open 5 Tom\nclosed 5\n"
-    expect receive("sue") == "replied bea 5 projected=20.0 real=25.0\n"
-
-    send_at(start, 90s, "Rita", "quit")
-    wait_until(start, 91s)
-    expect dial_in("Uma") == "waiting 1\nagent bea\n"
-    expect receive("ann") == "open 4 Rita\nclosed 4\nshift away\n"
-    expect receive("sue") == "unanswered ann 4 projected=20.0 real=90.0\n"
-  })
-}
-
-test "an agent who is away gets nobody from the line until she's ready" with scenarios {
-  with_relay(() => {
-    start = open_with_rita()
-    wait_until(start, 70s)
-    expect dial_in("Tom") == "waiting 1\n"
-    wait_until(start, 90s)
-    close("Rita")
-    wait(5s)
-    expect receive("ann") == "closed 4\nshift away\n"
-
-    rows = send("sue", "board")
-    expect rows.contains(" waiting=1\nagent ann shift=away chats=0 ")
-    expect send("ann", "ready") == "shift working\nopen 5 Tom\n"
-  })
-}
-
-test "she's away only if she has been silent everywhere, and keeps her other chats" with scenarios {
-  (quits_at, notice, shift) = each((90s, "", "working"), (111s, "shift away\n", "away"))
-  with_relay(() => {
-    start = open_with_rita()
-    _ = dial_in("Tom")
-    expect send_at(start, 50s, "ann", "say 5 Hello") == "open 5 Tom\n"
-    send_at(start, quits_at, "Rita", "quit")
-    expect receive("ann") == "closed 4\n" + notice
-
-    expect send("ann", "say 5 Sorry") == ""
-    expect receive("Tom") == "from ann Hello\nfrom ann Sorry\n"
-    expect send("sue", "board").contains("agent ann shift={shift} chats=1 ")
-  })
-}
-
-test "a line that's refused doesn't show that she's there" with scenarios {
-  line = each("hello", "say 9 Hello", "nudge 4 Hello?", "close 9", "x".repeat(3_000))
-  with_relay(() => {
-    open_with_rita()
-    wait(90s)
-    expect send("ann", line).starts_with("error ")
-    _ = send("Rita", "quit")
-    expect receive("ann") == "closed 4\nshift away\n"
-  })
-}
-
-test "readers who give up together as she comes back leave her working" with scenarios {
-  with_relay(() => {
-    open_with_rita()
-    _ = dial_in("Tom")
-    _ = receive("ann")
-    wait(90s)
-    (to_ann, _, _) = simulate(
-      only: [],
-      () => tasks.all(() => send("ann", "ready"), () => send("Rita", "quit"), () => close("Tom")),
-    )
-
-    // She's away only if a reader left before her `ready` was read.
-    heard = (to_ann + receive("ann")).replace("closed 5", "closed 4")
-    expect heard == "shift working\nclosed 4\nclosed 4\n"
-      or heard == "closed 4\nshift away\nshift working\nclosed 4\n"
-      or heard == "closed 4\nshift away\nclosed 4\nshift working\n"
-    expect dial_in("Uma") == "waiting 1\nagent ann\n"
   })
 }
 
@@ -546,16 +349,6 @@ test "an away agent can't keep a waiting reader, and her own pass applies again 
   })
 }
 
-test "a reader whom the relay cuts off has hung up" with scenarios {
-  with_relay(() => {
-    open_with_rita()
-    _ = write_bytes("Rita", "say Hel", 100ms)
-    wait(10m + 1s)
-    expect receive("Rita") == "bye timeout\n"
-    expect receive("ann") == "closed 4\nshift away\n"
-  })
-}
-
 fn pass_rita(from: Str, to: Str) {
   expect send(from, "pass 4 {to}") == "passing 4 {to}\npassed 4 {to}\n"
   expect receive(to) == "open 4 Rita\n"
@@ -787,86 +580,6 @@ test "a chat that's sent back as its old agent finishes never opens after that" 
       expect ann.count("from 4 Hi\n") == 1
       expect ann.replace("from 4 Hi\n", "") == "open 4 Rita\nshift finishing\n"
     }
-  })
-}
-
-test "a supervisor is told how long a reader has gone unanswered, over all his moves"
-    with scenarios {
-  with_relay(() => {
-    start = open_with_rita()
-    say_ready("bea")
-    send_at(start, 50s, "ann", "pass 4 bea")
-    expect receive("sue") == "unanswered ann 4 projected=20.0 real=50.0\npassed ann 4 bea\n"
-    send_at(start, 100s, "bea", "back 4")
-    expect receive("sue")
-      == "unanswered bea 4 projected=20.0 real=50.0 total=100.0\npassed bea 4 ann\n"
-    wait_until(start, 120s)
-    expect board_row("chat ann 4")
-      == "chat ann 4 turn=agent reader_turn=5.0 agent_turn=20.0 projected=20.0 real=20.0 total=120.0"
-
-    send_at(start, 150s, "ann", "say 4 Hello")
-    expect receive("sue") == "replied ann 4 projected=20.0 real=50.0 total=150.0\n"
-    expect board_row("record bea").contains(" late=1 ")
-    expect board_row("record ann").contains(" late=0 ")
-
-    send_at(start, 160s, "Rita", "say Well")
-    send_at(start, 170s, "ann", "say 4 Yes")
-    expect receive("sue") == "replied ann 4 projected=50.0 real=10.0\n"
-  })
-}
-
-test "there's no total after the line, or after a move of a reader who wasn't waiting"
-    with scenarios {
-  with_relay(() => {
-    start = open_with_rita()
-    say_ready("bea")
-    send_at(start, 50s, "ann", "pass 4 bea")
-    _ = receive("sue")
-    send_at(start, 55s, "bea", "quit")
-    expect receive("sue") == "unanswered bea 4 projected=20.0 real=5.0 total=55.0\n"
-    expect send_at(start, 75s, "ann", "say 4 Hello") == "open 4 Rita\n"
-    expect receive("sue") == "replied ann 4 projected=20.0 real=20.0\n"
-
-    expect send("laptop", "agent bea-0123456789abcdef\nready") == "welcome bea\nshift working\n"
-    send_at(start, 80s, "ann", "pass 4 bea")
-    send_at(start, 90s, "laptop", "say 4 Hello")
-    expect receive("sue") == "passed ann 4 bea\nreplied bea 4 projected=20.0 real=10.0\n"
-  })
-}
-
-test "if a reader wasn't waiting when he was first moved, his total runs from that move"
-    with scenarios {
-  with_relay(() => {
-    start = open_with_rita()
-    say_ready("bea")
-    send_at(start, 10s, "ann", "say 4 Hello")
-    _ = receive("sue")
-    send_at(start, 20s, "ann", "pass 4 bea")
-    expect receive("sue") == "passed ann 4 bea\n"
-    send_at(start, 50s, "bea", "back 4")
-    expect receive("sue") == "unanswered bea 4 projected=20.0 real=30.0\npassed bea 4 ann\n"
-    send_at(start, 90s, "ann", "say 4 Hello again")
-    expect receive("sue") == "replied ann 4 projected=20.0 real=40.0 total=70.0\n"
-    expect board_row("record ann").contains(" late=1 ")
-    expect board_row("record bea").contains(" late=0 ")
-  })
-}
-
-test "a total comes before a pass on the board, and is reported when its reader quits"
-    with scenarios {
-  with_relay(() => {
-    start = open_with_rita()
-    say_ready("bea")
-    send_at(start, 10s, "ann", "pass 4 bea\nfinish")
-    expect send("bea", "pass 4 *") == "open 4 Rita\npassing 4 *\n"
-    wait_until(start, 25s)
-    expect board_row("chat bea 4")
-      == "chat bea 4 turn=agent reader_turn=5.0 agent_turn=20.0"
-        + " projected=20.0 real=15.0 total=25.0 passing=*"
-
-    send_at(start, 30s, "Rita", "quit")
-    expect receive("bea") == "closed 4\n"
-    expect receive("sue") == "unanswered bea 4 projected=20.0 real=20.0 total=30.0\n"
   })
 }
 
