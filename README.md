@@ -189,6 +189,7 @@ Checked at run time: that the settings are in range, and the size of a reader's 
 | relay/ | What each command does, and in specs the terms of the claims |
 | board, scorecard | What supervisors see |
 | main, talk, protocol, staff | Settings, connections, lines and tokens |
+| main.tests, scenes/ | Tests that run the whole relay on a simulated network |
 | days/ | Generated days, and the plain model that they're compared with |
 
 The scripts in test/ run the built relay. slow/largest_rush.stet has the rushes that fill the quota of connections, and is run by hand.
