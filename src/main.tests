@@ -1,7 +1,6 @@
 // A scene runs the real main on a simulated network and clock. Here are the helpers that scenes
 // share, and the scenes about the settings. The others are in scenes/, by subject.
-import tasks
-import server/scenarios { checkpoint, close, run_command, send_sigterm, wait, write_bytes }
+import server/scenarios { checkpoint, run_command, wait, write_bytes }
 
 const tokens = [
   "AGENT_TOKENS=ann:ann-0123456789abcdef,bea:bea-0123456789abcdef,cy:cy-0123456789abcdef",
