@@ -3,21 +3,25 @@
 import net
 import settings
 import tasks
-import ./rig { Client, Setup, connect, dial, token }
+import ./rig { Client, Setup, connect, dial, token, with_relay }
 
 const agent_count = 3
 const chats_per_agent = 50
 const transcript_lines = 50
 
+// With such a limit, only the quota of chats holds an agent back.
+const roomy = Setup { descriptors: 1_024, agents: agent_count, limit: 1h }
+const cramped = Setup { ..roomy, descriptors: 256 }
+
 fn main() {
   port = settings.port("PORT") else panic("PORT isn't set")
-  with_relay(port, descriptors: 1_024, () => {
+  with_relay(port, roomy, () => {
     hand_over_full_transcripts(port)
     outlast_a_flood(port)
     serve_a_crowd(port)
   })
 
-  with_relay(port, descriptors: 1_024, () => admit_nine_tenths(port))
+  with_relay(port, roomy, () => admit_nine_tenths(port))
 
   // These are the ways to hold a connection with no token.
   openings: List<Text> = [
@@ -30,17 +34,8 @@ fn main() {
 
   tasks.each_index(openings.size, i => {
     own_port = net.Port(Int(port) + i)
-    with_relay(
-      own_port,
-      descriptors: 256,
-      () => sign_in_to_a_full_house(own_port, 256, openings[i]),
-    )
+    with_relay(own_port, cramped, () => sign_in_to_a_full_house(own_port, openings[i]))
   })
-}
-
-// With such a limit, only the quota of chats holds an agent back.
-fn with_relay<E>(port: net.Port, descriptors: Int, scene: fn() fails E) {
-  rig.with_relay(port, Setup { descriptors, agents: agent_count, limit: 1h }, scene)
 }
 
 // One agent is given the most chats that she can have, each with the longest transcript, and passes
@@ -53,25 +48,18 @@ fn hand_over_full_transcripts(port: net.Port) {
     _ = reader.hear("waiting ")
     for _ in 0..=transcript_lines { reader.say("say {longest}") }
     _ = reader.hear("error wait_for_reply")
-    reader.say("say {longest}x")
-    _ = reader.hear("error too_long")
+    reader.ask("say {longest}x", "error too_long")
     readers.push(reader)
   }
 
   var agent = dial(port, "agent {token("a0")}")
-  agent.say("ready")
-  _ = agent.hear("shift working")
+  agent.ask("ready", "shift working")
   hear_full_chats(edit agent, longest)
-  for chat in 1..=chats_per_agent {
-    agent.say("pass {chat} *")
-    _ = agent.hear("passing {chat} *")
-  }
+  for chat in 1..=chats_per_agent { agent.ask("pass {chat} *", "passing {chat} *") }
 
-  agent.say("finish")
-  _ = agent.hear("shift finishing")
+  agent.ask("finish", "shift finishing")
   var colleague = dial(port, "agent {token("a1")}")
-  colleague.say("ready")
-  _ = colleague.hear("shift working")
+  colleague.ask("ready", "shift working")
   hear_full_chats(edit colleague, longest)
   for chat in 1..=chats_per_agent { _ = agent.hear("passed {chat} a1") }
 
@@ -86,21 +74,17 @@ fn hand_over_full_transcripts(port: net.Port) {
 
   // That chat leaves room for all but one of the others.
   for chat in 1..chats_per_agent {
-    colleague.say("back {chat}")
-    _ = colleague.hear("passed {chat} a0")
+    colleague.ask("back {chat}", "passed {chat} a0")
     hear_full_chat(edit agent, chat, longest)
   }
 
-  colleague.say("back {chats_per_agent}")
-  _ = colleague.hear("error not_available")
+  colleague.ask("back {chats_per_agent}", "error not_available")
 
-  colleague.say("quit")
-  _ = colleague.hear("bye quit")
-  agent.say("quit")
-  _ = agent.hear("bye quit")
+  colleague.ask("quit", "bye quit")
+  agent.ask("quit", "bye quit")
   for edit reader in readers {
     reader.say("quit")
-    while reader.hear("") != "bye quit" {}
+    _ = reader.wait_for("bye quit")
   }
 }
 
@@ -116,8 +100,7 @@ fn hear_full_chat(edit agent: Client, chat: Int, line: Str) {
 // A stranger dials in again and again, and writes 30 MB while the agent reads nothing.
 fn outlast_a_flood(port: net.Port) {
   var agent = dial(port, "agent {token("a0")}"), reader = dial(port, "reader Rita")
-  agent.say("ready")
-  _ = agent.hear("shift working")
+  agent.ask("ready", "shift working")
   chat: Text = agent.hear("open ").trim_suffix(" Rita")
   _ = reader.hear("waiting 1")
   _ = reader.hear("agent a0")
@@ -126,11 +109,11 @@ fn outlast_a_flood(port: net.Port) {
   for _ in 0..300 {
     var stranger = dial(port, "reader Mal")
     stranger.say(visit)
-    while stranger.hear("") != "bye quit" {}
+    _ = stranger.wait_for("bye quit")
   }
 
   agent.say("say {chat} Hello\nclose {chat}\nquit")
-  while not agent.hear("").starts_with("bye ") {}
+  _ = agent.wait_for("bye ")
   _ = reader.hear("from a0 Hello")
   _ = reader.hear("bye closed")
 }
@@ -150,8 +133,7 @@ fn chat_as_reader(port: net.Port, number: Int) {
   _ = reader.hear("waiting ")
   agent = reader.hear("agent ")
   for turn in 0..20 {
-    reader.say("say {number} {turn}.")
-    _ = reader.hear("from {agent} {number} {turn}.")
+    reader.ask("say {number} {turn}.", "from {agent} {number} {turn}.")
   }
 }
 
@@ -159,8 +141,8 @@ fn echo_as_agent(port: net.Port, name: Str) {
   var agent = dial(port, "agent {token(name)}")
   agent.say("ready")
   loop {
-    line = agent.hear("")
-    if line.strip_prefix("from ") is some(message) { agent.say("say {message}") }
+    message = agent.wait_for("from ")
+    agent.say("say {message}")
   }
 }
 
@@ -187,11 +169,11 @@ fn admit_nine_tenths(port: net.Port) {
 
 // Readers take all the connections that they can get, before any of the staff has come. Then
 // strangers try for the rest, and each sends `opening` and no more.
-fn sign_in_to_a_full_house(port: net.Port, descriptors: Int, opening: Str) {
+fn sign_in_to_a_full_house(port: net.Port, opening: Str) {
   var readers = fill_with_readers(port)
-  if readers.size < descriptors / 4 { panic("only {readers.size} readers got in") }
+  if readers.size < cramped.descriptors / 4 { panic("only {readers.size} readers got in") }
   var others = List<Client>()
-  for _ in readers.size..descriptors {
+  for _ in readers.size..cramped.descriptors {
     var stranger = connect(port)
     stranger.connection.send(opening)
     stranger.connection.flush()

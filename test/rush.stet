@@ -5,10 +5,15 @@ import settings
 import tasks
 import ./rig { Client, Setup, dial, token }
 
+const max_chats = 50
+const first_chats = 3  // what each agent has before the rush
+
 // Each reader in the line has written `lines` of the longest size.
 pub data Rush { agents: Int = 70, waiting: Int, lines: Int = 50, memory: Text? = none }
 
-// These are the ways in which one client can set off a look for room, apart from `back`.
+// These are the ways in which one client can set off a look for room. `back` is left out, since it
+// needs an agent with room, and in a rush the regular look may fill her at any moment. So it would
+// have no one right answer.
 pub type Act =
   | ann_closes
   | ann_passes
@@ -49,8 +54,8 @@ pub fn play(port: net.Port, rush: Rush, act: Act) {
         () => {
           cast.perform(act, port)
 
-          // Nobody can have more than 50 chats.
-          if rush.waiting <= rush.agents * 40 {
+          // The whole line gets agents, if there's room for Ann's two readers as well.
+          if rush.waiting + 2 <= rush.agents * (max_chats - first_chats) {
             for edit reader in line { _ = reader.hear("agent ") }
           }
 
@@ -160,7 +165,7 @@ type Agent { client: Client, chats: List<Chat> }
 fn start_work(port: net.Port, name: Str) -> Agent {
   var client = dial(port, "agent {token(name)}")
   client.say("ready")
-  chats = List.filled_by(3, _ => {
+  chats = List.filled_by(first_chats, _ => {
     reader = dial(port, "reader Ray")
     Chat { number: client.wait_for("open ").trim_suffix(" Ray"), reader }
   })
