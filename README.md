@@ -1,16 +1,34 @@
 # Room for Another Chat
 
-A support relay that gives an agent another reader only when the rhythms of her chats leave enough gaps to answer everyone promptly. Readers, agents and supervisors dial in over TCP and speak in lines of text.
+This is a chat relay for a support desk, such as a newspaper's subscription desk. *Readers* dial in with their questions, *agents* answer them, and *supervisors* watch how long the answers take. Everyone connects over TCP and types lines of text.
 
-## Running it
+Four slow typists can be less work than one quick, angry reader, so the relay doesn't give each agent a fixed number of chats. It measures how long each side takes over a turn, and projects when each of her coming replies will be sent. She gets another reader only if all of them would be within a limit, which is a minute by default. Until some agent has room, a reader waits in the line.
+
+## A first chat
+
+Build the relay and start it, with one agent called Ann and one supervisor called Sue:
 
     stet build
     AGENT_TOKENS=ann:ann-0123456789abcdef SUPERVISOR_TOKENS=sue:sue-0123456789abcdef \
       tmp/main --listen 127.0.0.1:7000
 
-Each variable is a comma-separated list of `name:token`. Make real tokens from 16 random bytes. The relay doesn't encrypt, so keep it on a network that you trust. It saves nothing.
+Open three more terminals, for Sue, Ann and a reader called Rita. Then type these lines in this order. Run `nc 127.0.0.1 7000` in each terminal just before its first line, since the relay waits only a minute for that line.
 
-The relay adds no limit for each address. So a stranger who keeps redialing can keep the staff from signing in, and has to be stopped in front of the relay.
+| Step | Who | Types | What appears |
+|-|-|-|-|
+| 1 | Sue | `supervisor sue-0123456789abcdef` | Sue sees `welcome sue`. |
+| 2 | Ann | `agent ann-0123456789abcdef` | Ann sees `welcome ann`. |
+| 3 | Rita | `reader Rita` | Rita sees `welcome Rita` and `waiting 1`. |
+| 4 | Ann | `ready` | Ann sees `shift working` and `open 3 Rita`. Rita sees `agent ann`. |
+| 5 | Rita | `say No paper today` | Ann sees `from 3 No paper today`. |
+| 6 | Ann | `say 3 Sorry!` | Rita sees `from ann Sorry!`. Sue sees `replied ann 3 projected=20.0 real=12.3`. |
+| 7 | Ann | `close 3` | Ann sees `closed 3`. Rita sees `bye closed`. |
+
+The chat is number 3 because Rita was the third to sign in. If you go in another order, use the number that `open` gives. Sue's `real` is how many seconds you took from step 4 to step 6, so yours will differ. Press Ctrl-C in the first terminal to stop the relay.
+
+## Running a desk
+
+`AGENT_TOKENS` and `SUPERVISOR_TOKENS` are each a comma-separated list of `name:token`. Make real tokens from 16 random bytes. Readers need no token. The relay doesn't encrypt, so keep it on a network that you trust.
 
 | Option | Default | Meaning |
 |-|-|-|
@@ -18,36 +36,19 @@ The relay adds no limit for each address. So a stranger who keeps redialing can 
 | `--reader-turn` | 5s | A new reader's turn, until some are measured |
 | `--agent-turn` | 20s | An agent's turn, until some are measured. From 1s to the limit |
 
-Run `nc 127.0.0.1 7000` in three terminals, and type the lines marked `>`:
-
-    Reader                  Agent                          Supervisor
-    > reader Rita
-    welcome Rita                                           > supervisor sue-0123456789abcdef
-    waiting 1               > agent ann-0123456789abcdef   welcome sue
-                            welcome ann
-                            > ready
-                            shift working
-    agent ann               open 1 Rita
-    > say No paper today    from 1 No paper today
-    from ann Sorry!         > say 1 Sorry!                 replied ann 1 projected=20.0 real=12.3
-    bye closed              > close 1
-                            closed 1
-
-## How it decides
-
-The relay times both sides' turns in every chat. From the last fifteen it takes a cautious figure: the reader's quicker quartile, and the agent's slower one. Time that she spent on another chat isn't part of her turn.
-
-The relay can't tell a greeting from an answer. So her first turn after each `open` is measured only if it takes longer than `--agent-turn`, counting all her `say` lines in a row. That has two limits. A quick first answer isn't measured either, so an agent who settles every chat in one quick turn never comes to look quicker. And an agent who is slower than `--agent-turn` is still overfilled as her shift starts, and whenever she signs in again, since she's given readers before she has been measured.
+An agent says `ready` to start getting readers, answers each with `say`, and ends each chat with `close`. Near the end of her shift she says `finish`, and then gets nobody new. She can hand a chat to a colleague with `pass`.
 
 **To ask "Are you still there?", use `nudge` and not `say`.** The relay can't tell a late `say` from the rest of a slow answer, so it adds all the silence to her turn, and that can keep new readers from her. A nudge changes no measured turn and no projection: the reader's turn runs on from her last `say` in that chat.
 
+A supervisor is told of each wait as it ends, with the projected delay beside the real one. She can type `board` to see every agent and chat, and can pass any chat. She never sees what was said.
+
+## How it decides
+
+The relay times both sides' turns in every chat. From the last fifteen it takes a cautious figure: the reader's quicker quartile, and the agent's slower one. Time that she spent on another chat isn't part of her turn. The relay can't tell a greeting from an answer, so her first turn after each `open` is measured only if it takes longer than `--agent-turn`, counting all her `say` lines in a row.
+
 For the first reader in the line, it plays each working agent's chats five minutes forward with that reader added. She answers one message at a time, oldest first, and each reader writes again one turn after his answer. The reader goes to the agent whose longest delay is shortest, if that's within the limit. Otherwise he waits, and the relay looks again every second.
 
-The limit binds the projection, so a real reply can still be late. In simulated eight-hour shifts with the defaults, an agent whose turns take about 20 seconds carries about two readers who answer in four seconds, or four who take four minutes, and at least 19 in 20 of her replies are within the limit. More are late as her turns get closer to the limit: up to about 7 in 100 if they take about 30 seconds, and about a third at 50. The first 14 minutes are much worse if there's a line of quick readers: about 20 in 100 are late with 20-second turns, 75 at 30, and 95 at 50.
-
-A working agent becomes away when a reader of hers quits, hangs up or is moved to a colleague while waiting for her reply, and both his wait and the time since her last accepted command are longer than the limit. Any end of his connection is hanging up. She then gets nobody new until she says `ready`. Her measured turns and her record stay hers, as do her other chats until they move, and she can still use any command. The rule can be wrong both ways: a slow agent may be taken for absent, and readers who leave within the limit reveal nothing.
-
-In a rush, a look goes in steps of 100 readers, and clients are served between them. A command or a hang-up that leads to a look takes only the first step, and the next regular look does the rest. With 200 to 1,000 agents and a full line, a rush takes about half a minute to clear.
+A working agent becomes away when a reader of hers quits, hangs up or is moved to a colleague while waiting for her reply, and both his wait and the time since her last accepted command are longer than the limit. Any end of his connection is hanging up. She then gets nobody new until she says `ready`. Her measured turns and her record stay hers, as do her other chats until they move, and she can still use any command.
 
 ## Passing a chat
 
@@ -59,11 +60,11 @@ While an agent is away, each chat of hers whose reader is waiting counts as pass
 
 An agent can undo a move with `back`. The chat goes at once to the agent it last moved from, whatever moved it, and any pass on it is forgotten. That's a move like any other, so it can be undone in turn, and the other agent has to be working and have room. If she can't take it, `back` is refused and nothing waits. It's also refused if the chat came from the line, or she has since signed out or signed in again.
 
-A look makes one projection for each working agent and each different turn among the readers passed to `*`. One takes about a microsecond with the defaults, so a hundred such readers and a hundred agents cost about 10 ms, but thousands and a thousand would stall the relay.
-
 ## The protocol
 
-A client's line is at most 2,048 bytes of printable UTF-8, and ends in LF or CR LF. Direction marks (U+061C, U+200E, U+200F, U+202A to U+202E, and U+2066 to U+2069) are dropped from it, but count towards those bytes. The first line is `reader NAME`, `agent TOKEN` or `supervisor TOKEN`, and is answered by `welcome NAME`. Anyone can then `quit`.
+In the tables below, `>` marks a line that the client sends, and the others are what it's sent.
+
+A client's line is at most 2,048 bytes of printable UTF-8, and ends in LF or CR LF. Direction marks (U+061C, U+200E, U+200F, U+202A to U+202E, and U+2066 to U+2069) are dropped from it, but count towards those bytes. The first line is `reader NAME`, `agent TOKEN` or `supervisor TOKEN`, and is answered by `welcome NAME`. Anyone can then `quit`, be silent between lines for as long as they like, or pause for up to ten minutes in the middle of one.
 
 | Reader | |
 |-|-|
@@ -110,13 +111,37 @@ If a wait began by moving a reader who was already waiting, its `replied` or `un
 
 `error REASON` means that a command did nothing: `bad_command`, `too_long`, `no_such_chat`, `reply_first` for a nudge to a reader who is waiting for her reply, `not_available` for a pass to an agent who isn't working or already has the chat, or for a `back` with nobody to take it, or `wait_for_reply` after 50 unanswered lines. `bye REASON` ends the connection: `quit`, `closed`, `replaced` (the agent signed in elsewhere), `bad_greeting`, `bad_token`, `try_later`, `too_slow`, `full`, `timeout` or `shutdown`.
 
+## Limits
+
+**Real replies can be late.** The limit binds only the projection. In simulated eight-hour shifts with the defaults, an agent whose turns take about 20 seconds carries about two readers who answer in four seconds, or four who take four minutes, and at least 19 in 20 of her replies are within the limit. More are late as her turns get closer to the limit: up to about 7 in 100 if they take about 30 seconds, and about a third at 50. The first 14 minutes are much worse if there's a line of quick readers: about 20 in 100 are late with 20-second turns, 75 at 30, and 95 at 50.
+
+**An agent's first turns can mislead it.** A quick first answer is taken for a greeting, so an agent who settles every chat in one quick turn never comes to look quicker. And an agent who is slower than `--agent-turn` is overfilled as her shift starts, and whenever she signs in again, since she's given readers before she has been measured.
+
+**It can be wrong both ways about absence.** A slow agent may be taken for absent, and readers who leave within the limit reveal nothing.
+
+**A rush takes time to clear.** A look for room goes in steps of 100 readers, and clients are served between them. A command or a hang-up that leads to a look takes only the first step, and the next regular look, which comes every second, does the rest. With 200 to 1,000 agents and a full line, a rush takes about half a minute to clear.
+
+**Many waiting passes are slow.** A look makes one projection for each working agent and each different turn among the readers passed to `*`. One takes about a microsecond with the defaults, so a hundred such readers and a hundred agents cost about 10 ms, but thousands and a thousand would stall the relay.
+
+**Nothing is saved.** A restart ends every chat and forgets every measured turn.
+
+**A stranger can keep the staff out.** A reader is told `bye full` once nine tenths of the connections are in use, which keeps the rest for agents and supervisors. But the relay adds no limit for each address, so a stranger who keeps redialing has to be stopped in front of it.
+
 ## What's proved, and what's tested
+
+A rule that's *proved* has been checked by the compiler for every possible run of commands. One that's *only tested* has been tried on examples.
+
+It's proved that an agent gets a reader only while she's working, and only if all her projected replies stay within the limit. It's proved that every open chat has exactly one agent, and that no reader is forgotten or overtaken in the line. It's also proved that a chat's words are addressed only to its reader and its agent, and that whenever a wait ends, its true figures are addressed to every supervisor.
+
+Nothing proves that a real reply comes in time, since a projection is only a forecast. Measuring the turns that it's made from is only tested. So are signing in, reading what clients type, delivering lines to them, and coping with a crowd.
+
+### In detail
 
 An agent *has room* for a reader if she's working, has fewer than 50 chats, and would have every projected reply within the limit with him added. She's *behind* if over 1 MiB is waiting to be sent to her, or she has been told `bye`. To *look for room* is to move the passed chats that can move, and then take readers from the line.
 
 The proofs all have these gaps:
 - They take as given the clock, the estimated turns, when each reader is expected to write, when an agent became free, and who is behind.
-- They say what a look for room does, but not when the relay looks.
+- They say what a look for room does, but not which commands lead to one, or how long the relay pauses between regular looks.
 - They begin once a command has been parsed or a connection has ended, and stop when a line is queued for a client.
 - They cover only the commands and hang-ups that run to their end. One that crashes, or runs the whole process out of memory, changes nothing, and a command's sender is cut off without a `bye`. That no rush does so is only tested.
 
@@ -125,7 +150,8 @@ Proved, of assigning:
 - The projection has a reply for each of her chats, and another each time that its reader would write again within five minutes. A reader who is expected later than that is taken to write at five minutes.
 - In the projection she answers the oldest message first, one at a time, as soon as her estimated turn allows and never in the past.
 - She gets nobody while she's behind, or while a reader of hers has been waiting for longer than the limit.
-- A step of a look for room places at most 100 readers. Unless it has placed that many, it leaves nobody in the line while an agent has room and isn't behind. The regular look takes steps until one leaves nobody, unless it crashes or the relay is shutting down.
+- A step of a look for room places at most 100 readers. Unless it has placed that many, it leaves nobody in the line while an agent has room and isn't behind.
+- Between any two of its pauses the relay makes a regular look, which takes steps until one leaves nobody who could be placed. It stops short only if it crashes or the relay is shutting down.
 - Of the agents who could take him, the reader goes to the one whose longest projected delay would be shortest. In a tie, it's the one who has gone longest without a new reader.
 - Nobody is taken from the line ahead of one who dialed in earlier.
 - Every open chat has exactly one agent, who is signed in, and its reader isn't also in the line.
@@ -173,23 +199,32 @@ Proved, of connections:
 Only tested:
 - Against a plain model that works out every line of generated days: timing the turns, which of them are greetings, estimating from them, which commands lead to a look for room, how lines are worded, that none is repeated or left out, the board, and the rest of the records. Those days are also played twice, with different words in one chat, and nobody outside it may be sent anything different.
 - With full transcripts: when an agent is behind, and when she has caught up.
-- On a simulated network: reading the settings and commands, dropping direction marks, signing in, noticing that a client has hung up, that a client who was told `bye` can't act, delivery, races between clients, nine hours of silence, pauses of up to ten minutes in a line, and that the relay looks for room every second.
+- On a simulated network: reading the settings and commands, dropping direction marks, signing in, noticing that a client has hung up, that a client who was told `bye` can't act, delivery, races between clients, nine hours of silence, pauses of up to ten minutes in a line, that the relay looks for room every second, and that it doesn't pause between a look's steps.
 - On real sockets: the largest handover to one agent (from the line, by passes and by `back`), that commands, hang-ups and signing in again work in a rush (even on a full desk in 256 MB), a crowd, that a flood from readers doesn't get an agent cut off, that 633 readers get into a relay of 704 connections, and that the staff can sign in when strangers have taken every connection that they can and gone quiet.
 
 Checked at run time: that the settings are in range, and the size of a reader's name.
 
 ## The code
 
-| In src/ | |
+| In src/ | What it does |
 |-|-|
-| pace, chat | Measure turns |
-| projection, agent | Project an agent's replies, and say whether she has room |
-| desk | The line, the passes, and who has which chat |
-| relay, transcript, outboxes | The shared state, and who is told what |
-| relay/ | What each command does, and in specs the terms of the claims |
-| board, scorecard | What supervisors see |
-| main, talk, protocol, staff | Settings, connections, lines and tokens |
-| main.tests, scenes/ | Tests that run the whole relay on a simulated network |
-| days/ | Generated days, and the plain model that they're compared with |
+| main, talk, protocol, staff | They handle settings, connections, lines and tokens. main also runs the regular look. |
+| relay | It holds the state that connections share, and the rules that every change keeps. |
+| relay/readers, agents, supervisors | They carry out each role's commands. |
+| relay/passes, room, waits | They pass and move chats, look for room, and report waits. |
+| relay/specs | It defines the terms that the relay's claims use. |
+| desk | It keeps the line, the passes, and who has which chat. |
+| agent, projection | They project an agent's replies, and say whether she has room. |
+| chat, pace | They measure turns. |
+| transcript, outboxes | They keep what was said, and what each client has yet to be sent. |
+| board, scorecard | They make what supervisors see. |
 
-The scripts in test/ run the built relay. slow/largest_rush.stet has the rushes that fill the quota of connections, and is run by hand.
+| Tests | What they do |
+|-|-|
+| src/scenes/, src/main.tests | They run the whole relay on a simulated network. main.tests has the shared helpers. |
+| src/days/ | It plays generated days, and compares every line with a plain model. |
+| The other .tests files in src/ | Each tests its own module directly. |
+| test/ | Its scripts run the built relay on real sockets, with rig.stet's help. |
+| slow/largest_rush.stet | It has the rushes that fill the quota of connections, and is run by hand. |
+
+`stet prove --thorough` checks the proofs, and `stet test --thorough --scripts` runs every test but those in slow/.

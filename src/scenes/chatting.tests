@@ -1,7 +1,22 @@
 // What readers and agents say to each other, with `say` and `nudge`.
 import tasks
-import server/scenarios { wait }
+import server/scenarios { checkpoint, wait }
 import ../main { dial_in, open_with_rita, receive, send, send_at, sign_in, start_work, with_relay }
+
+test "README.md's first chat runs as shown" with scenarios {
+  with_relay(() => {
+    expect send("sue", "supervisor sue-0123456789abcdef") == "welcome sue\n"
+    expect send("ann", "agent ann-0123456789abcdef") == "welcome ann\n"
+    expect send("Rita", "reader Rita") == "welcome Rita\nwaiting 1\n"
+    start = checkpoint().at
+    expect send("ann", "ready") == "shift working\nopen 3 Rita\n"
+    expect send("Rita", "say No paper today") == "agent ann\n"
+    expect send_at(start, 12300ms, "ann", "say 3 Sorry!") == "from 3 No paper today\n"
+    expect receive("sue") == "replied ann 3 projected=20.0 real=12.3\n"
+    expect send("ann", "close 3") == "closed 3\n"
+    expect receive("Rita") == "from ann Sorry!\nbye closed\n"
+  })
+}
 
 test "a chat is carried between its reader and its agent, and nobody else" with scenarios {
   with_relay(() => {
