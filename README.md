@@ -115,9 +115,9 @@ If a wait began by moving a reader who was already waiting, its `replied` or `un
 
 **Real replies can be late.** The limit binds only the projection. In simulated eight-hour shifts with the defaults, an agent whose turns take about 20 seconds carries about two readers who answer in four seconds, or four who take four minutes, and at least 19 in 20 of her replies are within the limit. More are late as her turns get closer to the limit: up to about 7 in 100 if they take about 30 seconds, and about a third at 50. The first 14 minutes are much worse if there's a line of quick readers: about 20 in 100 are late with 20-second turns, 75 at 30, and 95 at 50.
 
-**An agent's first turns can mislead it.** A quick first answer is taken for a greeting, so an agent who settles every chat in one quick turn never comes to look quicker. And an agent who is slower than `--agent-turn` is overfilled as her shift starts, and whenever she signs in again, since she's given readers before she has been measured.
+**An agent's first turns can mislead the relay.** A quick first answer is taken for a greeting, so an agent who settles every chat in one quick turn never comes to look quicker. And an agent who is slower than `--agent-turn` is overfilled as her shift starts, and whenever she signs in again, since she's given readers before she has been measured.
 
-**It can be wrong both ways about absence.** A slow agent may be taken for absent, and readers who leave within the limit reveal nothing.
+**The relay can be wrong both ways about absence.** A slow agent may be taken for absent, and readers who leave within the limit reveal nothing.
 
 **A rush takes time to clear.** A look for room goes in steps of 100 readers, and clients are served between them. A command or a hang-up that leads to a look takes only the first step, and the next regular look, which comes every second, does the rest. With 200 to 1,000 agents and a full line, a rush takes about half a minute to clear.
 
@@ -151,7 +151,7 @@ Proved, of assigning:
 - In the projection she answers the oldest message first, one at a time, as soon as her estimated turn allows and never in the past.
 - She gets nobody while she's behind, or while a reader of hers has been waiting for longer than the limit.
 - A step of a look for room places at most 100 readers. Unless it has placed that many, it leaves nobody in the line while an agent has room and isn't behind.
-- Between any two of its pauses the relay makes a regular look, which takes steps until one leaves nobody who could be placed. It stops short only if it crashes or the relay is shutting down.
+- Between any two of its pauses the relay makes a regular look, which takes steps until one leaves nobody who could be placed. It stops short only if it crashes or is told to stop. That the regular looks are started, and are told to stop only by a shutdown, is only tested.
 - Of the agents who could take him, the reader goes to the one whose longest projected delay would be shortest. In a tie, it's the one who has gone longest without a new reader.
 - Nobody is taken from the line ahead of one who dialed in earlier.
 - Every open chat has exactly one agent, who is signed in, and its reader isn't also in the line.

@@ -8,8 +8,8 @@ import ./projection { Reply, Rhythm }
 const max_chats = 50
 
 // The limit on a projected reply time, and the turns that are assumed until some are measured.
-// A new reader is taken to be quick, since the relay won't relieve his agent of him by itself if he
-// turns out to be.
+// A new reader is taken to be quick, since the relay doesn't move a chat just because he turns out
+// to be.
 pub data Policy { limit: Duration = 60s, reader_turn: Duration = 5s, agent_turn: Duration = 20s }
   where 1s <= agent_turn <= limit, reader_turn >= 0s
 
